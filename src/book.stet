@@ -1,0 +1,57 @@
+// The book of contracts, as the documentation unit holds it before the run.
+import ./sheet { Row }
+
+pub type Units = Int where it >= 1
+
+// A contract's cells in the columns that hold terms. They aren't joined, so that "a b", "c" can't
+// match "a", "b c".
+pub type Terms = List<Text>
+
+pub data Contract { id: Text, seller: Text, buyer: Text, terms: Terms, units: Units }
+
+data Columns { id: Size, seller: Size, buyer: Size, units: Size }
+
+pub fn parse(text: Str) -> List<Contract> {
+  file = sheet.parse(text)
+  columns = Columns {
+    id: file.column("id"),
+    seller: file.column("seller"),
+    buyer: file.column("buyer"),
+    units: file.column("units"),
+  }
+
+  var contracts = List<Contract>(), ids = Set<Text>()
+  for row in file.rows {
+    contract = parse_contract(row, columns)
+    if not ids.add(contract.id) { fail row.mistake("the id {contract.id} is used twice") }
+    contracts.push(contract)
+  }
+
+  contracts
+}
+
+fn parse_contract(row: Row, columns: Columns) -> Contract {
+  id = row.cells[columns.id]
+  seller = row.cells[columns.seller]
+  buyer = row.cells[columns.buyer]
+  if id.is_empty() or seller.is_empty() or buyer.is_empty() {
+    fail row.mistake("a contract needs an id, a seller and a buyer")
+  }
+
+  if seller == buyer {
+    fail row.mistake("{seller} is both the seller and the buyer")
+  }
+
+  units = parse_units(row.cells[columns.units])
+    else fail row.mistake("units must be a whole number from 1 to {Int.max_value()}")
+
+  var terms = List<Text>()
+  for at, cell in row.cells {
+    if not [columns.id, columns.seller, columns.buyer, columns.units].has(at) { terms.push(cell) }
+  }
+
+  if terms.all(term => term.is_empty()) { fail row.mistake("the contract has no terms") }
+  Contract { id, seller, buyer, terms, units }
+}
+
+fn parse_units(text: Str) -> Units? { Units.of(try text.to_int()) }

@@ -1,0 +1,41 @@
+import ./sheet { Mistake }
+
+test "every column that has no other meaning is a term" {
+  expect parse("Product, ID ,units,buyer,seller,price\r\noil, c1 ,5,Birch,\"Ash, Ltd\",71.5\r\n")
+    == [Contract { id: "c1", seller: "Ash, Ltd", buyer: "Birch", terms: ["oil", "71.5"], units: 5 }]
+}
+
+test "a book may be empty" { expect parse("id,seller,buyer,units,terms\n").is_empty() }
+
+fn mistake_in(rows: Str) -> Text {
+  _ = parse("id,seller,buyer,units,terms\n{rows}") catch e { return "{e.line}: {e.message}" }
+  "accepted"
+}
+
+test "units are whole, positive and in range" {
+  expect mistake_in("c1,A,B,9223372036854775807,oil") == "accepted"
+  expect mistake_in("c1,A,B,{each("0", "-1", "1.5", "", "ten", "9223372036854775808")},oil")
+    == "2: units must be a whole number from 1 to 9223372036854775807"
+}
+
+test "a mistake names its line" {
+  expect mistake_in("c1,A,B,1,oil\n\nc1,B,A,1,oil") == "4: the id c1 is used twice"
+  expect mistake_in("c1,A,A,1,oil") == "2: A is both the seller and the buyer"
+  expect mistake_in("c1,A, ,1,oil") == "2: a contract needs an id, a seller and a buyer"
+  expect mistake_in("c1,A,B,1,") == "2: the contract has no terms"
+  expect mistake_in("c1,\"A\nB\",C,1,oil") == "2: a cell holds a control character"
+  expect mistake_in("c1,A,B,1").starts_with("2: ")
+  expect parse("id,seller,buyer\n") fails Mistake {
+    line: 1,
+    message: "the column units is missing",
+  }
+
+  expect parse("") fails Mistake { line: 1, message: "the column id is missing" }
+}
+
+test "a damaged book is read or refused, and never panics" (position: u8, new_byte: u8?) {
+  var input = copy "id,seller,buyer,units,terms\nc1,\"A\",B,5,oil\nc2,B,A,3,oil\n".bytes
+  at = Int(position) % input.size
+  if new_byte is some(byte) { input[at] = byte } else { input.truncate(at) }
+  _ = parse(input.utf8_lossy()) catch Mistake(_) { [] }
+}

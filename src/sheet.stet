@@ -1,0 +1,40 @@
+// What the input files have in common: they are CSV with a header, and a mistake names its line.
+import csv
+
+pub data Mistake { line: Int, message: Text }
+
+pub data Row { line: Int, cells: List<Text> }
+
+// Column names are in lower case. No name or cell has spaces around it.
+pub data Sheet { columns: List<Text>, rows: List<Row> }
+
+pub fn parse(text: Str) -> Sheet {
+  read_rows(text) catch csv.ParseError { line, kind } {
+    fail Mistake { line, message: "{kind.message()}" }
+  }
+}
+
+fn read_rows(text: Str) -> Sheet {
+  var reader = csv.named_reader(text, ','), rows = List<Row>()
+  reader.rename_columns(name => name.trim().lower_ascii())
+  while reader.next() {
+    row = Row { line: reader.line, cells: reader.row.map(cell => copy cell.trim()) }
+
+    // A line break in a name could pass for another line of the report.
+    if row.cells.any(cell => cell.chars.any(c => c.is_unsafe_to_print())) {
+      fail row.mistake("a cell holds a control character")
+    }
+
+    rows.push(row)
+  }
+
+  Sheet { columns: reader.names, rows }
+}
+
+// Returns the position of a column that the file must have.
+pub fn Sheet.column(self, name: Str) -> Size {
+  @columns.find_where(column => column == name)
+    else fail Mistake { line: 1, message: "the column {name} is missing" }
+}
+
+pub fn Row.mistake(self, message: Str) -> Mistake { Mistake { line: @line, message } }

@@ -1,0 +1,10 @@
+#!/bin/sh
+set -e
+# Tests the output and exit codes of the built program, $PROGRAM. It runs in an empty folder.
+
+code=0
+"$PROGRAM" missing.csv 2> err || code=$?
+test "$code" = 2
+grep -q 'no such file or folder' err
+
+"$PROGRAM" --help | grep -q usage
