@@ -1,0 +1,135 @@
+// The open proposals: the units that they hold, and the consents that they've gathered. Only the
+// desk submits to the registry.
+import ./book { Contract, Units }
+import ./proposal { Consent, Consents, Legs, Proposal, has_consented, is_agreed, is_loop }
+import ./registry { Registry }
+
+pub data Pending { proposal: Proposal, consents: Consents = Map() }
+
+pub type Desk {
+  pub readonly registry: Registry,
+  pub readonly open: Map<Int, Pending> = Map(),  // By the proposal's number.
+  pub readonly free: List<Int>,  // The units of each contract that no open proposal holds.
+  pub readonly proposed: Int = 0,
+}
+  claim @free.size == @registry.left.size
+  // Open proposals together never reduce a contract below zero.
+  claim every at, left in @registry.left { held(@open, at) <= left }
+  // Whatever they don't hold is free for other loops.
+  claim every at, free in @free { free == @registry.left[at] - held(@open, at) }
+  claim every number, pending in @open {
+    number <= @proposed and is_loop(@registry.contracts, pending.proposal.legs)
+  }
+
+pub spec fn share(proposal: Proposal, at: Int) -> Int {
+  if proposal.legs.has(at) { proposal.units } else { 0 }
+}
+
+pub spec fn held(open: Map<Int, Pending>, at: Int) -> Int {
+  open.values().sum(pending => share(pending.proposal, at))
+}
+
+pub fn Desk.new(take contracts: List<Contract>) -> Desk {
+  claim result.registry.contracts == old contracts and result.open.is_empty()
+
+  registry = Registry.new(contracts)
+  Desk { free: registry.left, registry }
+}
+
+// Opens a proposal, under a number that no earlier one had.
+pub fn Desk.propose(edit self, legs: Legs, units: Units) -> Proposal {
+  // The search isn't proved, so what it finds is checked here.
+  require forms_loop(@registry.contracts, legs), legs.all(leg => units <= @free[leg])
+  claim result == Proposal { number: old @proposed + 1, legs, units } and @proposed == result.number
+  claim @registry == old @registry
+
+  @proposed += 1
+  proposal = Proposal { number: @proposed, legs, units }
+  add_to_legs(edit @free, legs, -units)
+  @open[proposal.number] = Pending { proposal }
+  proposal
+}
+
+// Closes a proposal without reducing anything. Returns none if it had closed already.
+pub fn Desk.withdraw(edit self, number: Int) -> Pending? {
+  claim (result is not none) == (old @open).has(number) and not @open.has(number)
+  claim every at, free in @free {
+    free
+      == (old @free)[at]
+        + if (old @open).get(number) is some(pending) { share(pending.proposal, at) } else { 0 }
+  }
+
+  claim @registry == old @registry
+
+  pending = try @open.swap_remove(number)
+  add_to_legs(edit @free, pending.proposal.legs, pending.proposal.units)
+  pending
+}
+
+// Notes a firm's consent to an open proposal. If it's the last that was needed, this submits the
+// proposal and returns true.
+pub fn Desk.add_consent(edit self, firm: Text, consent: Consent, now: MonotonicTime) -> Bool {
+  claim every at, left in @registry.left {
+    left == (old @registry.left)[at] - if result { share(consent.proposal, at) } else { 0 }
+  }
+
+  claim if result { not @open.has(consent.proposal.number) }
+  claim result
+    == ((old @open).get(consent.proposal.number) is some(pending)
+      and pending.proposal == consent.proposal
+      and every leg in pending.proposal.legs {
+        if @registry.contracts[leg].seller == firm {
+          now < consent.expires
+        } else {
+          has_consented(pending.consents, @registry.contracts[leg].seller, pending.proposal, now)
+        }
+      })
+
+  number = consent.proposal.number
+  edit pending = @open.get(number) else return false
+  if pending.proposal != consent.proposal { return false }
+  pending.consents[firm] = consent
+  if not has_every_consent(@registry.contracts, pending, now) { return false }
+
+  agreed = @open.swap_remove(number) else panic("the proposal is open")
+  @registry.submit(agreed.proposal, agreed.consents, now)
+  true
+}
+
+fn has_every_consent(contracts: [Contract], pending: Pending, now: MonotonicTime) -> Bool {
+  proved require is_loop(contracts, pending.proposal.legs)
+  claim result == is_agreed(contracts, pending.proposal, pending.consents, now)
+
+  // Every buyer is the next contract's seller, so the sellers are all of the parties.
+  pending.proposal.legs.all(leg => {
+    pending.consents.get(contracts[leg].seller) is some(consent)
+      and now < consent.expires
+      and consent.proposal == pending.proposal
+  })
+}
+
+fn forms_loop(contracts: [Contract], legs: [Size]) -> Bool {
+  claim result == is_loop(contracts, legs)
+
+  if legs.size < 2 or legs.any(leg => leg >= contracts.size) { return false }
+  for i, leg in legs {
+    previous = contracts[legs[if i == 0 { legs.size - 1 } else { i - 1 }]]
+    if previous.buyer != contracts[leg].seller { return false }
+    if contracts[leg].terms != contracts[legs[0]].terms or legs[..i].has(leg) { return false }
+  }
+
+  true
+}
+
+fn add_to_legs(edit units: List<Int>, legs: [Size], change: Int) {
+  proved require every i in 0..legs.size {
+    every j in 0..i { legs[i] != legs[j] }
+  }
+
+  claim units.size == (old units).size
+  claim every at, count in units {
+    count == (old units)[at] + if legs.has(at) { change } else { 0 }
+  }
+
+  for leg in legs { units[leg] += change }
+}
