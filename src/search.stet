@@ -5,9 +5,13 @@ import ./proposal { Legs }
 
 // The book as a graph, with a link for each contract. A node is a firm under one set of terms, so
 // no path can mix terms.
-pub type Network { links: List<Link>, node_count: Size }
+pub type Network { links: List<Link>, node_count: Size, ruled_out: List<Legs> = [] }
 
-data Link { seller: Size, buyer: Size }
+data Link {
+  seller: Size,
+  buyer: Size,
+  ruled_out: List<Size> = [],  // Positions in the network's list, of the loops through this link.
+}
 
 pub data Loop { legs: Legs, units: Units }
 
@@ -27,9 +31,18 @@ fn node_for(edit nodes: Map<(Text, Terms), Size>, firm: Text, terms: Terms) -> S
   nodes.get_or_insert((firm, terms), next)
 }
 
+// Keeps this exact loop from being found again. Each of its contracts can still be in others.
+pub fn Network.rule_out(edit self, legs: Legs) {
+  for leg in legs { @links[leg].ruled_out.push(@ruled_out.size) }
+  @ruled_out.push(legs)
+}
+
 // Takes loops out of the free units of the `candidates` until none is left. Earlier candidates get
-// the first choice, and each takes its shortest loop, since that needs the fewest consents.
-pub fn Network.find_loops(self, candidates: [Size], take free: List<Int>) -> List<Loop> {
+// the first choice, and each looks for a short loop, since that needs fewer consents.
+pub fn Network.find_loops(self, candidates: [Size], free_units: [Int]) -> List<Loop> {
+  var free = List.filled(@links.size, 0)
+  for leg in candidates { free[leg] = free_units[leg] }
+
   var search = Search {
     network: self,
     candidates,
@@ -86,14 +99,50 @@ fn Search.may_be_on_loop(self, leg: Size) -> Bool {
   @free[leg] > 0 and @components[link.seller] == @components[link.buyer]
 }
 
+// A path, and the ruled-out loops that begin with it.
+data Branch { path: Legs, ruled_out: List<Legs> }
+
+// A new loop follows some ruled-out ones for a while, perhaps only along `first`, and then leaves
+// them all. This tries each place where it could leave them, as Yen's algorithm does.
 fn Search.loop_through(edit self, first: Size) -> Legs? {
   if @steps_since_survey > survey_cost * @network.links.size { @survey() }
   if not @may_be_on_loop(first) { return none }
-  @close([first])
+
+  var branches = Deque<Branch>()
+  branches.push_back(Branch { path: [first], ruled_out: @ruled_out_from(first) })
+  while branches.pop_front() is some(branch) {
+    depth = branch.path.size
+    by_next_leg = branch.ruled_out.group_by(legs => legs[depth])
+    if @close(branch.path, next => not by_next_leg.has(next)) is some(legs) { return legs }
+
+    for next, ruled_out in by_next_leg {
+      is_whole_loop = ruled_out[0].size == depth + 1
+      if not is_whole_loop {
+        branches.push_back(Branch { path: branch.path + [next], ruled_out })
+      }
+    }
+  }
+
+  // No other loop can use it either, so the next survey may drop it and whatever depends on it.
+  @free[first] = 0
+  none
+}
+
+// Returns the ruled-out loops through `first` that would otherwise be found, turned to begin there.
+fn Search.ruled_out_from(self, first: Size) -> List<Legs> {
+  var turned = List<Legs>()
+  for at in @network.links[first].ruled_out {
+    legs = @network.ruled_out[at]
+    if legs.any(leg => @free[leg] == 0) { continue }
+    start = legs.find(first) else panic("a link lists only its own loops")
+    turned.push(legs[start..] + legs[..start])
+  }
+
+  turned
 }
 
 // Extends `path` to a loop by the fewest contracts, visiting no firm twice.
-fn Search.close(edit self, path: [Size]) -> Legs? {
+fn Search.close(edit self, path: [Size], may_be_next: fn(Size) -> Bool) -> Legs? {
   links = @network.links
   home = links[path[0]].seller
   start = links[path[path.size - 1]].buyer
@@ -107,6 +156,7 @@ fn Search.close(edit self, path: [Size]) -> Legs? {
       @steps_since_survey += 1
       buyer = links[leg].buyer
       if @free[leg] == 0 or @visits[buyer].walk == @walk { continue }
+      if node == start and not may_be_next(leg) { continue }
       @visits[buyer] = Visit { walk: @walk, by: leg }
       if buyer == home { return @trace_back(home) }
       frontier.push_back(buyer)

@@ -35,3 +35,35 @@ test "the loops are real, fit together and leave no other" (trades: [Trade; 16])
   expect left.all(units => units >= 0)
   expect every_loop(contracts, leg => left[leg] > 0).is_empty()
 }
+
+test "a loop that's ruled out gives way to one that shares all but one of its contracts" {
+  var network = Network.new(book_of("AB1 BC1 CA1 CA1"))
+  network.rule_out(each<Legs>([0, 1, 2], [2, 0, 1]))
+  expect network.find_loops([0, 1, 2, 3], [1, 1, 1, 1]) == [Loop { legs: [0, 1, 3], units: 1 }]
+
+  network.rule_out([1, 3, 0])
+  expect network.find_loops([0, 1, 2, 3], [1, 1, 1, 1]).is_empty()
+}
+
+test "a ruled-out loop doesn't lead through a contract that's no candidate" {
+  var network = Network.new(book_of("AB1 BC1 CA1 CA1"))
+  network.rule_out([0, 1, 2])
+  expect network.find_loops([0, 2, 3], [1, 1, 1, 1]).is_empty()
+}
+
+test "ruling out what's found visits every loop exactly once" (trades: [Trade; 16]) {
+  contracts = book_from(trades)
+  candidates = List.filled_by(contracts.size, at => Size(at))
+  var network = Network.new(contracts), visited = List<Legs>()
+  loop {
+    loops = network.find_loops(candidates, contracts.map(contract => Int(contract.units)))
+    if loops.is_empty() { break }
+    for found in loops {
+      expect not visited.has(in_book_order(found.legs))
+      visited.push(in_book_order(found.legs))
+      network.rule_out(found.legs)
+    }
+  }
+
+  expect visited.sorted() == every_loop(contracts, _ => true).sorted()
+}
