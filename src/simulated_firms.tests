@@ -1,0 +1,57 @@
+import sim
+import ./helpers { book_of }
+
+fn scripted(rows: Str) -> SimulatedFirms {
+  parse("firm,contract,answer,after,valid_for\n{rows}", book_of("AB1 BA1 BA1 BC1"))
+}
+
+const first = Proposal { number: 1, legs: [0, 1], units: 1 }
+const second = Proposal { number: 2, legs: [0, 2], units: 1 }
+
+test "a consent comes after its delay, and runs from then"
+    with Firms = scripted("A,,consent,2s,1m") {
+  sim.set_max_delay(0ms)
+  start = Clock.monotonic()
+  expect firms.ask("A", first, 5s) == :consent(Consent { proposal: first, expires: start + 62s })
+  expect Clock.monotonic() == start + 2s
+}
+
+test "a firm's first rule that fits is used, and then the rules for anyone"
+    with Firms = scripted("*,,consent,,1m\nA,c1,refuse,,\nA,c1,silent,,") {
+  expect firms.ask("A", first, 5s) == :refusal
+  expect firms.ask("A", second, 5s) is some(:consent(_))
+  expect firms.ask("B", first, 5s) is some(:consent(_))
+}
+
+test "a silent, slow or unlisted firm is given the whole wait"
+    with Firms = scripted("A,,silent,,\nB,,consent,6s,1m") {
+  sim.set_max_delay(0ms)
+  start = Clock.monotonic()
+  expect firms.ask(each("A", "B", "C"), first, 5s) == :silence
+  expect Clock.monotonic() == start + 5s
+}
+
+test "a stopped run isn't a firm's silence" with Firms = scripted("A,,silent,,") {
+  expect tasks.limit_waits(1s, () => firms.ask("A", first, 5s)) is none
+}
+
+test "a consent may be valid for longer than the clock can count"
+    with Firms = scripted("A,,consent,,6000000d") {
+  expect firms.ask("A", first, 5s) is some(:consent(consent))
+    and consent.expires > Clock.monotonic()
+}
+
+fn mistake_in(rows: Str) -> Text {
+  _ = scripted(rows) catch e { return "{e.line}: {e.message}" }
+  "accepted"
+}
+
+test "a mistake names its line" {
+  expect mistake_in("Z,,refuse,,") == `2: the book has no firm "Z"`
+  expect mistake_in("A,c9,refuse,,") == `2: the book has no contract "c9"`
+  expect mistake_in("A,,yes,,1s") == "2: the answer must be consent, refuse or silent"
+  expect mistake_in("A,,consent,,")
+    == "2: valid_for must be a length of time, such as 500ms, 2s or 1h"
+  expect mistake_in("A,,refuse,{each("-1s", "soon")},")
+    == "2: after must be a length of time, such as 500ms, 2s or 1h"
+}
