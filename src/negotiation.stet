@@ -1,0 +1,135 @@
+// Decides what to propose, and what each reply means for the proposals that follow. It uses no
+// port: the time is passed in.
+import ./book { Contract }
+import ./desk { Desk, Pending }
+import ./firms { Answer }
+import ./proposal { Proposal }
+import ./search { Loop, Network }
+
+pub type Tries = Int where it >= 1
+
+pub data Reply { firm: Text, number: Int, answer: Answer }
+
+// How a proposal ended, and which firm's reply ended it.
+pub type Outcome = submitted | refused(Text) | unanswered(Text) | expired(Text)
+
+pub data Closed { proposal: Proposal, outcome: Outcome }
+
+data Expiry { at: MonotonicTime, number: Int, firm: Text }
+
+pub type Negotiation {
+  pub readonly desk: Desk,
+  // Whether anything has been freed since the last proposals were made.
+  pub readonly may_have_loops: Bool = true,
+  network: Network,
+  tries: Tries,
+  setbacks: List<Int>,  // For each contract, how many proposals one of its own firms has held up.
+  answered: Set<Text> = Set(),
+  pub readonly silent: Set<Text> = Set(),  // Firms that missed a deadline and have never answered.
+  expiries: Heap<Expiry> = Heap(),  // This may still have some for proposals that have closed.
+}
+
+pub fn Negotiation.new(take contracts: List<Contract>, tries: Tries) -> Negotiation {
+  Negotiation {
+    network: Network.new(contracts),
+    setbacks: List.filled(contracts.size, 0),
+    tries,
+    desk: Desk.new(contracts),
+  }
+}
+
+pub fn Negotiation.is_set_aside(self, at: Size) -> Bool { @setbacks[at] >= @tries }
+
+pub fn Negotiation.find_loops(self) -> List<Loop> {
+  var candidates = List<Size>()
+  for at, contract in @desk.registry.contracts {
+    if @desk.free[at] == 0 or @is_set_aside(at) { continue }
+    if not @silent.has(contract.seller) and not @silent.has(contract.buyer) { candidates.push(at) }
+  }
+
+  // A refusal doesn't say which of the firm's two contracts was the trouble. Letting untroubled
+  // contracts go first keeps the bad one from using up the other's tries.
+  candidates.sort_by_int(at => @setbacks[at])
+  @network.find_loops(candidates, @desk.free)
+}
+
+// Opens a proposal for each loop that `find_loops` has just returned.
+pub fn Negotiation.propose(edit self, loops: [Loop]) -> List<Proposal> {
+  @may_have_loops = false
+  loops.map(found => @desk.propose(found.legs, found.units))
+}
+
+pub fn Negotiation.parties(self, proposal: Proposal) -> List<Text> {
+  proposal.legs.map(leg => @desk.registry.contracts[leg].seller)
+}
+
+// Returns the proposal that this reply closed, if any. A reply to one that has closed already still
+// shows whether the firm answers.
+pub fn Negotiation.hear(edit self, reply: Reply, now: MonotonicTime) -> Closed? {
+  @note_presence(reply)
+  pending = try @desk.open.get(reply.number)
+  match reply.answer {
+    :consent(consent) if consent.proposal == pending.proposal => {
+      if @desk.add_consent(reply.firm, consent, now) {
+        return Closed { proposal: consent.proposal, outcome: :submitted }
+      }
+
+      @expiries.push(
+        Expiry { at: consent.expires, number: reply.number, firm: reply.firm },
+        is_sooner,
+      )
+      none
+    }
+    // To consent to something else is to refuse what was asked.
+    :consent(_) | :refusal => @abandon(reply.number, [reply.firm], :refused(reply.firm))
+    :silence => @abandon(reply.number, [reply.firm], :unanswered(reply.firm))
+  }
+}
+
+fn Negotiation.note_presence(edit self, reply: Reply) {
+  if reply.answer is :silence {
+    if not @answered.has(reply.firm) { @silent.add(reply.firm) }
+  } else {
+    @answered.add(reply.firm)
+    if @silent.swap_remove(reply.firm) { @may_have_loops = true }
+  }
+}
+
+// Returns the time by which `expire` should next be called.
+pub fn Negotiation.next_expiry(self) -> MonotonicTime? { @expiries.peek()?.at }
+
+// Closes every proposal that has an expired consent.
+pub fn Negotiation.expire(edit self, now: MonotonicTime) -> List<Closed> {
+  var closed = List<Closed>()
+  while @next_expiry() is some(at) and at <= now {
+    expiry = @expiries.pop(is_sooner) else panic("the heap has an expiry")
+    pending = @desk.open.get(expiry.number) else continue
+
+    // The firms that were still awaited held it up. If none was, the consent was too short to use.
+    var culprits = @awaited(pending)
+    if culprits.is_empty() { culprits.push(expiry.firm) }
+    closed.push(@abandon(expiry.number, culprits, :expired(expiry.firm)))
+  }
+
+  closed
+}
+
+fn is_sooner(a: Expiry, b: Expiry) -> Bool { (a.at, a.number) < (b.at, b.number) }
+
+fn Negotiation.awaited(self, pending: Pending) -> List<Text> {
+  @parties(pending.proposal).filter(firm => not pending.consents.has(firm))
+}
+
+// Frees an open proposal's contracts for other loops. Each time, the culprits' contracts come
+// nearer to being set aside, which is what bounds the number of proposals in a run.
+fn Negotiation.abandon(edit self, number: Int, culprits: [Text], outcome: Outcome) -> Closed {
+  pending = @desk.withdraw(number) else panic("the proposal is open")
+  @network.rule_out(pending.proposal.legs)
+  for leg in pending.proposal.legs {
+    contract = @desk.registry.contracts[leg]
+    if culprits.has(contract.seller) or culprits.has(contract.buyer) { @setbacks[leg] += 1 }
+  }
+
+  @may_have_loops = true
+  Closed { proposal: pending.proposal, outcome }
+}

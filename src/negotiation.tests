@@ -1,0 +1,95 @@
+import ./helpers { book_of }
+import ./proposal { Consent }
+
+fn at(seconds: Int) -> MonotonicTime { MonotonicTime.distant_past() + 1s * seconds }
+
+fn Negotiation.next_round(edit self) -> List<Proposal> { @propose(@find_loops()) }
+
+fn Negotiation.reply(
+  edit self,
+  firm: Str,
+  proposal: Proposal,
+  answer: Answer,
+  now: Int = 0,
+) -> Outcome? {
+  @hear(Reply { firm, number: proposal.number, answer }, at(now))?.outcome
+}
+
+fn consent(proposal: Proposal, until: Int = 10) -> Answer {
+  :consent(Consent { proposal, expires: at(until) })
+}
+
+test "a refusal frees the contracts for another loop, even the refuser's own" {
+  var talks = Negotiation.new(book_of("AB5 BC5 CA5 CD3 DB3"), 5)
+  [first] = talks.next_round() else panic("one loop fits")
+  expect first.legs == [0, 1, 2] and not talks.may_have_loops
+  expect talks.reply("C", first, :refusal) == :refused("C")
+  expect talks.may_have_loops
+  expect talks.next_round() == [Proposal { number: 2, legs: [3, 4, 1], units: 3 }]
+}
+
+test "consents to a closed proposal don't carry over to the next" {
+  var talks = Negotiation.new(book_of("AB5 BA5 BA5"), 5)
+  first = talks.next_round()[0]
+  expect talks.reply("B", first, :refusal) == :refused("B")
+  second = talks.next_round()[0]
+  expect talks.reply("A", first, consent(first)) is none
+  expect talks.reply("B", second, consent(second)) is none
+  expect talks.reply("A", second, consent(second)) == :submitted
+  expect talks.desk.registry.left == [0, 5, 0]
+}
+
+test "consent to another amount is a refusal" {
+  var talks = Negotiation.new(book_of("AB5 BA5"), 5)
+  first = talks.next_round()[0]
+  expect talks.reply("A", first, consent(Proposal { ..first, units: 4 })) == :refused("A")
+}
+
+test "an expired consent frees the loop, and counts against the firm that was awaited" {
+  var talks = Negotiation.new(book_of("AB5 BC5 CA5"), 5)
+  first = talks.next_round()[0]
+  expect talks.reply("A", first, consent(first, until: 9)) is none
+  expect talks.reply("B", first, consent(first, until: 4)) is none
+  expect talks.next_expiry() == at(4) and talks.expire(at(3)).is_empty()
+  expect talks.expire(at(4)) == [Closed { proposal: first, outcome: :expired("B") }]
+  expect talks.desk.free == [5, 5, 5] and talks.setbacks == [0, 1, 1]
+  expect talks.expire(at(9)).is_empty() and talks.next_round().is_empty()
+}
+
+test "a consent that arrives expired submits nothing, and counts against its own firm" {
+  var talks = Negotiation.new(book_of("AB5 BC5 CA5"), 5)
+  first = talks.next_round()[0]
+  for firm in ["A", "C"] { expect talks.reply(firm, first, consent(first)) is none }
+  expect talks.reply("B", first, consent(first, until: 2), now: 2) is none
+  expect talks.expire(at(2)) == [Closed { proposal: first, outcome: :expired("B") }]
+  expect talks.desk.registry.left == [5, 5, 5] and talks.setbacks == [1, 1, 0]
+}
+
+test "a silent firm is left out until it answers something" {
+  var talks = Negotiation.new(book_of("AB5 BA5 BA5 BC1 CB1"), 5)
+  [first, other] = talks.next_round() else panic("two loops fit")
+  expect talks.reply("B", first, :silence) == :unanswered("B")
+  expect talks.silent.has("B") and talks.next_round().is_empty()
+
+  expect talks.reply("B", other, consent(other)) is none
+  expect talks.silent.is_empty() and talks.may_have_loops
+  [again] = talks.next_round() else panic("B is back")
+  expect talks.reply("B", again, :silence) == :unanswered("B")
+  expect talks.silent.is_empty()
+}
+
+test "a contract is set aside when its tries are used up" {
+  var talks = Negotiation.new(book_of("AB1 BA1 BA1 BA1"), 2)
+  for _ in 0..2 {
+    expect not talks.is_set_aside(0)
+    expect talks.reply("A", talks.next_round()[0], :refusal) == :refused("A")
+  }
+
+  expect talks.is_set_aside(0) and talks.next_round().is_empty()
+}
+
+test "other firms' refusals never use up a contract's tries" {
+  var talks = Negotiation.new(book_of("AB1 BC1 CA1 BD1 DA1"), 1)
+  expect talks.reply("C", talks.next_round()[0], :refusal) == :refused("C")
+  expect talks.next_round()[0].legs == [0, 3, 4]
+}
