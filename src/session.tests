@@ -1,0 +1,63 @@
+import sim
+import ./firms { Firms }
+import ./helpers { book_of }
+import ./simulated_firms
+
+// Returns what happened, with the whole seconds since the start.
+fn timeline(book: Str, script: Str) -> List<Text> {
+  sim.set_max_delay(0ms)
+  contracts = book_of(book)
+  start = Clock.monotonic()
+  var talks = Negotiation.new(contracts, 5), lines = List<Text>()
+  with Firms = simulated_firms.parse("firm,contract,answer,after,valid_for\n{script}", contracts) {
+    run(edit talks, 10s, event => {
+      what = match event {
+        :proposed(proposal) => "#{proposal.number} {proposal.legs}"
+        :closed(closed) => "#{closed.proposal.number} {closed.outcome}"
+      }
+
+      lines.push("{(Clock.monotonic() - start).seconds()}s {what}")
+    })
+  }
+
+  lines + ["{(Clock.monotonic() - start).seconds()}s end, silent: {talks.silent.keys().join(" ")}"]
+}
+
+test "all the parties of all the loops are asked at once" {
+  expect timeline("AB5 BC5 CA5 AD1g DA1g", "*,,consent,3s,1m\nD,,consent,2s,1m").last()
+    == "3s end, silent: "
+}
+
+test "a refusal is worked around at once, and a slow firm still gets its time" {
+  expect timeline(
+    "AB5 BC5 CE5 EA5 BD5 DF5 FA5",
+    "*,,consent,1s,1m\nC,,refuse,2s,\nE,,consent,9s,1m",
+  )
+    == [
+      "0s #1 [0, 1, 2, 3]",
+      `2s #1 refused("C")`,
+      "2s #2 [0, 4, 5, 6]",
+      "3s #2 submitted",
+      "9s end, silent: ",
+    ]
+}
+
+test "an expiry is worked around at once, without waiting for any reply" {
+  expect timeline("AB5 BC5 CA5 BD5 DA5", "*,,consent,1s,3s\nC,,silent,,") == [
+    "0s #1 [0, 1, 2]",
+    `4s #1 expired("A")`,
+    "4s #2 [0, 3, 4]",
+    "5s #2 submitted",
+    "10s end, silent: C",
+  ]
+}
+
+test "silence is worked around when the wait is over" {
+  expect timeline("AB5 BC5 CA5 CA5 BD5 DA5", "*,,consent,1s,1m\nC,,silent,,") == [
+    "0s #1 [0, 1, 2]",
+    `10s #1 unanswered("C")`,
+    "10s #2 [0, 4, 5]",
+    "11s #2 submitted",
+    "11s end, silent: C",
+  ]
+}
