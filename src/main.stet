@@ -1,16 +1,29 @@
-// tearup BOOK
+// tearup BOOK FIRMS
+//
+// Progress goes to standard error, and the closing report to standard output.
 import cli
 import io
 import system
 import ./book
+import ./firms { Firms }
+import ./negotiation { Negotiation, Tries }
+import ./report
+import ./session
 import ./sheet
+import ./simulated_firms
 
 // Tears up contracts that offset one another around loops of firms.
 data Options {
-  book: cli.File,  // the contracts, as CSV
+  book: cli.File,    // the contracts, as CSV
+  firms: cli.File,   // how each simulated firm answers, as CSV
+  wait: Wait = 5s,   // how long a firm has to answer
+  tries: Tries = 5,  // set a contract aside once its own firms have held up N proposals
+  quiet: Bool,       // don't print progress
 }
 
-Options is cli.Cli { book as "BOOK" }
+type Wait = Duration where it > 0s, "must be longer than 0s"
+
+Options is cli.Cli { book as "BOOK", firms as "FIRMS", quiet as "-q --quiet" }
 
 type Failure = bad_input(Text) | lost_output(Text)
 
@@ -23,7 +36,15 @@ fn load<T: Owned>(file: cli.File, parse: fn(Str) -> T fails sheet.Mistake) -> T 
 
 fn run(options: Options) {
   contracts = load(options.book, text => book.parse(text))
-  io.write_stdout("{contracts.size.with_noun("contract", "contracts")}\n") catch e {
+  script = load(options.firms, text => simulated_firms.parse(text, contracts))
+  var talks = Negotiation.new(contracts, options.tries)
+  with Firms = take script {
+    session.run(edit talks, options.wait, event => {
+      if not options.quiet { io.print_error(report.progress_line(contracts, event)) }
+    })
+  }
+
+  io.write_stdout(report.summary(talks)) catch e {
     fail Failure.lost_output("the report is incomplete: {e.text()}")
   }
 }

@@ -1,24 +1,120 @@
 // These tests run the real main on a simulated machine.
-import server/scenarios { CommandResult, run_command, write_file }
+import server/scenarios { CommandResult, run_command, start_command, write_file }
 
-fn with_tool(scene: fn()) { scenarios.run(main, autostart: false, scene) }
+const demo_book: [u8] = embed "../demo/book.csv"
+const demo_firms: [u8] = embed "../demo/firms.csv"
 
-test "the book is read" with scenarios {
-  with_tool(() => {
-    write_file("book.csv", "id,seller,buyer,units,terms\nc1,A,B,5,oil\n")
-    expect run_command("book.csv") == CommandResult { stdout: "1 contract\n" }
+fn with_tool(scene: fn()) {
+  scenarios.run(main, autostart: false, () => {
+    write_file("book.csv", demo_book)
+    write_file("firms.csv", demo_firms)
+    scene()
   })
 }
 
-test "a bad book is refused, with its name and line" with scenarios {
+const demo_progress = """
+  #1 proposed: reduce T1, T2, T3 by 60 (Alder > Birch > Cedar > Alder)
+  #2 proposed: reduce T1, T4, T5 by 40 (Alder > Birch > Dogwood > Alder)
+  #3 proposed: reduce T6, T7 by 40 (Alder > Elm > Alder)
+  #4 proposed: reduce T10, T11 by 25 (Fir > Gum > Fir)
+  #2 agreed, and submitted to the registry
+  #1 withdrawn: Cedar refused
+  #5 proposed: reduce T1, T4, T5 by 30 (Alder > Birch > Dogwood > Alder)
+  #5 agreed, and submitted to the registry
+  #4 withdrawn: the consent of Fir expired
+  #6 proposed: reduce T12, T13, T10 by 25 (Gum > Birch > Fir > Gum)
+  #6 agreed, and submitted to the registry
+  #3 withdrawn: Elm didn't answer in time
+
+  """
+
+const demo_report = """
+  Contracts retired: 3
+    id   seller   buyer  terms            before  after
+    T5   Dogwood  Alder  Brent / 2027-06      70      0
+    T10  Fir      Gum    Wheat / 2027-03      25      0
+    T12  Gum      Birch  Wheat / 2027-03      25      0
+
+  Contracts reduced: 3
+    id   seller  buyer    terms            before  after
+    T1   Alder   Birch    Brent / 2027-06     100     30
+    T4   Birch   Dogwood  Brent / 2027-06     100     30
+    T13  Birch   Fir      Wheat / 2027-03      30      5
+
+  Firms that never answered: 1
+    Elm
+
+  """
+
+const nothing_done =
+  "Contracts retired: 0\n\nContracts reduced: 0\n\nFirms that never answered: 0\n"
+
+test "the demo works around a refusal, an expiry and silence" with scenarios {
   with_tool(() => {
-    expect run_command("book.csv")
-      == CommandResult { exit_code: 2, stderr: "tearup: book.csv: no such file or folder\n" }
+    expect run_command("book.csv firms.csv")
+      == CommandResult { stdout: demo_report, stderr: demo_progress }
+    expect run_command("book.csv firms.csv -q") == CommandResult { stdout: demo_report }
+  })
+}
+
+test "a book with no loop asks nobody" with scenarios {
+  with_tool(() => {
+    write_file(
+      "book.csv",
+      "id,seller,buyer,units,terms\n{each("", "c1,A,B,5,oil\nc2,B,A,5,gas\n")}",
+    )
+    write_file("firms.csv", "firm,contract,answer,after,valid_for\n")
+    expect run_command("book.csv firms.csv") == CommandResult { stdout: nothing_done }
+  })
+}
+
+test "--wait decides who is silent" with scenarios {
+  with_tool(() => {
+    write_file("book.csv", "id,seller,buyer,units,terms\nc1,B,A,5,oil\nc2,A,B,5,oil\n")
+    write_file("firms.csv", "firm,contract,answer,after,valid_for\n*,,consent,6s,1m\n")
+    expect run_command("book.csv firms.csv").stdout.ends_with("never answered: 2\n  A\n  B\n")
+    expect run_command("book.csv firms.csv --wait 7s").stdout.starts_with("Contracts retired: 2\n")
+  })
+}
+
+test "contracts that ran out of tries are named" with scenarios {
+  with_tool(() => {
+    write_file(
+      "book.csv",
+      "id,seller,buyer,units,terms\nc1,A,B,5,oil\nc2,B,A,5,oil\nc3,B,A,5,oil\n",
+    )
+    write_file("firms.csv", "firm,contract,answer,after,valid_for\nB,c2,refuse,,\n*,,consent,,1m\n")
+    expect run_command("book.csv firms.csv --tries 1").stdout
+      == "{nothing_done}\nContracts that ran out of tries: 2\n  c1\n  c2\n"
+    expect run_command("book.csv firms.csv --tries 2").stdout.starts_with("Contracts retired: 2\n")
+  })
+}
+
+fn refusal(message: Str) -> CommandResult {
+  CommandResult { exit_code: 2, stderr: "tearup: {message}\n" }
+}
+
+test "bad input is refused before any firm is asked" with scenarios {
+  with_tool(() => {
+    expect run_command("missing.csv firms.csv") == refusal("missing.csv: no such file or folder")
+    expect run_command("book.csv firms.csv --wait 0s")
+      == refusal("--wait: must be longer than 0s (see --help)")
+    expect run_command("book.csv firms.csv --tries 0")
+      == refusal("--tries must be at least 1 (see --help)")
+    expect run_command("book.csv book.csv")
+      == refusal("book.csv: line 1: the column firm is missing")
 
     write_file("book.csv", "id,seller,buyer,units,terms\nc1,A,B,5,\n")
-    expect run_command("book.csv") == CommandResult {
-      exit_code: 2,
-      stderr: "tearup: book.csv: line 2: the contract has no terms\n",
-    }
+    expect run_command("book.csv firms.csv")
+      == refusal("book.csv: line 2: the contract has no terms")
+  })
+}
+
+test "a report that can't be written is an error" with scenarios {
+  with_tool(() => {
+    process = start_command("book.csv firms.csv -q")
+    process.close_output()
+    expect process.wait_for_exit(1m) == 3
+    expect process.stderr().starts_with("tearup: the report is incomplete")
   })
 }

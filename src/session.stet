@@ -22,7 +22,9 @@ pub fn run(edit talks: Negotiation, wait: Duration, tell: fn(Event)) {
       max_tasks: tasks.unlimited,
       send => coordinate(edit talks, send, tell),
       request => ask(request, wait),
-    )
+    ) catch queue.Unfinished(_) {
+      if not tasks.is_canceled() { panic("every request ends in a reply or in silence") }
+    }
   }
 }
 

@@ -2,8 +2,26 @@
 set -e
 # Tests the output and exit codes of the built program, $PROGRAM. It runs in an empty folder.
 
+printf 'id,seller,buyer,units,terms\nc1,A,B,5,oil\nc2,B,C,5,oil\nc3,C,A,5,oil\nc4,B,A,3,oil\n' > book.csv
+printf 'firm,contract,answer,after,valid_for\nC,,silent,,\n*,,consent,10ms,1h\n' > firms.csv
+cat > expected <<'END'
+Contracts retired: 1
+  id  seller  buyer  terms  before  after
+  c4  B       A      oil         3      0
+
+Contracts reduced: 1
+  id  seller  buyer  terms  before  after
+  c1  A       B      oil         5      2
+
+Firms that never answered: 1
+  C
+END
+"$PROGRAM" book.csv firms.csv --wait 2s > out 2> err
+diff expected out
+grep -q "withdrawn: C didn't answer in time" err
+
 code=0
-"$PROGRAM" missing.csv 2> err || code=$?
+"$PROGRAM" missing.csv firms.csv 2> err || code=$?
 test "$code" = 2
 grep -q 'no such file or folder' err
 
