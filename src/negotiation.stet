@@ -3,7 +3,7 @@
 import ./book { Contract }
 import ./desk { Desk, Pending }
 import ./firms { Answer }
-import ./proposal { Proposal }
+import ./proposal { Legs, Proposal }
 import ./search { Loop, Network }
 
 pub type Tries = Int where it >= 1
@@ -24,6 +24,8 @@ pub type Negotiation {
   network: Network,
   tries: Tries,
   setbacks: List<Int>,  // For each contract, how many proposals one of its own firms has held up.
+  // For each firm, the expiries that it may have caused since it last completed a loop.
+  suspicions: Map<Text, Int> = Map(),
   answered: Set<Text> = Set(),
   pub readonly silent: Set<Text> = Set(),  // Firms that missed a deadline and have never answered.
   expiries: Heap<Expiry> = Heap(),  // This may still have some for proposals that have closed.
@@ -56,6 +58,8 @@ pub fn Negotiation.find_loops(self) -> List<Loop> {
 // Opens a proposal for each loop that `find_loops` has just returned.
 pub fn Negotiation.propose(edit self, loops: [Loop]) -> List<Proposal> {
   @may_have_loops = false
+
+  // allow(slow-guard): the desk checks each loop once, and loops are short.
   loops.map(found => @desk.propose(found.legs, found.units))
 }
 
@@ -71,6 +75,7 @@ pub fn Negotiation.hear(edit self, reply: Reply, now: MonotonicTime) -> Closed? 
   match reply.answer {
     :consent(consent) if consent.proposal == pending.proposal => {
       if @desk.add_consent(reply.firm, consent, now) {
+        for firm in @parties(consent.proposal) { @suspicions.swap_remove(firm) }
         return Closed { proposal: consent.proposal, outcome: :submitted }
       }
 
@@ -81,8 +86,8 @@ pub fn Negotiation.hear(edit self, reply: Reply, now: MonotonicTime) -> Closed? 
       none
     }
     // To consent to something else is to refuse what was asked.
-    :consent(_) | :refusal => @abandon(reply.number, [reply.firm], :refused(reply.firm))
-    :silence => @abandon(reply.number, [reply.firm], :unanswered(reply.firm))
+    :consent(_) | :refusal => @abandon(reply.number, reply.firm, :refused(reply.firm))
+    :silence => @abandon(reply.number, reply.firm, :unanswered(reply.firm))
   }
 }
 
@@ -104,11 +109,8 @@ pub fn Negotiation.expire(edit self, now: MonotonicTime) -> List<Closed> {
   while @next_expiry() is some(at) and at <= now {
     expiry = @expiries.pop(is_sooner) else panic("the heap has an expiry")
     pending = @desk.open.get(expiry.number) else continue
-
-    // The firms that were still awaited held it up. If none was, the consent was too short to use.
-    var culprits = @awaited(pending)
-    if culprits.is_empty() { culprits.push(expiry.firm) }
-    closed.push(@abandon(expiry.number, culprits, :expired(expiry.firm)))
+    culprit = @blame(pending.proposal, @awaited(pending) + [expiry.firm])
+    closed.push(@abandon(expiry.number, culprit, :expired(expiry.firm)))
   }
 
   closed
@@ -120,16 +122,31 @@ fn Negotiation.awaited(self, pending: Pending) -> List<Text> {
   @parties(pending.proposal).filter(firm => not pending.consents.has(firm))
 }
 
-// Frees an open proposal's contracts for other loops. Each time, the culprits' contracts come
+// One expiry can't show whether the consent was too short or another firm too slow. But a firm
+// that's at fault keeps turning up among the suspects, while the others complete loops. A tie
+// spares the firm whose contract most loops have needed, since setting that aside would lose most.
+fn Negotiation.blame(edit self, proposal: Proposal, suspects: [Text]) -> Text {
+  for firm in suspects { @suspicions.increment(firm) }
+  culprit = suspects.max_by(firm => {
+    need = @legs_of(firm, proposal).map(leg => @network.times_ruled_out(leg)).max()
+      else panic("a party has contracts in the loop")
+    (@suspicions[firm], -need)
+  })
+
+  culprit else panic("an expired consent has a firm")
+}
+
+fn Negotiation.legs_of(self, firm: Text, proposal: Proposal) -> Legs {
+  contracts = @desk.registry.contracts
+  proposal.legs.filter(leg => contracts[leg].seller == firm or contracts[leg].buyer == firm)
+}
+
+// Frees an open proposal's contracts for other loops. Each time, the culprit's contracts come
 // nearer to being set aside, which is what bounds the number of proposals in a run.
-fn Negotiation.abandon(edit self, number: Int, culprits: [Text], outcome: Outcome) -> Closed {
+fn Negotiation.abandon(edit self, number: Int, culprit: Text, outcome: Outcome) -> Closed {
   pending = @desk.withdraw(number) else panic("the proposal is open")
   @network.rule_out(pending.proposal.legs)
-  for leg in pending.proposal.legs {
-    contract = @desk.registry.contracts[leg]
-    if culprits.has(contract.seller) or culprits.has(contract.buyer) { @setbacks[leg] += 1 }
-  }
-
+  for leg in @legs_of(culprit, pending.proposal) { @setbacks[leg] += 1 }
   @may_have_loops = true
   Closed { proposal: pending.proposal, outcome }
 }

@@ -37,6 +37,8 @@ pub fn Network.rule_out(edit self, legs: Legs) {
   @ruled_out.push(legs)
 }
 
+pub fn Network.times_ruled_out(self, leg: Size) -> Size { @links[leg].ruled_out.size }
+
 // Takes loops out of the free units of the `candidates` until none is left. Earlier candidates get
 // the first choice, and each looks for a short loop, since that needs fewer consents.
 pub fn Network.find_loops(self, candidates: [Size], free_units: [Int]) -> List<Loop> {

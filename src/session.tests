@@ -61,3 +61,20 @@ test "silence is worked around when the wait is over" {
     "11s end, silent: C",
   ]
 }
+
+// B can get back to A in 36 ways through X, or by a longer way that avoids X.
+const detours =
+  "AB1 BC1 CX1 XA1 BD1 DX1 XA1 BE1 EX1 XA1 BF1 FX1 XA1 BG1 GX1 XA1 BH1 HX1 XA1 BP1 PQ1 QR1 RA1"
+
+test "a firm that makes consents expire doesn't use up other firms' tries" {
+  script = each(
+    "X,,consent,1s,0s\n*,,consent,2s,1m",
+    "X,,consent,1s,1s\n*,,consent,3s,1m",
+    "X,,consent,5s,1m\n*,,consent,1s,2s",
+  )
+
+  lines = timeline(detours, script)
+  expect lines.last_where(line => line.contains("[")) is some(line)
+    and line.contains("19, 20, 21, 22")
+  expect lines.count(line => line.ends_with("submitted")) == 1
+}
