@@ -20,6 +20,11 @@ pub type Desk {
   claim every number, pending in @open {
     number <= @proposed and is_loop(@registry.contracts, pending.proposal.legs)
   }
+  claim every _, pending in @open { has_no_stray_consent(pending) }
+
+pub spec fn has_no_stray_consent(pending: Pending) -> Bool {
+  every _, consent in pending.consents { consent.proposal == pending.proposal }
+}
 
 pub spec fn share(proposal: Proposal, at: Int) -> Int {
   if proposal.legs.has(at) { proposal.units } else { 0 }
@@ -97,14 +102,12 @@ pub fn Desk.add_consent(edit self, firm: Text, consent: Consent, now: MonotonicT
 }
 
 fn has_every_consent(contracts: [Contract], pending: Pending, now: MonotonicTime) -> Bool {
-  proved require is_loop(contracts, pending.proposal.legs)
+  proved require is_loop(contracts, pending.proposal.legs), has_no_stray_consent(pending)
   claim result == is_agreed(contracts, pending.proposal, pending.consents, now)
 
   // Every buyer is the next contract's seller, so the sellers are all of the parties.
   pending.proposal.legs.all(leg => {
-    pending.consents.get(contracts[leg].seller) is some(consent)
-      and now < consent.expires
-      and consent.proposal == pending.proposal
+    pending.consents.get(contracts[leg].seller) is some(consent) and now < consent.expires
   })
 }
 

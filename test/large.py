@@ -1,0 +1,96 @@
+#!/usr/bin/env python3
+"""Runs large books through the built program, and checks its report against the book."""
+import collections
+import os
+import random
+import subprocess
+import time
+
+
+def run(name, book, script, *options):
+    """Returns the units left of each contract, and the firms that never answered."""
+    with open("book.csv", "w") as file:
+        file.write("id,seller,buyer,units,terms\n")
+        for at, (seller, buyer, units, terms) in enumerate(book):
+            file.write(f"c{at},{seller},{buyer},{units},{terms}\n")
+    with open("firms.csv", "w") as file:
+        file.write("firm,contract,answer,after,valid_for\n" + "\n".join(script) + "\n")
+
+    start = time.monotonic()
+    command = [os.environ["PROGRAM"], "book.csv", "firms.csv", "--quiet", *options]
+    report = subprocess.run(command, check=True, capture_output=True, text=True, timeout=300).stdout
+    retired, reduced, silent = [part.splitlines() for part in report.split("\n\n")[:3]]
+    print(f"{name}: {time.monotonic() - start:.1f} s, {retired[0]}, {reduced[0]}, {silent[0]}")
+
+    left = [units for _, _, units, _ in book]
+    for line in retired[2:] + reduced[2:]:
+        contract, _, _, _, before, after = line.split()
+        at = int(contract[1:])
+        assert left[at] == int(before) > int(after) >= 0, line
+        left[at] = int(after)
+
+    change = collections.Counter()
+    for (seller, buyer, units, terms), remaining in zip(book, left):
+        change[buyer, terms] += units - remaining
+        change[seller, terms] -= units - remaining
+    assert not any(change.values()), "a net position changed"
+    return left, [line.strip() for line in silent[1:]]
+
+
+def random_book(size, firms, terms):
+    rng = random.Random(1)
+    pairs = (rng.sample(range(firms), 2) for _ in range(size))
+    return [(f"F{a}", f"F{b}", rng.randint(1, 1000), f"t{rng.randrange(terms)}") for a, b in pairs]
+
+
+def has_loop(contracts):
+    """Strips the firms that buy from nobody until none is left, or only loops are."""
+    sales, purchases = collections.defaultdict(list), collections.Counter()
+    for seller, buyer, _, terms in contracts:
+        sales[seller, terms].append((buyer, terms))
+        purchases[buyer, terms] += 1
+    ready = [node for node in sales if not purchases[node]]
+    while ready:
+        for buyer in sales[ready.pop()]:
+            purchases[buyer] -= 1
+            if not purchases[buyer]:
+                ready.append(buyer)
+    return any(purchases.values())
+
+
+WILLING = "*,,consent,20ms,1h"
+
+
+def market(size, firms, terms):
+    book = random_book(size, firms, terms)
+    script = ["F0,,refuse,10ms,", "F1,,silent,,", "F2,,consent,10ms,0s", WILLING]
+    left, silent = run(f"{size} contracts, {firms} firms, {terms} terms", book, script, "--wait", "3s")
+    assert silent == ["F1"], silent
+
+    among_willing = []
+    for contract, remaining in zip(book, left):
+        if {"F0", "F1", "F2"} & set(contract[:2]):
+            assert remaining == contract[2], "a contract was reduced without consent"
+        elif remaining:
+            among_willing.append(contract)
+    assert not has_loop(among_willing), "a loop was missed"
+
+
+def ring(size):
+    book = [(f"F{at}", f"F{(at + 1) % size}", 2**63 - 1, "t") for at in range(size)]
+    assert not any(run(f"a ring of {size}", book, [WILLING])[0])
+    assert all(run(f"a refused ring of {size}", book, ["F7,,refuse,,", WILLING])[0])
+
+
+def hub(size):
+    book = [("A", "B", size, "t")]
+    for at in range(size):
+        book += [("B", f"F{at}", 1, "t"), (f"F{at}", "A", 1, "t")]
+    script = [f"F{at},,refuse,," for at in range(0, size, 2)] + [WILLING]
+    assert run(f"one contract on {size} loops", book, script)[0][0] == size // 2
+
+
+if __name__ == "__main__":
+    market(100_000, 200, 20)
+    ring(2_000)
+    hub(2_000)
