@@ -3,6 +3,7 @@
 // Progress goes to standard error, and the closing report to standard output.
 import cli
 import io
+import sockets
 import system
 import ./book
 import ./firms { Firms }
@@ -39,13 +40,19 @@ fn run(options: Options) {
   script = load(options.firms, text => simulated_firms.parse(text, contracts))
   var talks = Negotiation.new(contracts, options.tries)
   with Firms = take script {
-    session.run(edit talks, options.wait, event => {
-      if not options.quiet { io.print_error(report.progress_line(contracts, event)) }
+    // A signal stops the negotiation, but the user still needs to know what has been submitted.
+    (_, signal) = sockets.until_signal([:int, :term, :hup], 1m, () => {
+      session.run(edit talks, options.wait, event => {
+        if not options.quiet { io.print_error(report.progress_line(contracts, event)) }
+      })
     })
-  }
 
-  io.write_stdout(report.summary(talks)) catch e {
-    fail Failure.lost_output("the report is incomplete: {e.text()}")
+    warning = if signal is none { "" } else { report.interruption(talks) }
+    io.write_stdout(warning + report.summary(talks)) catch e {
+      fail Failure.lost_output("the report is incomplete: {e.text()}")
+    }
+
+    if signal is some(received) { Signals.exit_with_signal(received) }
   }
 }
 

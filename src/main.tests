@@ -1,5 +1,5 @@
 // These tests run the real main on a simulated machine.
-import server/scenarios { CommandResult, run_command, start_command, write_file }
+import server/scenarios { CommandResult, run_command, start_command, wait, write_file }
 
 const demo_book: [u8] = embed "../demo/book.csv"
 const demo_firms: [u8] = embed "../demo/firms.csv"
@@ -116,5 +116,16 @@ test "a report that can't be written is an error" with scenarios {
     process.close_output()
     expect process.wait_for_exit(1m) == 3
     expect process.stderr().starts_with("tearup: the report is incomplete")
+  })
+}
+
+test "Ctrl-C reports what was submitted, and blames no firm that still had time" with scenarios {
+  with_tool(() => {
+    process = start_command("book.csv firms.csv -q")
+    wait(3s)
+    process.signal(:int)
+    expect process.wait_for_exit(1s) == 130
+    expect process.stdout()
+      == "Stopped early, dropping 1 open proposal.\n\n" + demo_report.replace("1\n  Elm", "0")
   })
 }

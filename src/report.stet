@@ -24,6 +24,11 @@ fn describe(outcome: Outcome) -> Text {
   }
 }
 
+pub fn interruption(talks: Negotiation) -> Text {
+  dropped = talks.desk.open.size.with_noun("open proposal", "open proposals")
+  "Stopped early, dropping {dropped}.\n\n"
+}
+
 pub fn summary(talks: Negotiation) -> Text {
   registry = talks.desk.registry
   var retired = List<List<Text>>(), reduced = List<List<Text>>(), set_aside = List<Text>()

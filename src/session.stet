@@ -15,7 +15,7 @@ shared port Inbox = queue.Queue<Reply> { handle }
 
 fn inbox(take request: queue.Request<Reply>) -> queue.Response<Reply> { Inbox.handle(request) }
 
-// Each firm has `wait` to answer a request.
+// Each firm has `wait` to answer a request. If this is canceled, it leaves proposals open.
 pub fn run(edit talks: Negotiation, wait: Duration, tell: fn(Event)) {
   with Inbox = queue.Queue<Reply>.new(Size.largest()) {
     queue.Queue<Request>.new(64).feed_workers(
