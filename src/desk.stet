@@ -26,6 +26,20 @@ pub spec fn has_no_stray_consent(pending: Pending) -> Bool {
   every _, consent in pending.consents { consent.proposal == pending.proposal }
 }
 
+// Whether the open proposal `number` counts `consent` as this firm's.
+pub spec fn counts(open: Map<Int, Pending>, number: Int, firm: Text, consent: Consent) -> Bool {
+  open.get(number) is some(pending)
+    and pending.consents.get(firm) is some(stored)
+    and stored == consent
+}
+
+// Every consent was there before, so none was made up, extended or moved from another proposal.
+pub spec fn adds_no_consent(before: Map<Int, Pending>, after: Map<Int, Pending>) -> Bool {
+  every number, pending in after {
+    every firm, consent in pending.consents { counts(before, number, firm, consent) }
+  }
+}
+
 pub spec fn share(proposal: Proposal, at: Int) -> Int {
   if proposal.legs.has(at) { proposal.units } else { 0 }
 }
@@ -46,7 +60,7 @@ pub fn Desk.propose(edit self, legs: Legs, units: Units) -> Proposal {
   // The search isn't proved, so what it finds is checked here.
   require forms_loop(@registry.contracts, legs), legs.all(leg => units <= @free[leg])
   claim result == Proposal { number: old @proposed + 1, legs, units } and @proposed == result.number
-  claim @registry == old @registry
+  claim @registry == old @registry and adds_no_consent(old @open, @open)
 
   @proposed += 1
   proposal = Proposal { number: @proposed, legs, units }
@@ -64,7 +78,7 @@ pub fn Desk.withdraw(edit self, number: Int) -> Pending? {
         + if (old @open).get(number) is some(pending) { share(pending.proposal, at) } else { 0 }
   }
 
-  claim @registry == old @registry
+  claim @registry == old @registry and adds_no_consent(old @open, @open)
 
   pending = try @open.swap_remove(number)
   add_to_legs(edit @free, pending.proposal.legs, pending.proposal.units)
@@ -79,6 +93,12 @@ pub fn Desk.add_consent(edit self, firm: Text, consent: Consent, now: MonotonicT
   }
 
   claim if result { not @open.has(consent.proposal.number) }
+  claim every number, pending in @open {
+    every party, given in pending.consents {
+      (party == firm and given == consent) or counts(old @open, number, party, given)
+    }
+  }
+
   claim result
     == ((old @open).get(consent.proposal.number) is some(pending)
       and pending.proposal == consent.proposal

@@ -6,6 +6,7 @@ import tasks
 import ./firms
 import ./negotiation { Closed, Negotiation, Reply }
 import ./proposal { Proposal }
+import ./registry { Registry }
 
 pub type Event = proposed(Proposal) | closed(Closed)
 
@@ -17,6 +18,8 @@ fn inbox(take request: queue.Request<Reply>) -> queue.Response<Reply> { Inbox.ha
 
 // Each firm has `wait` to answer a request. If this is canceled, it leaves proposals open.
 pub fn run(edit talks: Negotiation, wait: Duration, tell: fn(Event)) {
+  claim never uses Registry.submit except [hear_now]
+
   with Inbox = queue.Queue<Reply>.new(Size.largest()) {
     queue.Queue<Request>.new(64).feed_workers(
       max_tasks: tasks.unlimited,
@@ -43,13 +46,18 @@ fn coordinate(edit talks: Negotiation, send: fn(take Request) -> Bool, tell: fn(
 
     for reply in next_replies(talks.next_expiry()) {
       awaited -= 1
-
-      // The clock is read for each reply, since a consent may expire while `tell` is blocked.
-      if talks.hear(reply, Clock.monotonic()) is some(closed) { tell(:closed(closed)) }
+      if hear_now(edit talks, reply) is some(closed) { tell(:closed(closed)) }
     }
 
     for closed in talks.expire(Clock.monotonic()) { tell(:closed(closed)) }
   }
+}
+
+// The clock is read for each reply, since a consent may expire while an earlier one is dealt with.
+fn hear_now(edit talks: Negotiation, reply: Reply) -> Closed? {
+  claim before Registry.submit(_, _, _, now) { last Clock.monotonic returned now }
+
+  talks.hear(reply, Clock.monotonic())
 }
 
 // Asks every party of every new proposal, and returns how many requests that took.
