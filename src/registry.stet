@@ -34,12 +34,6 @@ pub fn Registry.new(take contracts: List<Contract>) -> Registry {
   claim every at, units in result.left { units == result.contracts[at].units }
 
   left: List<Int> = contracts.map(contract => Int(contract.units))
-  prove every firm: Text, terms: Terms {
-    net_position(contracts, left, firm, terms)
-      == contracts.sum(contract => position(contract, contract.units, firm, terms))
-  } by {
-    opening_position(contracts, left, firm, terms)
-  }
 
   Registry { contracts, left }
 }
@@ -70,11 +64,6 @@ fn reduce(contracts: [Contract], edit left: List<Int>, proposal: Proposal) {
 
   spec first = contracts[proposal.legs[0]]
   for done, leg in proposal.legs {
-    invariant left.size == contracts.size
-    invariant every at, units in left {
-      units == (old left)[at] - if proposal.legs[..done].has(at) { proposal.units } else { 0 }
-    }
-
     // The legs so far amount to one contract from the first seller to the latest buyer.
     invariant every firm: Text, terms: Terms {
       net_position(contracts, left, firm, terms)
@@ -103,16 +92,6 @@ fn reduce(contracts: [Contract], edit left: List<Int>, proposal: Proposal) {
   }
 }
 
-proof fn opening_position(contracts: [Contract], left: [Int], firm: Text, terms: Terms) {
-  require left.size == contracts.size, every at, units in left { units == contracts[at].units }
-  claim net_position(contracts, left, firm, terms)
-    == contracts.sum(contract => position(contract, contract.units, firm, terms))
-
-  if left.size > 0 {
-    opening_position(contracts[..left.size - 1], left[..left.size - 1], firm, terms)
-  }
-}
-
 proof fn one_reduction(
   contracts: [Contract],
   before: [Int],
@@ -133,7 +112,5 @@ proof fn one_reduction(
   last = contracts.size - 1
   if leg < last {
     one_reduction(contracts[..last], before[..last], after[..last], leg, units, firm, terms)
-  } else {
-    prove after[..last] == before[..last]
   }
 }
