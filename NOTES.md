@@ -8,6 +8,7 @@
 - **When should the unit stop asking?** A loop that failed is never proposed again, but a book can
   hold astronomically many other loops through a firm that always refuses. So a contract is set
   aside once its own firms have held up five proposals for it (`--tries`), and the report says so.
+  Loops that need such a contract go untried, even if everyone would have agreed to them.
 - **What are "matching terms"?** Every column of the book other than `id`, `seller`, `buyer` and
   `units` is a term, and all must be spelled the same. A column that we don't understand can then
   only prevent a loop, and never join two contracts that differ.
@@ -21,3 +22,26 @@
 5. The run ends, and no loop is left untried unless it needs a firm that never answered or a
    contract that was set aside.
 6. The report matches the registry, and no firm that answered in time is listed as silent.
+
+## Other rules
+
+- A loop is proposed for the smallest free amount among its contracts. A large contract can be in
+  several open proposals at once.
+- Contracts that have been held up least, and then those earliest in the book, get the first choice
+  of a loop, and short loops are preferred. The total reduction isn't always the largest possible.
+- A loop that failed isn't proposed again, even for another amount.
+- A consent is no good from the very moment that it expires, and the proposal is withdrawn then.
+- Consent to anything other than what was asked counts as a refusal.
+- A refusal or silence uses one try of each of that firm's two contracts in the loop.
+- An expiry does so for one firm, either the one whose consent expired or one that was still
+  awaited: whichever has been a suspect in most expiries since it last completed a loop.
+- A firm has "never answered" if it let a whole wait pass and has answered nothing in the run. It's
+  left out of new loops, unless it then answers another request. A firm that was never asked isn't
+  listed.
+- A request stays open for its whole wait even if its proposal has closed, so that a slow firm isn't
+  called silent. The run ends when no request is open.
+- Spaces around a cell are ignored, and so is the case of a column's name. Names, ids and terms are
+  otherwise compared exactly, so `71.5` doesn't match `71.50`.
+- The book is refused for a repeated id, a firm that trades with itself, a contract with no terms,
+  units that aren't a positive 64-bit whole number, or a control character in a cell. The script is
+  refused if it names a firm or a contract that isn't in the book.
