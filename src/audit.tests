@@ -1,15 +1,19 @@
 // Runs whole sessions against unpredictable firms, while an auditor checks the spec's rules. The
 // auditor knows only the book, what the firms said and the events, and calls none of the desk's
-// code.
+// code. It keeps its own count of each contract's tries.
 import tasks
 import ./book { Contract }
 import ./firms { Firms }
 import ./helpers { Trade, book_from, book_of, every_loop, in_book_order }
-import ./negotiation { Negotiation }
+import ./negotiation { Closed, Negotiation, Outcome }
 import ./proposal { Consent, Proposal }
 import ./session { Event }
 
-// The firms have 10 s to answer.
+const wait = 10s
+
+// The simulator resumes tasks a little late. Every time in the table below is in whole seconds.
+const slack = 400ms
+
 table Mood  | delay: Duration | valid_for: Duration {
   prompt    | 0s              | 1h
   slow      | 6s              | 1h
@@ -23,22 +27,17 @@ table Mood  | delay: Duration | valid_for: Duration {
 // Each request, to whichever firm, meets the next mood. The diary has all that the firms said.
 shared port Diary = Notebook { next_mood, note, entries }
 
-type Notebook {
-  moods: List<Mood>,
-  asked: List<Text> = [],
-  answered: Set<Text> = Set(),
-  consents: List<(Text, Consent)> = [],
-}
+// A firm's answer to the proposal `number`. With no consent, it's a refusal.
+data Said { firm: Text, number: Int, at: MonotonicTime, consent: Consent? }
+
+type Notebook { moods: List<Mood>, asked: List<Text> = [], said: List<Said> = [] }
 
 fn Notebook.next_mood(edit self, firm: Text) -> Mood {
   @asked.push(firm)
   @moods[@asked.size % @moods.size]
 }
 
-fn Notebook.note(edit self, firm: Text, consent: Consent?) {
-  @answered.add(firm)
-  if consent is some(given) { @consents.push((firm, given)) }
-}
+fn Notebook.note(edit self, take said: Said) { @said.push(said) }
 
 fn Notebook.entries(self) -> Notebook { self }
 
@@ -49,7 +48,7 @@ Moody is Firms {
     mood = Diary.next_mood(firm)
     if tasks.sleep(mood.delay) is not :woke { return :timed_out }
     if mood is :unwilling {
-      Diary.note(firm, none)
+      Diary.note(Said { firm, number: proposal.number, at: Clock.monotonic(), consent: none })
       return :refuses
     }
 
@@ -59,32 +58,53 @@ Moody is Firms {
       expires: Clock.monotonic() + mood.valid_for,
     }
 
-    Diary.note(firm, consent)
+    Diary.note(Said { firm, number: proposal.number, at: Clock.monotonic(), consent })
     :consents(consent)
   }
 }
 
+fn said_by(firm: Text, proposal: Proposal) -> Said? {
+  Diary.entries().said.first_where(said => said.firm == firm and said.number == proposal.number)
+}
+
+fn Said.expiry_for(self, proposal: Proposal) -> MonotonicTime? {
+  if @consent is some(given) and given.proposal == proposal { given.expires } else { none }
+}
+
 type Auditor {
   contracts: List<Contract>,
+  tries: Int,
+  is_reliable: Bool,  // Whether all that the firms say reaches the program at once.
   left: List<Int>,
+  tries_used: List<Int>,
   open: List<Proposal> = [],
+  proposed_at: Map<Int, MonotonicTime> = Map(),
   failed: List<List<Size>> = [],
 }
+
+fn Auditor.parties(self, proposal: Proposal) -> List<Text> {
+  proposal.legs.flat_map(leg => [@contracts[leg].seller, @contracts[leg].buyer])
+}
+
+fn Auditor.is_out_of_tries(self, at: Size) -> Bool { @tries_used[at] >= @tries }
 
 fn Auditor.watch(edit self, event: Event) {
   match event {
     :proposed(proposal) => {
       expect not @failed.has(in_book_order(proposal.legs))
+      expect not proposal.legs.any(leg => @is_out_of_tries(leg))
+      expect not @proposed_at.has(proposal.number)
+      @proposed_at[proposal.number] = Clock.monotonic()
       @open.push(proposal)
     }
-    :closed(closed) => {
-      expect @open.has(closed.proposal)
-      @open.retain(proposal => proposal != closed.proposal)
-      if closed.outcome is :submitted {
-        @check_consents(closed.proposal)
-        for leg in closed.proposal.legs { @left[leg] -= closed.proposal.units }
-      } else {
-        @failed.push(in_book_order(closed.proposal.legs))
+    :closed(Closed { proposal, outcome }) => {
+      expect @open.has(proposal)
+      @open.retain(other => other != proposal)
+      @check_cause(proposal, outcome)
+      if @is_reliable { @check_timing(proposal, outcome) }
+      match outcome {
+        :submitted => for leg in proposal.legs { @left[leg] -= proposal.units }
+        :refused(firm) | :unanswered(firm) | :expired(_, firm) => @note_failure(proposal, firm)
       }
     }
   }
@@ -94,16 +114,56 @@ fn Auditor.watch(edit self, event: Event) {
   }
 }
 
-fn Auditor.check_consents(self, proposal: Proposal) {
-  now = Clock.monotonic()
-  diary = Diary.entries()
+fn Auditor.note_failure(edit self, proposal: Proposal, culprit: Text) {
+  expect @parties(proposal).has(culprit)
+  @failed.push(in_book_order(proposal.legs))
   for leg in proposal.legs {
-    for party in [@contracts[leg].seller, @contracts[leg].buyer] {
-      expect diary.consents.any(((firm, consent)) => {
-        firm == party and consent.proposal == proposal and now < consent.expires
-      })
+    if [@contracts[leg].seller, @contracts[leg].buyer].has(culprit) { @tries_used[leg] += 1 }
+  }
+}
+
+// What the firms really said has to bear out the outcome.
+fn Auditor.check_cause(self, proposal: Proposal, outcome: Outcome) {
+  now = Clock.monotonic()
+  match outcome {
+    :submitted => for party in @parties(proposal) {
+      expect said_by(party, proposal)?.expiry_for(proposal) is some(expiry) and now < expiry
+    }
+    :refused(firm) =>
+      expect said_by(firm, proposal) is some(said) and said.expiry_for(proposal) is none
+    :expired(firm, _) =>
+      expect said_by(firm, proposal)?.expiry_for(proposal) is some(expiry) and expiry <= now
+    :unanswered(firm) => if @is_reliable {
+      expect said_by(firm, proposal) is none and now >= @proposed_at[proposal.number] + wait
     }
   }
+}
+
+// A proposal closes as soon as it can, and a firm that had consented isn't blamed for another's
+// expiry.
+fn Auditor.check_timing(self, proposal: Proposal, outcome: Outcome) {
+  long_ago = Clock.monotonic() - slack
+  var is_awaited = false
+  for party in @parties(proposal) {
+    said = said_by(party, proposal)
+    if said is some(answer) and answer.at < long_ago {
+      expect answer.expiry_for(proposal) is some(expiry) and expiry >= long_ago
+      if outcome is :expired(firm, blamed) and blamed == party { expect firm == party }
+    } else {
+      is_awaited = true
+    }
+
+    if said is none { expect @proposed_at[proposal.number] + wait >= long_ago }
+  }
+
+  expect is_awaited
+}
+
+// The firms that were asked and whose answers, if they gave any, never reached the program.
+fn never_heard() -> Set<Text> {
+  heard = Firms.ask.calls.filter(call => call.result is some(:consents(_) | :refuses))
+  Set.of(Firms.ask.calls.map(call => call.args.firm))
+    .difference(Set.of(heard.map(call => call.args.firm)))
 }
 
 fn net_positions(contracts: [Contract], sizes: [Int]) -> Map<(Text, List<Text>), Int> {
@@ -117,17 +177,25 @@ fn net_positions(contracts: [Contract], sizes: [Int]) -> Map<(Text, List<Text>),
 }
 
 // Returns the finished negotiation.
-fn audited_run(contracts: List<Contract>, tries: Int) -> Negotiation {
+fn audited_run(contracts: List<Contract>, tries: Int, is_reliable: Bool) -> Negotiation {
   opening = contracts.map(contract => Int(contract.units))
-  var talks = Negotiation.new(contracts, tries), auditor = Auditor { contracts, left: opening }
-  with Firms = Moody {} { session.run(edit talks, 10s, event => auditor.watch(event)) }
+  tries_used = List.filled(contracts.size, 0)
+  var auditor = Auditor { contracts, tries, is_reliable, left: opening, tries_used }
+  var talks = Negotiation.new(contracts, tries)
+  silent = with Firms = Moody {} {
+    session.run(edit talks, wait, event => auditor.watch(event))
+    never_heard()
+  }
 
   expect auditor.open.is_empty() and talks.desk.registry.left == auditor.left
   expect net_positions(contracts, auditor.left) == net_positions(contracts, opening)
+  expect talks.silent == silent
+  for at in 0..contracts.size { expect talks.is_set_aside(at) == auditor.is_out_of_tries(at) }
+
   remaining = every_loop(contracts, at => {
     auditor.left[at] > 0
-      and not talks.is_set_aside(at)
-      and not talks.silent.has(contracts[at].seller)
+      and not auditor.is_out_of_tries(at)
+      and not silent.has(contracts[at].seller)
   })
 
   expect remaining.all(legs => auditor.failed.has(legs))
@@ -142,15 +210,17 @@ test "the rules hold for any book and any answers" (
   // Most requests meet a willing firm, or few loops would ever be agreed.
   mostly_willing: List<Mood> = moods.flat_map(mood => [mood, :prompt, :slow])
   with Diary = Notebook { moods: each(mostly_willing, copy moods[..]) } {
-    talks = audited_run(book_from(trades), Int(tries % 8) + 1)
+    talks = audited_run(book_from(trades), Int(tries % 8) + 1, is_reliable: true)
     diary = Diary.entries()
-    expect talks.silent == Set.of(diary.asked).difference(diary.answered)
+    expect talks.silent == Set.of(diary.asked).difference(Set.of(diary.said.map(said => said.firm)))
   }
 }
 
 test "the rules hold when requests and replies are lost, late or reordered" {
   moods: List<Mood> = [:prompt, :prompt, :fleeting, :prompt, :slow, :prompt, :unwilling]
   with Diary = Notebook { moods } {
-    _ = simulate(() => audited_run(book_of("AB9 BC4 CA6 BD7 DA5 CD3 BA2 AC1g CA1g"), 3))
+    _ = simulate(
+      () => audited_run(book_of("AB9 BC4 CA6 BD7 DA5 CD3 BA2 AC1g CA1g"), 3, is_reliable: false)
+    )
   }
 }

@@ -10,8 +10,9 @@ pub type Tries = Int where it >= 1
 
 pub data Reply { firm: Text, number: Int, answer: Answer }
 
-// How a proposal ended, and which firm's reply ended it.
-pub type Outcome = submitted | refused(Text) | unanswered(Text) | expired(Text)
+// How a proposal ended, and which firm's reply ended it. An expiry may be blamed on another firm,
+// which was still awaited.
+pub type Outcome = submitted | refused(Text) | unanswered(Text) | expired(firm: Text, blamed: Text)
 
 pub data Closed { proposal: Proposal, outcome: Outcome }
 
@@ -110,7 +111,7 @@ pub fn Negotiation.expire(edit self, now: MonotonicTime) -> List<Closed> {
     expiry = @expiries.pop(is_sooner) else panic("the heap has an expiry")
     pending = @desk.open.get(expiry.number) else continue
     culprit = @blame(pending.proposal, @awaited(pending) + [expiry.firm])
-    closed.push(@abandon(expiry.number, culprit, :expired(expiry.firm)))
+    closed.push(@abandon(expiry.number, culprit, :expired(expiry.firm, culprit)))
   }
 
   closed

@@ -51,7 +51,7 @@ test "an expired consent frees the loop, and counts against the firm that was aw
   expect talks.reply("A", first, consent(first, until: 9)) is none
   expect talks.reply("B", first, consent(first, until: 4)) is none
   expect talks.next_expiry() == at(4) and talks.expire(at(3)).is_empty()
-  expect talks.expire(at(4)) == [Closed { proposal: first, outcome: :expired("B") }]
+  expect talks.expire(at(4)) == [Closed { proposal: first, outcome: :expired("B", "C") }]
   expect talks.desk.free == [5, 5, 5] and talks.setbacks == [0, 1, 1]
   expect talks.expire(at(9)).is_empty() and talks.next_round().is_empty()
 }
@@ -61,7 +61,7 @@ test "a consent that arrives expired submits nothing, and counts against its own
   first = talks.next_round()[0]
   for firm in ["A", "C"] { expect talks.reply(firm, first, consent(first)) is none }
   expect talks.reply("B", first, consent(first, until: 2), now: 2) is none
-  expect talks.expire(at(2)) == [Closed { proposal: first, outcome: :expired("B") }]
+  expect talks.expire(at(2)) == [Closed { proposal: first, outcome: :expired("B", "B") }]
   expect talks.desk.registry.left == [5, 5, 5] and talks.setbacks == [1, 1, 0]
 }
 

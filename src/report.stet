@@ -20,7 +20,7 @@ fn describe(outcome: Outcome) -> Text {
     :submitted => "agreed, and submitted to the registry"
     :refused(firm) => "withdrawn: {firm} refused"
     :unanswered(firm) => "withdrawn: {firm} didn't answer in time"
-    :expired(firm) => "withdrawn: the consent of {firm} expired"
+    :expired(firm, _) => "withdrawn: the consent of {firm} expired"
   }
 }
 

@@ -45,7 +45,7 @@ test "a refusal is worked around at once, and a slow firm still gets its time" {
 test "an expiry is worked around at once, without waiting for any reply" {
   expect timeline("AB5 BC5 CA5 BD5 DA5", "*,,consent,1s,3s\nC,,silent,,") == [
     "0s #1 [0, 1, 2]",
-    `4s #1 expired("A")`,
+    `4s #1 expired("A", "C")`,
     "4s #2 [0, 3, 4]",
     "5s #2 submitted",
     "10s end, silent: C",
