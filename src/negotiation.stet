@@ -20,7 +20,7 @@ data Expiry { at: MonotonicTime, number: Int, firm: Text }
 
 pub type Negotiation {
   pub readonly desk: Desk,
-  // Whether anything has been freed since the last proposals were made.
+  // Whether anything that a search depends on has changed since the last one began.
   pub readonly may_have_loops: Bool = true,
   network: Network,
   tries: Tries,
@@ -43,11 +43,17 @@ pub fn Negotiation.new(take contracts: List<Contract>, tries: Tries) -> Negotiat
 
 pub fn Negotiation.is_set_aside(self, at: Size) -> Bool { @setbacks[at] >= @tries }
 
+fn Negotiation.may_propose(self, at: Size) -> Bool {
+  contract = @desk.registry.contracts[at]
+  not @is_set_aside(at) and not @silent.has(contract.seller) and not @silent.has(contract.buyer)
+}
+
+pub fn Negotiation.begin_search(edit self) { @may_have_loops = false }
+
 pub fn Negotiation.find_loops(self) -> List<Loop> {
   var candidates = List<Size>()
-  for at, contract in @desk.registry.contracts {
-    if @desk.free[at] == 0 or @is_set_aside(at) { continue }
-    if not @silent.has(contract.seller) and not @silent.has(contract.buyer) { candidates.push(at) }
+  for at, free in @desk.free {
+    if free > 0 and @may_propose(at) { candidates.push(at) }
   }
 
   // A refusal doesn't say which of the firm's two contracts was the trouble. Letting untroubled
@@ -56,12 +62,15 @@ pub fn Negotiation.find_loops(self) -> List<Loop> {
   @network.find_loops(candidates, @desk.free)
 }
 
-// Opens a proposal for each loop that `find_loops` has just returned.
-pub fn Negotiation.propose(edit self, loops: [Loop]) -> List<Proposal> {
-  @may_have_loops = false
+// Opens a proposal for a loop from the latest search, unless a reply has ruled it out since.
+// Replies never take free units away, so the loop still fits.
+pub fn Negotiation.propose(edit self, found: Loop) -> Proposal? {
+  if not found.legs.all(leg => @may_propose(leg)) or @network.is_ruled_out(found.legs) {
+    return none
+  }
 
   // allow(slow-guard): the desk checks each loop once, and loops are short.
-  loops.map(found => @desk.propose(found.legs, found.units))
+  @desk.propose(found.legs, found.units)
 }
 
 pub fn Negotiation.parties(self, proposal: Proposal) -> List<Text> {
@@ -94,7 +103,7 @@ pub fn Negotiation.hear(edit self, reply: Reply, now: MonotonicTime) -> Closed? 
 
 fn Negotiation.note_presence(edit self, reply: Reply) {
   if reply.answer is :silence {
-    if not @answered.has(reply.firm) { @silent.add(reply.firm) }
+    if not @answered.has(reply.firm) and @silent.add(reply.firm) { @may_have_loops = true }
   } else {
     @answered.add(reply.firm)
     if @silent.swap_remove(reply.firm) { @may_have_loops = true }

@@ -3,7 +3,15 @@ import ./proposal { Consent }
 
 fn at(seconds: Int) -> MonotonicTime { MonotonicTime.distant_past() + 1s * seconds }
 
-fn Negotiation.next_round(edit self) -> List<Proposal> { @propose(@find_loops()) }
+fn Negotiation.search(edit self) -> List<Loop> {
+  @begin_search()
+  @find_loops()
+}
+
+fn Negotiation.next_round(edit self) -> List<Proposal> {
+  loops = @search()
+  loops.map(found => @propose(found) else panic("nothing has changed since the search"))
+}
 
 fn Negotiation.reply(
   edit self,
@@ -92,4 +100,30 @@ test "other firms' refusals never use up a contract's tries" {
   var talks = Negotiation.new(book_of("AB1 BC1 CA1 BD1 DA1"), 1)
   expect talks.reply("C", talks.next_round()[0], :refusal) == :refused("C")
   expect talks.next_round()[0].legs == [0, 3, 4]
+}
+
+test "a loop isn't proposed if a firm fell silent or a contract ran out of tries after the search" {
+  (tries, answer) = each<(Tries, Answer)>((5, :silence), (1, :refusal))
+  var talks = Negotiation.new(book_of("AB2 BA1 BA1"), tries)
+  [first, second] = talks.search() else panic("two loops fit")
+  expect talks.reply("B", talks.propose(first) else panic("it's fresh"), answer) is not none
+  expect talks.propose(second) is none and talks.may_have_loops
+}
+
+test "a loop isn't proposed if it failed, for another amount, after the search" {
+  var talks = Negotiation.new(book_of("AB2 BC1 CA1 BA2"), 5)
+  detour = talks.propose(Loop { legs: [0, 1, 2], units: 1 }) else panic("it fits")
+  [part] = talks.next_round() else panic("one loop fits")
+  expect talks.reply("C", detour, :refusal) == :refused("C")
+
+  [rest] = talks.search() else panic("one loop fits")
+  expect rest.legs == part.legs and talks.reply("A", part, :refusal) == :refused("A")
+  expect talks.propose(Loop { ..rest, legs: each<Legs>([0, 3], [3, 0]) }) is none
+}
+
+test "a firm that falls silent calls for a new search, even if its proposal has closed" {
+  var talks = Negotiation.new(book_of("AB1 BA1"), 5)
+  first = talks.next_round()[0]
+  expect talks.reply("A", first, :refusal) == :refused("A") and talks.next_round().is_empty()
+  expect talks.reply("B", first, :silence) is none and talks.may_have_loops
 }

@@ -39,6 +39,17 @@ pub fn Network.rule_out(edit self, legs: Legs) {
 
 pub fn Network.times_ruled_out(self, leg: Size) -> Size { @links[leg].ruled_out.size }
 
+pub fn Network.is_ruled_out(self, legs: [Size]) -> Bool {
+  rarest = legs.min_by(leg => @times_ruled_out(leg)) else return false
+  @links[rarest].ruled_out.any(at => turned(@ruled_out[at], rarest) == turned(legs, rarest))
+}
+
+// Returns the same loop, beginning at `first`.
+fn turned(legs: [Size], first: Size) -> Legs {
+  start = legs.find(first) else panic("a link lists only its own loops")
+  legs[start..] + legs[..start]
+}
+
 // Takes loops out of the free units of the `candidates` until none is left. Earlier candidates get
 // the first choice, and each looks for a short loop, since that needs fewer consents.
 pub fn Network.find_loops(self, candidates: [Size], free_units: [Int]) -> List<Loop> {
@@ -132,15 +143,13 @@ fn Search.loop_through(edit self, first: Size) -> Legs? {
 
 // Returns the ruled-out loops through `first` that would otherwise be found, turned to begin there.
 fn Search.ruled_out_from(self, first: Size) -> List<Legs> {
-  var turned = List<Legs>()
+  var loops = List<Legs>()
   for at in @network.links[first].ruled_out {
     legs = @network.ruled_out[at]
-    if legs.any(leg => @free[leg] == 0) { continue }
-    start = legs.find(first) else panic("a link lists only its own loops")
-    turned.push(legs[start..] + legs[..start])
+    if legs.all(leg => @free[leg] != 0) { loops.push(turned(legs, first)) }
   }
 
-  turned
+  loops
 }
 
 // Extends `path` to a loop by the fewest contracts, visiting no firm twice.

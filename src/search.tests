@@ -58,6 +58,10 @@ test "ruling out what's found visits every loop exactly once" (trades: [Trade; 1
   loop {
     loops = network.find_loops(candidates, contracts.map(contract => Int(contract.units)))
     if loops.is_empty() { break }
+    for legs in every_loop(contracts, _ => true) {
+      expect network.is_ruled_out(legs) == visited.has(legs)
+    }
+
     for found in loops {
       expect not visited.has(in_book_order(found.legs))
       visited.push(in_book_order(found.legs))

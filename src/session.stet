@@ -7,6 +7,7 @@ import ./firms
 import ./negotiation { Closed, Negotiation, Reply }
 import ./proposal { Proposal }
 import ./registry { Registry }
+import ./search { Loop }
 
 pub type Event = proposed(Proposal) | closed(Closed)
 
@@ -38,19 +39,55 @@ fn ask(request: Request, wait: Duration) {
   _ = queue.put(inbox, Reply { firm: request.firm, number: request.proposal.number, answer })
 }
 
+// Consents go on expiring while this task is busy. So it catches up with the replies after each
+// proposal, however many others are waiting to be made.
 fn coordinate(edit talks: Negotiation, send: fn(take Request) -> Bool, tell: fn(Event)) {
   var awaited = 0
   while not tasks.is_canceled() {
-    if talks.may_have_loops { awaited += send_proposals(edit talks, send, tell) }
-    if awaited == 0 { return }
-
-    for reply in next_replies(talks.next_expiry()) {
-      awaited -= 1
-      if hear_now(edit talks, reply) is some(closed) { tell(:closed(closed)) }
+    if talks.may_have_loops {
+      for found in next_loops(edit talks) {
+        if tasks.is_canceled() { return }
+        proposal = talks.propose(found) else continue
+        tell(:proposed(proposal))
+        awaited += ask_parties(talks, proposal, send)
+        awaited -= catch_up(edit talks, tell)
+      }
+    } else {
+      if awaited == 0 { return }
+      wait_for_reply(talks.next_expiry())
+      awaited -= catch_up(edit talks, tell)
     }
-
-    for closed in talks.expire(Clock.monotonic()) { tell(:closed(closed)) }
   }
+}
+
+// The search runs on another thread, so that it doesn't use up the time that firms have to answer.
+fn next_loops(edit talks: Negotiation) -> List<Loop> {
+  talks.begin_search()
+  cores.compute(() => talks.find_loops()) else []
+}
+
+// Returns how many requests were sent.
+fn ask_parties(talks: Negotiation, proposal: Proposal, send: fn(take Request) -> Bool) -> Int {
+  frozen = Frozen.of(proposal)
+  var sent = 0
+  for firm in talks.parties(proposal) {
+    if not send(Request { firm, proposal: frozen }) { break }
+    sent += 1
+  }
+
+  sent
+}
+
+// Deals with the replies that have come, and then with expired consents. Returns how many replies
+// there were.
+fn catch_up(edit talks: Negotiation, tell: fn(Event)) -> Int {
+  replies = queue.drain(inbox)
+  for reply in replies {
+    if hear_now(edit talks, reply) is some(closed) { tell(:closed(closed)) }
+  }
+
+  for closed in talks.expire(Clock.monotonic()) { tell(:closed(closed)) }
+  replies.size
 }
 
 // The clock is read for each reply, since a consent may expire while an earlier one is dealt with.
@@ -60,27 +97,7 @@ fn hear_now(edit talks: Negotiation, reply: Reply) -> Closed? {
   talks.hear(reply, Clock.monotonic())
 }
 
-// Asks every party of every new proposal, and returns how many requests that took.
-fn send_proposals(edit talks: Negotiation, send: fn(take Request) -> Bool, tell: fn(Event)) -> Int {
-  // The search runs on another thread, so that it doesn't use up the time that firms have to
-  // answer.
-  loops = cores.compute(() => talks.find_loops()) else return 0
-  var sent = 0
-  for proposal in talks.propose(loops) {
-    tell(:proposed(proposal))
-    frozen = Frozen.of(proposal)
-    for firm in talks.parties(proposal) {
-      if not send(Request { firm, proposal: frozen }) { return sent }
-      sent += 1
-    }
-  }
-
-  sent
-}
-
-// Waits for a reply, and returns all that have come. Returns no replies if the deadline is first.
-fn next_replies(deadline: MonotonicTime?) -> List<Reply> {
+fn wait_for_reply(deadline: MonotonicTime?) {
   patience = if deadline is some(at) { at - Clock.monotonic() } else { forever }
   _ = tasks.limit_waits(patience, () => queue.wait_for_item(inbox))
-  queue.drain(inbox)
 }

@@ -3,8 +3,8 @@ import ./firms { Firms }
 import ./helpers { book_of }
 import ./simulated_firms
 
-// Returns what happened, with the whole seconds since the start.
-fn timeline(book: Str, script: Str) -> List<Text> {
+// Returns what happened, with the whole seconds since the start. Making a proposal takes `busy`.
+fn timeline(book: Str, script: Str, busy: Duration = 0s) -> List<Text> {
   sim.set_max_delay(0ms)
   contracts = book_of(book)
   start = Clock.monotonic()
@@ -17,6 +17,7 @@ fn timeline(book: Str, script: Str) -> List<Text> {
       }
 
       lines.push("{(Clock.monotonic() - start).seconds()}s {what}")
+      if event is :proposed(_) and busy > 0s { _ = tasks.sleep(busy) }
     })
   }
 
@@ -77,4 +78,10 @@ test "a firm that makes consents expire doesn't use up other firms' tries" {
   expect lines.last_where(line => line.contains("[")) is some(line)
     and line.contains("19, 20, 21, 22")
   expect lines.count(line => line.ends_with("submitted")) == 1
+}
+
+test "consents don't expire unheard while other proposals are being made" {
+  lines = timeline("AB1 BA1 ".repeat(10), "*,,consent,1s,3s", busy: 1s)
+  expect lines.count(line => line.ends_with("submitted")) == 10
+  expect not lines.any(line => line.contains("expired"))
 }
