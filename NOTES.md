@@ -30,7 +30,7 @@
 - Contracts that have been held up least, and then those earliest in the book, get the first choice
   of a loop, and short loops are preferred. The total reduction isn't always the largest possible.
 - A loop that failed isn't proposed again, even for another amount.
-- Replies are heard between one proposal and the next. A loop that was found is dropped if, by its
+- Replies are heard during a search, and between one proposal and the next. A loop that was found is dropped if, by its
   turn, it has failed or needs a silent firm or a contract that was set aside.
 - A consent is no good from the very moment that it expires, and the proposal is withdrawn then.
 - Consent to anything other than what was asked counts as a refusal.

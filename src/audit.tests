@@ -4,7 +4,7 @@
 import tasks
 import ./book { Contract }
 import ./firms { Firms }
-import ./helpers { Trade, book_from, book_of, every_loop, in_book_order }
+import ./helpers { Trade, book_from, book_of, every_loop, in_book_order, slow_search }
 import ./negotiation { Closed, Negotiation, Outcome }
 import ./proposal { Consent, Proposal }
 import ./session { Event }
@@ -176,14 +176,29 @@ fn net_positions(contracts: [Contract], sizes: [Int]) -> Map<(Text, List<Text>),
   positions
 }
 
-// Returns the finished negotiation.
-fn audited_run(contracts: List<Contract>, tries: Int, is_reliable: Bool) -> Negotiation {
+// Returns the finished negotiation. With no `search_time`, it searches as the program does.
+fn audited_run(
+  contracts: List<Contract>,
+  tries: Int,
+  is_reliable: Bool,
+  search_time: Duration?,
+) -> Negotiation {
   opening = contracts.map(contract => Int(contract.units))
   tries_used = List.filled(contracts.size, 0)
   var auditor = Auditor { contracts, tries, is_reliable, left: opening, tries_used }
   var talks = Negotiation.new(contracts, tries)
   silent = with Firms = Moody {} {
-    session.run(edit talks, wait, event => auditor.watch(event))
+    if search_time is some(duration) {
+      session.run(
+        edit talks,
+        wait,
+        event => auditor.watch(event),
+        snapshot => slow_search(snapshot, duration),
+      )
+    } else {
+      session.run(edit talks, wait, event => auditor.watch(event))
+    }
+
     never_heard()
   }
 
@@ -210,7 +225,12 @@ test "the rules hold for any book and any answers" (
   // Most requests meet a willing firm, or few loops would ever be agreed.
   mostly_willing: List<Mood> = moods.flat_map(mood => [mood, :prompt, :slow])
   with Diary = Notebook { moods: each(mostly_willing, copy moods[..]) } {
-    talks = audited_run(book_from(trades), Int(tries % 8) + 1, is_reliable: true)
+    talks = audited_run(
+      book_from(trades),
+      Int(tries % 8) + 1,
+      is_reliable: true,
+      search_time: each(none, 4s),
+    )
     diary = Diary.entries()
     expect talks.silent == Set.of(diary.asked).difference(Set.of(diary.said.map(said => said.firm)))
   }
@@ -218,9 +238,15 @@ test "the rules hold for any book and any answers" (
 
 test "the rules hold when requests and replies are lost, late or reordered" {
   moods: List<Mood> = [:prompt, :prompt, :fleeting, :prompt, :slow, :prompt, :unwilling]
+  search_time = each<Duration?>(none, 4s)
   with Diary = Notebook { moods } {
     _ = simulate(
-      () => audited_run(book_of("AB9 BC4 CA6 BD7 DA5 CD3 BA2 AC1g CA1g"), 3, is_reliable: false)
+      () => audited_run(
+        book_of("AB9 BC4 CA6 BD7 DA5 CD3 BA2 AC1g CA1g"),
+        3,
+        is_reliable: false,
+        search_time: search_time,
+      )
     )
   }
 }

@@ -1,5 +1,8 @@
 // Shorthand that several modules' tests share.
+import tasks
 import ./book { Contract, Units }
+import ./negotiation { Snapshot }
+import ./search { Loop }
 
 // Makes a book from words such as "AB5", in which A sells B five units of oil. "AB5g" is for gas.
 pub fn book_of(words: Str) -> List<Contract> {
@@ -70,4 +73,10 @@ pub fn every_loop(contracts: [Contract], is_usable: fn(Size) -> Bool) -> List<Li
 pub fn in_book_order(legs: [Size]) -> List<Size> {
   first = legs.find_min_by(leg => leg) else panic("a loop has contracts")
   legs[first..] + legs[..first]
+}
+
+// In a test the real search takes no time, so nothing could happen during it.
+pub fn slow_search(snapshot: Snapshot, duration: Duration) -> List<Loop> {
+  _ = tasks.sleep(duration)
+  snapshot.find_loops()
 }

@@ -18,9 +18,12 @@ pub data Closed { proposal: Proposal, outcome: Outcome }
 
 data Expiry { at: MonotonicTime, number: Int, firm: Text }
 
+// A copy of all that a search needs, so that replies can be heard while it runs.
+pub type Snapshot { network: Network, candidates: List<Size>, free: List<Int> }
+
 pub type Negotiation {
   pub readonly desk: Desk,
-  // Whether anything that a search depends on has changed since the last one began.
+  // Whether anything that a search depends on has changed since the last snapshot.
   pub readonly may_have_loops: Bool = true,
   network: Network,
   tries: Tries,
@@ -48,9 +51,8 @@ fn Negotiation.may_propose(self, at: Size) -> Bool {
   not @is_set_aside(at) and not @silent.has(contract.seller) and not @silent.has(contract.buyer)
 }
 
-pub fn Negotiation.begin_search(edit self) { @may_have_loops = false }
-
-pub fn Negotiation.find_loops(self) -> List<Loop> {
+pub fn Negotiation.snapshot(edit self) -> Snapshot {
+  @may_have_loops = false
   var candidates = List<Size>()
   for at, free in @desk.free {
     if free > 0 and @may_propose(at) { candidates.push(at) }
@@ -59,8 +61,10 @@ pub fn Negotiation.find_loops(self) -> List<Loop> {
   // A refusal doesn't say which of the firm's two contracts was the trouble. Letting untroubled
   // contracts go first keeps the bad one from using up the other's tries.
   candidates.sort_by_int(at => @setbacks[at])
-  @network.find_loops(candidates, @desk.free)
+  Snapshot { network: @network, candidates, free: @desk.free }
 }
+
+pub fn Snapshot.find_loops(self) -> List<Loop> { @network.find_loops(@candidates, @free) }
 
 // Opens a proposal for a loop from the latest search, unless a reply has ruled it out since.
 // Replies never take free units away, so the loop still fits.

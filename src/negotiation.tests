@@ -3,10 +3,7 @@ import ./proposal { Consent }
 
 fn at(seconds: Int) -> MonotonicTime { MonotonicTime.distant_past() + 1s * seconds }
 
-fn Negotiation.search(edit self) -> List<Loop> {
-  @begin_search()
-  @find_loops()
-}
+fn Negotiation.search(edit self) -> List<Loop> { @snapshot().find_loops() }
 
 fn Negotiation.next_round(edit self) -> List<Proposal> {
   loops = @search()

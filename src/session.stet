@@ -4,7 +4,7 @@ import cores
 import queue
 import tasks
 import ./firms
-import ./negotiation { Closed, Negotiation, Reply }
+import ./negotiation { Closed, Negotiation, Reply, Snapshot }
 import ./proposal { Proposal }
 import ./registry { Registry }
 import ./search { Loop }
@@ -17,19 +17,30 @@ shared port Inbox = queue.Queue<Reply> { handle }
 
 fn inbox(take request: queue.Request<Reply>) -> queue.Response<Reply> { Inbox.handle(request) }
 
-// Each firm has `wait` to answer a request. If this is canceled, it leaves proposals open.
-pub fn run(edit talks: Negotiation, wait: Duration, tell: fn(Event)) {
+// Each firm has `wait` to answer a request. If this is canceled, it leaves proposals open. A test
+// can pass a `find_loops` that takes simulated time.
+pub fn run(
+  edit talks: Negotiation,
+  wait: Duration,
+  tell: fn(Event),
+  find_loops: concurrent fn(Snapshot) -> List<Loop> = search_on_helper,
+) {
   claim never uses Registry.submit except [hear_now]
 
   with Inbox = queue.Queue<Reply>.new(Size.largest()) {
     queue.Queue<Request>.new(64).feed_workers(
       max_tasks: tasks.unlimited,
-      send => coordinate(edit talks, send, tell),
+      send => coordinate(edit talks, send, tell, find_loops),
       request => ask(request, wait),
     ) catch queue.Unfinished(_) {
       if not tasks.is_canceled() { panic("every request ends in a reply or in silence") }
     }
   }
+}
+
+// The search runs on another thread, so that it doesn't use up the time that firms have to answer.
+pub fn search_on_helper(snapshot: Snapshot) -> List<Loop> {
+  cores.compute(() => snapshot.find_loops()) else []
 }
 
 // A request runs on after its proposal has closed. Cutting it short would leave a slow firm looking
@@ -39,13 +50,23 @@ fn ask(request: Request, wait: Duration) {
   _ = queue.put(inbox, Reply { firm: request.firm, number: request.proposal.number, answer })
 }
 
-// Consents go on expiring while this task is busy. So it catches up with the replies after each
-// proposal, however many others are waiting to be made.
-fn coordinate(edit talks: Negotiation, send: fn(take Request) -> Bool, tell: fn(Event)) {
+// Consents go on expiring while this task is busy. So it hears replies all through a search, and
+// after each proposal, however many others are waiting to be made.
+fn coordinate(
+  edit talks: Negotiation,
+  send: fn(take Request) -> Bool,
+  tell: fn(Event),
+  find_loops: concurrent fn(Snapshot) -> List<Loop>,
+) {
   var awaited = 0
   while not tasks.is_canceled() {
     if talks.may_have_loops {
-      for found in next_loops(edit talks) {
+      snapshot = talks.snapshot()
+      (heard, loops) =
+        tasks.race(() => listen_until_canceled(edit talks, tell), () => find_loops(snapshot))
+
+      awaited -= heard
+      for found in loops {
         if tasks.is_canceled() { return }
         proposal = talks.propose(found) else continue
         tell(:proposed(proposal))
@@ -54,16 +75,9 @@ fn coordinate(edit talks: Negotiation, send: fn(take Request) -> Bool, tell: fn(
       }
     } else {
       if awaited == 0 { return }
-      wait_for_reply(talks.next_expiry())
-      awaited -= catch_up(edit talks, tell)
+      awaited -= listen(edit talks, tell)
     }
   }
-}
-
-// The search runs on another thread, so that it doesn't use up the time that firms have to answer.
-fn next_loops(edit talks: Negotiation) -> List<Loop> {
-  talks.begin_search()
-  cores.compute(() => talks.find_loops()) else []
 }
 
 // Returns how many requests were sent.
@@ -76,6 +90,20 @@ fn ask_parties(talks: Negotiation, proposal: Proposal, send: fn(take Request) ->
   }
 
   sent
+}
+
+// Returns how many replies were heard.
+fn listen_until_canceled(edit talks: Negotiation, tell: fn(Event)) -> Int {
+  var heard = 0
+  while not tasks.is_canceled() { heard += listen(edit talks, tell) }
+  heard
+}
+
+// Waits for a reply or the next expiry, and then catches up.
+fn listen(edit talks: Negotiation, tell: fn(Event)) -> Int {
+  patience = if talks.next_expiry() is some(at) { at - Clock.monotonic() } else { forever }
+  _ = tasks.limit_waits(patience, () => queue.wait_for_item(inbox))
+  catch_up(edit talks, tell)
 }
 
 // Deals with the replies that have come, and then with expired consents. Returns how many replies
@@ -95,9 +123,4 @@ fn hear_now(edit talks: Negotiation, reply: Reply) -> Closed? {
   claim before Registry.submit(_, _, _, now) { last Clock.monotonic returned now }
 
   talks.hear(reply, Clock.monotonic())
-}
-
-fn wait_for_reply(deadline: MonotonicTime?) {
-  patience = if deadline is some(at) { at - Clock.monotonic() } else { forever }
-  _ = tasks.limit_waits(patience, () => queue.wait_for_item(inbox))
 }

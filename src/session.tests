@@ -1,6 +1,6 @@
 import sim
 import ./firms { Firms }
-import ./helpers { book_of }
+import ./helpers { book_of, slow_search }
 import ./simulated_firms
 
 // Returns what happened, with the whole seconds since the start. Making a proposal takes `busy`.
@@ -84,4 +84,16 @@ test "consents don't expire unheard while other proposals are being made" {
   lines = timeline("AB1 BA1 ".repeat(10), "*,,consent,1s,3s", busy: 1s)
   expect lines.count(line => line.ends_with("submitted")) == 10
   expect not lines.any(line => line.contains("expired"))
+}
+
+test "consents don't expire unheard during a long search" {
+  sim.set_max_delay(0ms)
+  contracts = book_of("AB1 BA1 CD1 DC1")
+  script = "firm,contract,answer,after,valid_for\nA,,refuse,1s,\n*,,consent,2s,1s"
+  var talks = Negotiation.new(contracts, 5)
+  with Firms = simulated_firms.parse(script, contracts) {
+    run(edit talks, 10s, _ => {}, snapshot => slow_search(snapshot, 5s))
+  }
+
+  expect talks.desk.registry.left == [1, 1, 0, 0]
 }

@@ -8,7 +8,7 @@ import time
 
 
 def run(name, book, script, *options):
-    """Returns the units left of each contract, and the firms that never answered."""
+    """Returns the units left of each contract, the firms that never answered and the progress."""
     with open("book.csv", "w") as file:
         file.write("id,seller,buyer,units,terms\n")
         for at, (seller, buyer, units, terms) in enumerate(book):
@@ -17,8 +17,11 @@ def run(name, book, script, *options):
         file.write("firm,contract,answer,after,valid_for\n" + "\n".join(script) + "\n")
 
     start = time.monotonic()
-    command = [os.environ["PROGRAM"], "book.csv", "firms.csv", "--quiet", *options]
-    report = subprocess.run(command, check=True, capture_output=True, text=True, timeout=300).stdout
+    command = [os.environ["PROGRAM"], "book.csv", "firms.csv", *options]
+    with open("progress", "w") as file:
+        report = subprocess.run(
+            command, check=True, stdout=subprocess.PIPE, stderr=file, text=True, timeout=300
+        ).stdout
     retired, reduced, silent = [part.splitlines() for part in report.split("\n\n")[:3]]
     print(f"{name}: {time.monotonic() - start:.1f} s, {retired[0]}, {reduced[0]}, {silent[0]}")
 
@@ -34,7 +37,11 @@ def run(name, book, script, *options):
         change[buyer, terms] += units - remaining
         change[seller, terms] -= units - remaining
     assert not any(change.values()), "a net position changed"
-    return left, [line.strip() for line in silent[1:]]
+    with open("progress") as file:
+        progress = file.read()
+    closed = progress.count(" agreed, ") + progress.count(" withdrawn: ")
+    assert progress.count(" proposed: ") == closed, "a proposal was left open"
+    return left, [line.strip() for line in silent[1:]], progress
 
 
 def random_book(size, firms, terms):
@@ -64,7 +71,7 @@ WILLING = "*,,consent,20ms,1h"
 def market(size, firms, terms):
     book = random_book(size, firms, terms)
     script = ["F0,,refuse,10ms,", "F1,,silent,,", "F2,,consent,10ms,0s", WILLING]
-    left, silent = run(f"{size} contracts, {firms} firms, {terms} terms", book, script, "--wait", "3s")
+    left, silent, _ = run(f"{size} contracts, {firms} firms, {terms} terms", book, script, "--wait", "3s")
     assert silent == ["F1"], silent
 
     among_willing = []
@@ -74,6 +81,19 @@ def market(size, firms, terms):
         elif remaining:
             among_willing.append(contract)
     assert not has_loop(among_willing), "a loop was missed"
+
+
+def short_consents(size, firms, terms):
+    """Everyone is willing and answers together, so only the program's delay can cause an expiry."""
+    book = random_book(size, firms, terms)
+    script = ["*,,consent,20ms,200ms"]
+    _, silent, progress = run(f"{size} contracts, short consents", book, script)
+    assert not silent, silent
+
+    # There are none on an idle machine, but a busy one may pause the program for 200 ms. When the
+    # program heard no reply until it had sent every request, two proposals in three expired.
+    proposed, expired = progress.count(" proposed: "), progress.count(" expired\n")
+    assert expired * 20 < proposed, f"{expired} of {proposed} proposals expired"
 
 
 def ring(size):
@@ -92,5 +112,6 @@ def hub(size):
 
 if __name__ == "__main__":
     market(100_000, 200, 20)
+    short_consents(100_000, 200, 20)
     ring(2_000)
     hub(2_000)
