@@ -18,7 +18,9 @@ pub type Desk {
   // Whatever they don't hold is free for other loops.
   claim every at, free in @free { free == @registry.left[at] - held(@open, at) }
   claim every number, pending in @open {
-    number <= @proposed and is_loop(@registry.contracts, pending.proposal.legs)
+    number == pending.proposal.number
+      and number <= @proposed
+      and is_loop(@registry.contracts, pending.proposal.legs)
   }
   claim every _, pending in @open { has_no_stray_consent(pending) }
 

@@ -1,14 +1,12 @@
 // Decides what to propose, and what each reply means for the proposals that follow. It uses no
 // port: the time is passed in.
 import ./book { Contract }
-import ./desk { Desk, Pending }
-import ./firms { Answer }
-import ./proposal { Legs, Proposal }
+import ./desk { Desk, Pending, adds_no_consent, counts, share }
+import ./firms { Reply }
+import ./proposal { Legs, Proposal, has_consented }
 import ./search { Loop, Network }
 
 pub type Tries = Int where it >= 1
-
-pub data Reply { firm: Text, number: Int, answer: Answer }
 
 // How a proposal ended, and which firm's reply ended it. An expiry may be blamed on another firm,
 // which was still awaited.
@@ -34,6 +32,10 @@ pub type Negotiation {
   pub readonly silent: Set<Text> = Set(),  // Firms that missed a deadline and have never answered.
   expiries: Heap<Expiry> = Heap(),  // This may still have some for proposals that have closed.
 }
+  // Only a reply can add a consent, or change the registry.
+  claim every method except [hear] {
+    @desk.registry == old @desk.registry and adds_no_consent(old @desk.open, @desk.open)
+  }
 
 pub fn Negotiation.new(take contracts: List<Contract>, tries: Tries) -> Negotiation {
   Negotiation {
@@ -84,6 +86,26 @@ pub fn Negotiation.parties(self, proposal: Proposal) -> List<Text> {
 // Returns the proposal that this reply closed, if any. A reply to one that has closed already still
 // shows whether the firm answers.
 pub fn Negotiation.hear(edit self, reply: Reply, now: MonotonicTime) -> Closed? {
+  // A consent is credited only to the firm that gave it, and only for the proposal that it names.
+  claim every number, pending in @desk.open {
+    every firm, consent in pending.consents {
+      counts(old @desk.open, number, firm, consent)
+        or (firm == reply.firm and number == reply.number and reply.answer == :consent(consent))
+    }
+  }
+
+  // A proposal is submitted just when this reply is the last consent that it needed.
+  claim (result?.outcome == :submitted) == completes(old @desk, reply, now)
+  claim every at, left in @desk.registry.left {
+    left
+      == (old @desk.registry.left)[at]
+        - if result is some(Closed { proposal, outcome: :submitted }) {
+          share(proposal, at)
+        } else {
+          0
+        }
+  }
+
   @note_presence(reply)
   pending = try @desk.open.get(reply.number)
   match reply.answer {
@@ -103,6 +125,20 @@ pub fn Negotiation.hear(edit self, reply: Reply, now: MonotonicTime) -> Closed? 
     :consent(_) | :refusal => @abandon(reply.number, reply.firm, :refused(reply.firm))
     :silence => @abandon(reply.number, reply.firm, :unanswered(reply.firm))
   }
+}
+
+// With this reply, every party to its proposal has given an unexpired consent to it.
+spec fn completes(desk: Desk, reply: Reply, now: MonotonicTime) -> Bool {
+  desk.open.get(reply.number) is some(pending)
+    and reply.answer is :consent(consent)
+    and consent.proposal == pending.proposal
+    and every leg in pending.proposal.legs {
+      if desk.registry.contracts[leg].seller == reply.firm {
+        now < consent.expires
+      } else {
+        has_consented(pending.consents, desk.registry.contracts[leg].seller, pending.proposal, now)
+      }
+    }
 }
 
 fn Negotiation.note_presence(edit self, reply: Reply) {

@@ -1,3 +1,4 @@
+import ./firms { Answer, Firms }
 import ./helpers { book_of }
 import ./proposal { Consent }
 
@@ -17,7 +18,13 @@ fn Negotiation.reply(
   answer: Answer,
   now: Int = 0,
 ) -> Outcome? {
-  @hear(Reply { firm, number: proposal.number, answer }, at(now))?.outcome
+  Firms.ask.answer_next(match answer {
+    :consent(given) => :consents(given)
+    :refusal => :refuses
+    :silence => :timed_out
+  })
+
+  @hear(firms.ask(firm, proposal, 1s) else panic("the test isn't stopped"), at(now))?.outcome
 }
 
 fn consent(proposal: Proposal, until: Int = 10) -> Answer {

@@ -3,8 +3,8 @@
 import cores
 import queue
 import tasks
-import ./firms
-import ./negotiation { Closed, Negotiation, Reply, Snapshot }
+import ./firms { Reply }
+import ./negotiation { Closed, Negotiation, Snapshot }
 import ./proposal { Proposal }
 import ./registry { Registry }
 import ./search { Loop }
@@ -46,8 +46,8 @@ pub fn search_on_helper(snapshot: Snapshot) -> List<Loop> {
 // A request runs on after its proposal has closed. Cutting it short would leave a slow firm looking
 // just like one that never answers.
 fn ask(request: Request, wait: Duration) {
-  answer = firms.ask(request.firm, request.proposal, wait) else return
-  _ = queue.put(inbox, Reply { firm: request.firm, number: request.proposal.number, answer })
+  reply = firms.ask(request.firm, request.proposal, wait) else return
+  _ = queue.put(inbox, reply)
 }
 
 // Consents go on expiring while this task is busy. So it hears replies all through a search, and

@@ -12,22 +12,23 @@ test "a consent comes after its delay, and runs from then"
     with Firms = scripted("A,,consent,2s,1m") {
   sim.set_max_delay(0ms)
   start = Clock.monotonic()
-  expect firms.ask("A", first, 5s) == :consent(Consent { proposal: first, expires: start + 62s })
+  expect firms.ask("A", first, 5s)?.answer
+    == :consent(Consent { proposal: first, expires: start + 62s })
   expect Clock.monotonic() == start + 2s
 }
 
 test "a firm's first rule that fits is used, and then the rules for anyone"
     with Firms = scripted("*,,consent,,1m\nA,c1,refuse,,\nA,c1,silent,,") {
-  expect firms.ask("A", first, 5s) == :refusal
-  expect firms.ask("A", second, 5s) is some(:consent(_))
-  expect firms.ask("B", first, 5s) is some(:consent(_))
+  expect firms.ask("A", first, 5s)?.answer == :refusal
+  expect firms.ask("A", second, 5s)?.answer is some(:consent(_))
+  expect firms.ask("B", first, 5s)?.answer is some(:consent(_))
 }
 
 test "a silent, slow or unlisted firm is given the whole wait"
     with Firms = scripted("A,,silent,,\nB,,consent,6s,1m") {
   sim.set_max_delay(0ms)
   start = Clock.monotonic()
-  expect firms.ask(each("A", "B", "C"), first, 5s) == :silence
+  expect firms.ask(each("A", "B", "C"), first, 5s)?.answer == :silence
   expect Clock.monotonic() == start + 5s
 }
 
@@ -37,7 +38,7 @@ test "a stopped run isn't a firm's silence" with Firms = scripted("A,,silent,,")
 
 test "a consent may be valid for longer than the clock can count"
     with Firms = scripted("A,,consent,,6000000d") {
-  expect firms.ask("A", first, 5s) is some(:consent(consent))
+  expect firms.ask("A", first, 5s)?.answer is some(:consent(consent))
     and consent.expires > Clock.monotonic()
 }
 
