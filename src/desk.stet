@@ -42,6 +42,21 @@ pub spec fn adds_no_consent(before: Map<Int, Pending>, after: Map<Int, Pending>)
   }
 }
 
+// Any proposal other than `number` is just as it was.
+pub spec fn leaves_others(
+  before: Map<Int, Pending>,
+  after: Map<Int, Pending>,
+  number: Int,
+) -> Bool {
+  every other: Int {
+    other == number or identical(after.get(other), before.get(other))
+  }
+}
+
+pub spec fn has_lapsed(pending: Pending, now: MonotonicTime) -> Bool {
+  any _, consent in pending.consents { consent.expires <= now }
+}
+
 pub spec fn share(proposal: Proposal, at: Int) -> Int {
   if proposal.legs.has(at) { proposal.units } else { 0 }
 }
@@ -81,6 +96,7 @@ pub fn Desk.withdraw(edit self, number: Int) -> Pending? {
   }
 
   claim @registry == old @registry and adds_no_consent(old @open, @open)
+  claim leaves_others(old @open, @open, number)
 
   pending = try @open.swap_remove(number)
   add_to_legs(edit @free, pending.proposal.legs, pending.proposal.units)

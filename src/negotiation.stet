@@ -1,7 +1,7 @@
 // Decides what to propose, and what each reply means for the proposals that follow. It uses no
 // port: the time is passed in.
 import ./book { Contract }
-import ./desk { Desk, Pending, adds_no_consent, counts, share }
+import ./desk { Desk, Pending, adds_no_consent, counts, has_lapsed, leaves_others, share }
 import ./firms { Reply }
 import ./proposal { Legs, Proposal, has_consented }
 import ./search { Loop, Network }
@@ -32,6 +32,13 @@ pub type Negotiation {
   pub readonly silent: Set<Text> = Set(),  // Firms that missed a deadline and have never answered.
   expiries: Heap<Expiry> = Heap(),  // This may still have some for proposals that have closed.
 }
+  // No consent's expiry is forgotten.
+  claim is_heap(@expiries.items(), is_sooner)
+  claim every number, pending in @desk.open {
+    every firm, consent in pending.consents {
+      @expiries.items().has(Expiry { at: consent.expires, number, firm })
+    }
+  }
   // Only a reply can add a consent, or change the registry.
   claim every method except [hear] {
     @desk.registry == old @desk.registry and adds_no_consent(old @desk.open, @desk.open)
@@ -106,6 +113,32 @@ pub fn Negotiation.hear(edit self, reply: Reply, now: MonotonicTime) -> Closed? 
         }
   }
 
+  // Anything but consent to an open proposal closes it, and frees its units. Consent is kept.
+  claim leaves_others(old @desk.open, @desk.open, reply.number)
+  claim if (old @desk.open).get(reply.number) is some(pending) {
+    if objection(reply, pending.proposal) is some(outcome) {
+      result == Closed { proposal: pending.proposal, outcome }
+    } else {
+      result == Closed { proposal: pending.proposal, outcome: :submitted }
+        or (result is none
+          and reply.answer is :consent(consent)
+          and counts(@desk.open, reply.number, reply.firm, consent))
+    }
+  } else {
+    result is none
+  }
+
+  claim @desk.open.has(reply.number) == ((old @desk.open).has(reply.number) and result is none)
+  claim every at, free in @desk.free {
+    free
+      == (old @desk.free)[at]
+        + if result is some(closed) and closed.outcome != :submitted {
+          share(closed.proposal, at)
+        } else {
+          0
+        }
+  }
+
   @note_presence(reply)
   pending = try @desk.open.get(reply.number)
   match reply.answer {
@@ -141,6 +174,14 @@ spec fn completes(desk: Desk, reply: Reply, now: MonotonicTime) -> Bool {
     }
 }
 
+spec fn objection(reply: Reply, proposal: Proposal) -> Outcome? {
+  match reply.answer {
+    :consent(consent) if consent.proposal == proposal => none
+    :consent(_) | :refusal => :refused(reply.firm)
+    :silence => :unanswered(reply.firm)
+  }
+}
+
 fn Negotiation.note_presence(edit self, reply: Reply) {
   if reply.answer is :silence {
     if not @answered.has(reply.firm) and @silent.add(reply.firm) { @may_have_loops = true }
@@ -151,18 +192,79 @@ fn Negotiation.note_presence(edit self, reply: Reply) {
 }
 
 // Returns the time by which `expire` should next be called.
-pub fn Negotiation.next_expiry(self) -> MonotonicTime? { @expiries.peek()?.at }
-
-// Closes every proposal that has an expired consent.
-pub fn Negotiation.expire(edit self, now: MonotonicTime) -> List<Closed> {
-  var closed = List<Closed>()
-  while @next_expiry() is some(at) and at <= now {
-    expiry = @expiries.pop(is_sooner) else panic("the heap has an expiry")
-    pending = @desk.open.get(expiry.number) else continue
-    culprit = @blame(pending.proposal, @awaited(pending) + [expiry.firm])
-    closed.push(@abandon(expiry.number, culprit, :expired(expiry.firm, culprit)))
+pub fn Negotiation.next_expiry(self) -> MonotonicTime? {
+  claim every _, pending in @desk.open {
+    every _, consent in pending.consents { result is some(at) and at <= consent.expires }
   }
 
+  proof heap_root_is_minimum(@expiries.items(), is_sooner)
+  @expiries.peek()?.at
+}
+
+pub fn Negotiation.expire(edit self, now: MonotonicTime) -> List<Closed> {
+  // It closes every proposal that has an expired consent, and touches no other.
+  claim every number, pending in old @desk.open {
+    if has_lapsed(pending, now) {
+      not @desk.open.has(number)
+    } else {
+      identical(@desk.open.get(number), pending)
+    }
+  }
+
+  claim every number, _ in @desk.open { (old @desk.open).has(number) }
+  claim every at, free in @desk.free {
+    free == (old @desk.free)[at] + result.sum(closed => share(closed.proposal, at))
+  }
+
+  var closed = List<Closed>()
+  while @next_expiry() is some(at) and at <= now {
+    invariant every number, pending in @desk.open {
+      identical((old @desk.open).get(number), pending)
+    }
+
+    invariant every number, pending in old @desk.open {
+      @desk.open.has(number) or has_lapsed(pending, now)
+    }
+
+    invariant @desk.registry == old @desk.registry
+    invariant every leg, free in @desk.free {
+      free == (old @desk.free)[leg] + closed.sum(one => share(one.proposal, leg))
+    }
+
+    if @expire_first(proof_only(now)) is some(one) { closed.push(one) }
+  }
+
+  closed
+}
+
+// Takes the soonest expiry off the heap, and closes its proposal if that still rests on the
+// consent.
+fn Negotiation.expire_first(edit self, now: ProofOnly<MonotonicTime>) -> Closed? {
+  proved require @next_expiry() is some(at) and at <= now
+  claim @expiries.size < old @expiries.size
+  claim if result is some(one) {
+    (old @desk.open).get(one.proposal.number) is some(pending)
+      and pending.proposal == one.proposal
+      and has_lapsed(pending, now)
+      and not @desk.open.has(one.proposal.number)
+      and leaves_others(old @desk.open, @desk.open, one.proposal.number)
+  } else {
+    identical(@desk, old @desk)
+  }
+
+  claim every at, free in @desk.free {
+    free == (old @desk.free)[at] + if result is some(one) { share(one.proposal, at) } else { 0 }
+  }
+
+  expiry = copy @expiries.peek() else panic("the heap has an expiry")
+  var closed: Closed? = none
+  if @desk.open.get(expiry.number) is some(pending)
+      and pending.consents.get(expiry.firm)?.expires == expiry.at {
+    culprit = @blame(pending.proposal, @awaited(pending) + [expiry.firm])
+    closed = @abandon(expiry.number, culprit, :expired(expiry.firm, culprit))
+  }
+
+  @expiries.pop(is_sooner)
   closed
 }
 
