@@ -1,9 +1,11 @@
 // Decides what to propose, and what each reply means for the proposals that follow. It uses no
 // port: the time is passed in.
+part negotiation_rules
+
 import ./book { Contract }
 import ./desk { Desk, Pending, adds_no_consent, counts, has_lapsed, leaves_others, share }
 import ./firms { Reply }
-import ./proposal { Legs, Proposal, has_consented }
+import ./proposal { Legs, Proposal, has_consented, is_loop }
 import ./search { Loop, Network }
 
 pub type Tries = Int where it >= 1
@@ -32,6 +34,7 @@ pub type Negotiation {
   pub readonly silent: Set<Text> = Set(),  // Firms that missed a deadline and have never answered.
   expiries: Heap<Expiry> = Heap(),  // This may still have some for proposals that have closed.
 }
+  claim @setbacks.size == @desk.free.size
   // No consent's expiry is forgotten.
   claim is_heap(@expiries.items(), is_sooner)
   claim every number, pending in @desk.open {
@@ -39,12 +42,30 @@ pub type Negotiation {
       @expiries.items().has(Expiry { at: consent.expires, number, firm })
     }
   }
+  claim every method {
+    @tries == old @tries and @desk.registry.contracts == old @desk.registry.contracts
+  }
+  // Only a proposal that fails uses up tries.
+  claim every pub method except [hear, expire] { @setbacks == old @setbacks }
+  // Whatever could make room for a loop, or drop one that was found, calls for another search.
+  claim every method except [snapshot] {
+    @may_have_loops
+      or (not old @may_have_loops
+        and identical(@silent, old @silent)
+        and @setbacks == old @setbacks
+        and identical(@network, old @network)
+        and every at, free in @desk.free { free <= (old @desk.free)[at] })
+  }
   // Only a reply can add a consent, or change the registry.
   claim every method except [hear] {
     @desk.registry == old @desk.registry and adds_no_consent(old @desk.open, @desk.open)
   }
 
 pub fn Negotiation.new(take contracts: List<Contract>, tries: Tries) -> Negotiation {
+  claim result.desk.registry.contracts == old contracts and result.desk.open.is_empty()
+  claim result.tries == tries and every used in result.setbacks { used == 0 }
+  claim result.may_have_loops and result.silent.is_empty()
+
   Negotiation {
     network: Network.new(contracts),
     setbacks: List.filled(contracts.size, 0),
@@ -61,6 +82,14 @@ fn Negotiation.may_propose(self, at: Size) -> Bool {
 }
 
 pub fn Negotiation.snapshot(edit self) -> Snapshot {
+  // The search is given every contract that's in play and has free units, and no other.
+  claim every at: Size {
+    result.candidates.has(at) == (@is_in_play(at) and @desk.free[at] > 0)
+  }
+
+  claim result.free == @desk.free and identical(result.network, @network)
+  claim identical(self, Negotiation { ..old self, may_have_loops: false })
+
   @may_have_loops = false
   var candidates = List<Size>()
   for at, free in @desk.free {
@@ -78,6 +107,15 @@ pub fn Snapshot.find_loops(self) -> List<Loop> { @network.find_loops(@candidates
 // Opens a proposal for a loop from the latest search, unless a reply has ruled it out since.
 // Replies never take free units away, so the loop still fits.
 pub fn Negotiation.propose(edit self, found: Loop) -> Proposal? {
+  claim (result is not none)
+    == ((every leg in found.legs { (old self).is_in_play(leg) })
+      and not (old @network).is_ruled_out(found.legs))
+  claim if result is some(proposal) {
+    proposal.legs == found.legs
+      and proposal.units == found.units
+      and @desk.open.get(proposal.number)?.proposal == proposal
+  }
+
   if not found.legs.all(leg => @may_propose(leg)) or @network.is_ruled_out(found.legs) {
     return none
   }
@@ -104,39 +142,15 @@ pub fn Negotiation.hear(edit self, reply: Reply, now: MonotonicTime) -> Closed? 
   // A proposal is submitted just when this reply is the last consent that it needed.
   claim (result?.outcome == :submitted) == completes(old @desk, reply, now)
   claim every at, left in @desk.registry.left {
-    left
-      == (old @desk.registry.left)[at]
-        - if result is some(Closed { proposal, outcome: :submitted }) {
-          share(proposal, at)
-        } else {
-          0
-        }
+    left == (old @desk.registry.left)[at] - units_reduced(result, at)
   }
 
-  // Anything but consent to an open proposal closes it, and frees its units. Consent is kept.
+  // Anything but consent closes an open proposal, and frees its units.
+  claim follows_from(old @desk.open, @desk.open, reply, result)
   claim leaves_others(old @desk.open, @desk.open, reply.number)
-  claim if (old @desk.open).get(reply.number) is some(pending) {
-    if objection(reply, pending.proposal) is some(outcome) {
-      result == Closed { proposal: pending.proposal, outcome }
-    } else {
-      result == Closed { proposal: pending.proposal, outcome: :submitted }
-        or (result is none
-          and reply.answer is :consent(consent)
-          and counts(@desk.open, reply.number, reply.firm, consent))
-    }
-  } else {
-    result is none
-  }
-
-  claim @desk.open.has(reply.number) == ((old @desk.open).has(reply.number) and result is none)
-  claim every at, free in @desk.free {
-    free
-      == (old @desk.free)[at]
-        + if result is some(closed) and closed.outcome != :submitted {
-          share(closed.proposal, at)
-        } else {
-          0
-        }
+  claim every at, free in @desk.free { free == (old @desk.free)[at] + units_freed(result, at) }
+  claim every at, used in @setbacks {
+    used == (old @setbacks)[at] + tries_used(@desk.registry.contracts, result, at)
   }
 
   @note_presence(reply)
@@ -157,28 +171,6 @@ pub fn Negotiation.hear(edit self, reply: Reply, now: MonotonicTime) -> Closed? 
     // To consent to something else is to refuse what was asked.
     :consent(_) | :refusal => @abandon(reply.number, reply.firm, :refused(reply.firm))
     :silence => @abandon(reply.number, reply.firm, :unanswered(reply.firm))
-  }
-}
-
-// With this reply, every party to its proposal has given an unexpired consent to it.
-spec fn completes(desk: Desk, reply: Reply, now: MonotonicTime) -> Bool {
-  desk.open.get(reply.number) is some(pending)
-    and reply.answer is :consent(consent)
-    and consent.proposal == pending.proposal
-    and every leg in pending.proposal.legs {
-      if desk.registry.contracts[leg].seller == reply.firm {
-        now < consent.expires
-      } else {
-        has_consented(pending.consents, desk.registry.contracts[leg].seller, pending.proposal, now)
-      }
-    }
-}
-
-spec fn objection(reply: Reply, proposal: Proposal) -> Outcome? {
-  match reply.answer {
-    :consent(consent) if consent.proposal == proposal => none
-    :consent(_) | :refusal => :refused(reply.firm)
-    :silence => :unanswered(reply.firm)
   }
 }
 
@@ -212,8 +204,15 @@ pub fn Negotiation.expire(edit self, now: MonotonicTime) -> List<Closed> {
   }
 
   claim every number, _ in @desk.open { (old @desk.open).has(number) }
+  claim every closed in result { is_fair_expiry(old @desk.open, closed, now) }
   claim every at, free in @desk.free {
-    free == (old @desk.free)[at] + result.sum(closed => share(closed.proposal, at))
+    free == (old @desk.free)[at] + result.sum(closed => units_freed(closed, at))
+  }
+
+  claim every at, used in @setbacks {
+    used
+      == (old @setbacks)[at]
+        + result.sum(closed => tries_used(@desk.registry.contracts, closed, at))
   }
 
   var closed = List<Closed>()
@@ -228,8 +227,15 @@ pub fn Negotiation.expire(edit self, now: MonotonicTime) -> List<Closed> {
 
     invariant @desk.registry == old @desk.registry
     invariant every leg, free in @desk.free {
-      free == (old @desk.free)[leg] + closed.sum(one => share(one.proposal, leg))
+      free == (old @desk.free)[leg] + closed.sum(one => units_freed(one, leg))
     }
+
+    invariant every leg, used in @setbacks {
+      used
+        == (old @setbacks)[leg] + closed.sum(one => tries_used(@desk.registry.contracts, one, leg))
+    }
+
+    invariant every one in closed { is_fair_expiry(old @desk.open, one, now) }
 
     if @expire_first(proof_only(now)) is some(one) { closed.push(one) }
   }
@@ -243,17 +249,16 @@ fn Negotiation.expire_first(edit self, now: ProofOnly<MonotonicTime>) -> Closed?
   proved require @next_expiry() is some(at) and at <= now
   claim @expiries.size < old @expiries.size
   claim if result is some(one) {
-    (old @desk.open).get(one.proposal.number) is some(pending)
-      and pending.proposal == one.proposal
-      and has_lapsed(pending, now)
+    is_fair_expiry(old @desk.open, one, now)
       and not @desk.open.has(one.proposal.number)
       and leaves_others(old @desk.open, @desk.open, one.proposal.number)
   } else {
     identical(@desk, old @desk)
   }
 
-  claim every at, free in @desk.free {
-    free == (old @desk.free)[at] + if result is some(one) { share(one.proposal, at) } else { 0 }
+  claim every at, free in @desk.free { free == (old @desk.free)[at] + units_freed(result, at) }
+  claim every at, used in @setbacks {
+    used == (old @setbacks)[at] + tries_used(@desk.registry.contracts, result, at)
   }
 
   expiry = copy @expiries.peek() else panic("the heap has an expiry")
@@ -278,6 +283,9 @@ fn Negotiation.awaited(self, pending: Pending) -> List<Text> {
 // that's at fault keeps turning up among the suspects, while the others complete loops. A tie
 // spares the firm whose contract most loops have needed, since setting that aside would lose most.
 fn Negotiation.blame(edit self, proposal: Proposal, suspects: [Text]) -> Text {
+  claim suspects.has(result)
+    and identical(self, Negotiation { ..old self, suspicions: @suspicions })
+
   for firm in suspects { @suspicions.increment(firm) }
   culprit = suspects.max_by(firm => {
     need = @legs_of(firm, proposal).map(leg => @network.times_ruled_out(leg)).max()
@@ -296,9 +304,38 @@ fn Negotiation.legs_of(self, firm: Text, proposal: Proposal) -> Legs {
 // Frees an open proposal's contracts for other loops. Each time, the culprit's contracts come
 // nearer to being set aside, which is what bounds the number of proposals in a run.
 fn Negotiation.abandon(edit self, number: Int, culprit: Text, outcome: Outcome) -> Closed {
+  claim (old @desk.open).get(number)?.proposal == result.proposal and result.outcome == outcome
+  claim not @desk.open.has(number) and leaves_others(old @desk.open, @desk.open, number)
+  claim every at, free in @desk.free { free == (old @desk.free)[at] + share(result.proposal, at) }
+  claim identical(self, Negotiation {
+    ..old self,
+    desk: @desk,
+    network: @network,
+    setbacks: @setbacks,
+    may_have_loops: true,
+  })
+
   pending = @desk.withdraw(number) else panic("the proposal is open")
   @network.rule_out(pending.proposal.legs)
-  for leg in @legs_of(culprit, pending.proposal) { @setbacks[leg] += 1 }
+  use_tries(edit @setbacks, @desk.registry.contracts, pending.proposal.legs, culprit)
   @may_have_loops = true
   Closed { proposal: pending.proposal, outcome }
+}
+
+fn use_tries(edit setbacks: List<Int>, contracts: [Contract], legs: [Size], culprit: Text) {
+  proved require setbacks.size == contracts.size and is_loop(contracts, legs)
+  claim setbacks.size == contracts.size
+  claim every at, used in setbacks {
+    used
+      == (old setbacks)[at]
+        + if legs.has(at) and (contracts[at].seller == culprit or contracts[at].buyer == culprit) {
+          1
+        } else {
+          0
+        }
+  }
+
+  for leg in legs {
+    if contracts[leg].seller == culprit or contracts[leg].buyer == culprit { setbacks[leg] += 1 }
+  }
 }

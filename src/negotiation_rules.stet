@@ -1,0 +1,89 @@
+// The terms that the negotiation's claims use. They call none of its code.
+part of negotiation
+
+// Neither of the contract's firms is silent, and it has a try left.
+spec fn Negotiation.is_in_play(self, at: Int) -> Bool {
+  0 <= at < @setbacks.size
+    and @setbacks[at] < @tries
+    and not @silent.has(@desk.registry.contracts[at].seller)
+    and not @silent.has(@desk.registry.contracts[at].buyer)
+}
+
+// With this reply, every party to its proposal has given an unexpired consent to it.
+spec fn completes(desk: Desk, reply: Reply, now: MonotonicTime) -> Bool {
+  desk.open.get(reply.number) is some(pending)
+    and reply.answer is :consent(consent)
+    and consent.proposal == pending.proposal
+    and every leg in pending.proposal.legs {
+      if desk.registry.contracts[leg].seller == reply.firm {
+        now < consent.expires
+      } else {
+        has_consented(pending.consents, desk.registry.contracts[leg].seller, pending.proposal, now)
+      }
+    }
+}
+
+// A reply to an open proposal either closes it, or joins the consents that it had.
+spec fn follows_from(
+  before: Map<Int, Pending>,
+  after: Map<Int, Pending>,
+  reply: Reply,
+  closed: Closed?,
+) -> Bool {
+  pending = before.get(reply.number) else return closed is none and not after.has(reply.number)
+  if closed is some(ended) {
+    return not after.has(reply.number)
+      and ended.proposal == pending.proposal
+      and ended.outcome == (objection(reply, pending.proposal) else :submitted)
+  }
+
+  reply.answer is :consent(given)
+    and given.proposal == pending.proposal
+    and counts(after, reply.number, reply.firm, given)
+    and every firm, consent in pending.consents {
+      firm == reply.firm or counts(after, reply.number, firm, consent)
+    }
+}
+
+spec fn objection(reply: Reply, proposal: Proposal) -> Outcome? {
+  match reply.answer {
+    :consent(consent) if consent.proposal == proposal => none
+    :consent(_) | :refusal => :refused(reply.firm)
+    :silence => :unanswered(reply.firm)
+  }
+}
+
+// The firm's consent had expired, and the blame is on that firm or on one that hadn't consented.
+spec fn is_fair_expiry(open: Map<Int, Pending>, closed: Closed, now: MonotonicTime) -> Bool {
+  open.get(closed.proposal.number) is some(pending)
+    and pending.proposal == closed.proposal
+    and closed.outcome is :expired(firm, blamed)
+    and pending.consents.get(firm) is some(consent)
+    and consent.expires <= now
+    and (blamed == firm or not pending.consents.has(blamed))
+}
+
+spec fn units_reduced(closed: Closed?, at: Int) -> Int {
+  if closed is some(ended) and ended.outcome is :submitted { share(ended.proposal, at) } else { 0 }
+}
+
+spec fn units_freed(closed: Closed?, at: Int) -> Int {
+  if closed is some(ended) and ended.outcome is not :submitted {
+    share(ended.proposal, at)
+  } else {
+    0
+  }
+}
+
+// A failed proposal costs a try to each of its contracts that the firm at fault is a party to.
+spec fn tries_used(contracts: [Contract], closed: Closed?, at: Int) -> Int {
+  ended = closed else return 0
+  contract = contracts.get(at) else return 0
+  is_at_fault = match ended.outcome {
+    :submitted => false
+    :refused(firm) | :unanswered(firm) | :expired(_, firm) =>
+      contract.seller == firm or contract.buyer == firm
+  }
+
+  if is_at_fault and ended.proposal.legs.has(at) { 1 } else { 0 }
+}
