@@ -250,3 +250,19 @@ test "the rules hold when requests and replies are lost, late or reordered" {
     )
   }
 }
+
+// The proved limit on proposals counts units, so it would allow reducing these one unit at a time.
+test "a run ends soon even if huge contracts differ by a few units" (
+  trades: [Trade; 16],
+  moods: [Mood; 5],
+) {
+  var contracts = book_from(trades)
+  for edit contract in contracts {
+    if contract.units > 1 { contract.units += 1_000_000_000_000_000 }
+  }
+
+  with Diary = Notebook { moods: moods.flat_map(mood => [mood, :prompt, :slow]) } {
+    talks = audited_run(contracts, 3, is_reliable: true, search_time: none)
+    expect talks.desk.proposed <= 3 * 2 * contracts.size
+  }
+}

@@ -23,6 +23,9 @@ pub type Desk {
       and is_loop(@registry.contracts, pending.proposal.legs)
   }
   claim every _, pending in @open { has_no_stray_consent(pending) }
+  // The same in total, which limits how many proposals can be open.
+  claim @registry.left.sum() - @free.sum()
+    == @open.values().sum(pending => volume(pending.proposal))
 
 pub spec fn has_no_stray_consent(pending: Pending) -> Bool {
   every _, consent in pending.consents { consent.proposal == pending.proposal }
@@ -59,6 +62,12 @@ pub spec fn has_lapsed(pending: Pending, now: MonotonicTime) -> Bool {
 
 pub spec fn share(proposal: Proposal, at: Int) -> Int {
   if proposal.legs.has(at) { proposal.units } else { 0 }
+}
+
+pub spec fn volume(proposal: Proposal) -> Int {
+  claim result >= proposal.legs.size
+
+  proposal.units * proposal.legs.size
 }
 
 pub spec fn held(open: Map<Int, Pending>, at: Int) -> Int {
@@ -111,9 +120,16 @@ pub fn Desk.add_consent(edit self, firm: Text, consent: Consent, now: MonotonicT
   }
 
   claim if result { not @open.has(consent.proposal.number) }
+  claim leaves_others(old @open, @open, consent.proposal.number)
+  claim @free == old @free
+    and @proposed == old @proposed
+    and @registry.contracts == old @registry.contracts
+  claim @open.size == old @open.size - if result { 1 } else { 0 }
+  claim @registry.left.sum() <= old @registry.left.sum() - if result { 1 } else { 0 }
   claim every number, pending in @open {
     every party, given in pending.consents {
-      (party == firm and given == consent) or counts(old @open, number, party, given)
+      (number == consent.proposal.number and party == firm and given == consent)
+        or counts(old @open, number, party, given)
     }
   }
 
@@ -167,7 +183,7 @@ fn add_to_legs(edit units: List<Int>, legs: [Size], change: Int) {
     every j in 0..i { legs[i] != legs[j] }
   }
 
-  claim units.size == (old units).size
+  claim units.size == (old units).size and units.sum() == old units.sum() + change * legs.size
   claim every at, count in units {
     count == (old units)[at] + if legs.has(at) { change } else { 0 }
   }

@@ -35,6 +35,13 @@ pub type Negotiation {
   expiries: Heap<Expiry> = Heap(),  // This may still have some for proposals that have closed.
 }
   claim @setbacks.size == @desk.free.size
+  // Each proposal that has closed took a try or some units, and there are only so many of those.
+  claim @desk.proposed - @desk.open.size
+    <= @setbacks.sum()
+      + @desk.registry.contracts.sum(contract => contract.units)
+      - @desk.registry.left.sum()
+  // A contract goes past its tries only by proposals that were open already.
+  claim every at, used in @setbacks { used < @tries + @desk.free[at] }
   // No consent's expiry is forgotten.
   claim is_heap(@expiries.items(), is_sooner)
   claim every number, pending in @desk.open {
@@ -61,6 +68,16 @@ pub type Negotiation {
     @desk.registry == old @desk.registry and adds_no_consent(old @desk.open, @desk.open)
   }
 
+// Whatever the firms answer and the search finds, a run can make only so many proposals.
+pub proof fn proposals_are_limited(talks: Negotiation) {
+  claim talks.desk.proposed
+    <= talks.desk.registry.contracts.size * talks.tries
+      + talks.desk.registry.contracts.sum(contract => contract.units)
+
+  prove talks.desk.open.size <= talks.desk.registry.left.sum() - talks.desk.free.sum()
+  prove talks.setbacks.sum() <= talks.setbacks.size * talks.tries + talks.desk.free.sum()
+}
+
 pub fn Negotiation.new(take contracts: List<Contract>, tries: Tries) -> Negotiation {
   claim result.desk.registry.contracts == old contracts and result.desk.open.is_empty()
   claim result.tries == tries and every used in result.setbacks { used == 0 }
@@ -82,6 +99,8 @@ fn Negotiation.may_propose(self, at: Size) -> Bool {
 }
 
 pub fn Negotiation.snapshot(edit self) -> Snapshot {
+  claim terminates
+
   // The search is given every contract that's in play and has free units, and no other.
   claim every at: Size {
     result.candidates.has(at) == (@is_in_play(at) and @desk.free[at] > 0)
@@ -107,6 +126,7 @@ pub fn Snapshot.find_loops(self) -> List<Loop> { @network.find_loops(@candidates
 // Opens a proposal for a loop from the latest search, unless a reply has ruled it out since.
 // Replies never take free units away, so the loop still fits.
 pub fn Negotiation.propose(edit self, found: Loop) -> Proposal? {
+  claim terminates
   claim (result is not none)
     == ((every leg in found.legs { (old self).is_in_play(leg) })
       and not (old @network).is_ruled_out(found.legs))
@@ -131,6 +151,8 @@ pub fn Negotiation.parties(self, proposal: Proposal) -> List<Text> {
 // Returns the proposal that this reply closed, if any. A reply to one that has closed already still
 // shows whether the firm answers.
 pub fn Negotiation.hear(edit self, reply: Reply, now: MonotonicTime) -> Closed? {
+  claim terminates
+
   // A consent is credited only to the firm that gave it, and only for the proposal that it names.
   claim every number, pending in @desk.open {
     every firm, consent in pending.consents {
@@ -194,6 +216,8 @@ pub fn Negotiation.next_expiry(self) -> MonotonicTime? {
 }
 
 pub fn Negotiation.expire(edit self, now: MonotonicTime) -> List<Closed> {
+  claim terminates
+
   // It closes every proposal that has an expired consent, and touches no other.
   claim every number, pending in old @desk.open {
     if has_lapsed(pending, now) {
@@ -217,6 +241,7 @@ pub fn Negotiation.expire(edit self, now: MonotonicTime) -> List<Closed> {
 
   var closed = List<Closed>()
   while @next_expiry() is some(at) and at <= now {
+    decreases @expiries.size
     invariant every number, pending in @desk.open {
       identical((old @desk.open).get(number), pending)
     }
@@ -324,7 +349,7 @@ fn Negotiation.abandon(edit self, number: Int, culprit: Text, outcome: Outcome) 
 
 fn use_tries(edit setbacks: List<Int>, contracts: [Contract], legs: [Size], culprit: Text) {
   proved require setbacks.size == contracts.size and is_loop(contracts, legs)
-  claim setbacks.size == contracts.size
+  claim setbacks.size == contracts.size and setbacks.sum() > old setbacks.sum()
   claim every at, used in setbacks {
     used
       == (old setbacks)[at]
@@ -335,7 +360,15 @@ fn use_tries(edit setbacks: List<Int>, contracts: [Contract], legs: [Size], culp
         }
   }
 
+  var has_used_any = false
   for leg in legs {
-    if contracts[leg].seller == culprit or contracts[leg].buyer == culprit { setbacks[leg] += 1 }
+    invariant setbacks.sum() >= old setbacks.sum() + if has_used_any { 1 } else { 0 }
+
+    if contracts[leg].seller == culprit or contracts[leg].buyer == culprit {
+      setbacks[leg] += 1
+      has_used_any = true
+    }
   }
+
+  if not has_used_any { panic("only the parties to a proposal are asked about it") }
 }

@@ -44,6 +44,7 @@ pub fn Registry.submit(edit self, proposal: Proposal, consents: Consents, now: M
   proved require is_agreed(@contracts, proposal, consents, now)
   proved require every leg in proposal.legs { proposal.units <= @left[leg] }
   claim @contracts == old @contracts
+  claim @left.sum() == old @left.sum() - proposal.units * proposal.legs.size
   claim every at, units in @left {
     units == (old @left)[at] - if proposal.legs.has(at) { proposal.units } else { 0 }
   }
@@ -54,6 +55,7 @@ pub fn Registry.submit(edit self, proposal: Proposal, consents: Consents, now: M
 fn reduce(contracts: [Contract], edit left: List<Int>, proposal: Proposal) {
   proved require left.size == contracts.size and is_loop(contracts, proposal.legs)
   claim left.size == contracts.size
+  claim left.sum() == old left.sum() - proposal.units * proposal.legs.size
   claim every at, units in left {
     units == (old left)[at] - if proposal.legs.has(at) { proposal.units } else { 0 }
   }
@@ -64,6 +66,8 @@ fn reduce(contracts: [Contract], edit left: List<Int>, proposal: Proposal) {
 
   spec first = contracts[proposal.legs[0]]
   for done, leg in proposal.legs {
+    invariant left.sum() == old left.sum() - proposal.units * done
+
     // The legs so far amount to one contract from the first seller to the latest buyer.
     invariant every firm: Text, terms: Terms {
       net_position(contracts, left, firm, terms)
