@@ -53,6 +53,8 @@ fn turned(legs: [Size], first: Size) -> Legs {
 // Takes loops out of the free units of the `candidates` until none is left. Earlier candidates get
 // the first choice, and each looks for a short loop, since that needs fewer consents.
 pub fn Network.find_loops(self, candidates: [Size], free_units: [Int]) -> List<Loop> {
+  claim terminates
+
   var free = List.filled(@links.size, 0)
   for leg in candidates { free[leg] = free_units[leg] }
 
@@ -66,7 +68,11 @@ pub fn Network.find_loops(self, candidates: [Size], free_units: [Int]) -> List<L
   search.survey()
   var loops = List<Loop>()
   for first in candidates {
-    while search.loop_through(first) is some(legs) { loops.push(search.use_up(legs)) }
+    while search.loop_through(first) is some(legs) {
+      decreases search.free[first]
+
+      loops.push(search.use_up(legs))
+    }
   }
 
   loops
@@ -118,20 +124,24 @@ data Branch { path: Legs, ruled_out: List<Legs> }
 // A new loop follows some ruled-out ones for a while, perhaps only along `first`, and then leaves
 // them all. This tries each place where it could leave them, as Yen's algorithm does.
 fn Search.loop_through(edit self, first: Size) -> Legs? {
+  claim if result is some(legs) { legs.has(first) and @free == old @free and @free[first] > 0 }
+
   if @steps_since_survey > survey_cost * @network.links.size { @survey() }
   if not @may_be_on_loop(first) { return none }
 
-  var branches = Deque<Branch>()
-  branches.push_back(Branch { path: [first], ruled_out: @ruled_out_from(first) })
-  while branches.pop_front() is some(branch) {
-    depth = branch.path.size
-    by_next_leg = branch.ruled_out.group_by(legs => legs[depth])
-    if @close(branch.path, next => not by_next_leg.has(next)) is some(legs) { return legs }
+  through_first = @ruled_out_from(first)
+  longest = through_first.map(legs => legs.size).max() else 1
+  var branches: List<Branch> = [Branch { path: [first], ruled_out: through_first }]
+  for depth in 1..=longest {
+    for branch in replace(edit branches, []) {
+      by_next_leg = branch.ruled_out.group_by(legs => legs[depth])
+      if @close(branch.path, next => not by_next_leg.has(next)) { return @trace_back(first) }
 
-    for next, ruled_out in by_next_leg {
-      is_whole_loop = ruled_out[0].size == depth + 1
-      if not is_whole_loop {
-        branches.push_back(Branch { path: branch.path + [next], ruled_out })
+      for next, ruled_out in by_next_leg {
+        is_whole_loop = ruled_out[0].size == depth + 1
+        if not is_whole_loop {
+          branches.push(Branch { path: branch.path + [next], ruled_out })
+        }
       }
     }
   }
@@ -152,8 +162,9 @@ fn Search.ruled_out_from(self, first: Size) -> List<Legs> {
   loops
 }
 
-// Extends `path` to a loop by the fewest contracts, visiting no firm twice.
-fn Search.close(edit self, path: [Size], may_be_next: fn(Size) -> Bool) -> Legs? {
+// Extends `path` to a loop by the fewest contracts, visiting no firm twice. If that can be done, it
+// returns true and leaves the loop in `visits`.
+fn Search.close(edit self, path: [Size], may_be_next: fn(Size) -> Bool) -> Bool {
   links = @network.links
   home = links[path[0]].seller
   start = links[path[path.size - 1]].buyer
@@ -163,32 +174,51 @@ fn Search.close(edit self, path: [Size], may_be_next: fn(Size) -> Bool) -> Legs?
   var frontier = Deque<Size>()
   frontier.push_back(start)
   while frontier.pop_front() is some(node) {
+    decreases @unvisited() + frontier.size
+
+    spec before = @unvisited() + frontier.size
     for leg in @sales[node] {
+      invariant @unvisited() + frontier.size <= before
+
       @steps_since_survey += 1
       buyer = links[leg].buyer
       if @free[leg] == 0 or @visits[buyer].walk == @walk { continue }
       if node == start and not may_be_next(leg) { continue }
       @visits[buyer] = Visit { walk: @walk, by: leg }
-      if buyer == home { return @trace_back(home) }
+      if buyer == home { return true }
       frontier.push_back(buyer)
     }
   }
 
-  none
+  false
 }
 
-fn Search.trace_back(self, home: Size) -> Legs {
-  var legs = Legs(), node = home
-  loop {
+spec fn Search.unvisited(self) -> Int { @visits.count(visit => visit.walk != @walk) }
+
+fn Search.trace_back(self, first: Size) -> Legs {
+  var legs = Legs(), node = @network.links[first].seller
+  while legs.size < @visits.size {
     leg = @visits[node].by
     legs.push(leg)
+    if leg == first { return legs.reversed() }
     node = @network.links[leg].seller
-    if node == home { return legs.reversed() }
   }
+
+  panic("a loop visits no firm twice")
 }
 
 fn Search.use_up(edit self, take legs: Legs) -> Loop {
-  units = legs.map(leg => @free[leg]).min() else panic("a loop has contracts")
-  for leg in legs { @free[leg] -= units }
+  claim every leg in old legs { @free[leg] < (old @free)[leg] }
+
+  units: Units = legs.map(leg => @free[leg]).min() else panic("a loop has contracts")
+  for done, leg in legs {
+    invariant @free.size == (old @free).size
+    invariant every at, free in @free {
+      if legs[..done].has(at) { free + units <= (old @free)[at] } else { free == (old @free)[at] }
+    }
+
+    @free[leg] -= units
+  }
+
   Loop { legs, units }
 }
