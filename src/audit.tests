@@ -7,6 +7,7 @@ import ./firms { Firms }
 import ./helpers { Trade, book_from, book_of, every_loop, in_book_order, slow_search }
 import ./negotiation { Closed, Negotiation, Outcome }
 import ./proposal { Consent, Proposal }
+import ./report
 import ./session { Event }
 
 const wait = 10s
@@ -166,6 +167,33 @@ fn never_heard() -> Set<Text> {
     .difference(Set.of(heard.map(call => call.args.firm)))
 }
 
+// The report that the user should get, with one space between words.
+fn Auditor.expected_report(self, silent: Set<Text>) -> List<Text> {
+  var retired = List<Text>(), reduced = List<Text>(), set_aside = List<Text>()
+  for at, contract in @contracts {
+    left = @left[at]
+    row =
+      "{contract.id} {contract.seller} {contract.buyer} {contract.terms[0]} {contract.units} {left}"
+    if left == 0 { retired.push(row) }
+    if 0 < left < contract.units { reduced.push(row) }
+    if left > 0 and @is_out_of_tries(at) { set_aside.push(contract.id) }
+  }
+
+  var lines = List<Text>()
+  for (title, rows) in [("retired", retired), ("reduced", reduced)] {
+    lines.push("Contracts {title}: {rows.size}")
+    if not rows.is_empty() { lines.push("id seller buyer terms before after") }
+    lines += rows + [""]
+  }
+
+  lines += ["Firms that never answered: {silent.size}"] + silent.keys().sorted()
+  if not set_aside.is_empty() {
+    lines += ["", "Contracts that ran out of tries: {set_aside.size}"] + set_aside
+  }
+
+  lines
+}
+
 fn net_positions(contracts: [Contract], sizes: [Int]) -> Map<(Text, List<Text>), Int> {
   var positions = Map<(Text, List<Text>), Int>()
   for at, contract in contracts {
@@ -206,6 +234,9 @@ fn audited_run(
   expect net_positions(contracts, auditor.left) == net_positions(contracts, opening)
   expect talks.silent == silent
   for at in 0..contracts.size { expect talks.is_set_aside(at) == auditor.is_out_of_tries(at) }
+
+  expect report.summary(talks).lines().map(line => line.words().list().join(" "))
+    == auditor.expected_report(silent)
 
   remaining = every_loop(contracts, at => {
     auditor.left[at] > 0

@@ -36,6 +36,18 @@ fn load<T: Owned>(file: cli.File, parse: fn(Str) -> T fails sheet.Mistake) -> T 
 }
 
 fn run(options: Options) {
+  // What's printed is the report, which is made after the session, for the book that was read.
+  claim before io.write_stdout(output) {
+    last report.summary returned text and output.ends_with(text.bytes)
+  }
+
+  claim before report.summary(reported) {
+    last book.parse returned parsed and reported.desk.registry.contracts == parsed
+  }
+
+  claim after report.summary(_) returned _ { session.run never called }
+  claim if succeeds { io.write_stdout returned _ }
+
   contracts = load(options.book, text => book.parse(text))
   script = load(options.firms, text => simulated_firms.parse(text, contracts))
   var talks = Negotiation.new(contracts, options.tries)

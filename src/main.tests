@@ -129,3 +129,29 @@ test "Ctrl-C reports what was submitted, and blames no firm that still had time"
       == "Stopped early, dropping 1 open proposal.\n\n" + demo_report.replace("1\n  Elm", "0")
   })
 }
+
+test "the report shows wide names, blank terms and the largest amounts in full" with scenarios {
+  with_tool(() => {
+    write_file(
+      "book.csv",
+      """
+        id,seller,buyer,units,product,grade
+        c 1,"Ash, Ltd",三井,9223372036854775807,oil,
+        c2,三井,"Ash, Ltd",1,oil,
+        """,
+    )
+    write_file("firms.csv", "firm,contract,answer,after,valid_for\n*,,consent,,1m\n")
+    expect run_command("book.csv firms.csv").stdout == """
+      Contracts retired: 1
+        id  seller  buyer     terms   before  after
+        c2  三井    Ash, Ltd  oil /        1      0
+
+      Contracts reduced: 1
+        id   seller    buyer  terms                before                after
+        c 1  Ash, Ltd  三井   oil /   9223372036854775807  9223372036854775806
+
+      Firms that never answered: 0
+
+      """
+  })
+}

@@ -5,7 +5,7 @@ part negotiation_rules
 import ./book { Contract }
 import ./desk { Desk, Pending, adds_no_consent, counts, has_lapsed, leaves_others, share }
 import ./firms { Reply }
-import ./proposal { Legs, Proposal, has_consented, is_loop }
+import ./proposal { Consent, Legs, Proposal, has_consented, is_loop }
 import ./search { Loop, Network }
 
 pub type Tries = Int where it >= 1
@@ -63,8 +63,13 @@ pub type Negotiation {
         and identical(@network, old @network)
         and every at, free in @desk.free { free <= (old @desk.free)[at] })
   }
+  // A firm that has answered is never listed as silent.
+  claim every firm in @silent { not @answered.has(firm) }
+  claim every method except [hear, note_presence] {
+    identical(@silent, old @silent) and identical(@answered, old @answered)
+  }
   // Only a reply can add a consent, or change the registry.
-  claim every method except [hear] {
+  claim every method except [hear, add_consent] {
     @desk.registry == old @desk.registry and adds_no_consent(old @desk.open, @desk.open)
   }
 
@@ -81,7 +86,7 @@ pub proof fn proposals_are_limited(talks: Negotiation) {
 pub fn Negotiation.new(take contracts: List<Contract>, tries: Tries) -> Negotiation {
   claim result.desk.registry.contracts == old contracts and result.desk.open.is_empty()
   claim result.tries == tries and every used in result.setbacks { used == 0 }
-  claim result.may_have_loops and result.silent.is_empty()
+  claim result.may_have_loops and result.silent.is_empty() and result.answered.is_empty()
 
   Negotiation {
     network: Network.new(contracts),
@@ -175,20 +180,15 @@ pub fn Negotiation.hear(edit self, reply: Reply, now: MonotonicTime) -> Closed? 
     used == (old @setbacks)[at] + tries_used(@desk.registry.contracts, result, at)
   }
 
+  claim notes_presence(old self, self, reply)
+
   @note_presence(reply)
   pending = try @desk.open.get(reply.number)
   match reply.answer {
     :consent(consent) if consent.proposal == pending.proposal => {
-      if @desk.add_consent(reply.firm, consent, now) {
-        for firm in @parties(consent.proposal) { @suspicions.swap_remove(firm) }
-        return Closed { proposal: consent.proposal, outcome: :submitted }
-      }
-
-      @expiries.push(
-        Expiry { at: consent.expires, number: reply.number, firm: reply.firm },
-        is_sooner,
-      )
-      none
+      if not @add_consent(reply.firm, consent, now) { return none }
+      for firm in @parties(consent.proposal) { @suspicions.swap_remove(firm) }
+      Closed { proposal: consent.proposal, outcome: :submitted }
     }
     // To consent to something else is to refuse what was asked.
     :consent(_) | :refusal => @abandon(reply.number, reply.firm, :refused(reply.firm))
@@ -196,7 +196,27 @@ pub fn Negotiation.hear(edit self, reply: Reply, now: MonotonicTime) -> Closed? 
   }
 }
 
+// Hands a consent to the desk, and watches for its expiry. Returns true if it was the last needed.
+fn Negotiation.add_consent(edit self, firm: Text, consent: Consent, now: MonotonicTime) -> Bool {
+  claim identical(self, Negotiation { ..old self, desk: @desk, expiries: @expiries })
+
+  if @desk.add_consent(firm, consent, now) { return true }
+  expiry = Expiry { at: consent.expires, number: consent.proposal.number, firm }
+  spec before = @expiries.items() + [expiry]
+  @expiries.push(expiry, is_sooner)
+  prove every one in before { @expiries.items().has(one) }
+  false
+}
+
 fn Negotiation.note_presence(edit self, reply: Reply) {
+  claim notes_presence(old self, self, reply)
+  claim identical(self, Negotiation {
+    ..old self,
+    silent: @silent,
+    answered: @answered,
+    may_have_loops: @may_have_loops,
+  })
+
   if reply.answer is :silence {
     if not @answered.has(reply.firm) and @silent.add(reply.firm) { @may_have_loops = true }
   } else {

@@ -1,10 +1,14 @@
 // The terms that the negotiation's claims use. They call none of its code.
 part of negotiation
 
+pub spec fn Negotiation.is_out_of_tries(self, at: Int) -> Bool {
+  0 <= at < @setbacks.size and @setbacks[at] >= @tries
+}
+
 // Neither of the contract's firms is silent, and it has a try left.
 spec fn Negotiation.is_in_play(self, at: Int) -> Bool {
   0 <= at < @setbacks.size
-    and @setbacks[at] < @tries
+    and not @is_out_of_tries(at)
     and not @silent.has(@desk.registry.contracts[at].seller)
     and not @silent.has(@desk.registry.contracts[at].buyer)
 }
@@ -43,6 +47,17 @@ spec fn follows_from(
     and every firm, consent in pending.consents {
       firm == reply.firm or counts(after, reply.number, firm, consent)
     }
+}
+
+// Any answer is remembered, even to a proposal that has closed. A firm is silent just if it has let
+// a wait pass and has never answered.
+spec fn notes_presence(before: Negotiation, after: Negotiation, reply: Reply) -> Bool {
+  every firm: Text {
+    after.answered.has(firm)
+        == (before.answered.has(firm) or (firm == reply.firm and reply.answer is not :silence))
+      and after.silent.has(firm)
+        == ((before.silent.has(firm) or firm == reply.firm) and not after.answered.has(firm))
+  }
 }
 
 spec fn objection(reply: Reply, proposal: Proposal) -> Outcome? {

@@ -2,6 +2,7 @@
 import unicode
 import ./book { Contract }
 import ./negotiation { Negotiation, Outcome }
+import ./registry { Registry }
 import ./session { Event }
 
 pub fn progress_line(contracts: [Contract], event: Event) -> Text {
@@ -29,33 +30,94 @@ pub fn interruption(talks: Negotiation) -> Text {
   "Stopped early, dropping {dropped}.\n\n"
 }
 
+// Each row has a contract's cells.
+data Findings {
+  retired: List<List<Text>> = [],
+  reduced: List<List<Text>> = [],
+  silent: List<Text>,
+  set_aside: List<Text> = [],
+}
+
 pub fn summary(talks: Negotiation) -> Text {
+  // Each list is under its own title, with its own count, and there's nothing else.
+  claim if findings(talks) returns found
+      and table_lines(found.retired) returns retired
+      and table_lines(found.reduced) returns reduced {
+    result.bytes
+      == listing("Contracts retired", found.retired.size, retired)
+        + ['\n']
+        + listing("Contracts reduced", found.reduced.size, reduced)
+        + ['\n']
+        + listing("Firms that never answered", found.silent.size, found.silent)
+        + if found.set_aside.is_empty() {
+          []
+        } else {
+          ['\n'] + listing("Contracts that ran out of tries", found.set_aside.size, found.set_aside)
+        }
+  }
+
+  found = findings(talks)
+  var text = section("Contracts retired", found.retired.size, table_lines(found.retired))
+  text.add("\n" + section("Contracts reduced", found.reduced.size, table_lines(found.reduced)))
+  text.add("\n" + name_list("Firms that never answered", found.silent))
+  if not found.set_aside.is_empty() {
+    text.add("\n" + name_list("Contracts that ran out of tries", found.set_aside))
+  }
+
+  text
+}
+
+fn findings(talks: Negotiation) -> Findings {
+  spec official = talks.desk.registry
+  spec all = range_list(0, official.left.size)
+
+  // Every contract that the registry changed is listed once, in the book's order, and no other is.
+  claim shows_all(result.retired, official, all.filter(at => official.left[at] == 0))
+  claim shows_all(
+    result.reduced,
+    official,
+    all.filter(at => 0 < official.left[at] < official.contracts[at].units),
+  )
+  claim is_permutation(result.silent, talks.silent.keys()) and result.silent.is_sorted()
+  claim result.set_aside
+    == all
+      .filter(at => official.left[at] > 0 and talks.is_out_of_tries(at))
+      .map(at => official.contracts[at].id)
+
   registry = talks.desk.registry
-  var retired = List<List<Text>>(), reduced = List<List<Text>>(), set_aside = List<Text>()
+  var found = Findings { silent: talks.silent.keys().sorted() }
   for at, contract in registry.contracts {
     left = registry.left[at]
     if left == 0 {
-      retired.push(row(contract, left))
+      found.retired.push(row(contract, left))
     } else {
-      if left < contract.units { reduced.push(row(contract, left)) }
-      if talks.is_set_aside(at) { set_aside.push(contract.id) }
+      if left < contract.units { found.reduced.push(row(contract, left)) }
+      if talks.is_set_aside(at) { found.set_aside.push(contract.id) }
     }
   }
 
-  var sections: List<Text> = [
-    contract_table("Contracts retired", retired),
-    contract_table("Contracts reduced", reduced),
-    name_list("Firms that never answered", talks.silent.keys().sorted()),
-  ]
+  found
+}
 
-  if not set_aside.is_empty() {
-    sections.push(name_list("Contracts that ran out of tries", set_aside))
+spec fn shows_all(rows: [List<Text>], registry: Registry, positions: [Int]) -> Bool {
+  rows.size == positions.size and every i, at in positions {
+    0 <= at < registry.left.size and shows(rows[i], registry.contracts[at], registry.left[at])
   }
+}
 
-  sections.join("\n")
+spec fn shows(cells: [Text], contract: Contract, left: Int) -> Bool {
+  cells.size == 6
+    and cells[0] == contract.id
+    and cells[1] == contract.seller
+    and cells[2] == contract.buyer
+    and cells[3] == contract.terms.join(" / ")
+    and cells[4].bytes == signed_decimal(contract.units)
+    and cells[5].bytes == signed_decimal(left)
 }
 
 fn row(contract: Contract, left: Int) -> List<Text> {
+  claim shows(result, contract, left)
+
   [
     contract.id,
     contract.seller,
@@ -66,16 +128,27 @@ fn row(contract: Contract, left: Int) -> List<Text> {
   ]
 }
 
-fn contract_table(title: Str, rows: [List<Text>]) -> Text {
-  if rows.is_empty() { return section(title, 0, []) }
+// Lining up the columns is only tested.
+fn table_lines(rows: [List<Text>]) -> List<Text> {
+  if rows.is_empty() { return [] }
   header: List<Text> = ["id", "seller", "buyer", "terms", "before", "after"]
   formatted = unicode.format_table([header] + rows, [:left, :left, :left, :left, :right, :right])
-  section(title, rows.size, formatted.lines().map(line => copy line))
+  formatted.lines().map(line => copy line)
 }
 
 fn name_list(title: Str, names: [Text]) -> Text { section(title, names.size, names) }
 
+spec fn listing(title: Str, count: Int, lines: [Text]) -> [u8] {
+  title.bytes
+    + ": ".bytes
+    + signed_decimal(count)
+    + ['\n']
+    + lines.flat_map(line => "  {line}\n".bytes)
+}
+
 fn section(title: Str, count: Int, lines: [Text]) -> Text {
+  claim result.bytes == listing(title, count, lines)
+
   var text = "{title}: {count}\n"
   for line in lines { text.add("  {line}\n") }
   text
