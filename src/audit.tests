@@ -83,6 +83,11 @@ type Auditor {
   failed: List<List<Size>> = [],
 }
 
+fn Auditor.new(contracts: [Contract], tries: Int, is_reliable: Bool) -> Auditor {
+  left = contracts.map(contract => Int(contract.units))
+  Auditor { contracts, tries, is_reliable, left, tries_used: List.filled(contracts.size, 0) }
+}
+
 fn Auditor.parties(self, proposal: Proposal) -> List<Text> {
   proposal.legs.flat_map(leg => [@contracts[leg].seller, @contracts[leg].buyer])
 }
@@ -204,6 +209,10 @@ fn net_positions(contracts: [Contract], sizes: [Int]) -> Map<(Text, List<Text>),
   positions
 }
 
+fn report_lines(talks: Negotiation) -> List<Text> {
+  report.summary(talks).lines().map(line => line.words().list().join(" "))
+}
+
 // Returns the finished negotiation. With no `search_time`, it searches as the program does.
 fn audited_run(
   contracts: List<Contract>,
@@ -212,8 +221,7 @@ fn audited_run(
   search_time: Duration?,
 ) -> Negotiation {
   opening = contracts.map(contract => Int(contract.units))
-  tries_used = List.filled(contracts.size, 0)
-  var auditor = Auditor { contracts, tries, is_reliable, left: opening, tries_used }
+  var auditor = Auditor.new(contracts, tries, is_reliable)
   var talks = Negotiation.new(contracts, tries)
   silent = with Firms = Moody {} {
     if search_time is some(duration) {
@@ -235,8 +243,7 @@ fn audited_run(
   expect talks.silent == silent
   for at in 0..contracts.size { expect talks.is_set_aside(at) == auditor.is_out_of_tries(at) }
 
-  expect report.summary(talks).lines().map(line => line.words().list().join(" "))
-    == auditor.expected_report(silent)
+  expect report_lines(talks) == auditor.expected_report(silent)
 
   remaining = every_loop(contracts, at => {
     auditor.left[at] > 0
@@ -295,5 +302,35 @@ test "a run ends soon even if huge contracts differ by a few units" (
   with Diary = Notebook { moods: moods.flat_map(mood => [mood, :prompt, :slow]) } {
     talks = audited_run(contracts, 3, is_reliable: true, search_time: none)
     expect talks.desk.proposed <= 3 * 2 * contracts.size
+  }
+}
+
+test "the report is right whenever the run is stopped" (
+  trades: [Trade; 16],
+  moods: [Mood; 5],
+  seconds: u8,
+) {
+  contracts = book_from(trades)
+  var auditor = Auditor.new(contracts, 3, is_reliable: true), talks = Negotiation.new(contracts, 3)
+  with Diary = Notebook { moods: moods.flat_map(mood => [mood, :prompt, :slow]) },
+      Firms = Moody {} {
+    // Firms answer on the second, so this falls between their answers.
+    stop_after = 1s * (seconds % 32) + 500ms
+    tasks.limit_waits(stop_after, () => {
+      session.run(
+        edit talks,
+        wait,
+        event => auditor.watch(event),
+        snapshot => slow_search(snapshot, 2s),
+      )
+    })
+
+    now = Clock.monotonic()
+    answered = Set.of(Diary.entries().said.map(said => said.firm))
+    overdue =
+      Firms.ask.calls.filter(call => auditor.proposed_at[call.args.proposal.number] + wait <= now)
+    silent = Set.of(overdue.map(call => call.args.firm)).difference(answered)
+    expect report_lines(talks) == auditor.expected_report(silent)
+    expect talks.desk.open.size == auditor.open.size
   }
 }

@@ -3,6 +3,7 @@
 import collections
 import os
 import random
+import re
 import subprocess
 import time
 
@@ -66,11 +67,12 @@ def has_loop(contracts):
 
 
 WILLING = "*,,consent,20ms,1h"
+TROUBLES = ["F0,,refuse,10ms,", "F1,,silent,,", "F2,,consent,10ms,0s"]
 
 
 def market(size, firms, terms):
     book = random_book(size, firms, terms)
-    script = ["F0,,refuse,10ms,", "F1,,silent,,", "F2,,consent,10ms,0s", WILLING]
+    script = TROUBLES + [WILLING]
     left, silent, _ = run(f"{size} contracts, {firms} firms, {terms} terms", book, script, "--wait", "3s")
     assert silent == ["F1"], silent
 
@@ -83,17 +85,21 @@ def market(size, firms, terms):
     assert not has_loop(among_willing), "a loop was missed"
 
 
-def short_consents(size, firms, terms):
-    """Everyone is willing and answers together, so only the program's delay can cause an expiry."""
+def short_consents(size, firms, terms, troubles):
+    """Willing firms answer together, so in their loops only the program can cause an expiry."""
     book = random_book(size, firms, terms)
-    script = ["*,,consent,20ms,200ms"]
-    _, silent, progress = run(f"{size} contracts, short consents", book, script)
-    assert not silent, silent
+    name = f"{size} contracts, short consents, {len(troubles)} troubled firms"
+    _, silent, progress = run(name, book, troubles + ["*,,consent,20ms,200ms"], "--wait", "3s")
+    assert silent == (["F1"] if troubles else []), silent
+
+    troubled = {rule.split(",")[0] for rule in troubles}
+    proposals = re.findall(r"^#(\d+) proposed: .* \((.*)\)$", progress, re.M)
+    willing = {number for number, loop in proposals if not troubled & set(loop.split(" > "))}
+    expired = willing & set(re.findall(r"^#(\d+) withdrawn: .* expired$", progress, re.M))
 
     # There are none on an idle machine, but a busy one may pause the program for 200 ms. When the
     # program heard no reply until it had sent every request, two proposals in three expired.
-    proposed, expired = progress.count(" proposed: "), progress.count(" expired\n")
-    assert expired * 20 < proposed, f"{expired} of {proposed} proposals expired"
+    assert len(expired) * 20 < len(willing), f"{len(expired)} of {len(willing)} proposals expired"
 
 
 def ring(size):
@@ -112,6 +118,7 @@ def hub(size):
 
 if __name__ == "__main__":
     market(100_000, 200, 20)
-    short_consents(100_000, 200, 20)
+    short_consents(100_000, 200, 20, [])
+    short_consents(100_000, 200, 20, TROUBLES)
     ring(2_000)
     hub(2_000)
