@@ -131,3 +131,16 @@ test "a firm that falls silent calls for a new search, even if its proposal has 
   expect talks.reply("A", first, :refusal) == :refused("A") and talks.next_round().is_empty()
   expect talks.reply("B", first, :silence) is none and talks.may_have_loops
 }
+
+test "an expiry is blamed on the firm most suspected since it last completed a loop" {
+  var talks = Negotiation.new(book_of("AB1 BA1 AC1 CA1 AD1 DA1 AE1 EA1"), 5)
+  [with_b, with_c, with_d, with_e] = talks.next_round() else panic("four loops fit")
+  for (proposal, until) in [(with_b, 1), (with_c, 2), (with_d, 9), (with_e, 4)] {
+    expect talks.reply("A", proposal, consent(proposal, until)) is none
+  }
+
+  expect talks.expire(at(2)).map(closed => closed.outcome)
+    == [:expired("A", "B"), :expired("A", "A")]
+  expect talks.reply("D", with_d, consent(with_d), now: 3) == :submitted
+  expect talks.expire(at(4)) == [Closed { proposal: with_e, outcome: :expired("A", "E") }]
+}

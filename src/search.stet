@@ -52,7 +52,12 @@ fn turned(legs: [Size], first: Size) -> Legs {
 
 // Takes loops out of the free units of the `candidates` until none is left. Earlier candidates get
 // the first choice, and each looks for a short loop, since that needs fewer consents.
-pub fn Network.find_loops(self, candidates: [Size], free_units: [Int]) -> List<Loop> {
+pub fn Network.find_loops(
+  self,
+  candidates: [Size],
+  free_units: [Int],
+  survey_cost: Int = usual_survey_cost,
+) -> List<Loop> {
   claim terminates
 
   var free = List.filled(@links.size, 0)
@@ -61,6 +66,7 @@ pub fn Network.find_loops(self, candidates: [Size], free_units: [Int]) -> List<L
   var search = Search {
     network: self,
     candidates,
+    survey_cost,
     free,
     visits: List.filled(@node_count, Visit {}),
   }
@@ -84,6 +90,7 @@ data Visit { walk: Int = 0, by: Size = 0 }
 type Search {
   network: read Network,
   candidates: [Size],
+  survey_cost: Int,
   free: List<Int>,
   visits: List<Visit>,
   walk: Int = 0,
@@ -95,7 +102,7 @@ type Search {
 
 // About how many steps of a walk a survey costs for each contract. Surveying no more often than
 // this keeps surveys from taking most of the time.
-const survey_cost = 16
+pub const usual_survey_cost = 16
 
 // Drops the contracts that can't be on any loop, which are those that are used up and those that
 // join two strongly connected components. Otherwise each would cost a walk over the whole book.
@@ -126,7 +133,7 @@ data Branch { path: Legs, ruled_out: List<Legs> }
 fn Search.loop_through(edit self, first: Size) -> Legs? {
   claim if result is some(legs) { legs.has(first) and @free == old @free and @free[first] > 0 }
 
-  if @steps_since_survey > survey_cost * @network.links.size { @survey() }
+  if @steps_since_survey > @survey_cost * @network.links.size { @survey() }
   if not @may_be_on_loop(first) { return none }
 
   through_first = @ruled_out_from(first)

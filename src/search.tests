@@ -58,6 +58,13 @@ test "ruling out what's found visits every loop exactly once" (trades: [Trade; 1
   loop {
     loops = network.find_loops(candidates, contracts.map(contract => Int(contract.units)))
     if loops.is_empty() { break }
+
+    // These books are too small to be surveyed again at the usual cost.
+    expect loops == network.find_loops(
+      candidates,
+      contracts.map(contract => Int(contract.units)),
+      survey_cost: 0,
+    )
     for legs in every_loop(contracts, _ => true) {
       expect network.is_ruled_out(legs) == visited.has(legs)
     }
