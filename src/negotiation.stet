@@ -79,6 +79,7 @@ pub proof fn proposals_are_limited(talks: Negotiation) {
     <= talks.desk.registry.contracts.size * talks.tries
       + talks.desk.registry.contracts.sum(contract => contract.units)
 
+  // The open proposals are limited by the units that they hold, and the failed ones by the tries.
   prove talks.desk.open.size <= talks.desk.registry.left.sum() - talks.desk.free.sum()
   prove talks.setbacks.sum() <= talks.setbacks.size * talks.tries + talks.desk.free.sum()
 }
@@ -231,7 +232,6 @@ pub fn Negotiation.next_expiry(self) -> MonotonicTime? {
     every _, consent in pending.consents { result is some(at) and at <= consent.expires }
   }
 
-  proof heap_root_is_minimum(@expiries.items(), is_sooner)
   @expiries.peek()?.at
 }
 

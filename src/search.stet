@@ -219,7 +219,6 @@ fn Search.use_up(edit self, take legs: Legs) -> Loop {
 
   units: Units = legs.map(leg => @free[leg]).min() else panic("a loop has contracts")
   for done, leg in legs {
-    invariant @free.size == (old @free).size
     invariant every at, free in @free {
       if legs[..done].has(at) { free + units <= (old @free)[at] } else { free == (old @free)[at] }
     }
