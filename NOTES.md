@@ -9,6 +9,9 @@
   hold astronomically many other loops through a firm that always refuses. So a contract is set
   aside once its own firms have held up five proposals for it (`--tries`), and the report says so.
   Loops that need such a contract go untried, even if everyone would have agreed to them.
+- **Should a loop be tried again if the program's own delay let a consent expire?** It isn't. The
+  program keeps its delay short, but a pause of the machine looks like any other expiry, and free
+  retries could keep a run from ending.
 - **What are "matching terms"?** Every column of the book other than `id`, `seller`, `buyer` and
   `units` is a term, and all must be spelled the same. A column that we don't understand can then
   only prevent a loop, and never join two contracts that differ.
@@ -30,8 +33,8 @@
 - Contracts that have been held up least, and then those earliest in the book, get the first choice
   of a loop, and short loops are preferred. The total reduction isn't always the largest possible.
 - A loop that failed isn't proposed again, even for another amount.
-- Replies are heard during a search, and between one proposal and the next. A loop that was found is dropped if, by its
-  turn, it has failed or needs a silent firm or a contract that was set aside.
+- Replies are heard during a search, and between one proposal and the next. A loop that was found
+  is dropped if, by its turn, it has failed or needs a silent firm or a contract that was set aside.
 - A consent is no good from the very moment that it expires, and the proposal is withdrawn then.
 - Consent to anything other than what was asked counts as a refusal.
 - A refusal or silence uses one try of each of that firm's two contracts in the loop.

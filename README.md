@@ -50,26 +50,56 @@ or else the first `*` row that fits. With neither, it's silent.
 
 ## How sure it is
 
+The numbers are those of the rules in NOTES.md.
+
 **Proved**
-- In the registry, every firm's net position for each set of terms is exactly what it was in the
-  book, and no contract grows or goes below zero.
-- A loop is submitted only if both sides of each of its contracts have consented to that exact
-  proposal (its number, contracts and amount), and no consent has expired by a fresh reading of the
-  clock. The desk counts only consents that it was handed. That a reply is credited to the firm
-  that gave it is only tested.
-- Open proposals together never hold more of a contract than is left, and withdrawing one frees
-  exactly the units that it held.
+1. In the registry, every firm's net position for each set of terms is exactly what it was in the
+   book, and no contract grows or goes below zero.
+2. A loop is submitted only if both sides of each of its contracts have consented to that exact
+   proposal (its number, contracts and amount), and no consent has expired by a fresh reading of the
+   clock. It's submitted as soon as such a last consent is heard. A consent is credited only to the
+   firm that was asked and gave it. That the `Firms` port reaches the right firm is trusted.
+3. Open proposals together never hold more of a contract than is left.
+4. Hearing a refusal, silence or consent to something else closes that proposal, frees exactly its
+   units and leaves the others alone. A check for expiries does so for every proposal that has an
+   expired consent, and no other. That the session hears every reply, and makes that check on time,
+   is only tested.
+5. A contract loses a try only when a proposal for it fails and one of its own firms is blamed. An
+   expiry is blamed only on the firm whose consent expired or one that hadn't consented. Each search
+   is given every contract that has free units, a try left and no silent firm, and freeing units
+   marks another search as due. That the search then misses no loop is only tested.
 
-**Checked on every proposal.** The search isn't proved. So before anyone is asked, the desk checks
-that the loop is closed, has one set of terms and fits the free units, and it panics otherwise. The
-proofs above rely on that check.
+   Each search and each step of the negotiation ends (a panic counts as an end), and a run makes at
+   most as many proposals as the book has units and tries in all. That limit rules out an endless
+   run of proposals, and not a slow one. That the session's own loop of waits ends is only tested.
+6. The report has one row for each contract that the registry retired or reduced, with the right
+   cells and under the right title and count, and no other row. It names just the firms from which
+   silence and no answer has been heard, and just the unretired contracts that are out of tries.
+   Turning the rows into lined-up text, and when a wait counts as over, are only tested.
 
-**Only tested**
-- Reading the files, and that the report matches the registry.
-- That refusals, expiries and silence withdraw the proposal, and who is listed as never answering.
-- That the run ends, and that no loop is left untried unless it needs a firm that never answered or
-  a contract that ran out of tries. Small books are compared with a search of every path.
-- Whole runs under an independent auditor, with generated books and answers, and with lost, late
-  and reordered replies.
+**Checked at run time.** What the search finds isn't proved. So before anyone is asked, the desk
+checks that the loop is closed, has one set of terms and fits the free units. A firm that's blamed
+for a failure is checked to be a party. Either check panics if it fails, and the proofs above rely
+on both.
 
-A book of 100,000 contracts among 200 firms takes about 3 seconds beyond the waiting, and 200 MB.
+**Only tested,** besides what's named above
+- Reading the files, the simulated firms, and that the command passes its options and its one
+  negotiation along.
+- That no loop is left untried unless it needs a firm that never answered or a contract that ran out
+  of tries, and that a failed loop isn't proposed again. Small books are compared with a search of
+  every path.
+- Which of the suspects is blamed for an expiry.
+- Whole runs under an independent auditor, with generated books and answers, slow searches, early
+  stops, and lost, late and reordered replies. It counts tries itself, checks why each proposal
+  closed (and when, if no reply is lost or late), and writes out the report that it expects.
+
+## Speed, and short consents
+
+A book of 100,000 contracts among 200 firms that answer in 20ms takes about 1.5 seconds beyond the
+waiting, and 130 MB. Every open request takes memory, so if they answer in 2s it needs 1.3 GB.
+
+A consent runs out even while the program is busy, so replies are heard during a search and between
+proposals. With consents good for 200ms, no proposal among willing firms expired in that book, or in
+one of 1,000,000 contracts. That's measured and not proved, and test/large.py allows one in twenty
+for a busy machine. If the program is paused for longer than a consent lasts, as when nobody reads
+its progress, the loop is withdrawn and a firm is blamed as for any other expiry.
