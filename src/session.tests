@@ -97,3 +97,29 @@ test "consents don't expire unheard during a long search" {
 
   expect talks.desk.registry.left == [1, 1, 0, 0]
 }
+
+// Returns each proposal's contracts and amount. Every search takes 5s.
+fn proposals_with_slow_search(book: Str, script: Str) -> List<Text> {
+  sim.set_max_delay(0ms)
+  contracts = book_of(book)
+  var talks = Negotiation.new(contracts, 5), proposals = List<Text>()
+  with Firms = simulated_firms.parse("firm,contract,answer,after,valid_for\n{script}", contracts) {
+    run(
+      edit talks,
+      10s,
+      event => if event is :proposed(made) { proposals.push("{made.legs} by {made.units}") },
+      snapshot => slow_search(snapshot, 5s),
+    )
+  }
+
+  proposals
+}
+
+test "a proposal includes what a refusal, an expiry or silence freed during the search" {
+  // C's refusal starts a search, which is still running when E's loop fails.
+  trouble = each("E,,refuse,8s,", "E,,consent,7s,0s", "E,,silent,,")
+  expect proposals_with_slow_search(
+    "AB10 BC5 CA5 BE5 EA5 BD10 DA10",
+    "C,,refuse,6s,\n{trouble}\n*,,consent,1s,1m",
+  ) == ["[0, 1, 2] by 5", "[0, 3, 4] by 5", "[0, 5, 6] by 10"]
+}
