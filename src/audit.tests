@@ -94,11 +94,17 @@ fn Auditor.parties(self, proposal: Proposal) -> List<Text> {
 
 fn Auditor.is_out_of_tries(self, at: Size) -> Bool { @tries_used[at] >= @tries }
 
+// What's left of a contract after the agreed proposals, less those that are still open.
+fn Auditor.free(self, at: Size) -> Int {
+  @left[at] - @open.filter(proposal => proposal.legs.has(at)).sum(proposal => proposal.units)
+}
+
 fn Auditor.watch(edit self, event: Event) {
   match event {
     :proposed(proposal) => {
       expect not @failed.has(in_book_order(proposal.legs))
       expect not proposal.legs.any(leg => @is_out_of_tries(leg))
+      expect proposal.legs.map(leg => @free(leg)).min() == proposal.units
       expect not @proposed_at.has(proposal.number)
       @proposed_at[proposal.number] = Clock.monotonic()
       @open.push(proposal)
@@ -115,9 +121,7 @@ fn Auditor.watch(edit self, event: Event) {
     }
   }
 
-  for at, left in @left {
-    expect @open.filter(proposal => proposal.legs.has(at)).sum(proposal => proposal.units) <= left
-  }
+  for at in 0..@left.size { expect @free(at) >= 0 }
 }
 
 fn Auditor.note_failure(edit self, proposal: Proposal, culprit: Text) {

@@ -26,6 +26,10 @@ pub type Desk {
   // The same in total, which limits how many proposals can be open.
   claim @registry.left.sum() - @free.sum()
     == @open.values().sum(pending => volume(pending.proposal))
+  // There's one way to open a proposal, and its amount never changes afterward.
+  claim every method except [propose] {
+    every number, pending in @open { (old @open).get(number)?.proposal == pending.proposal }
+  }
 
 pub spec fn has_no_stray_consent(pending: Pending) -> Bool {
   every _, consent in pending.consents { consent.proposal == pending.proposal }
@@ -87,6 +91,15 @@ pub fn Desk.propose(edit self, legs: Legs, units: Units) -> Proposal {
   require forms_loop(@registry.contracts, legs), legs.all(leg => units <= @free[leg])
   claim result == Proposal { number: old @proposed + 1, legs, units } and @proposed == result.number
   claim @registry == old @registry and adds_no_consent(old @open, @open)
+  claim @open.get(result.number)?.proposal == result and not (old @open).has(result.number)
+  claim leaves_others(old @open, @open, result.number)
+
+  // It's for exactly the smallest free amount among its contracts.
+  claim every leg in legs { result.units <= (old @free)[leg] }
+  claim any leg in legs { result.units == (old @free)[leg] }
+
+  // Firms aren't asked twice for one tear-up: nothing is left of the loop for a second proposal.
+  claim any leg in legs { @free[leg] == 0 }
 
   @proposed += 1
   proposal = Proposal { number: @proposed, legs, units }

@@ -40,9 +40,29 @@ def run(name, book, script, *options):
     assert not any(change.values()), "a net position changed"
     with open("progress") as file:
         progress = file.read()
-    closed = progress.count(" agreed, ") + progress.count(" withdrawn: ")
-    assert progress.count(" proposed: ") == closed, "a proposal was left open"
+    assert replay(book, progress) == left, "the report doesn't match the progress"
     return left, [line.strip() for line in silent[1:]], progress
+
+
+def replay(book, progress):
+    """Checks each proposal's amount against the lines before it. Returns the units left."""
+    free, still_open = [units for _, _, units, _ in book], {}
+    for line in progress.splitlines():
+        number, what = line.split(" ", 1)
+        if proposed := re.match(r"proposed: reduce (.*) by (\d+) \(", what):
+            legs = [int(contract[1:]) for contract in proposed[1].split(", ")]
+            units, smallest = int(proposed[2]), min(free[leg] for leg in legs)
+            assert units == smallest > 0, f"{line}, when {smallest} was free"
+            still_open[number] = legs, units
+            for leg in legs:
+                free[leg] -= units
+        else:
+            legs, units = still_open.pop(number)
+            if what.startswith("withdrawn: "):
+                for leg in legs:
+                    free[leg] += units
+    assert not still_open, "a proposal was left open"
+    return free
 
 
 def random_book(size, firms, terms):
