@@ -64,6 +64,12 @@ pub spec fn has_lapsed(pending: Pending, now: MonotonicTime) -> Bool {
   any _, consent in pending.consents { consent.expires <= now }
 }
 
+// The proposal is for exactly the smallest free amount among its contracts.
+pub spec fn takes_smallest_free(proposal: Proposal, free: [Int]) -> Bool {
+  (every leg in proposal.legs { leg < free.size and proposal.units <= free[leg] })
+    and (any leg in proposal.legs { proposal.units == free[leg] })
+}
+
 pub spec fn share(proposal: Proposal, at: Int) -> Int {
   if proposal.legs.has(at) { proposal.units } else { 0 }
 }
@@ -85,22 +91,31 @@ pub fn Desk.new(take contracts: List<Contract>) -> Desk {
   Desk { free: registry.left, registry }
 }
 
-// Opens a proposal, under a number that no earlier one had.
-pub fn Desk.propose(edit self, legs: Legs, units: Units) -> Proposal {
+// Opens a proposal for all that's free around the loop, under a number that no earlier one had.
+// Returns none if nothing is free.
+pub fn Desk.propose(edit self, legs: Legs) -> Proposal? {
   // The search isn't proved, so what it finds is checked here.
-  require forms_loop(@registry.contracts, legs), legs.all(leg => units <= @free[leg])
-  claim result == Proposal { number: old @proposed + 1, legs, units } and @proposed == result.number
-  claim @registry == old @registry and adds_no_consent(old @open, @open)
-  claim @open.get(result.number)?.proposal == result and not (old @open).has(result.number)
-  claim leaves_others(old @open, @open, result.number)
+  require forms_loop(@registry.contracts, legs)
+  claim (result is not none) == every leg in legs { (old @free)[leg] > 0 }
+  claim if result is some(proposal) {
+    proposal.number == old @proposed + 1
+      and proposal.legs == legs
+      and @proposed == proposal.number
+      and @open.get(proposal.number)?.proposal == proposal
+      and not (old @open).has(proposal.number)
+      and leaves_others(old @open, @open, proposal.number)
+  } else {
+    identical(self, old self)
+  }
 
-  // It's for exactly the smallest free amount among its contracts.
-  claim every leg in legs { result.units <= (old @free)[leg] }
-  claim any leg in legs { result.units == (old @free)[leg] }
+  claim @registry == old @registry and adds_no_consent(old @open, @open)
+  claim if result is some(proposal) { takes_smallest_free(proposal, old @free) }
 
   // Firms aren't asked twice for one tear-up: nothing is left of the loop for a second proposal.
   claim any leg in legs { @free[leg] == 0 }
 
+  smallest = legs.map(leg => @free[leg]).min() else panic("a loop has contracts")
+  units = try Units.of(smallest)
   @proposed += 1
   proposal = Proposal { number: @proposed, legs, units }
   add_to_legs(edit @free, legs, -units)

@@ -2,7 +2,7 @@
 import tasks
 import ./book { Contract, Units }
 import ./negotiation { Snapshot }
-import ./search { Loop }
+import ./proposal { Legs }
 
 // Makes a book from words such as "AB5", in which A sells B five units of oil. "AB5g" is for gas.
 pub fn book_of(words: Str) -> List<Contract> {
@@ -76,7 +76,7 @@ pub fn in_book_order(legs: [Size]) -> List<Size> {
 }
 
 // In a test the real search takes no time, so nothing could happen during it.
-pub fn slow_search(snapshot: Snapshot, duration: Duration) -> List<Loop> {
+pub fn slow_search(snapshot: Snapshot, duration: Duration) -> List<Legs> {
   _ = tasks.sleep(duration)
   snapshot.find_loops()
 }

@@ -3,10 +3,12 @@
 part negotiation_rules
 
 import ./book { Contract }
-import ./desk { Desk, Pending, adds_no_consent, counts, has_lapsed, leaves_others, share }
+import ./desk {
+  Desk, Pending, adds_no_consent, counts, has_lapsed, leaves_others, share, takes_smallest_free,
+}
 import ./firms { Reply }
 import ./proposal { Consent, Legs, Proposal, has_consented, is_loop }
-import ./search { Loop, Network }
+import ./search { Network }
 
 pub type Tries = Int where it >= 1
 
@@ -127,27 +129,29 @@ pub fn Negotiation.snapshot(edit self) -> Snapshot {
   Snapshot { network: @network, candidates, free: @desk.free }
 }
 
-pub fn Snapshot.find_loops(self) -> List<Loop> { @network.find_loops(@candidates, @free) }
+pub fn Snapshot.find_loops(self) -> List<Legs> { @network.find_loops(@candidates, @free) }
 
-// Opens a proposal for a loop from the latest search, unless a reply has ruled it out since.
-// Replies never take free units away, so the loop still fits.
-pub fn Negotiation.propose(edit self, found: Loop) -> Proposal? {
+// Opens a proposal for a loop from the latest search, unless a reply has ruled it out since or it
+// has nothing free. That happens if units were freed after the snapshot and an earlier loop took
+// more than the search expected, and then another search is already due.
+pub fn Negotiation.propose(edit self, legs: Legs) -> Proposal? {
   claim terminates
   claim (result is not none)
-    == ((every leg in found.legs { (old self).is_in_play(leg) })
-      and not (old @network).is_ruled_out(found.legs))
+    == ((every leg in legs { (old self).is_in_play(leg) and (old @desk.free)[leg] > 0 })
+      and not (old @network).is_ruled_out(legs))
   claim if result is some(proposal) {
-    proposal.legs == found.legs
-      and proposal.units == found.units
+    proposal.legs == legs
+      and takes_smallest_free(proposal, old @desk.free)
       and @desk.open.get(proposal.number)?.proposal == proposal
+  } else {
+    // A loop that isn't proposed loses no try, and isn't ruled out.
+    identical(self, old self)
   }
 
-  if not found.legs.all(leg => @may_propose(leg)) or @network.is_ruled_out(found.legs) {
-    return none
-  }
+  if not legs.all(leg => @may_propose(leg)) or @network.is_ruled_out(legs) { return none }
 
   // allow(slow-guard): the desk checks each loop once, and loops are short.
-  @desk.propose(found.legs, found.units)
+  @desk.propose(legs)
 }
 
 pub fn Negotiation.parties(self, proposal: Proposal) -> List<Text> {

@@ -4,7 +4,7 @@ import ./proposal { Consent }
 
 fn at(seconds: Int) -> MonotonicTime { MonotonicTime.distant_past() + 1s * seconds }
 
-fn Negotiation.search(edit self) -> List<Loop> { @snapshot().find_loops() }
+fn Negotiation.search(edit self) -> List<Legs> { @snapshot().find_loops() }
 
 fn Negotiation.next_round(edit self) -> List<Proposal> {
   loops = @search()
@@ -116,13 +116,21 @@ test "a loop isn't proposed if a firm fell silent or a contract ran out of tries
 
 test "a loop isn't proposed if it failed, for another amount, after the search" {
   var talks = Negotiation.new(book_of("AB2 BC1 CA1 BA2"), 5)
-  detour = talks.propose(Loop { legs: [0, 1, 2], units: 1 }) else panic("it fits")
+  detour = talks.propose([0, 1, 2]) else panic("it fits")
   [part] = talks.next_round() else panic("one loop fits")
   expect talks.reply("C", detour, :refusal) == :refused("C")
 
   [rest] = talks.search() else panic("one loop fits")
-  expect rest.legs == part.legs and talks.reply("A", part, :refusal) == :refused("A")
-  expect talks.propose(Loop { ..rest, legs: each<Legs>([0, 3], [3, 0]) }) is none
+  expect rest == part.legs and talks.reply("A", part, :refusal) == :refused("A")
+  expect talks.propose(each<Legs>([0, 3], [3, 0])) is none
+}
+
+test "a loop with nothing free isn't proposed, loses no try and is proposed later" {
+  var talks = Negotiation.new(book_of("AB4 BC4 CA4 BD4 DA4"), 1)
+  [with_c] = talks.next_round() else panic("one loop fits")
+  expect talks.propose([0, 3, 4]) is none
+  expect talks.reply("C", with_c, :refusal) == :refused("C")
+  expect talks.next_round() == [Proposal { number: 2, legs: [0, 3, 4], units: 4 }]
 }
 
 test "a firm that falls silent calls for a new search, even if its proposal has closed" {

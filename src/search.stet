@@ -13,8 +13,6 @@ data Link {
   ruled_out: List<Size> = [],  // Positions in the network's list, of the loops through this link.
 }
 
-pub data Loop { legs: Legs, units: Units }
-
 pub fn Network.new(contracts: [Contract]) -> Network {
   var nodes = Map<(Text, Terms), Size>(), links = List<Link>()
   for contract in contracts {
@@ -51,13 +49,14 @@ fn turned(legs: [Size], first: Size) -> Legs {
 }
 
 // Takes loops out of the free units of the `candidates` until none is left. Earlier candidates get
-// the first choice, and each looks for a short loop, since that needs fewer consents.
+// the first choice, and each looks for a short loop, since that needs fewer consents. No amounts
+// are returned, because more units may be free by the time that a loop is proposed.
 pub fn Network.find_loops(
   self,
   candidates: [Size],
   free_units: [Int],
   survey_cost: Int = usual_survey_cost,
-) -> List<Loop> {
+) -> List<Legs> {
   claim terminates
 
   var free = List.filled(@links.size, 0)
@@ -72,12 +71,13 @@ pub fn Network.find_loops(
   }
 
   search.survey()
-  var loops = List<Loop>()
+  var loops = List<Legs>()
   for first in candidates {
     while search.loop_through(first) is some(legs) {
       decreases search.free[first]
 
-      loops.push(search.use_up(legs))
+      search.use_up(legs)
+      loops.push(legs)
     }
   }
 
@@ -214,8 +214,8 @@ fn Search.trace_back(self, first: Size) -> Legs {
   panic("a loop visits no firm twice")
 }
 
-fn Search.use_up(edit self, take legs: Legs) -> Loop {
-  claim every leg in old legs { @free[leg] < (old @free)[leg] }
+fn Search.use_up(edit self, legs: [Size]) {
+  claim every leg in legs { @free[leg] < (old @free)[leg] }
 
   units: Units = legs.map(leg => @free[leg]).min() else panic("a loop has contracts")
   for done, leg in legs {
@@ -225,6 +225,4 @@ fn Search.use_up(edit self, take legs: Legs) -> Loop {
 
     @free[leg] -= units
   }
-
-  Loop { legs, units }
 }

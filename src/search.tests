@@ -1,12 +1,12 @@
 import ./helpers { Trade, book_from, book_of, every_loop, in_book_order }
 
-fn loops_in(contracts: [Contract]) -> List<Loop> {
+fn loops_in(contracts: [Contract]) -> List<Legs> {
   candidates = List.filled_by(contracts.size, at => Size(at))
   Network.new(contracts).find_loops(candidates, contracts.map(contract => Int(contract.units)))
 }
 
-test "a loop is reduced by its smallest contract" {
-  expect loops_in(book_of("AB9 CA6 BC4")) == [Loop { legs: [0, 2, 1], units: 4 }]
+test "a loop is found once, with its contracts in order" {
+  expect loops_in(book_of("AB9 CA6 BC4")) == [[0, 2, 1]]
 }
 
 test "contracts with different terms or no way back form no loop" {
@@ -14,13 +14,12 @@ test "contracts with different terms or no way back form no loop" {
 }
 
 test "a contract takes its shortest loop first, and another with what's left" {
-  expect loops_in(book_of("AB9 BC9 CA9 BA2"))
-    == [Loop { legs: [0, 3], units: 2 }, Loop { legs: [0, 1, 2], units: 7 }]
+  expect loops_in(book_of("AB9 BC9 CA9 BA2")) == [[0, 3], [0, 1, 2]]
 }
 
 test "only candidates are used, in their order" {
   network = Network.new(book_of("AB1 BA1 BA1 BA1"))
-  expect network.find_loops([0, 3, 2], [1, 1, 1, 1]) == [Loop { legs: [0, 3], units: 1 }]
+  expect network.find_loops([0, 3, 2], [1, 1, 1, 1]) == [[0, 3]]
 }
 
 test "the loops are real, fit together and leave no other" (trades: [Trade; 16]) {
@@ -28,18 +27,19 @@ test "the loops are real, fit together and leave no other" (trades: [Trade; 16])
   all = every_loop(contracts, _ => true)
   var left = contracts.map(contract => Int(contract.units))
   for found in loops_in(contracts) {
-    expect all.has(in_book_order(found.legs))
-    for leg in found.legs { left[leg] -= found.units }
+    expect all.has(in_book_order(found))
+    units = found.map(leg => left[leg]).min() else panic("a loop has contracts")
+    expect units > 0
+    for leg in found { left[leg] -= units }
   }
 
-  expect left.all(units => units >= 0)
   expect every_loop(contracts, leg => left[leg] > 0).is_empty()
 }
 
 test "a loop that's ruled out gives way to one that shares all but one of its contracts" {
   var network = Network.new(book_of("AB1 BC1 CA1 CA1"))
   network.rule_out(each<Legs>([0, 1, 2], [2, 0, 1]))
-  expect network.find_loops([0, 1, 2, 3], [1, 1, 1, 1]) == [Loop { legs: [0, 1, 3], units: 1 }]
+  expect network.find_loops([0, 1, 2, 3], [1, 1, 1, 1]) == [[0, 1, 3]]
 
   network.rule_out([1, 3, 0])
   expect network.find_loops([0, 1, 2, 3], [1, 1, 1, 1]).is_empty()
@@ -70,9 +70,9 @@ test "ruling out what's found visits every loop exactly once" (trades: [Trade; 1
     }
 
     for found in loops {
-      expect not visited.has(in_book_order(found.legs))
-      visited.push(in_book_order(found.legs))
-      network.rule_out(found.legs)
+      expect not visited.has(in_book_order(found))
+      visited.push(in_book_order(found))
+      network.rule_out(found)
     }
   }
 

@@ -5,9 +5,8 @@ import queue
 import tasks
 import ./firms { Reply }
 import ./negotiation { Closed, Negotiation, Snapshot }
-import ./proposal { Proposal }
+import ./proposal { Legs, Proposal }
 import ./registry { Registry }
-import ./search { Loop }
 
 pub type Event = proposed(Proposal) | closed(Closed)
 
@@ -23,7 +22,7 @@ pub fn run(
   edit talks: Negotiation,
   wait: Duration,
   tell: fn(Event),
-  find_loops: concurrent fn(Snapshot) -> List<Loop> = search_on_helper,
+  find_loops: concurrent fn(Snapshot) -> List<Legs> = search_on_helper,
 ) {
   claim never uses Registry.submit except [hear_now]
 
@@ -39,7 +38,7 @@ pub fn run(
 }
 
 // The search runs on another thread, so that it doesn't use up the time that firms have to answer.
-pub fn search_on_helper(snapshot: Snapshot) -> List<Loop> {
+pub fn search_on_helper(snapshot: Snapshot) -> List<Legs> {
   cores.compute(() => snapshot.find_loops()) else []
 }
 
@@ -56,7 +55,7 @@ fn coordinate(
   edit talks: Negotiation,
   send: fn(take Request) -> Bool,
   tell: fn(Event),
-  find_loops: concurrent fn(Snapshot) -> List<Loop>,
+  find_loops: concurrent fn(Snapshot) -> List<Legs>,
 ) {
   var awaited = 0
   while not tasks.is_canceled() {
@@ -66,9 +65,9 @@ fn coordinate(
         tasks.race(() => listen_until_canceled(edit talks, tell), () => find_loops(snapshot))
 
       awaited -= heard
-      for found in loops {
+      for legs in loops {
         if tasks.is_canceled() { return }
-        proposal = talks.propose(found) else continue
+        proposal = talks.propose(legs) else continue
         tell(:proposed(proposal))
         awaited += ask_parties(talks, proposal, send)
         awaited -= catch_up(edit talks, tell)

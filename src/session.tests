@@ -123,3 +123,11 @@ test "a proposal includes what a refusal, an expiry or silence freed during the 
     "C,,refuse,6s,\n{trouble}\n*,,consent,1s,1m",
   ) == ["[0, 1, 2] by 5", "[0, 3, 4] by 5", "[0, 5, 6] by 10"]
 }
+
+test "the contracts of a loop that had nothing free are searched again" {
+  // E's refusal comes during the second search, which found [0, 3, 6] and then [0, 7, 8].
+  expect proposals_with_slow_search(
+    "AB2 BC3 CA3 BD2 DE1 EB1 DA2 BF1 FA1 AB1",
+    "C,,refuse,6s,\nE,,refuse,8s,\n*,,consent,1s,1m",
+  ) == ["[0, 1, 2] by 2", "[1, 2, 9] by 1", "[3, 4, 5] by 1", "[0, 3, 6] by 2", "[7, 8, 9] by 1"]
+}
