@@ -50,7 +50,7 @@ fn ask(request: Request, wait: Duration) {
 }
 
 // Consents go on expiring while this task is busy. So it hears replies all through a search, and
-// after each proposal, however many others are waiting to be made.
+// after each loop that it proposes or drops, however many others are waiting.
 fn coordinate(
   edit talks: Negotiation,
   send: fn(take Request) -> Bool,
@@ -67,9 +67,14 @@ fn coordinate(
       awaited -= heard
       for legs in loops {
         if tasks.is_canceled() { return }
-        proposal = talks.propose(legs) else continue
-        tell(:proposed(proposal))
-        awaited += ask_parties(talks, proposal, send)
+        if talks.propose(legs) is some(proposal) {
+          tell(:proposed(proposal))
+          awaited += ask_parties(talks, proposal, send)
+        } else {
+          // Nothing was sent, so nothing else gives the requests' tasks a turn.
+          _ = tasks.yield_now()
+        }
+
         awaited -= catch_up(edit talks, tell)
       }
     } else {

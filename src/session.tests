@@ -131,3 +131,20 @@ test "the contracts of a loop that had nothing free are searched again" {
     "C,,refuse,6s,\nE,,refuse,8s,\n*,,consent,1s,1m",
   ) == ["[0, 1, 2] by 2", "[1, 2, 9] by 1", "[3, 4, 5] by 1", "[0, 3, 6] by 2", "[7, 8, 9] by 1"]
 }
+
+test "replies are heard while loops with nothing free are being passed over" {
+  sim.set_max_delay(0ms)
+  contracts = book_of("AB1 BA1 CD1 DC1")
+  script = "firm,contract,answer,after,valid_for\n*,,consent,,1s"
+  var talks = Negotiation.new(contracts, 5), events = List<Event>()
+  with Firms = simulated_firms.parse(script, contracts) {
+    run(
+      edit talks,
+      10s,
+      event => events.push(event),
+      _ => List<Legs>.filled(1000, [0, 1]) + [[2, 3]],
+    )
+  }
+
+  expect events is [:proposed(_), :closed(_), :proposed(_), :closed(_)]
+}
