@@ -105,6 +105,15 @@ def market(size, firms, terms):
     assert not has_loop(among_willing), "a loop was missed"
 
 
+def instant_answers(size, firms):
+    """Refusals keep freeing units while searches run."""
+    book = random_book(size, firms, 1)
+    script = ["F0,,refuse,,", "*,,consent,,1h"]
+    left, _, _ = run(f"{size} contracts, instant answers", book, script)
+    among_willing = [c for c, remaining in zip(book, left) if remaining and "F0" not in c[:2]]
+    assert not has_loop(among_willing), "a loop was missed"
+
+
 def short_consents(size, firms, terms, troubles):
     """Willing firms answer together, so in their loops only the program can cause an expiry."""
     book = random_book(size, firms, terms)
@@ -140,5 +149,6 @@ if __name__ == "__main__":
     market(100_000, 200, 20)
     short_consents(100_000, 200, 20, [])
     short_consents(100_000, 200, 20, TROUBLES)
+    instant_answers(2_000, 30)
     ring(2_000)
     hub(2_000)
