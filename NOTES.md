@@ -2,19 +2,7 @@
 
 ## Open questions
 
-- **How are firms reached?** The spec names no protocol, so the firms are simulated, like the
-  registry, from a file that says how each one answers. A real channel would replace that provider
-  of the `Firms` port.
-- **When should the unit stop asking?** A loop that failed is never proposed again, but a book can
-  hold astronomically many other loops through a firm that always refuses. So a contract is set
-  aside once its own firms have held up five proposals for it (`--tries`), and the report says so.
-  Loops that need such a contract go untried, even if everyone would have agreed to them.
-- **Should a loop be tried again if the program's own delay let a consent expire?** It isn't. The
-  program keeps its delay short, but a pause of the machine looks like any other expiry, and free
-  retries could keep a run from ending.
-- **What are "matching terms"?** Every column of the book other than `id`, `seller`, `buyer` and
-  `units` is a term, and all must be spelled the same. A column that we don't understand can then
-  only prevent a loop, and never join two contracts that differ.
+None.
 
 ## Rules that must always hold
 
@@ -25,17 +13,29 @@
 5. The run ends, and no loop is left untried unless it needs a firm that never answered or a
    contract that was set aside.
 6. The report matches the registry, and no firm that answered in time is listed as silent.
+7. Every proposal is for exactly the smallest free amount among its contracts, at the moment when
+   it's made. A contract's free amount is its units in the book, less every proposal for it that the
+   earlier progress lines show as agreed or still open.
+8. Short consents among willing firms don't expire because the program is busy with a large book.
 
 ## Other rules
 
-- A loop is proposed for the smallest free amount among its contracts. A large contract can be in
-  several open proposals at once.
+- The firms are simulated, like the registry, from a file that says how each one answers.
+- Terms match by their spelling. Every column of the book other than `id`, `seller`, `buyer` and
+  `units` is a term, and all must be spelled the same.
+- A contract is set aside once its own firms have held up five proposals for it (`--tries`), and the
+  report says so. Loops that need it go untried, even if everyone would have agreed to them.
+- A large contract can be in several open proposals at once.
+- A loop isn't held back for replies that haven't come, and an open proposal's amount never changes.
+  So if more is freed later, the same loop may be proposed again for that.
+- A loop with nothing free isn't proposed, loses no try, and may be proposed later.
 - Contracts that have been held up least, and then those earliest in the book, get the first choice
   of a loop, and short loops are preferred. The total reduction isn't always the largest possible.
 - A loop that failed isn't proposed again, even for another amount.
-- Replies are heard during a search, and between one proposal and the next. A loop that was found
-  is dropped if, by its turn, it has failed or needs a silent firm or a contract that was set aside.
+- Replies are heard during a search, and between one loop and the next. A loop that was found is
+  dropped if, by its turn, it has failed or needs a silent firm or a contract that was set aside.
 - A consent is no good from the very moment that it expires, and the proposal is withdrawn then.
+- An expiry that a pause of the program caused counts like any other.
 - Consent to anything other than what was asked counts as a refusal.
 - A refusal or silence uses one try of each of that firm's two contracts in the loop.
 - An expiry does so for one firm, either the one whose consent expired or one that was still

@@ -76,11 +76,15 @@ The numbers are those of the rules in NOTES.md.
    cells and under the right title and count, and no other row. It names just the firms from which
    silence and no answer has been heard, and just the unretired contracts that are out of tries.
    Turning the rows into lined-up text, and when a wait counts as over, are only tested.
+7. A proposal is for exactly the smallest free amount among its contracts when it's made, and that
+   amount never changes. When a loop's turn comes, it's proposed unless it has nothing free, is
+   ruled out, or needs a silent firm or a contract that's out of tries. Passing over one changes
+   nothing, so it loses no try. That each loop gets its turn, that just the failed ones are ruled
+   out, and that the progress lines show each proposal and its end in order, are only tested.
 
 **Checked at run time.** What the search finds isn't proved. So before anyone is asked, the desk
-checks that the loop is closed, has one set of terms and fits the free units. A firm that's blamed
-for a failure is checked to be a party. Either check panics if it fails, and the proofs above rely
-on both.
+checks that the loop is closed and has one set of terms. A firm that's blamed for a failure is
+checked to be a party. Either check panics if it fails, and the proofs above rely on both.
 
 **Only tested,** besides what's named above
 - Reading the files, the simulated firms, and that the command passes its options and its one
@@ -90,8 +94,9 @@ on both.
   every path.
 - Which of the suspects is blamed for an expiry.
 - Whole runs under an independent auditor, with generated books and answers, slow searches, early
-  stops, and lost, late and reordered replies. It counts tries itself, checks why each proposal
-  closed (and when, if no reply is lost or late), and writes out the report that it expects.
+  stops, and lost, late and reordered replies. It counts tries and free units itself, checks each
+  proposal's amount and why it closed (and when, if no reply is lost or late), and writes out the
+  report that it expects. On large books, every amount is checked against the progress lines.
 
 ## Speed, and short consents
 
@@ -99,7 +104,7 @@ A book of 100,000 contracts among 200 firms that answer in 20ms takes about 1.5 
 waiting, and 130 MB. Every open request takes memory, so if they answer in 2s it needs 1.3 GB.
 
 A consent runs out even while the program is busy, so replies are heard during a search and between
-proposals. With consents good for 200ms, no proposal among willing firms expired in that book, or in
-one of 1,000,000 contracts. That's measured and not proved, and test/large.py allows one in twenty
-for a busy machine. If the program is paused for longer than a consent lasts, as when nobody reads
-its progress, the loop is withdrawn and a firm is blamed as for any other expiry.
+loops (rule 8). With consents good for 200ms, no proposal among willing firms expired in that book,
+or in one of 1,000,000 contracts. That's measured and not proved, and test/large.py allows one in
+twenty for a busy machine. If the program is paused for longer than a consent lasts, as when nobody
+reads its progress, the loop is withdrawn and a firm is blamed as for any other expiry.
