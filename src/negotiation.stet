@@ -132,8 +132,8 @@ pub fn Negotiation.snapshot(edit self) -> Snapshot {
 pub fn Snapshot.find_loops(self) -> List<Legs> { @network.find_loops(@candidates, @free) }
 
 // Opens a proposal for a loop from the latest search, unless a reply has ruled it out since or it
-// has nothing free. That happens if units were freed after the snapshot and an earlier loop took
-// more than the search expected, and then another search is already due.
+// has nothing free. An earlier loop takes more than the search expected only if units were freed
+// after the snapshot, so whenever that leaves this one nothing, another search is already due.
 pub fn Negotiation.propose(edit self, legs: Legs) -> Proposal? {
   claim terminates
   claim (result is not none)
