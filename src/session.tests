@@ -1,6 +1,7 @@
 import sim
 import ./firms { Firms }
 import ./helpers { book_of, slow_search }
+import ./proposal { Consent }
 import ./simulated_firms
 
 // Returns what happened, with the whole seconds since the start. Making a proposal takes `busy`.
@@ -147,4 +148,26 @@ test "replies are heard while loops with nothing free are being passed over" {
   }
 
   expect events is [:proposed(_), :closed(_), :proposed(_), :closed(_)]
+}
+
+// Everyone consents, but a request to D has its task stopped, as when memory runs out.
+type OutOfMemoryAtD {}
+
+OutOfMemoryAtD is Firms {
+  fn ask(self, firm: Str, proposal: Proposal) -> Firms.ask {
+    if firm == "D" {
+      _ = tasks.sleep(1s)
+      panic("out of memory")
+    }
+
+    :consents(Consent { proposal, expires: Clock.monotonic() + 1m })
+  }
+}
+
+test "the run ends if a request's task is stopped, and blames no firm"
+    with Firms = OutOfMemoryAtD {} {
+  sim.allow_panics(1)
+  var talks = Negotiation.new(book_of("AB1 BA1 CD1 DC1"), 5)
+  expect tasks.within(11s, () => run(edit talks, 10s, _ => {})) is :whole(_)
+  expect talks.desk.registry.left == [0, 0, 1, 1] and talks.silent.is_empty()
 }
