@@ -1,6 +1,7 @@
 // Runs whole sessions against unpredictable firms, while an auditor checks the spec's rules. The
 // auditor knows only the book, what the firms said and the events, and calls none of the desk's
 // code. It keeps its own count of each contract's tries.
+import sim
 import tasks
 import ./book { Contract }
 import ./firms { Firms }
@@ -336,5 +337,56 @@ test "the report is right whenever the run is stopped" (
     silent = Set.of(overdue.map(call => call.args.firm)).difference(answered)
     expect report_lines(talks) == auditor.expected_report(silent)
     expect talks.desk.open.size == auditor.open.size
+  }
+}
+
+// Stops the task of the request that's `victim`th to be answered or to run out of time.
+type Doomed { victim: Int }
+
+shared port Countdown = Doomed { is_next }
+
+fn Doomed.is_next(edit self) -> Bool {
+  @victim -= 1
+  @victim == 0
+}
+
+type Mortal {}
+
+Mortal is Firms {
+  fn ask(self, firm: Str, proposal: Proposal) -> Firms.ask {
+    answer = Moody {}.ask(firm, proposal)
+    if Countdown.is_next() { panic("out of memory") }
+    answer
+  }
+}
+
+test "the run ends, and its report is right, whichever request's task is stopped" (
+  trades: [Trade; 16],
+  moods: [Mood; 5],
+  victim: u8,
+) {
+  sim.allow_panics(1)
+  contracts = book_from(trades)
+  var auditor = Auditor.new(contracts, 3, is_reliable: false), talks = Negotiation.new(contracts, 3)
+  with Diary = Notebook { moods: moods.flat_map(mood => [mood, :prompt, :slow]) },
+      Countdown = Doomed { victim: Int(victim % 16) + 1 },
+      Firms = Mortal {} {
+    ending = tasks.within(24h, () => {
+      session.run(
+        edit talks,
+        wait,
+        event => auditor.watch(event),
+        snapshot => slow_search(snapshot, 2s),
+      )
+    })
+
+    expect ending is :whole(_)
+    expect report_lines(talks) == auditor.expected_report(talks.silent)
+    expect talks.desk.open.size == auditor.open.size
+
+    // The lost request isn't taken for its firm's silence.
+    for firm in talks.silent {
+      expect Firms.ask.calls.any(call => call.args.firm == firm and call.result is some(:timed_out))
+    }
   }
 }
