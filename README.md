@@ -32,7 +32,8 @@ Progress goes to standard error, and the report to standard output:
 | `-q`, `--quiet` | Don't print progress. |
 
 It exits with 0 whatever the firms answered, 2 for bad input and 3 if the report can't be written.
-Ctrl-C drops the open proposals, and reports what had been submitted.
+Ctrl-C drops the open proposals, and reports what had been submitted. So does losing a request for
+lack of memory, and then it exits with 1.
 
 **The book** is CSV with the columns `id`, `seller`, `buyer` and `units`, and at least one more.
 The other columns are the terms, and contracts match only if all of those are spelled the same.
@@ -94,7 +95,7 @@ checked to be a party. Either check panics if it fails, and the proofs above rel
   every path.
 - Which of the suspects is blamed for an expiry.
 - Whole runs under an independent auditor, with generated books and answers, slow searches, early
-  stops, and lost, late and reordered replies. It counts tries and free units itself, checks each
+  stops, lost requests, and lost, late and reordered replies. It counts tries and free units itself, checks each
   proposal's amount and why it closed (and when, if no reply is lost or late), and writes out the
   report that it expects. On large books, every amount is checked against the progress lines.
 

@@ -321,7 +321,7 @@ test "the report is right whenever the run is stopped" (
       Firms = Moody {} {
     // Firms answer on the second, so this falls between their answers.
     stop_after = 1s * (seconds % 32) + 500ms
-    tasks.limit_waits(stop_after, () => {
+    _ = tasks.limit_waits(stop_after, () => {
       session.run(
         edit talks,
         wait,
@@ -343,12 +343,14 @@ test "the report is right whenever the run is stopped" (
 // Stops the task of the request that's `victim`th to be answered or to run out of time.
 type Doomed { victim: Int }
 
-shared port Countdown = Doomed { is_next }
+shared port Countdown = Doomed { is_next, has_struck }
 
 fn Doomed.is_next(edit self) -> Bool {
   @victim -= 1
   @victim == 0
 }
+
+fn Doomed.has_struck(self) -> Bool { @victim <= 0 }
 
 type Mortal {}
 
@@ -380,7 +382,8 @@ test "the run ends, and its report is right, whichever request's task is stopped
       )
     })
 
-    expect ending is :whole(_)
+    expect ending is :whole(how)
+      and how == if Countdown.has_struck() { :lost_request } else { :finished }
     expect report_lines(talks) == auditor.expected_report(talks.silent)
     expect talks.desk.open.size == auditor.open.size
 

@@ -26,7 +26,7 @@ type Wait = Duration where it > 0s, "must be longer than 0s"
 
 Options is cli.Cli { book as "BOOK", firms as "FIRMS", quiet as "-q --quiet" }
 
-type Failure = bad_input(Text) | lost_output(Text)
+type Failure = bad_input(Text) | lost_request | lost_output(Text)
 
 fn load<T: Owned>(file: cli.File, parse: fn(Str) -> T fails sheet.Mistake) -> T {
   text = io.read_text(file.path()) catch e { fail Failure.bad_input("{e.unquoted()}") }
@@ -47,24 +47,26 @@ fn run(options: Options) {
 
   claim after report.summary(_) returned _ { session.run never called }
   claim if succeeds { io.write_stdout returned _ }
+  claim if session.run returned :lost_request { fails }
 
   contracts = load(options.book, text => book.parse(text))
   script = load(options.firms, text => simulated_firms.parse(text, contracts))
   var talks = Negotiation.new(contracts, options.tries)
   with Firms = take script {
-    // A signal stops the negotiation, but the user still needs to know what has been submitted.
-    (_, signal) = sockets.until_signal([:int, :term, :hup], 1m, () => {
+    // If the negotiation stops early, the user still needs to know what has been submitted.
+    (ending, signal) = sockets.until_signal([:int, :term, :hup], 1m, () => {
       session.run(edit talks, options.wait, event => {
         if not options.quiet { io.print_error(report.progress_line(contracts, event)) }
       })
     })
 
-    warning = if signal is none { "" } else { report.interruption(talks) }
+    warning = if ending is :finished { "" } else { report.interruption(talks) }
     io.write_stdout(warning + report.summary(talks)) catch e {
       fail Failure.lost_output("the report is incomplete: {e.text()}")
     }
 
     if signal is some(received) { Signals.exit_with_signal(received) }
+    if ending is :lost_request { fail Failure.lost_request }
   }
 }
 
@@ -76,6 +78,7 @@ fn main() -> u8 {
   options = cli.read<Options>("tearup") catch e { return cli.report(e) }
   run(options) catch failure {
     return match failure {
+      :lost_request => report_error(1, "a request was lost, as happens when memory runs out")
       :bad_input(message) => report_error(2, message)
       :lost_output(message) => report_error(3, message)
     }

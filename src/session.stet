@@ -12,28 +12,50 @@ pub type Event = proposed(Proposal) | closed(Closed)
 
 data Request { firm: Text, proposal: Frozen<Proposal> }
 
+shared port Outbox = queue.Queue<Request> { handle }
+
+fn outbox(take request: queue.Request<Request>) -> queue.Response<Request> {
+  Outbox.handle(request)
+}
+
 shared port Inbox = queue.Queue<Reply> { handle }
 
 fn inbox(take request: queue.Request<Reply>) -> queue.Response<Reply> { Inbox.handle(request) }
 
-// Each firm has `wait` to answer a request. If this is canceled, it leaves proposals open. A test
+// The runtime may stop a request's task, as it does when memory runs out, and then no reply will
+// ever come. So each task holds one of these, from before it takes a request until it has replied.
+unique type Duty {} cleanup report_loss()
+
+const request_lost = tasks.Notify.new()
+
+fn report_loss() { request_lost.wake_all() }
+
+pub type Ending = finished | canceled | lost_request
+
+// Each firm has `wait` to answer a request. Unless this finishes, it leaves proposals open. A test
 // can pass a `find_loops` that takes simulated time.
 pub fn run(
   edit talks: Negotiation,
   wait: Duration,
   tell: fn(Event),
   find_loops: concurrent fn(Snapshot) -> List<Legs> = search_on_helper,
-) {
+) -> ignorable Ending {
   claim never uses Registry.submit except [hear_now]
 
-  with Inbox = queue.Queue<Reply>.new(Size.largest()) {
-    queue.Queue<Request>.new(64).feed_workers(
-      max_tasks: tasks.unlimited,
-      send => coordinate(edit talks, send, tell, find_loops),
-      request => ask(request, wait),
-    ) catch queue.Unfinished(_) {
-      if not tasks.is_canceled() { panic("every request ends in a reply or in silence") }
-    }
+  with Outbox = queue.Queue<Request>.new(64), Inbox = queue.Queue<Reply>.new(Size.largest()) {
+    (is_finished, _) = tasks.cancel_on_wake(
+      request_lost,
+      () => tasks.all(
+        () => {
+          coordinate(edit talks, tell, find_loops)
+          queue.close(outbox)
+          not tasks.is_canceled()
+        },
+        () => tasks.workers(max_tasks: tasks.unlimited, next_job, job => ask(job, wait)),
+      ),
+    )
+
+    if is_finished { :finished } else if tasks.is_canceled() { :canceled } else { :lost_request }
   }
 }
 
@@ -42,18 +64,27 @@ pub fn search_on_helper(snapshot: Snapshot) -> List<Legs> {
   cores.compute(() => snapshot.find_loops()) else []
 }
 
+type Job { request: Request, duty: Duty }
+
+fn next_job() -> tasks.Next<Job> {
+  duty = Duty {}
+  if queue.pop(outbox) is :ok(request) { return :ok(Job { request, duty }) }
+  duty.cancel_cleanup()
+  :done
+}
+
 // A request runs on after its proposal has closed. Cutting it short would leave a slow firm looking
 // just like one that never answers.
-fn ask(request: Request, wait: Duration) {
-  reply = firms.ask(request.firm, request.proposal, wait) else return
-  _ = queue.put(inbox, reply)
+fn ask(take job: Job, wait: Duration) {
+  Job { request, duty } = take job
+  if firms.ask(request.firm, request.proposal, wait) is some(reply) { _ = queue.put(inbox, reply) }
+  duty.cancel_cleanup()
 }
 
 // Consents go on expiring while this task is busy. So it hears replies all through a search, and
 // after each loop that it proposes or drops, however many others are waiting.
 fn coordinate(
   edit talks: Negotiation,
-  send: fn(take Request) -> Bool,
   tell: fn(Event),
   find_loops: concurrent fn(Snapshot) -> List<Legs>,
 ) {
@@ -69,7 +100,7 @@ fn coordinate(
         if tasks.is_canceled() { return }
         if talks.propose(legs) is some(proposal) {
           tell(:proposed(proposal))
-          awaited += ask_parties(talks, proposal, send)
+          awaited += ask_parties(talks, proposal)
         } else {
           // Nothing was sent, so nothing else gives the requests' tasks a turn.
           _ = tasks.yield_now()
@@ -85,11 +116,11 @@ fn coordinate(
 }
 
 // Returns how many requests were sent.
-fn ask_parties(talks: Negotiation, proposal: Proposal, send: fn(take Request) -> Bool) -> Int {
+fn ask_parties(talks: Negotiation, proposal: Proposal) -> Int {
   frozen = Frozen.of(proposal)
   var sent = 0
   for firm in talks.parties(proposal) {
-    if not send(Request { firm, proposal: frozen }) { break }
+    if not queue.put(outbox, Request { firm, proposal: frozen }) { break }
     sent += 1
   }
 

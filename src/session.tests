@@ -168,6 +168,6 @@ test "the run ends if a request's task is stopped, and blames no firm"
     with Firms = OutOfMemoryAtD {} {
   sim.allow_panics(1)
   var talks = Negotiation.new(book_of("AB1 BA1 CD1 DC1"), 5)
-  expect tasks.within(11s, () => run(edit talks, 10s, _ => {})) is :whole(_)
+  expect tasks.within(11s, () => run(edit talks, 10s, _ => {})) is :whole(:lost_request)
   expect talks.desk.registry.left == [0, 0, 1, 1] and talks.silent.is_empty()
 }
