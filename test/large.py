@@ -8,7 +8,7 @@ import subprocess
 import time
 
 
-def run(name, book, script, *options):
+def run(name, book, script, *options, timeout=300):
     """Returns the units left of each contract, the firms that never answered and the progress."""
     with open("book.csv", "w") as file:
         file.write("id,seller,buyer,units,terms\n")
@@ -21,7 +21,7 @@ def run(name, book, script, *options):
     command = [os.environ["PROGRAM"], "book.csv", "firms.csv", *options]
     with open("progress", "w") as file:
         report = subprocess.run(
-            command, check=True, stdout=subprocess.PIPE, stderr=file, text=True, timeout=300
+            command, check=True, stdout=subprocess.PIPE, stderr=file, text=True, timeout=timeout
         ).stdout
     retired, reduced, silent = [part.splitlines() for part in report.split("\n\n")[:3]]
     print(f"{name}: {time.monotonic() - start:.1f} s, {retired[0]}, {reduced[0]}, {silent[0]}")
@@ -145,6 +145,32 @@ def hub(size):
     assert run(f"one contract on {size} loops", book, script)[0][0] == size // 2
 
 
+def three_firms(size):
+    book = [("A", "B", 5, "t"), ("B", "C", 5, "t"), ("C", "A", 5, "t")] * (size // 3)
+    assert not any(run(f"{size} contracts among three firms", book, [WILLING], timeout=30)[0])
+
+
+def bank_and_clients(size, clients):
+    rng = random.Random(1)
+    pairs = (rng.sample(["Bank", f"F{rng.randrange(clients)}"], 2) for _ in range(size))
+    book = [(seller, buyer, rng.randint(1, 1000), "t") for seller, buyer in pairs]
+    left, _, _ = run(f"a bank with {clients} clients", book, [WILLING], timeout=30)
+    assert not has_loop(c for c, remaining in zip(book, left) if remaining), "a loop was missed"
+
+
+def refused_block(size):
+    book = [("A", "B", size, "t")] + [("B", "C", 1, "t"), ("C", "A", 1, "t")] * size
+    script = ["C,,refuse,20ms,", WILLING]
+    assert all(run(f"one contract on {size} refused loops", book, script, timeout=30)[0])
+
+
+def long_script(size):
+    book = random_book(size, 200, 20)
+    script = [f"*,c{at},consent,20ms,1h" for at in range(size)]
+    left, _, _ = run(f"a script of {size} rows", book, script, timeout=30)
+    assert not has_loop(c for c, remaining in zip(book, left) if remaining), "a loop was missed"
+
+
 if __name__ == "__main__":
     market(100_000, 200, 20)
     short_consents(100_000, 200, 20, [])
@@ -152,3 +178,7 @@ if __name__ == "__main__":
     instant_answers(2_000, 30)
     ring(2_000)
     hub(2_000)
+    three_firms(600_000)
+    bank_and_clients(300_000, 100_000)
+    refused_block(16_000)
+    long_script(200_000)
