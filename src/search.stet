@@ -2,6 +2,7 @@
 import graph { Graph }
 import ./book { Contract, Terms, Units }
 import ./proposal { Legs }
+import ./sales { Sale, Sales }
 
 // The book as a graph, with a link for each contract. A node is a firm under one set of terms, so
 // no path can mix terms.
@@ -59,18 +60,25 @@ pub fn Network.find_loops(
 ) -> List<Legs> {
   claim terminates
 
-  var free = List.filled(@links.size, 0)
-  for leg in candidates { free[leg] = free_units[leg] }
+  var free = List.filled(@links.size, 0), ranks = List<Size>.filled(@links.size, 0)
+  for rank, leg in candidates {
+    free[leg] = free_units[leg]
+    ranks[leg] = rank
+  }
 
   var search = Search {
     network: self,
     candidates,
     survey_cost,
     free,
+    ranks,
+    sales: Sales.new(@node_count, candidates.size),
     visits: List.filled(@node_count, Visit {}),
   }
 
   search.survey()
+  for leg in candidates { search.offer(leg) }
+
   var loops = List<Legs>()
   for first in candidates {
     while search.loop_through(first) is some(legs) {
@@ -92,10 +100,10 @@ type Search {
   candidates: [Size],
   survey_cost: Int,
   free: List<Int>,
+  ranks: List<Size>,  // Each candidate's position among them.
+  sales: Sales,       // The contracts that may be on a loop.
   visits: List<Visit>,
   walk: Int = 0,
-  // For each node, the contracts that it sells and that may be on a loop.
-  sales: List<List<Size>> = [],
   components: List<u32> = [],
   steps_since_survey: Int = 0,
 }
@@ -112,9 +120,8 @@ fn Search.survey(edit self) {
   edges = live.map(leg => (Int(links[leg].seller), Int(links[leg].buyer)))
   whole = Graph.from_edges(@network.node_count, edges) else panic("links join known nodes")
   @components = whole.strongly_connected_components().labels
-  @sales = List.filled(@network.node_count, List<Size>())
   for leg in live {
-    if @may_be_on_loop(leg) { @sales[links[leg].seller].push(leg) }
+    if not @may_be_on_loop(leg) { @sales.remove(@sale(leg)) }
   }
 
   @steps_since_survey = 0
@@ -123,6 +130,16 @@ fn Search.survey(edit self) {
 fn Search.may_be_on_loop(self, leg: Size) -> Bool {
   link = @network.links[leg]
   @free[leg] > 0 and @components[link.seller] == @components[link.buyer]
+}
+
+fn Search.sale(self, leg: Size) -> Sale {
+  link = @network.links[leg]
+  Sale { rank: @ranks[leg], leg, seller: link.seller, buyer: link.buyer }
+}
+
+// Lets walks go by this contract.
+fn Search.offer(edit self, leg: Size) {
+  if @may_be_on_loop(leg) { @sales.add(@sale(leg)) }
 }
 
 // A path, and the ruled-out loops that begin with it.
@@ -142,7 +159,10 @@ fn Search.loop_through(edit self, first: Size) -> Legs? {
   for depth in 1..=longest {
     for branch in replace(edit branches, []) {
       by_next_leg = branch.ruled_out.group_by(legs => legs[depth])
-      if @close(branch.path, next => not by_next_leg.has(next)) { return @trace_back(first) }
+      for next, _ in by_next_leg { @sales.remove(@sale(next)) }
+      closing = @close(branch.path)
+      for next, _ in by_next_leg { @offer(next) }
+      if closing is some(last) { return @trace_back(first, last) }
 
       for next, ruled_out in by_next_leg {
         is_whole_loop = ruled_out[0].size == depth + 1
@@ -155,6 +175,7 @@ fn Search.loop_through(edit self, first: Size) -> Legs? {
 
   // No other loop can use it either, so the next survey may drop it and whatever depends on it.
   @free[first] = 0
+  @sales.remove(@sale(first))
   none
 }
 
@@ -170,13 +191,17 @@ fn Search.ruled_out_from(self, first: Size) -> List<Legs> {
 }
 
 // Extends `path` to a loop by the fewest contracts, visiting no firm twice. If that can be done, it
-// returns true and leaves the loop in `visits`.
-fn Search.close(edit self, path: [Size], may_be_next: fn(Size) -> Bool) -> Bool {
+// returns the last contract and leaves the rest of the loop in `visits`.
+fn Search.close(edit self, path: [Size]) -> Size? {
   links = @network.links
   home = links[path[0]].seller
   start = links[path[path.size - 1]].buyer
+  if not @sales.has_any_to(home) { return none }
+
   @walk += 1
   for leg in path { @visits[links[leg].buyer] = Visit { walk: @walk, by: leg } }
+
+  if @sales.first_between(start, home) is some(last) { return last.leg }
 
   var frontier = Deque<Size>()
   frontier.push_back(start)
@@ -184,26 +209,26 @@ fn Search.close(edit self, path: [Size], may_be_next: fn(Size) -> Bool) -> Bool 
     decreases @unvisited() + frontier.size
 
     spec before = @unvisited() + frontier.size
-    for leg in @sales[node] {
+    for (_, sale) in @sales.firsts[node].pairs() {
       invariant @unvisited() + frontier.size <= before
 
       @steps_since_survey += 1
-      buyer = links[leg].buyer
-      if @free[leg] == 0 or @visits[buyer].walk == @walk { continue }
-      if node == start and not may_be_next(leg) { continue }
-      @visits[buyer] = Visit { walk: @walk, by: leg }
-      if buyer == home { return true }
-      frontier.push_back(buyer)
+      if @visits[sale.buyer].walk == @walk { continue }
+      @visits[sale.buyer] = Visit { walk: @walk, by: sale.leg }
+
+      // This is tried at once, and not in the buyer's turn, since `node` may have very many others.
+      if @sales.first_between(sale.buyer, home) is some(last) { return last.leg }
+      frontier.push_back(sale.buyer)
     }
   }
 
-  false
+  none
 }
 
 spec fn Search.unvisited(self) -> Int { @visits.count(visit => visit.walk != @walk) }
 
-fn Search.trace_back(self, first: Size) -> Legs {
-  var legs = Legs(), node = @network.links[first].seller
+fn Search.trace_back(self, first: Size, last: Size) -> Legs {
+  var legs: Legs = [last], node = @network.links[last].seller
   while legs.size < @visits.size {
     leg = @visits[node].by
     legs.push(leg)
@@ -224,5 +249,6 @@ fn Search.use_up(edit self, legs: [Size]) {
     }
 
     @free[leg] -= units
+    if @free[leg] == 0 { @sales.remove(@sale(leg)) }
   }
 }
