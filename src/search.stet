@@ -79,17 +79,9 @@ pub fn Network.find_loops(
   search.survey()
   for leg in candidates { search.offer(leg) }
 
-  var loops = List<Legs>()
-  for first in candidates {
-    while search.loop_through(first) is some(legs) {
-      decreases search.free[first]
+  for first in candidates { search.take_loops_through(first) }
 
-      search.use_up(legs)
-      loops.push(legs)
-    }
-  }
-
-  loops
+  take search.loops
 }
 
 // The latest walk that reached a node, and the contract that it came by.
@@ -106,6 +98,7 @@ type Search {
   walk: Int = 0,
   components: List<u32> = [],
   steps_since_survey: Int = 0,
+  loops: List<Legs> = [],
 }
 
 // About how many steps of a walk a survey costs for each contract. Surveying no more often than
@@ -146,25 +139,23 @@ fn Search.offer(edit self, leg: Size) {
 data Branch { path: Legs, ruled_out: List<Legs> }
 
 // A new loop follows some ruled-out ones for a while, perhaps only along `first`, and then leaves
-// them all. This tries each place where it could leave them, as Yen's algorithm does.
-fn Search.loop_through(edit self, first: Size) -> Legs? {
-  claim if result is some(legs) { legs.has(first) and @free == old @free and @free[first] > 0 }
-
-  if @steps_since_survey > @survey_cost * @network.links.size { @survey() }
-  if not @may_be_on_loop(first) { return none }
+// them all. This tries each place where it could leave them, as Yen's algorithm does. Free units
+// only dwindle during a search, so no place needs a second visit.
+fn Search.take_loops_through(edit self, first: Size) {
+  if not @may_be_on_loop(first) { return }
 
   through_first = @ruled_out_from(first)
   longest = through_first.map(legs => legs.size).max() else 1
   var branches: List<Branch> = [Branch { path: [first], ruled_out: through_first }]
   for depth in 1..=longest {
     for branch in replace(edit branches, []) {
+      if not @is_usable(branch.path) { continue }
+
       by_next_leg = branch.ruled_out.group_by(legs => legs[depth])
       for next, _ in by_next_leg { @sales.remove(@sale(next)) }
-      closing = @close(branch.path)
-      for next, _ in by_next_leg { @offer(next) }
-      if closing is some(last) { return @trace_back(first, last) }
-
+      @take_loops_along(branch.path)
       for next, ruled_out in by_next_leg {
+        @offer(next)
         is_whole_loop = ruled_out[0].size == depth + 1
         if not is_whole_loop {
           branches.push(Branch { path: branch.path + [next], ruled_out })
@@ -176,7 +167,29 @@ fn Search.loop_through(edit self, first: Size) -> Legs? {
   // No other loop can use it either, so the next survey may drop it and whatever depends on it.
   @free[first] = 0
   @sales.remove(@sale(first))
-  none
+}
+
+fn Search.is_usable(self, path: [Size]) -> Bool { path.all(leg => @may_be_on_loop(leg)) }
+
+fn Search.take_loops_along(edit self, path: [Size]) {
+  first = path[0]
+  while @loop_along(path) is some(legs) {
+    decreases @free[first]
+
+    @use_up(legs)
+    @loops.push(legs)
+  }
+}
+
+fn Search.loop_along(edit self, path: [Size]) -> Legs? {
+  claim if result is some(legs) {
+    legs.has(path[0]) and @free == old @free and @free[path[0]] > 0
+  }
+
+  if @steps_since_survey > @survey_cost * @network.links.size { @survey() }
+  if not @is_usable(path) { return none }
+  last = try @close(path)
+  @trace_back(path[0], last)
 }
 
 // Returns the ruled-out loops through `first` that would otherwise be found, turned to begin there.

@@ -78,3 +78,24 @@ test "ruling out what's found visits every loop exactly once" (trades: [Trade; 1
 
   expect visited.sorted() == every_loop(contracts, _ => true).sorted()
 }
+
+test "one search leaves no loop but those that are ruled out" (
+  trades: [Trade; 16],
+  is_ruled_out: [Bool; 7],
+) {
+  contracts = book_from(trades)
+  var network = Network.new(contracts), allowed = List<Legs>()
+  for at, legs in every_loop(contracts, _ => true) {
+    if is_ruled_out[at % 7] { network.rule_out(legs) } else { allowed.push(legs) }
+  }
+
+  var left = contracts.map(contract => Int(contract.units))
+  for found in network.find_loops(List.filled_by(contracts.size, at => Size(at)), left) {
+    expect allowed.has(in_book_order(found))
+    units = found.map(leg => left[leg]).min() else panic("a loop has contracts")
+    expect units > 0
+    for leg in found { left[leg] -= units }
+  }
+
+  expect allowed.all(legs => legs.any(leg => left[leg] == 0))
+}
