@@ -11,19 +11,18 @@ const anyone = "*"
 
 type Behavior = consent(valid_for: Duration) | refuse | silent
 
-data Rule {
-  contract: Size?,  // If given, the rule is only for loops that include this contract.
-  after: Duration,
-  behavior: Behavior,
-}
+data Rule { line: Int, after: Duration, behavior: Behavior }
 
-pub type SimulatedFirms { rules: Map<Text, List<Rule>> }
+// A firm's first row that names no contract, and its first for each contract that one does name.
+data Rules { general: Rule? = none, by_contract: Map<Size, Rule> = Map() }
+
+pub type SimulatedFirms { rules: Map<Text, Rules> }
 
 pub SimulatedFirms is Firms {
   fn ask(self, firm: Str, proposal: Proposal) -> Firms.ask {
     rule = @rule_for(firm, proposal)
       else @rule_for(anyone, proposal)
-      else Rule { contract: none, after: 0s, behavior: :silent }
+      else Rule { line: 0, after: 0s, behavior: :silent }
 
     if tasks.sleep(rule.after) is not :woke { return :timed_out }
     match rule.behavior {
@@ -39,7 +38,9 @@ pub SimulatedFirms is Firms {
 
 fn SimulatedFirms.rule_for(self, firm: Str, proposal: Proposal) -> Rule? {
   rules = try @rules.get(firm)
-  rules.first_where(rule => if rule.contract is some(at) { proposal.legs.has(at) } else { true })
+  var fitting: List<Rule> = proposal.legs.filter_map(leg => copy rules.by_contract.get(leg))
+  if rules.general is some(rule) { fitting.push(rule) }
+  fitting.min_by(rule => rule.line)
 }
 
 // Names that aren't in the book are refused, since a misspelled refusal would otherwise be skipped.
@@ -56,7 +57,7 @@ pub fn parse(text: Str, contracts: [Contract]) -> SimulatedFirms {
     positions[contract.id] = at
   }
 
-  var rules = Map<Text, List<Rule>>()
+  var rules = Map<Text, Rules>()
   for row in file.rows {
     (firm, id, after) = (row.cells[firm_at], row.cells[contract_at], row.cells[after_at])
     if firm != anyone and not names.has(firm) {
@@ -67,11 +68,18 @@ pub fn parse(text: Str, contracts: [Contract]) -> SimulatedFirms {
       fail row.mistake("the book has no contract \"{id}\"")
     }
 
-    rules.get_or_insert(firm, []).push(Rule {
-      contract: positions.get(id),
+    rule = Rule {
+      line: row.line,
       after: if after.is_empty() { 0s } else { parse_duration(row, "after", after) },
       behavior: parse_behavior(row, row.cells[answer_at], row.cells[valid_for_at]),
-    })
+    }
+
+    edit own = rules.get_or_insert(firm, Rules {})
+    if positions.get(id) is some(at) {
+      if not own.by_contract.has(at) { own.by_contract[at] = rule }
+    } else if own.general is none {
+      own.general = rule
+    }
   }
 
   SimulatedFirms { rules }

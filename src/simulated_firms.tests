@@ -56,3 +56,28 @@ test "a mistake names its line" {
   expect mistake_in("A,,refuse,{each("-1s", "soon")},")
     == "2: after must be a length of time, such as 500ms, 2s or 1h"
 }
+
+data Line { is_for_anyone: Bool, contract: u8? }
+
+test "any script is followed as if it were read from the top" (lines: [Line; 8], count: u8) {
+  used = lines[..count % 9]
+  var rows = ""
+  for at, line in used {
+    id = if line.contract is some(number) { "c{number % 4}" } else { "" }
+    rows.add("{if line.is_for_anyone { "*" } else { "A" }},{id},consent,,{at + 1}h\n")
+  }
+
+  // The length of the consent shows which row was followed.
+  fits = used.map(line => if line.contract is some(number) { number % 2 == 0 } else { true })
+  fitting = List.filled_by(used.size, at => at).filter(at => fits[at])
+  expected = fitting.min_by(at => (used[at].is_for_anyone, at))
+
+  sim.set_max_delay(0ms)
+  start = Clock.monotonic()
+  answer = with Firms = scripted(rows) { firms.ask("A", second, 5s)?.answer }
+  if expected is some(at) {
+    expect answer == :consent(Consent { proposal: second, expires: start + 1h * (at + 1) })
+  } else {
+    expect answer == :silence
+  }
+}
