@@ -39,3 +39,15 @@ test "a damaged book is read or refused, and never panics" (position: u8, new_by
   if new_byte is some(byte) { input[at] = byte } else { input.truncate(at) }
   _ = parse(input.utf8_lossy()) catch Mistake(_) { [] }
 }
+
+test "any kind of space around a cell or a column's name is ignored" {
+  s = each(" ", "\t", "\u{a0}", "\u{202f}", "\u{3000}")
+  expect parse("{s}id,seller{s},buyer,units,terms\nc1{s},{s}A B,C{s},5{s},{s}oil{s}\n")
+    == [Contract { id: "c1", seller: "A B", buyer: "C", terms: ["oil"], units: 5 }]
+  expect mistake_in("c1,A,B,1,{s}") == "2: the contract has no terms"
+}
+
+test "spaces around a quoted cell are ignored" {
+  expect parse("id, \"seller\" ,buyer,units,terms\nc1, \"Ash, Ltd\" , B, 5,\t\"6\"\" pipe\" \r\n")
+    == [Contract { id: "c1", seller: "Ash, Ltd", buyer: "B", terms: ["6\" pipe"], units: 5 }]
+}
