@@ -1,5 +1,6 @@
 // What the input files have in common: they are CSV with a header, and a mistake names its line.
 import csv
+import unicode
 
 pub data Mistake { line: Int, message: Text }
 
@@ -15,10 +16,11 @@ pub fn parse(text: Str) -> Sheet {
 }
 
 fn read_rows(text: Str) -> Sheet {
-  var reader = csv.named_reader(text, ','), rows = List<Row>()
-  reader.rename_columns(name => name.trim().lower_ascii())
+  strict = csv.repair(text, ',', csv.Leniency { trim_around_quotes: true })
+  var reader = csv.named_reader(strict, ','), rows = List<Row>()
+  reader.rename_columns(name => unicode.trim(name).lower_ascii())
   while reader.next() {
-    row = Row { line: reader.line, cells: reader.row.map(cell => copy cell.trim()) }
+    row = Row { line: reader.line, cells: reader.row.map(cell => copy unicode.trim(cell)) }
 
     // A line break in a name could pass for another line of the report.
     if row.cells.any(cell => cell.chars.any(c => c.is_unsafe_to_print())) {
