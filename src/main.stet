@@ -47,7 +47,13 @@ fn run(options: Options) {
 
   claim after report.summary(_) returned _ { session.run never called }
   claim if succeeds { io.write_stdout returned _ }
+
+  // A run that stopped early never passes for a whole one.
   claim if session.run returned :lost_request { fails }
+  claim before io.write_stdout(output) {
+    session.run returned :finished
+      or (last report.interruption returned warning and output.starts_with(warning.bytes))
+  }
 
   contracts = load(options.book, text => book.parse(text))
   script = load(options.firms, text => simulated_firms.parse(text, contracts))
