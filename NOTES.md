@@ -2,7 +2,18 @@
 
 ## Open questions
 
-None.
+- **Should there be a limit on open requests?** There's none, since no loop is held back for
+  replies. So a large book with slow firms can run out of memory, and then the run stops early. With
+  a limit it would finish, but loops would wait for earlier replies.
+- **Should silence that a pause of the program caused count like any other?** It does, as an expiry
+  does. If the whole process is suspended for longer than the wait, just as a request begins, a
+  willing firm "didn't answer in time". That came about once in 100 such pauses of a busy run. If
+  the firm answers nothing else, it's listed as silent, against rule 6.
+- **Should the report name the loops that were lost to an expiry?** Only the progress lines do, so
+  with `--quiet` a run that lost loops to a pause looks like one that had none to find.
+- **Do books have tens of thousands of firms that trade with one another, or loops of thousands?**
+  We assume not. Such books are slow, and a loop of 8,000 firms outlasts consents of 200ms, against
+  rule 8. README.md has the figures.
 
 ## Rules that must always hold
 
@@ -30,7 +41,8 @@ None.
   So if more is freed later, the same loop may be proposed again for that.
 - A loop with nothing free isn't proposed, loses no try, and may be proposed later.
 - Contracts that have been held up least, and then those earliest in the book, get the first choice
-  of a loop, and short loops are preferred. The total reduction isn't always the largest possible.
+  of a loop, and short loops are preferred. But after failures, a contract prefers the loop that
+  parts soonest from those that failed. The total reduction isn't always the largest possible.
 - A loop that failed isn't proposed again, even for another amount.
 - Replies are heard during a search, and between one loop and the next. A loop that was found is
   dropped if, by its turn, it has failed or needs a silent firm or a contract that was set aside.
@@ -43,10 +55,12 @@ None.
 - A firm has "never answered" if it let a whole wait pass and has answered nothing in the run. It's
   left out of new loops, unless it then answers another request. A firm that was never asked isn't
   listed.
+- An answer that's due just as the wait ends is too late.
 - A request stays open for its whole wait even if its proposal has closed, so that a slow firm isn't
   called silent. The run ends when no request is open.
-- Spaces around a cell are ignored, and so is the case of a column's name. Names, ids and terms are
-  otherwise compared exactly, so `71.5` doesn't match `71.50`.
+- Spaces of any kind around a cell are ignored, and so is the case of a column's name. Outside a
+  cell's quotes, only plain spaces and tabs are allowed. Names, ids and terms are otherwise compared
+  exactly, so `71.5` doesn't match `71.50`.
 - The book is refused for a repeated id, a firm that trades with itself, a contract with no terms,
   units that aren't a positive 64-bit whole number, or a control character in a cell. The script is
   refused if it names a firm or a contract that isn't in the book.

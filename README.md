@@ -76,7 +76,8 @@ The numbers are those of the rules in NOTES.md.
 6. The report has one row for each contract that the registry retired or reduced, with the right
    cells and under the right title and count, and no other row. It names just the firms from which
    silence and no answer has been heard, and just the unretired contracts that are out of tries.
-   Turning the rows into lined-up text, and when a wait counts as over, are only tested.
+   If the session says that it stopped early, so does the report. That the session notices, turning
+   the rows into lined-up text, and when a wait counts as over, are only tested.
 7. A proposal is for exactly the smallest free amount among its contracts when it's made, and that
    amount never changes. When a loop's turn comes, it's proposed unless it has nothing free, is
    ruled out, or needs a silent firm or a contract that's out of tries. Passing over one changes
@@ -95,17 +96,27 @@ checked to be a party. Either check panics if it fails, and the proofs above rel
   every path.
 - Which of the suspects is blamed for an expiry.
 - Whole runs under an independent auditor, with generated books and answers, slow searches, early
-  stops, lost requests, and lost, late and reordered replies. It counts tries and free units itself, checks each
-  proposal's amount and why it closed (and when, if no reply is lost or late), and writes out the
-  report that it expects. On large books, every amount is checked against the progress lines.
+  stops, lost requests, and lost, late and reordered replies. It counts tries and free units itself,
+  checks each proposal's amount and why it closed (and when, if no reply is lost or late), and
+  writes out the report that it expects. On large books, every amount is checked against the
+  progress lines.
+- That the time taken grows about as fast as the files and the proposals do, for books of a few
+  firms, one of which may stand for a crowd of clients.
 
 ## Speed, and short consents
 
 A book of 100,000 contracts among 200 firms that answer in 20ms takes about 1.5 seconds beyond the
 waiting, and 130 MB. Every open request takes memory, so if they answer in 2s it needs 1.3 GB.
+If memory runs out, the run stops early with a report, or at worst exits with 102 and none.
+
+Many contracts between the same firms cost no more than others, and nor do a bank's many clients.
+But the search is slow if very many firms trade with one another under one set of terms: 100,000
+contracts among 20,000 such firms take 18 seconds. And a loop's cost grows with the square of its
+length, so one of 8,000 firms takes up to 1 GB and half a second.
 
 A consent runs out even while the program is busy, so replies are heard during a search and between
 loops (rule 8). With consents good for 200ms, no proposal among willing firms expired in that book,
 or in one of 1,000,000 contracts. That's measured and not proved, and test/large.py allows one in
 twenty for a busy machine. If the program is paused for longer than a consent lasts, as when nobody
-reads its progress, the loop is withdrawn and a firm is blamed as for any other expiry.
+reads its progress, the loop is withdrawn and a firm is blamed as for any other expiry. While nobody
+reads it, Ctrl-C has to wait too.
