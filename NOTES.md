@@ -2,18 +2,12 @@
 
 ## Open questions
 
-- **Should there be a limit on open requests?** There's none, since no loop is held back for
-  replies. So a large book with slow firms can run out of memory, and then the run stops early. With
-  a limit it would finish, but loops would wait for earlier replies.
-- **Should silence that a pause of the program caused count like any other?** It does, as an expiry
-  does. If the whole process is suspended for longer than the wait, just as a request begins, a
-  willing firm "didn't answer in time". That came about once in 100 such pauses of a busy run. If
-  the firm answers nothing else, it's listed as silent, against rule 6.
-- **Should the report name the loops that were lost to an expiry?** Only the progress lines do, so
-  with `--quiet` a run that lost loops to a pause looks like one that had none to find.
-- **Do books have tens of thousands of firms that trade with one another, or loops of thousands?**
-  We assume not. Such books are slow, and a loop of 8,000 firms outlasts consents of 200ms, against
-  rule 8. README.md has the figures.
+- **Should a script be allowed to name contracts and firms that have left the book?** It isn't, as
+  before. So a script that names a retired contract needs that row removed before it's used with the
+  remaining book. With `--record` and the first book, it works as it is.
+- **Should a record be mended if a power cut leaves a gap in it?** Some disks can save the end of an
+  unfinished write and lose its middle. That looks just like damage to loops that were shown as
+  agreed, so the record is refused, with the line. Only what's missing from its end counts as cut off.
 
 ## Rules that must always hold
 
@@ -23,11 +17,19 @@
 4. A refusal, an expired consent or silence frees the loop's contracts for other loops.
 5. The run ends, and no loop is left untried unless it needs a firm that never answered or a
    contract that was set aside.
-6. The report matches the registry, and no firm that answered in time is listed as silent.
+6. The report matches the registry, and no firm that answered in time is listed as silent, unless
+   the program was suspended for its whole wait.
 7. Every proposal is for exactly the smallest free amount among its contracts, at the moment when
-   it's made. A contract's free amount is its units in the book, less every proposal for it that the
-   earlier progress lines show as agreed or still open.
-8. Short consents among willing firms don't expire because the program is busy with a large book.
+   it's made. A contract's free amount is its units in the book, less the loops that earlier runs
+   recorded, and less every proposal for it that the earlier progress lines show as agreed or still
+   open.
+8. Short consents among willing firms don't expire because the program is busy with a large book or
+   with the record. Huge webs of firms, and loops of thousands, are the exception.
+9. However a run ends, even by a kill or a power cut, no loop shown as agreed is lost from the
+   record, and none counts in part or twice.
+10. The report and the remaining book match the record, and whatever record is accepted, every
+    firm's net position is as in the book.
+11. Every exit with 2 comes before anyone is asked, prints no report and changes no file.
 
 ## Other rules
 
@@ -47,7 +49,7 @@
 - Replies are heard during a search, and between one loop and the next. A loop that was found is
   dropped if, by its turn, it has failed or needs a silent firm or a contract that was set aside.
 - A consent is no good from the very moment that it expires, and the proposal is withdrawn then.
-- An expiry that a pause of the program caused counts like any other.
+- An expiry or silence that a pause of the program caused counts like any other.
 - Consent to anything other than what was asked counts as a refusal.
 - A refusal or silence uses one try of each of that firm's two contracts in the loop.
 - An expiry does so for one firm, either the one whose consent expired or one that was still
@@ -64,3 +66,14 @@
 - The book is refused for a repeated id, a firm that trades with itself, a contract with no terms,
   units that aren't a positive 64-bit whole number, or a control character in a cell. The script is
   refused if it names a firm or a contract that isn't in the book.
+- A loop's `submitted` time is when its last consent was heard. It reaches the disk, and is shown as
+  agreed, a little later, so other lines of progress may come first.
+- The record is read like the other files, but its columns have to be in order, and a row needs a
+  valid time. Times needn't rise.
+- What's left of a cut-off loop has to fit the book as far as it goes, or the record is refused. Zero
+  bytes at the end of the record, as a power cut can leave, count as cut off.
+- A record that opens but can't be written, even at the start, is a failed write: the run exits
+  with 3. Loops that were agreed but not recorded count among the open proposals that are dropped.
+- An exit with 3 outranks one for Ctrl-C or a lost request.
+- The remaining book keeps the book's line endings, quotes and spaces, except for spaces outside a
+  cell's quotes.

@@ -106,17 +106,20 @@ checked to be a party. Either check panics if it fails, and the proofs above rel
 ## Speed, and short consents
 
 A book of 100,000 contracts among 200 firms that answer in 20ms takes about 1.5 seconds beyond the
-waiting, and 130 MB. Every open request takes memory, so if they answer in 2s it needs 1.3 GB.
-If memory runs out, the run stops early with a report, or at worst exits with 102 and none.
+waiting, and 130 MB. Open requests have no limit and each takes memory, so if they answer in 2s it
+needs 1.3 GB. If memory runs out, the run stops early with a report, or at worst exits with 102 and
+none.
 
 Many contracts between the same firms cost no more than others, and nor do a bank's many clients.
 But the search is slow if very many firms trade with one another under one set of terms: 100,000
 contracts among 20,000 such firms take 18 seconds. And a loop's cost grows with the square of its
-length, so one of 8,000 firms takes up to 1 GB and half a second.
+length, so one of 8,000 firms takes up to 1 GB and half a second. Such webs, and loops of thousands,
+may be slow enough to outlast short consents.
 
 A consent runs out even while the program is busy, so replies are heard during a search and between
 loops (rule 8). With consents good for 200ms, no proposal among willing firms expired in that book,
 or in one of 1,000,000 contracts. That's measured and not proved, and test/large.py allows one in
 twenty for a busy machine. If the program is paused for longer than a consent lasts, as when nobody
 reads its progress, the loop is withdrawn and a firm is blamed as for any other expiry. While nobody
-reads it, Ctrl-C has to wait too.
+reads it, Ctrl-C has to wait too. Likewise, suspending the program for longer than the wait can make
+a willing firm count as silent. Only the progress names the loops that were lost to an expiry.
