@@ -5,7 +5,8 @@ loop by the same amount, and asks all the parties at once. A refusal, an expired
 frees the contracts for other loops, and agreed reductions go to a registry. It ends by listing the
 contracts retired, those reduced and the firms that never answered.
 
-The firms and the registry are simulated, in real time. Nothing is sent or saved.
+The firms and the registry are simulated, in real time. Nothing is sent, and nothing is saved unless
+you ask.
 
 ## Running it
 
@@ -29,11 +30,12 @@ Progress goes to standard error, and the report to standard output:
 |-|-|
 | `--wait TIME` | How long a firm has to answer. The default is 5s. |
 | `--tries N` | Set a contract aside once its own firms have held up N proposals. The default is 5. |
+| `--remaining FILE` | Write the book as it stands at the end, even after an early stop. |
 | `-q`, `--quiet` | Don't print progress. |
 
-It exits with 0 whatever the firms answered, 2 for bad input and 3 if the report can't be written.
-Ctrl-C drops the open proposals, and reports what had been submitted. So does losing a request for
-lack of memory, and then it exits with 1.
+It exits with 0 whatever the firms answered, 2 for bad input and 3 if the report or a file can't be
+written. Ctrl-C drops the open proposals, and reports what had been submitted. So does losing a
+request for lack of memory, and then it exits with 1.
 
 **The book** is CSV with the columns `id`, `seller`, `buyer` and `units`, and at least one more.
 The other columns are the terms, and contracts match only if all of those are spelled the same.
@@ -48,6 +50,9 @@ or else the first `*` row that fits. With neither, it's silent.
 | `answer` | `consent`, `refuse` or `silent`. |
 | `after` | How long the answer takes, such as `400ms`. Blank means at once. |
 | `valid_for` | How long a consent lasts from when it's given, such as `1m`. |
+
+**The remaining book** is the book without its retired contracts, and with the new units of the
+reduced ones. The file is replaced whole or not at all, and can't be the book or the script.
 
 ## How sure it is
 

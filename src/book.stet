@@ -1,4 +1,5 @@
 // The book of contracts, as the documentation unit holds it before the run.
+import csv
 import ./sheet { Row }
 
 pub type Units = Int where it >= 1
@@ -55,3 +56,25 @@ fn parse_contract(row: Row, columns: Columns) -> Contract {
 }
 
 fn parse_units(text: Str) -> Units? { Units.of(try text.to_int()) }
+
+// Returns the book that was parsed from `text`, with `left` units of each contract.
+pub fn remaining(text: Str, left: [Int]) -> Text {
+  (file, units_at) = {
+    parsed = sheet.parse(text)
+    at = parsed.column("units")
+    (parsed, at)
+  } catch _ {
+    panic("the book has been parsed")
+  }
+
+  var changes = List<csv.Change>()
+  for at, row in file.rows {
+    if left[at] == 0 {
+      changes.push(:remove(row.number))
+    } else if parse_units(row.cells[units_at]) != left[at] {
+      changes.push(:set(row.number, units_at, "{left[at]}"))
+    }
+  }
+
+  sheet.with_changes(text, changes)
+}

@@ -51,3 +51,42 @@ test "spaces around a quoted cell are ignored" {
   expect parse("id, \"seller\" ,buyer,units,terms\nc1, \"Ash, Ltd\" , B, 5,\t\"6\"\" pipe\" \r\n")
     == [Contract { id: "c1", seller: "Ash, Ltd", buyer: "B", terms: ["6\" pipe"], units: 5 }]
 }
+
+test "the remaining book is written as the book was, but for what's retired or reduced" {
+  header = "\u{feff}\"Product\", ID ,UNITS,buyer,seller,\r\n"
+  (first, second) = ("\"oil\n\",c1,+5,B,\"Ash, Ltd\",\r\n", "\r\n=1,c2, 7 ,A,B,\"6\"\" pipe\"\r\n")
+  text = "{header}{first}{second}gas,c3,9,A,B,x"
+  expect parse(text).size == 3
+  expect remaining(text, [5, 7, 9]) == text
+  expect remaining(text, [5, 2, 0]) == header + first + second.replace(" 7 ", "2").trim_end()
+  expect remaining(text, [0, 0, 1]) == "{header}\r\ngas,c3,1,A,B,x"
+  expect parse(remaining(text, [0, 0, 0])).is_empty()
+}
+
+data Line { term: Text, left: u8, padding: Padding, is_quoted: Bool, has_blank_line_before: Bool }
+
+table Padding | text: Str {
+  nothing     | ""
+  space       | " "
+  tab         | "\t"
+}
+
+test "any remaining book reads back as the contracts that are left" (lines: List<Line>) {
+  ending = each("\n", "\r\n")
+  var text = "term, units ,id,seller,buyer"
+  for at, line in lines {
+    printable = line.term.chars.filter(c => not c.is_unsafe_to_print()).map(c => "{c}").join("")
+    term = if line.is_quoted { "\"t{printable.replace("\"", "\"\"")},\n\"" } else { "oil" }
+    gap = ending.repeat(if line.has_blank_line_before { 2 } else { 1 })
+    text.add("{gap}{line.padding.text}{term},{line.padding.text}3,c{at},A,B")
+  }
+
+  text.add(each("", ending))
+  left = lines.map(line => Int(line.left % 4))
+  var expected = List<Contract>()
+  for at, contract in parse(text) {
+    if Units.of(left[at]) is some(units) { expected.push(Contract { ..contract, units }) }
+  }
+
+  expect parse(remaining(text, left)) == expected
+}

@@ -15,23 +15,46 @@ import ./simulated_firms
 
 // Tears up contracts that offset one another around loops of firms.
 data Options {
-  book: cli.File,    // the contracts, as CSV
-  firms: cli.File,   // how each simulated firm answers, as CSV
-  wait: Wait = 5s,   // how long a firm has to answer
-  tries: Tries = 5,  // set a contract aside once its own firms have held up N proposals
-  quiet: Bool,       // don't print progress
+  book: cli.File,        // the contracts, as CSV
+  firms: cli.File,       // how each simulated firm answers, as CSV
+  wait: Wait = 5s,       // how long a firm has to answer
+  tries: Tries = 5,      // set a contract aside once its own firms have held up N proposals
+  remaining: cli.File?,  // write the book as it stands at the end to this file
+  quiet: Bool,           // don't print progress
 }
 
 type Wait = Duration where it > 0s, "must be longer than 0s"
 
-Options is cli.Cli { book as "BOOK", firms as "FIRMS", quiet as "-q --quiet" }
+Options is cli.Cli {
+  book as "BOOK", firms as "FIRMS", remaining as "--remaining FILE", quiet as "-q --quiet"
+}
 
-type Failure = bad_input(Text) | lost_request | lost_output(Text)
+type Failure = bad_input(Text) | lost_request | lost_output(List<Text>)
 
-fn load<T: Owned>(file: cli.File, parse: fn(Str) -> T fails sheet.Mistake) -> T {
+// Returns the file's text, and what it means.
+fn load<T: Owned>(file: cli.File, parse: fn(Str) -> T fails sheet.Mistake) -> (Text, T) {
   text = io.read_text(file.path()) catch e { fail Failure.bad_input("{e.unquoted()}") }
-  parse(text) catch e {
+  parsed = parse(text) catch e {
     fail Failure.bad_input("{file.path()}: line {e.line}: {e.message}")
+  }
+
+  (text, parsed)
+}
+
+fn refuse_overwriting(option: Str, output: Path, role: Str, other: Path) {
+  is_same = io.is_same_file(output, other) catch e {
+    // Nothing can be written at such a path, and trying to will say so.
+    if e.reason is :denied | :invalid | :not_folder { return }
+    fail Failure.bad_input(e.unquoted())
+  }
+
+  if is_same { fail Failure.bad_input("{output}: {option} names {role}") }
+}
+
+fn check_outputs(options: Options) {
+  if options.remaining is some(file) {
+    refuse_overwriting("--remaining", file.path(), "the book", options.book.path())
+    refuse_overwriting("--remaining", file.path(), "the script", options.firms.path())
   }
 }
 
@@ -55,8 +78,9 @@ fn run(options: Options) {
       or (last report.interruption returned warning and output.starts_with(warning.bytes))
   }
 
-  contracts = load(options.book, text => book.parse(text))
-  script = load(options.firms, text => simulated_firms.parse(text, contracts))
+  check_outputs(options)
+  (book_text, contracts) = load(options.book, text => book.parse(text))
+  (_, script) = load(options.firms, text => simulated_firms.parse(text, contracts))
   var talks = Negotiation.new(contracts, options.tries)
   with Firms = take script {
     // If the negotiation stops early, the user still needs to know what has been submitted.
@@ -66,11 +90,19 @@ fn run(options: Options) {
       })
     })
 
-    warning = if ending is :finished { "" } else { report.interruption(talks) }
-    io.write_stdout(warning + report.summary(talks)) catch e {
-      fail Failure.lost_output("the report is incomplete: {e.text()}")
+    var losses = List<Text>()
+    if options.remaining is some(file) {
+      io.save(file.path(), book.remaining(book_text, talks.desk.registry.left)) catch e {
+        losses.push("the remaining book couldn't be saved: {e.unquoted()}")
+      }
     }
 
+    warning = if ending is :finished { "" } else { report.interruption(talks) }
+    io.write_stdout(warning + report.summary(talks)) catch e {
+      losses.push("the report is incomplete: {e.text()}")
+    }
+
+    if not losses.is_empty() { fail Failure.lost_output(losses) }
     if signal is some(received) { Signals.exit_with_signal(received) }
     if ending is :lost_request { fail Failure.lost_request }
   }
@@ -86,7 +118,7 @@ fn main() -> u8 {
     return match failure {
       :lost_request => report_error(1, "a request was lost, as happens when memory runs out")
       :bad_input(message) => report_error(2, message)
-      :lost_output(message) => report_error(3, message)
+      :lost_output(messages) => report_error(3, messages.join("; "))
     }
   }
 

@@ -1,5 +1,8 @@
 // These tests run the real main on a simulated machine.
-import server/scenarios { CommandResult, run_command, start_command, wait, write_file }
+import file_details
+import server/scenarios {
+  CommandResult, main_host, read_file, run_command, set_disk_fault, start_command, wait, write_file,
+}
 
 const demo_book: [u8] = embed "../demo/book.csv"
 const demo_firms: [u8] = embed "../demo/firms.csv"
@@ -280,5 +283,122 @@ test "freed units that one loop can't use go to the next from the same search" w
       Firms that never answered: 0
 
       """
+  })
+}
+
+const brent_book = """
+  id,seller,buyer,units,product
+  T1,Alder,Birch,100,Brent
+  T2,Birch,Cedar,60,Brent
+  T3,Cedar,Alder,80,Brent
+  T4,Birch,Dogwood,100,Brent
+  T5,Dogwood,Alder,70,Brent
+
+  """
+
+// Everyone consents in firms.csv, but Dogwood is silent in away.csv.
+fn with_brent(scene: fn()) {
+  with_tool(() => {
+    header = "firm,contract,answer,after,valid_for\n"
+    write_file("book.csv", brent_book)
+    write_file("firms.csv", "{header}*,,consent,10ms,1m\n")
+    write_file("away.csv", "{header}Dogwood,,silent,,\n*,,consent,10ms,1m\n")
+    scene()
+  })
+}
+
+const cedar_report = """
+  Contracts retired: 1
+    id  seller  buyer  terms  before  after
+    T2  Birch   Cedar  Brent      60      0
+
+  Contracts reduced: 2
+    id  seller  buyer  terms  before  after
+    T1  Alder   Birch  Brent     100     40
+    T3  Cedar   Alder  Brent      80     20
+
+  Firms that never answered: 1
+    Dogwood
+
+  """
+
+const book_after_cedar = """
+  id,seller,buyer,units,product
+  T1,Alder,Birch,40,Brent
+  T3,Cedar,Alder,20,Brent
+  T4,Birch,Dogwood,100,Brent
+  T5,Dogwood,Alder,70,Brent
+
+  """
+
+test "the remaining book is ready to be the next one" with scenarios {
+  with_brent(() => {
+    expect run_command("book.csv away.csv -q --remaining left.csv")
+      == CommandResult { stdout: cedar_report }
+    expect read_file("left.csv") == book_after_cedar
+    expect run_command("left.csv firms.csv").stdout == """
+      Contracts retired: 1
+        id  seller  buyer  terms  before  after
+        T1  Alder   Birch  Brent      40      0
+
+      Contracts reduced: 2
+        id  seller   buyer    terms  before  after
+        T4  Birch    Dogwood  Brent     100     60
+        T5  Dogwood  Alder    Brent      70     30
+
+      Firms that never answered: 0
+
+      """
+  })
+}
+
+test "the remaining book is written after Ctrl-C, or if the report can't be" with scenarios {
+  with_brent(() => {
+    process = start_command("book.csv away.csv -q --remaining left.csv")
+    wait(1s)
+    exit_code = each(130, 3)
+    if exit_code == 3 { process.close_output() } else { process.signal(:int) }
+    expect process.wait_for_exit(1m) == exit_code and read_file("left.csv") == book_after_cedar
+  })
+}
+
+test "if the remaining book can't be saved, the old one stays and the report is printed"
+    with scenarios {
+  with_brent(() => {
+    write_file("left.csv", "old")
+    path = each("left.csv", "missing/left.csv", "book.csv/left.csv", ".")
+    if path == "left.csv" { set_disk_fault(:full) }
+    result = run_command("book.csv away.csv -q --remaining {path}")
+    expect result.exit_code == 3 and result.stdout == cedar_report
+    expect result.stderr.starts_with("tearup: the remaining book couldn't be saved: {path}: ")
+    expect read_file("left.csv") == "old"
+  })
+}
+
+test "the remaining book is replaced whole or not at all" with scenarios {
+  with_brent(() => {
+    write_file("left.csv", "old")
+    _ = simulate(() => run_command("book.csv away.csv -q --remaining left.csv"))
+    expect read_file("left.csv") is some(text) and ["old", book_after_cedar].has(text)
+  })
+}
+
+test "an output can't be the book or the script, by whatever path" with scenarios {
+  with_brent(() => {
+    option = "--remaining"
+    (target, role) = each<(Path, Text)>(("book.csv", "the book"), ("firms.csv", "the script"))
+    input = "{target}"
+    main_host().run_function(() => {
+      file_details.make_symlink(target, "soft")
+      file_details.make_hard_link(target, "hard")
+    })
+
+    before = read_file(input)
+    for path in ["{input}", "./{input}", "/here/{input}", "soft", "hard"] {
+      expect run_command("book.csv firms.csv {option} {path}")
+        == refusal("{path}: {option} names {role}")
+    }
+
+    expect read_file(input) == before
   })
 }

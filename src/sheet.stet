@@ -4,7 +4,9 @@ import unicode
 
 pub data Mistake { line: Int, message: Text }
 
-pub data Row { line: Int, cells: List<Text> }
+// `number` is what a spreadsheet shows beside the row. It's less than `line` after a line break in
+// quotes.
+pub data Row { line: Int, number: Size, cells: List<Text> }
 
 // Column names are in lower case. No name or cell has spaces around it.
 pub data Sheet { columns: List<Text>, rows: List<Row> }
@@ -15,12 +17,20 @@ pub fn parse(text: Str) -> Sheet {
   }
 }
 
+fn strict(text: Str) -> Text {
+  csv.repair(text, ',', csv.Leniency { trim_around_quotes: true })
+}
+
 fn read_rows(text: Str) -> Sheet {
-  strict = csv.repair(text, ',', csv.Leniency { trim_around_quotes: true })
-  var reader = csv.named_reader(strict, ','), rows = List<Row>()
+  repaired = strict(text)
+  var reader = csv.named_reader(repaired, ','), rows = List<Row>()
   reader.rename_columns(name => unicode.trim(name).lower_ascii())
   while reader.next() {
-    row = Row { line: reader.line, cells: reader.row.map(cell => copy unicode.trim(cell)) }
+    row = Row {
+      line: reader.line,
+      number: reader.row_number,
+      cells: reader.row.map(cell => copy unicode.trim(cell)),
+    }
 
     // A line break in a name could pass for another line of the report.
     if row.cells.any(cell => cell.chars.any(c => c.is_unsafe_to_print())) {
@@ -40,3 +50,10 @@ pub fn Sheet.column(self, name: Str) -> Size {
 }
 
 pub fn Row.mistake(self, message: Str) -> Mistake { Mistake { line: @line, message } }
+
+// Changes some rows of a text that `parse` accepts, and leaves the rest as it was written.
+pub fn with_changes(text: Str, changes: [csv.Change]) -> Text {
+  csv.with_changes(strict(text), csv.Writer.for_programs(','), changes) catch _ {
+    panic("the text has been parsed, and the changes are to its own rows")
+  }
+}
