@@ -8,6 +8,7 @@ import ./firms { Firms }
 import ./helpers { Trade, book_from, book_of, every_loop, in_book_order, slow_search }
 import ./negotiation { Closed, Negotiation, Outcome }
 import ./proposal { Consent, Proposal }
+import ./registry { Registry }
 import ./report
 import ./session { Event }
 
@@ -227,7 +228,7 @@ fn audited_run(
 ) -> Negotiation {
   opening = contracts.map(contract => Int(contract.units))
   var auditor = Auditor.new(contracts, tries, is_reliable)
-  var talks = Negotiation.new(contracts, tries)
+  var talks = Negotiation.new(Registry.new(contracts), tries)
   silent = with Firms = Moody {} {
     if search_time is some(duration) {
       session.run(
@@ -316,7 +317,8 @@ test "the report is right whenever the run is stopped" (
   seconds: u8,
 ) {
   contracts = book_from(trades)
-  var auditor = Auditor.new(contracts, 3, is_reliable: true), talks = Negotiation.new(contracts, 3)
+  var auditor = Auditor.new(contracts, 3, is_reliable: true)
+  var talks = Negotiation.new(Registry.new(contracts), 3)
   with Diary = Notebook { moods: moods.flat_map(mood => [mood, :prompt, :slow]) },
       Firms = Moody {} {
     // Firms answer on the second, so this falls between their answers.
@@ -369,7 +371,8 @@ test "the run ends, and its report is right, whichever request's task is stopped
 ) {
   sim.allow_panics(1)
   contracts = book_from(trades)
-  var auditor = Auditor.new(contracts, 3, is_reliable: false), talks = Negotiation.new(contracts, 3)
+  var auditor = Auditor.new(contracts, 3, is_reliable: false)
+  var talks = Negotiation.new(Registry.new(contracts), 3)
   with Diary = Notebook { moods: moods.flat_map(mood => [mood, :prompt, :slow]) },
       Countdown = Doomed { victim: Int(victim % 16) + 1 },
       Firms = Mortal {} {

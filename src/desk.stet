@@ -1,7 +1,9 @@
 // The open proposals: the units that they hold, and the consents that they've gathered. Only the
 // desk submits to the registry.
 import ./book { Contract, Units }
-import ./proposal { Consent, Consents, Legs, Proposal, has_consented, is_agreed, is_loop }
+import ./proposal {
+  Consent, Consents, Legs, Proposal, forms_loop, has_consented, is_agreed, is_loop,
+}
 import ./registry { Registry }
 
 pub data Pending { proposal: Proposal, consents: Consents = Map() }
@@ -84,10 +86,9 @@ pub spec fn held(open: Map<Int, Pending>, at: Int) -> Int {
   open.values().sum(pending => share(pending.proposal, at))
 }
 
-pub fn Desk.new(take contracts: List<Contract>) -> Desk {
-  claim result.registry.contracts == old contracts and result.open.is_empty()
+pub fn Desk.new(take registry: Registry) -> Desk {
+  claim result.registry == old registry and result.open.is_empty()
 
-  registry = Registry.new(contracts)
   Desk { free: registry.left, registry }
 }
 
@@ -191,19 +192,6 @@ fn has_every_consent(contracts: [Contract], pending: Pending, now: MonotonicTime
   pending.proposal.legs.all(leg => {
     pending.consents.get(contracts[leg].seller) is some(consent) and now < consent.expires
   })
-}
-
-fn forms_loop(contracts: [Contract], legs: [Size]) -> Bool {
-  claim result == is_loop(contracts, legs)
-
-  if legs.size < 2 or legs.any(leg => leg >= contracts.size) { return false }
-  for i, leg in legs {
-    previous = contracts[legs[if i == 0 { legs.size - 1 } else { i - 1 }]]
-    if previous.buyer != contracts[leg].seller { return false }
-    if contracts[leg].terms != contracts[legs[0]].terms or legs[..i].has(leg) { return false }
-  }
-
-  true
 }
 
 fn add_to_legs(edit units: List<Int>, legs: [Size], change: Int) {

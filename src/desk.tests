@@ -1,4 +1,4 @@
-import ./helpers { book_of }
+import ./helpers { book_of, registry_of }
 
 fn Desk.offer(edit self, legs: Legs) -> Proposal { @propose(legs) else panic("units are free") }
 
@@ -7,7 +7,7 @@ fn Desk.agree(edit self, firms: Str, proposal: Proposal, now: MonotonicTime) -> 
 }
 
 test "a proposal is submitted at its last consent, and only once" {
-  var desk = Desk.new(book_of("AB5 BC7 CA9"))
+  var desk = Desk.new(registry_of("AB5 BC7 CA9"))
   proposal = desk.offer([0, 1, 2])
   expect desk.agree("A A Z B C C", proposal, Clock.monotonic())
     == [false, false, false, false, true, false]
@@ -15,7 +15,7 @@ test "a proposal is submitted at its last consent, and only once" {
 }
 
 test "a consent is good until the moment that it expires" {
-  var desk = Desk.new(book_of("AB5 BA5"))
+  var desk = Desk.new(registry_of("AB5 BA5"))
   start = Clock.monotonic()
   proposal = desk.offer([0, 1])
   (delay, is_submitted) = each((1s - 1us, true), (1s, false))
@@ -24,7 +24,7 @@ test "a consent is good until the moment that it expires" {
 }
 
 test "consent to anything but the exact proposal doesn't count" {
-  var desk = Desk.new(book_of("AB5 BA5 BA5"))
+  var desk = Desk.new(registry_of("AB5 BA5 BA5"))
   now = Clock.monotonic()
   earlier = desk.offer([0, 1])
   expect desk.agree("A", earlier, now) == [false]
@@ -38,7 +38,7 @@ test "consent to anything but the exact proposal doesn't count" {
 }
 
 test "proposals share a contract, and one that's withdrawn frees just its own units" {
-  var desk = Desk.new(book_of("AB9 BA4 BA5"))
+  var desk = Desk.new(registry_of("AB9 BA4 BA5"))
   first = desk.offer([0, 1])
   _ = desk.offer([0, 2])
   expect desk.free == [0, 0, 0]
@@ -48,7 +48,7 @@ test "proposals share a contract, and one that's withdrawn frees just its own un
 }
 
 test "a loop is proposed for its smallest free amount, or not at all" {
-  var desk = Desk.new(book_of("AB9 BA2 BC8 CA9"))
+  var desk = Desk.new(registry_of("AB9 BA2 BC8 CA9"))
   expect desk.offer([0, 1]).units == 2 and desk.offer([0, 2, 3]).units == 7
   expect desk.propose([0, 2, 3]) is none
   expect desk.withdraw(1) is not none

@@ -3,6 +3,7 @@ import tasks
 import ./book { Contract, Units }
 import ./negotiation { Snapshot }
 import ./proposal { Legs }
+import ./registry { Registry }
 
 // Makes a book from words such as "AB5", in which A sells B five units of oil. "AB5g" is for gas.
 pub fn book_of(words: Str) -> List<Contract> {
@@ -20,6 +21,8 @@ pub fn book_of(words: Str) -> List<Contract> {
 
   contracts
 }
+
+pub fn registry_of(words: Str) -> Registry { Registry.new(book_of(words)) }
 
 // Few firms and small amounts, so that generated contracts often form loops and tie.
 pub table Firm | letter: Str {

@@ -8,6 +8,7 @@ import system
 import ./book
 import ./firms { Firms }
 import ./negotiation { Negotiation, Tries }
+import ./registry { Registry }
 import ./report
 import ./session
 import ./sheet
@@ -81,7 +82,7 @@ fn run(options: Options) {
   check_outputs(options)
   (book_text, contracts) = load(options.book, text => book.parse(text))
   (_, script) = load(options.firms, text => simulated_firms.parse(text, contracts))
-  var talks = Negotiation.new(contracts, options.tries)
+  var talks = Negotiation.new(Registry.new(contracts), options.tries)
   with Firms = take script {
     // If the negotiation stops early, the user still needs to know what has been submitted.
     (ending, signal) = sockets.until_signal([:int, :term, :hup], 1m, () => {

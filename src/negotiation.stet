@@ -8,6 +8,7 @@ import ./desk {
 }
 import ./firms { Reply }
 import ./proposal { Consent, Legs, Proposal, has_consented, is_loop }
+import ./registry { Registry }
 import ./search { Network }
 
 pub type Tries = Int where it >= 1
@@ -86,16 +87,17 @@ pub proof fn proposals_are_limited(talks: Negotiation) {
   prove talks.setbacks.sum() <= talks.setbacks.size * talks.tries + talks.desk.free.sum()
 }
 
-pub fn Negotiation.new(take contracts: List<Contract>, tries: Tries) -> Negotiation {
-  claim result.desk.registry.contracts == old contracts and result.desk.open.is_empty()
+// The registry may have loops from earlier runs. Nothing else carries over from those.
+pub fn Negotiation.new(take registry: Registry, tries: Tries) -> Negotiation {
+  claim result.desk.registry == old registry and result.desk.open.is_empty()
   claim result.tries == tries and every used in result.setbacks { used == 0 }
   claim result.may_have_loops and result.silent.is_empty() and result.answered.is_empty()
 
   Negotiation {
-    network: Network.new(contracts),
-    setbacks: List.filled(contracts.size, 0),
+    network: Network.new(registry.contracts),
+    setbacks: List.filled(registry.contracts.size, 0),
     tries,
-    desk: Desk.new(contracts),
+    desk: Desk.new(registry),
   }
 }
 

@@ -1,5 +1,5 @@
 import ./firms { Answer, Firms }
-import ./helpers { book_of }
+import ./helpers { registry_of }
 import ./proposal { Consent }
 
 fn at(seconds: Int) -> MonotonicTime { MonotonicTime.distant_past() + 1s * seconds }
@@ -32,7 +32,7 @@ fn consent(proposal: Proposal, until: Int = 10) -> Answer {
 }
 
 test "a refusal frees the contracts for another loop, even the refuser's own" {
-  var talks = Negotiation.new(book_of("AB5 BC5 CA5 CD3 DB3"), 5)
+  var talks = Negotiation.new(registry_of("AB5 BC5 CA5 CD3 DB3"), 5)
   [first] = talks.next_round() else panic("one loop fits")
   expect first.legs == [0, 1, 2] and not talks.may_have_loops
   expect talks.reply("C", first, :refusal) == :refused("C")
@@ -41,7 +41,7 @@ test "a refusal frees the contracts for another loop, even the refuser's own" {
 }
 
 test "consents to a closed proposal don't carry over to the next" {
-  var talks = Negotiation.new(book_of("AB5 BA5 BA5"), 5)
+  var talks = Negotiation.new(registry_of("AB5 BA5 BA5"), 5)
   first = talks.next_round()[0]
   expect talks.reply("B", first, :refusal) == :refused("B")
   second = talks.next_round()[0]
@@ -52,13 +52,13 @@ test "consents to a closed proposal don't carry over to the next" {
 }
 
 test "consent to another amount is a refusal" {
-  var talks = Negotiation.new(book_of("AB5 BA5"), 5)
+  var talks = Negotiation.new(registry_of("AB5 BA5"), 5)
   first = talks.next_round()[0]
   expect talks.reply("A", first, consent(Proposal { ..first, units: 4 })) == :refused("A")
 }
 
 test "an expired consent frees the loop, and counts against the firm that was awaited" {
-  var talks = Negotiation.new(book_of("AB5 BC5 CA5"), 5)
+  var talks = Negotiation.new(registry_of("AB5 BC5 CA5"), 5)
   first = talks.next_round()[0]
   expect talks.reply("A", first, consent(first, until: 9)) is none
   expect talks.reply("B", first, consent(first, until: 4)) is none
@@ -69,7 +69,7 @@ test "an expired consent frees the loop, and counts against the firm that was aw
 }
 
 test "a consent that arrives expired submits nothing, and counts against its own firm" {
-  var talks = Negotiation.new(book_of("AB5 BC5 CA5"), 5)
+  var talks = Negotiation.new(registry_of("AB5 BC5 CA5"), 5)
   first = talks.next_round()[0]
   for firm in ["A", "C"] { expect talks.reply(firm, first, consent(first)) is none }
   expect talks.reply("B", first, consent(first, until: 2), now: 2) is none
@@ -78,7 +78,7 @@ test "a consent that arrives expired submits nothing, and counts against its own
 }
 
 test "a silent firm is left out until it answers something" {
-  var talks = Negotiation.new(book_of("AB5 BA5 BA5 BC1 CB1"), 5)
+  var talks = Negotiation.new(registry_of("AB5 BA5 BA5 BC1 CB1"), 5)
   [first, other] = talks.next_round() else panic("two loops fit")
   expect talks.reply("B", first, :silence) == :unanswered("B")
   expect talks.silent.has("B") and talks.next_round().is_empty()
@@ -91,7 +91,7 @@ test "a silent firm is left out until it answers something" {
 }
 
 test "a contract is set aside when its tries are used up" {
-  var talks = Negotiation.new(book_of("AB1 BA1 BA1 BA1"), 2)
+  var talks = Negotiation.new(registry_of("AB1 BA1 BA1 BA1"), 2)
   for _ in 0..2 {
     expect not talks.is_set_aside(0)
     expect talks.reply("A", talks.next_round()[0], :refusal) == :refused("A")
@@ -101,21 +101,21 @@ test "a contract is set aside when its tries are used up" {
 }
 
 test "other firms' refusals never use up a contract's tries" {
-  var talks = Negotiation.new(book_of("AB1 BC1 CA1 BD1 DA1"), 1)
+  var talks = Negotiation.new(registry_of("AB1 BC1 CA1 BD1 DA1"), 1)
   expect talks.reply("C", talks.next_round()[0], :refusal) == :refused("C")
   expect talks.next_round()[0].legs == [0, 3, 4]
 }
 
 test "a loop isn't proposed if a firm fell silent or a contract ran out of tries after the search" {
   (tries, answer) = each<(Tries, Answer)>((5, :silence), (1, :refusal))
-  var talks = Negotiation.new(book_of("AB2 BA1 BA1"), tries)
+  var talks = Negotiation.new(registry_of("AB2 BA1 BA1"), tries)
   [first, second] = talks.search() else panic("two loops fit")
   expect talks.reply("B", talks.propose(first) else panic("it's fresh"), answer) is not none
   expect talks.propose(second) is none and talks.may_have_loops
 }
 
 test "a loop isn't proposed if it failed, for another amount, after the search" {
-  var talks = Negotiation.new(book_of("AB2 BC1 CA1 BA2"), 5)
+  var talks = Negotiation.new(registry_of("AB2 BC1 CA1 BA2"), 5)
   detour = talks.propose([0, 1, 2]) else panic("it fits")
   [part] = talks.next_round() else panic("one loop fits")
   expect talks.reply("C", detour, :refusal) == :refused("C")
@@ -126,7 +126,7 @@ test "a loop isn't proposed if it failed, for another amount, after the search" 
 }
 
 test "a loop with nothing free isn't proposed, loses no try and is proposed later" {
-  var talks = Negotiation.new(book_of("AB4 BC4 CA4 BD4 DA4"), 1)
+  var talks = Negotiation.new(registry_of("AB4 BC4 CA4 BD4 DA4"), 1)
   [with_c] = talks.next_round() else panic("one loop fits")
   expect talks.propose([0, 3, 4]) is none
   expect talks.reply("C", with_c, :refusal) == :refused("C")
@@ -134,14 +134,14 @@ test "a loop with nothing free isn't proposed, loses no try and is proposed late
 }
 
 test "a firm that falls silent calls for a new search, even if its proposal has closed" {
-  var talks = Negotiation.new(book_of("AB1 BA1"), 5)
+  var talks = Negotiation.new(registry_of("AB1 BA1"), 5)
   first = talks.next_round()[0]
   expect talks.reply("A", first, :refusal) == :refused("A") and talks.next_round().is_empty()
   expect talks.reply("B", first, :silence) is none and talks.may_have_loops
 }
 
 test "an expiry is blamed on the firm most suspected since it last completed a loop" {
-  var talks = Negotiation.new(book_of("AB1 BA1 AC1 CA1 AD1 DA1 AE1 EA1"), 5)
+  var talks = Negotiation.new(registry_of("AB1 BA1 AC1 CA1 AD1 DA1 AE1 EA1"), 5)
   [with_b, with_c, with_d, with_e] = talks.next_round() else panic("four loops fit")
   for (proposal, until) in [(with_b, 1), (with_c, 2), (with_d, 9), (with_e, 4)] {
     expect talks.reply("A", proposal, consent(proposal, until)) is none
@@ -151,4 +151,11 @@ test "an expiry is blamed on the firm most suspected since it last completed a l
     == [:expired("A", "B"), :expired("A", "A")]
   expect talks.reply("D", with_d, consent(with_d), now: 3) == :submitted
   expect talks.expire(at(4)) == [Closed { proposal: with_e, outcome: :expired("A", "E") }]
+}
+
+test "a negotiation starts from what earlier loops have left" {
+  var earlier = registry_of("AB10 BC6 CA8 BD10 DA7")
+  earlier.replay(Proposal { number: 1, legs: [0, 1, 2], units: 6 })
+  var talks = Negotiation.new(earlier, 5)
+  expect talks.next_round() == [Proposal { number: 1, legs: [0, 3, 4], units: 4 }]
 }

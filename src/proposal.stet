@@ -25,6 +25,19 @@ pub spec fn is_loop(contracts: [Contract], legs: [Size]) -> Bool {
     and contracts[legs[legs.size - 1]].buyer == contracts[legs[0]].seller
 }
 
+pub fn forms_loop(contracts: [Contract], legs: [Size]) -> Bool {
+  claim result == is_loop(contracts, legs)
+
+  if legs.size < 2 or legs.any(leg => leg >= contracts.size) { return false }
+  for i, leg in legs {
+    previous = contracts[legs[if i == 0 { legs.size - 1 } else { i - 1 }]]
+    if previous.buyer != contracts[leg].seller { return false }
+    if contracts[leg].terms != contracts[legs[0]].terms or legs[..i].has(leg) { return false }
+  }
+
+  true
+}
+
 pub spec fn has_consented(
   consents: Consents,
   firm: Text,

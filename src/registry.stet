@@ -1,6 +1,6 @@
 // The simulated registry, which has the official size of every contract.
 import ./book { Contract, Terms }
-import ./proposal { Consents, Proposal, is_agreed, is_loop }
+import ./proposal { Consents, Proposal, forms_loop, is_agreed, is_loop }
 
 pub type Registry {
   pub readonly contracts: List<Contract>,
@@ -38,13 +38,25 @@ pub fn Registry.new(take contracts: List<Contract>) -> Registry {
   Registry { contracts, left }
 }
 
-// This is the only way to change a contract.
+// This is the only way for a negotiation to change a contract.
 pub fn Registry.submit(edit self, proposal: Proposal, consents: Consents, now: MonotonicTime) {
   proved require is_loop(@contracts, proposal.legs)
   proved require is_agreed(@contracts, proposal, consents, now)
   proved require every leg in proposal.legs { proposal.units <= @left[leg] }
   claim @contracts == old @contracts
   claim @left.sum() == old @left.sum() - proposal.units * proposal.legs.size
+  claim every at, units in @left {
+    units == (old @left)[at] - if proposal.legs.has(at) { proposal.units } else { 0 }
+  }
+
+  reduce(@contracts, edit @left, proposal)
+}
+
+// Takes in a loop that was submitted elsewhere, as a record shows.
+pub fn Registry.replay(edit self, proposal: Proposal) {
+  require forms_loop(@contracts, proposal.legs)
+  require proposal.legs.all(leg => proposal.units <= @left[leg])
+  claim @contracts == old @contracts
   claim every at, units in @left {
     units == (old @left)[at] - if proposal.legs.has(at) { proposal.units } else { 0 }
   }

@@ -1,6 +1,6 @@
 import sim
 import ./firms { Firms }
-import ./helpers { book_of, slow_search }
+import ./helpers { book_of, registry_of, slow_search }
 import ./proposal { Consent }
 import ./simulated_firms
 
@@ -9,7 +9,7 @@ fn timeline(book: Str, script: Str, busy: Duration = 0s) -> List<Text> {
   sim.set_max_delay(0ms)
   contracts = book_of(book)
   start = Clock.monotonic()
-  var talks = Negotiation.new(contracts, 5), lines = List<Text>()
+  var talks = Negotiation.new(Registry.new(contracts), 5), lines = List<Text>()
   with Firms = simulated_firms.parse("firm,contract,answer,after,valid_for\n{script}", contracts) {
     run(edit talks, 10s, event => {
       what = match event {
@@ -91,7 +91,7 @@ test "consents don't expire unheard during a long search" {
   sim.set_max_delay(0ms)
   contracts = book_of("AB1 BA1 CD1 DC1")
   script = "firm,contract,answer,after,valid_for\nA,,refuse,1s,\n*,,consent,2s,1s"
-  var talks = Negotiation.new(contracts, 5)
+  var talks = Negotiation.new(Registry.new(contracts), 5)
   with Firms = simulated_firms.parse(script, contracts) {
     run(edit talks, 10s, _ => {}, snapshot => slow_search(snapshot, 5s))
   }
@@ -103,7 +103,7 @@ test "consents don't expire unheard during a long search" {
 fn proposals_with_slow_search(book: Str, script: Str) -> List<Text> {
   sim.set_max_delay(0ms)
   contracts = book_of(book)
-  var talks = Negotiation.new(contracts, 5), proposals = List<Text>()
+  var talks = Negotiation.new(Registry.new(contracts), 5), proposals = List<Text>()
   with Firms = simulated_firms.parse("firm,contract,answer,after,valid_for\n{script}", contracts) {
     run(
       edit talks,
@@ -137,7 +137,7 @@ test "replies are heard while loops with nothing free are being passed over" {
   sim.set_max_delay(0ms)
   contracts = book_of("AB1 BA1 CD1 DC1")
   script = "firm,contract,answer,after,valid_for\n*,,consent,,1s"
-  var talks = Negotiation.new(contracts, 5), events = List<Event>()
+  var talks = Negotiation.new(Registry.new(contracts), 5), events = List<Event>()
   with Firms = simulated_firms.parse(script, contracts) {
     run(
       edit talks,
@@ -167,7 +167,7 @@ OutOfMemoryAtD is Firms {
 test "the run ends if a request's task is stopped, and blames no firm"
     with Firms = OutOfMemoryAtD {} {
   sim.allow_panics(1)
-  var talks = Negotiation.new(book_of("AB1 BA1 CD1 DC1"), 5)
+  var talks = Negotiation.new(registry_of("AB1 BA1 CD1 DC1"), 5)
   expect tasks.within(11s, () => run(edit talks, 10s, _ => {})) is :whole(:lost_request)
   expect talks.desk.registry.left == [0, 0, 1, 1] and talks.silent.is_empty()
 }
