@@ -48,20 +48,87 @@ pub fn Draft.add(edit self, record: Record, proposal: Proposal, submitted: Momen
   }
 }
 
-pub fn parse(text: Str, contracts: [Contract]) -> Record {
-  file = sheet.parse(text)
+// A file that has been read. Before rows are added, it has to be cut to `whole_size` bytes, and be
+// given what's `missing`.
+pub data Contents {
+  record: Record,
+  whole_size: Size,
+  missing: Text,        // The header, a last line break or nothing.
+  fragment_line: Int?,  // Where a loop begins that was cut off.
+}
+
+pub fn parse(bytes: [u8], contracts: [Contract]) -> Contents {
+  var reading = Reading { record: Record { registry: Registry.new(contracts) } }
+  for at, contract in contracts { reading.positions[contract.id] = at }
+
+  // After a power cut, the end of a file may have zeros in place of what was being written.
+  written = bytes[..bytes.find_last_where(byte => byte != 0).map(at => at + 1) else 0]
+  if header.bytes.starts_with(written.strip_prefix("\u{feff}") else written) {
+    return Contents {
+      record: take reading.record,
+      whole_size: 0,
+      missing: "{header}\n",
+      fragment_line: if written.size < bytes.size { 1 } else { none },
+    }
+  }
+
+  last_line = written.count(byte => byte == '\n') + 1
+  last_start = start_of_line(written, last_line)
+  cut_cells = if last_line > 1 { cells_if_cut(written[last_start..]) } else { none }
+  whole_lines = if cut_cells is none { written } else { written[..last_start] }
+  for row in rows_of(whole_lines) { reading.read_row(row) }
+  if cut_cells is some(cells) {
+    reading.check_cut_row(Row { line: last_line, number: 0, cells })
+  }
+
+  is_cut = cut_cells is not none or written.size < bytes.size
+  fragment_line = reading.open?.line else if is_cut { last_line } else { none }
+  whole = if reading.open is some(open) {
+    written[..start_of_line(written, open.line)]
+  } else {
+    whole_lines
+  }
+
+  Contents {
+    record: take reading.record,
+    whole_size: whole.size,
+    missing: if whole.ends_with("\n") { "" } else { "\n" },
+    fragment_line,
+  }
+}
+
+fn start_of_line(bytes: [u8], line: Int) -> Size {
+  var start: Size = 0
+  for _ in 1..line { start += bytes[start..].find_or_end('\n') + 1 }
+  start
+}
+
+fn rows_of(lines: [u8]) -> List<Row> {
+  text = lines.utf8() else {
+    at = lines.split('\n').list().find_where(line => line.utf8() is none)
+      else panic("a line break can't be part of a character")
+    fail Mistake { line: at + 1, message: "the line isn't UTF-8" }
+  }
+
+  // The line break completes a last CR.
+  file = sheet.parse("{text}\n")
   if file.columns != header.split(',').map(name => copy name) {
     fail Mistake { line: 1, message: "a record begins with {header}" }
   }
 
-  var reading = Reading { record: Record { registry: Registry.new(contracts) } }
-  for at, contract in contracts { reading.positions[contract.id] = at }
-  for row in file.rows { reading.read_row(row) }
-  if reading.open is some(open) {
-    fail Mistake { line: open.line, message: "the loop doesn't close" }
-  }
+  take file.rows
+}
 
-  take reading.record
+// Returns the cells of a last line that stops short of a whole row. The last may be partial.
+fn cells_if_cut(line: [u8]) -> List<Text>? {
+  text = try line.trim_partial_char().utf8()
+  cells = try sheet.cells_of(if text.count("\"") % 2 == 0 { copy text } else { "{text}\"" })
+  if cells.size < 7 or (cells.size == 7 and is_start_of_time(cells[6])) { cells } else { none }
+}
+
+fn is_start_of_time(cell: Str) -> Bool {
+  shape = cell.bytes.map(byte => if byte.is_digit() { '0' } else { byte })
+  "0000-00-00T00:00:00".bytes.starts_with(shape)
 }
 
 type Reading { record: Record, positions: Map<Text, Size> = Map(), open: OpenLoop? = none }
@@ -89,6 +156,17 @@ fn Reading.read_row(edit self, row: Row) {
   } else {
     @open = open
   }
+}
+
+// A damaged row mustn't pass for one that was cut off, or a loop that was submitted would be
+// removed.
+fn Reading.check_cut_row(self, row: Row) {
+  is_in_number = row.cells.size == 1
+  if is_in_number and "{@record.loops + 1}".starts_with(row.cells[0]) { return }
+  _ = @check_row(Row {
+    ..row,
+    cells: row.cells[..if is_in_number { 1 } else { row.cells.size - 1 }],
+  })
 }
 
 // Checks a row's cells from left to right. Returns none if they run out first.

@@ -43,6 +43,12 @@ fn read_rows(text: Str) -> Sheet {
   Sheet { columns: reader.names, rows }
 }
 
+// Reads one line by itself. Returns none if it's blank, or isn't CSV.
+pub fn cells_of(line: Str) -> List<Text>? {
+  rows = csv.rows(strict(line), ',') catch _ { return none }
+  (try rows.first()).map(cell => copy unicode.trim(cell))
+}
+
 // Returns the position of a column that the file must have.
 pub fn Sheet.column(self, name: Str) -> Size {
   @columns.find_where(column => column == name)
