@@ -30,6 +30,7 @@ Progress goes to standard error, and the report to standard output:
 |-|-|
 | `--wait TIME` | How long a firm has to answer. The default is 5s. |
 | `--tries N` | Set a contract aside once its own firms have held up N proposals. The default is 5. |
+| `--record FILE` | Keep every submitted loop in this file, and carry on from those that it has. |
 | `--remaining FILE` | Write the book as it stands at the end, even after an early stop. |
 | `-q`, `--quiet` | Don't print progress. |
 
@@ -51,8 +52,27 @@ or else the first `*` row that fits. With neither, it's silent.
 | `after` | How long the answer takes, such as `400ms`. Blank means at once. |
 | `valid_for` | How long a consent lasts from when it's given, such as `1m`. |
 
+**The record** is CSV, and is created if it's missing. It has a row for each contract of each loop,
+with the contract's units before and after that loop, and the time in UTC:
+
+    loop,id,seller,buyer,before,after,submitted
+    1,T1,Alder,Birch,100,40,2027-01-09T14:03:59Z
+    1,T2,Birch,Alder,60,0,2027-01-09T14:03:59Z
+
+- A run starts from the book less the recorded loops, so give it the same book each time. That may
+  have gained contracts, or been reordered. Refusals, tries and silence aren't carried over.
+- The report's retired and reduced contracts cover the whole record, and its other lists this run.
+  It ends with a line such as `Loops on record: 3 (1 new)`.
+- A loop is shown as agreed only once it's on disk. If a kill or a power cut leaves the last loop
+  incomplete, it was never submitted, and the next run removes it with a warning.
+- A record that doesn't fit the book, can't be opened or is being used by another run is refused.
+- If a write fails, the run stops early, reports just the record's loops and exits with 3.
+
 **The remaining book** is the book without its retired contracts, and with the new units of the
-reduced ones. The file is replaced whole or not at all, and can't be the book or the script.
+reduced ones. It's replaced whole or not at all. Use it as the next book with a new record or none,
+since the old record's loops have been taken out of it already.
+
+Neither file can be the book, the script or the other one. An exit with 2 changes no file.
 
 ## How sure it is
 

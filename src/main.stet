@@ -2,15 +2,17 @@
 //
 // Progress goes to standard error, and the closing report to standard output.
 import cli
+import file_details
 import io
 import sockets
 import system
-import ./book
+import ./book { Contract }
 import ./firms { Firms }
 import ./negotiation { Negotiation, Tries }
+import ./recorder { Recorder }
 import ./registry { Registry }
 import ./report
-import ./session
+import ./session { Event }
 import ./sheet
 import ./simulated_firms
 
@@ -20,6 +22,7 @@ data Options {
   firms: cli.File,       // how each simulated firm answers, as CSV
   wait: Wait = 5s,       // how long a firm has to answer
   tries: Tries = 5,      // set a contract aside once its own firms have held up N proposals
+  record: cli.File?,     // keep every submitted loop in this file, and carry on from it
   remaining: cli.File?,  // write the book as it stands at the end to this file
   quiet: Bool,           // don't print progress
 }
@@ -27,23 +30,28 @@ data Options {
 type Wait = Duration where it > 0s, "must be longer than 0s"
 
 Options is cli.Cli {
-  book as "BOOK", firms as "FIRMS", remaining as "--remaining FILE", quiet as "-q --quiet"
+  book as "BOOK",
+  firms as "FIRMS",
+  record as "--record FILE",
+  remaining as "--remaining FILE",
+  quiet as "-q --quiet"
 }
 
 type Failure = bad_input(Text) | lost_request | lost_output(List<Text>)
 
+fn mistake_in(path: Path, mistake: sheet.Mistake) -> Failure {
+  :bad_input("{path}: line {mistake.line}: {mistake.message}")
+}
+
 // Returns the file's text, and what it means.
 fn load<T: Owned>(file: cli.File, parse: fn(Str) -> T fails sheet.Mistake) -> (Text, T) {
-  text = io.read_text(file.path()) catch e { fail Failure.bad_input("{e.unquoted()}") }
-  parsed = parse(text) catch e {
-    fail Failure.bad_input("{file.path()}: line {e.line}: {e.message}")
-  }
-
+  text = io.read_text(file.path()) catch e { fail Failure.bad_input(e.unquoted()) }
+  parsed = parse(text) catch e { fail mistake_in(file.path(), e) }
   (text, parsed)
 }
 
 fn refuse_overwriting(option: Str, output: Path, role: Str, other: Path) {
-  is_same = io.is_same_file(output, other) catch e {
+  is_same = is_same_place(output, other) catch e {
     // Nothing can be written at such a path, and trying to will say so.
     if e.reason is :denied | :invalid | :not_folder { return }
     fail Failure.bad_input(e.unquoted())
@@ -52,11 +60,56 @@ fn refuse_overwriting(option: Str, output: Path, role: Str, other: Path) {
   if is_same { fail Failure.bad_input("{output}: {option} names {role}") }
 }
 
+fn is_same_place(first: Path, second: Path) -> Bool {
+  if io.stat(second) is not none { return io.is_same_file(first, second) }
+
+  // It doesn't exist yet, though a link may lead to where it will be.
+  (a, b) = (file_details.resolve_link(first), file_details.resolve_link(second))
+  io.is_within(a, b) and io.is_within(b, a)
+}
+
 fn check_outputs(options: Options) {
-  if options.remaining is some(file) {
-    refuse_overwriting("--remaining", file.path(), "the book", options.book.path())
-    refuse_overwriting("--remaining", file.path(), "the script", options.firms.path())
+  (book_path, script_path) = (options.book.path(), options.firms.path())
+  if options.record is some(file) {
+    refuse_overwriting("--record", file.path(), "the book", book_path)
+    refuse_overwriting("--record", file.path(), "the script", script_path)
   }
+
+  if options.remaining is some(file) {
+    refuse_overwriting("--remaining", file.path(), "the book", book_path)
+    refuse_overwriting("--remaining", file.path(), "the script", script_path)
+    if options.record is some(other) {
+      refuse_overwriting("--remaining", file.path(), "the record", other.path())
+    }
+  }
+}
+
+// This may create or mend the file, so it comes after every other check.
+fn open_record(options: Options, contracts: [Contract]) -> Recorder? {
+  path = (try options.record).path()
+  (is_new, opened) = (not io.exists(path), Recorder.open(path, contracts)) catch e {
+    fail match e {
+      sheet.Mistake(mistake) => mistake_in(path, mistake)
+      io.Error { reason: :busy, .. } => Failure.bad_input("{path}: another run is using it")
+      io.Error(error) => Failure.bad_input(error.unquoted())
+    }
+  }
+
+  // Two new names may only now turn out to be one file, as on a disk that ignores case.
+  if is_new
+      and options.remaining is some(file)
+      and (io.is_same_file(path, file.path()) catch _ { false }) {
+    io.remove(path) catch e { fail Failure.bad_input(e.unquoted()) }
+    fail Failure.bad_input("{file.path()}: --remaining names the record")
+  }
+
+  if opened.fragment_line is some(line) {
+    io.print_error(
+      "tearup: {path}: line {line}: dropping an incomplete loop, which was never submitted"
+    )
+  }
+
+  opened
 }
 
 fn run(options: Options) {
@@ -82,24 +135,34 @@ fn run(options: Options) {
   check_outputs(options)
   (book_text, contracts) = load(options.book, text => book.parse(text))
   (_, script) = load(options.firms, text => simulated_firms.parse(text, contracts))
-  var talks = Negotiation.new(Registry.new(contracts), options.tries)
+  var keeper = open_record(options, contracts)
+  start = if keeper is some(opened) { opened.record.registry } else { Registry.new(contracts) }
+  var talks = Negotiation.new(start, options.tries)
   with Firms = take script {
     // If the negotiation stops early, the user still needs to know what has been submitted.
     (ending, signal) = sockets.until_signal([:int, :term, :hup], 1m, () => {
-      session.run(edit talks, options.wait, event => {
-        if not options.quiet { io.print_error(report.progress_line(contracts, event)) }
-      })
+      if edit keeper is some(opened) {
+        opened.run_session(edit talks, options.wait, event => show(options, contracts, event))
+      } else {
+        session.run(edit talks, options.wait, event => show(options, contracts, event))
+      }
     })
 
     var losses = List<Text>()
+    if keeper?.failure is some(e) {
+      losses.push("the record couldn't be written: {e.unquoted()}")
+    }
+
+    kept = keeper?.record
     if options.remaining is some(file) {
-      io.save(file.path(), book.remaining(book_text, talks.desk.registry.left)) catch e {
+      io.save(file.path(), book.remaining(book_text, report.official(talks, kept).left)) catch e {
         losses.push("the remaining book couldn't be saved: {e.unquoted()}")
       }
     }
 
-    warning = if ending is :finished { "" } else { report.interruption(talks) }
-    io.write_stdout(warning + report.summary(talks)) catch e {
+    unsaved = keeper?.unsaved else 0
+    warning = if ending is :finished { "" } else { report.interruption(talks, unsaved) }
+    io.write_stdout(warning + report.summary(talks, kept)) catch e {
       losses.push("the report is incomplete: {e.text()}")
     }
 
@@ -107,6 +170,10 @@ fn run(options: Options) {
     if signal is some(received) { Signals.exit_with_signal(received) }
     if ending is :lost_request { fail Failure.lost_request }
   }
+}
+
+fn show(options: Options, contracts: [Contract], event: Event) {
+  if not options.quiet { io.print_error(report.progress_line(contracts, event)) }
 }
 
 fn report_error(exit_code: u8, message: Str) -> u8 {

@@ -385,7 +385,7 @@ test "the remaining book is replaced whole or not at all" with scenarios {
 
 test "an output can't be the book or the script, by whatever path" with scenarios {
   with_brent(() => {
-    option = "--remaining"
+    option = each("--record", "--remaining")
     (target, role) = each<(Path, Text)>(("book.csv", "the book"), ("firms.csv", "the script"))
     input = "{target}"
     main_host().run_function(() => {
@@ -400,5 +400,170 @@ test "an output can't be the book or the script, by whatever path" with scenario
     }
 
     expect read_file(input) == before
+  })
+}
+
+const record_header = "loop,id,seller,buyer,before,after,submitted\n"
+
+const cedar_loop = """
+  1,T1,Alder,Birch,100,40,2027-01-08T14:03:59Z
+  1,T2,Birch,Cedar,60,0,2027-01-08T14:03:59Z
+  1,T3,Cedar,Alder,80,20,2027-01-08T14:03:59Z
+
+  """
+
+const dogwood_loop = """
+  2,T1,Alder,Birch,40,0,2027-01-08T14:03:59Z
+  2,T4,Birch,Dogwood,100,60,2027-01-08T14:03:59Z
+  2,T5,Dogwood,Alder,70,30,2027-01-08T14:03:59Z
+
+  """
+
+const both_loops = record_header + cedar_loop + dogwood_loop
+
+fn report_of_both(new_loops: Int) -> Text {
+  """
+    Contracts retired: 2
+      id  seller  buyer  terms  before  after
+      T1  Alder   Birch  Brent     100      0
+      T2  Birch   Cedar  Brent      60      0
+
+    Contracts reduced: 3
+      id  seller   buyer    terms  before  after
+      T3  Cedar    Alder    Brent      80     20
+      T4  Birch    Dogwood  Brent     100     60
+      T5  Dogwood  Alder    Brent      70     30
+
+    Firms that never answered: 0
+
+    Loops on record: 2 ({new_loops} new)
+
+    """
+}
+
+// Returns the record with the times that the constants above have. A test's clock starts at 9:00.
+fn record_as_of_yesterday() -> Text? {
+  (try read_file("record.csv")).split('\n')
+    .map(line => {
+      (row, time) = line.cut_last(',')
+      is_from_test = time is some(cell) and cell.size == 20 and cell.starts_with("2027-03-01T09:0")
+      if is_from_test { "{row},2027-01-08T14:03:59Z" } else { copy line }
+    })
+    .join("\n")
+}
+
+test "a second run carries on from the record, and asks nobody about its loops" with scenarios {
+  with_brent(() => {
+    expect run_command("book.csv away.csv -q --record record.csv --remaining left.csv")
+      == CommandResult { stdout: "{cedar_report}\nLoops on record: 1 (1 new)\n" }
+    expect record_as_of_yesterday() == record_header + cedar_loop
+    expect read_file("left.csv") == book_after_cedar
+
+    expect run_command("left.csv firms.csv --record record.csv")
+      == refusal("record.csv: line 2: the book and the earlier rows leave 40 of T1")
+
+    expect run_command("book.csv firms.csv --record record.csv") == CommandResult {
+      stdout: report_of_both(1),
+      stderr: """
+        #1 proposed: reduce T1, T4, T5 by 40 (Alder > Birch > Dogwood > Alder)
+        #1 agreed, and submitted to the registry
+
+        """,
+    }
+
+    expect run_command("book.csv away.csv --record record.csv")
+      == CommandResult { stdout: report_of_both(0) }
+    expect record_as_of_yesterday() == both_loops
+  })
+}
+
+test "a loop that was cut off is removed with a warning, and proposed again" with scenarios {
+  with_brent(() => {
+    write_file("record.csv", both_loops.trim_suffix(":03:59Z\n"))
+    expect run_command("book.csv firms.csv --record record.csv -q") == CommandResult {
+      stdout: report_of_both(1),
+      stderr: "tearup: record.csv: line 5: dropping an incomplete loop, which was never submitted\n",
+    }
+
+    expect record_as_of_yesterday() == both_loops
+  })
+}
+
+test "a record that lacks its last line break fits a book that has grown and been reordered"
+    with scenarios {
+  with_brent(() => {
+    rows = brent_book.lines()
+    write_file(
+      "book.csv",
+      "{rows[0]}\nT6,Alder,Birch,25,Brent\n{rows[1..].reversed().join("\n")}\n",
+    )
+    write_file("record.csv", both_loops.trim_end())
+    expect run_command("book.csv firms.csv --record record.csv -q") == CommandResult {
+      stdout: """
+        Contracts retired: 3
+          id  seller  buyer  terms  before  after
+          T6  Alder   Birch  Brent      25      0
+          T2  Birch   Cedar  Brent      60      0
+          T1  Alder   Birch  Brent     100      0
+
+        Contracts reduced: 3
+          id  seller   buyer    terms  before  after
+          T5  Dogwood  Alder    Brent      70      5
+          T4  Birch    Dogwood  Brent     100     35
+          T3  Cedar    Alder    Brent      80     20
+
+        Firms that never answered: 0
+
+        Loops on record: 3 (1 new)
+
+        """,
+    }
+
+    expect read_file("record.csv") is some(text) and text.starts_with("{both_loops}3,T6,")
+  })
+}
+
+// The fake disk also keeps files that have been removed, under names that begin with a zero byte.
+fn all_files() -> Map<Text, List<u8>> {
+  var files = main_host().edit_disk(disk => copy disk.files)
+  files.retain((name, _) => not name.starts_with("\u{0}"))
+  files
+}
+
+test "a refused run changes no file" with scenarios {
+  with_brent(() => {
+    cut_off = both_loops.trim_suffix("Z\n")
+    write_file("cut.csv", cut_off)
+    write_file("wrong.csv", record_header + cedar_loop.replace("80,20", "80,30"))
+    main_host().run_function(() => file_details.make_symlink("new.csv", "soon"))
+    main_host().edit_disk(disk => disk.ignores_case = true)
+    before = all_files()
+    (arguments, message) = each<(Text, Text)>(
+      (
+        "firms.csv --record wrong.csv --remaining left.csv",
+        "wrong.csv: line 4: loop 1 takes 60 from its first contract, but 50 from T3",
+      ),
+      (
+        "firms.csv --record away.csv",
+        "away.csv: line 1: a record begins with {record_header.trim()}",
+      ),
+      ("firms.csv --record missing/new.csv", "missing/new.csv: no such file or folder"),
+      ("book.csv --record new.csv", "book.csv: line 1: the column firm is missing"),
+      ("book.csv --record cut.csv", "book.csv: line 1: the column firm is missing"),
+      (
+        "firms.csv --record cut.csv --remaining ./cut.csv",
+        "./cut.csv: --remaining names the record",
+      ),
+      (
+        "firms.csv --record new.csv --remaining ./new.csv",
+        "./new.csv: --remaining names the record",
+      ),
+      ("firms.csv --record new.csv --remaining soon", "soon: --remaining names the record"),
+      ("firms.csv --record soon --remaining new.csv", "new.csv: --remaining names the record"),
+      ("firms.csv --record new.csv --remaining NEW.csv", "NEW.csv: --remaining names the record"),
+    )
+
+    expect run_command("book.csv {arguments}") == refusal(message)
+    expect all_files() == before
   })
 }

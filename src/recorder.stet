@@ -1,5 +1,6 @@
 // Keeps the record on disk during a run. It has a task of its own, so that replies are heard while
 // the disk is busy, and the loops that are agreed meanwhile are saved together.
+import file_details
 import io
 import queue
 import tasks
@@ -31,6 +32,9 @@ pub fn Recorder.open(path: Path, contracts: [Contract]) -> Recorder {
   {
     if contents.whole_size < recorder.file.size { recorder.file.cut_to(contents.whole_size) }
     save(edit recorder.file, contents.missing)
+
+    // That leaves out the file's name, if it was created through a link.
+    io.sync_parent(file_details.resolve_link(path))
   } catch e {
     recorder.failure = e
   }

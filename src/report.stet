@@ -2,6 +2,7 @@
 import unicode
 import ./book { Contract }
 import ./negotiation { Negotiation, Outcome }
+import ./record { Record }
 import ./registry { Registry }
 import ./session { Event }
 
@@ -25,8 +26,9 @@ fn describe(outcome: Outcome) -> Text {
   }
 }
 
-pub fn interruption(talks: Negotiation) -> Text {
-  dropped = talks.desk.open.size.with_noun("open proposal", "open proposals")
+// Loops that were agreed but are `unsaved` are still open, as far as the progress has shown.
+pub fn interruption(talks: Negotiation, unsaved: Int) -> Text {
+  dropped = (talks.desk.open.size + unsaved).with_noun("open proposal", "open proposals")
   "Stopped early, dropping {dropped}.\n\n"
 }
 
@@ -38,9 +40,14 @@ data Findings {
   set_aside: List<Text> = [],
 }
 
-pub fn summary(talks: Negotiation) -> Text {
+// If a record is kept, only its loops count as submitted.
+pub fn official(talks: Negotiation, kept: read Record?) -> read Registry {
+  if kept is some(saved) { saved.registry } else { talks.desk.registry }
+}
+
+pub fn summary(talks: Negotiation, kept: read Record? = none) -> Text {
   // Each list is under its own title, with its own count, and there's nothing else.
-  claim if findings(talks) returns found
+  claim if findings(talks, official(talks, kept)) returns found
       and table_lines(found.retired) returns retired
       and table_lines(found.reduced) returns reduced {
     result.bytes
@@ -49,14 +56,15 @@ pub fn summary(talks: Negotiation) -> Text {
         + listing("Contracts reduced", found.reduced.size, reduced)
         + ['\n']
         + listing("Firms that never answered", found.silent.size, found.silent)
-        + if found.set_aside.is_empty() {
+        + (if found.set_aside.is_empty() {
           []
         } else {
           ['\n'] + listing("Contracts that ran out of tries", found.set_aside.size, found.set_aside)
-        }
+        })
+        + if kept is some(saved) { tally(saved) } else { [] }
   }
 
-  found = findings(talks)
+  found = findings(talks, official(talks, kept))
   var text = section("Contracts retired", found.retired.size, table_lines(found.retired))
   text.add("\n" + section("Contracts reduced", found.reduced.size, table_lines(found.reduced)))
   text.add("\n" + name_list("Firms that never answered", found.silent))
@@ -64,27 +72,29 @@ pub fn summary(talks: Negotiation) -> Text {
     text.add("\n" + name_list("Contracts that ran out of tries", found.set_aside))
   }
 
+  if kept is some(saved) {
+    text.add("\nLoops on record: {saved.loops} ({saved.new_loops} new)\n")
+  }
+
   text
 }
 
-fn findings(talks: Negotiation) -> Findings {
-  spec official = talks.desk.registry
-  spec all = range_list(0, official.left.size)
+fn findings(talks: Negotiation, registry: Registry) -> Findings {
+  spec all = range_list(0, registry.left.size)
 
   // Every contract that the registry changed is listed once, in the book's order, and no other is.
-  claim shows_all(result.retired, official, all.filter(at => official.left[at] == 0))
+  claim shows_all(result.retired, registry, all.filter(at => registry.left[at] == 0))
   claim shows_all(
     result.reduced,
-    official,
-    all.filter(at => 0 < official.left[at] < official.contracts[at].units),
+    registry,
+    all.filter(at => 0 < registry.left[at] < registry.contracts[at].units),
   )
   claim is_permutation(result.silent, talks.silent.keys()) and result.silent.is_sorted()
   claim result.set_aside
     == all
-      .filter(at => official.left[at] > 0 and talks.is_out_of_tries(at))
-      .map(at => official.contracts[at].id)
+      .filter(at => registry.left[at] > 0 and talks.is_out_of_tries(at))
+      .map(at => registry.contracts[at].id)
 
-  registry = talks.desk.registry
   var found = Findings { silent: talks.silent.keys().sorted() }
   for at, contract in registry.contracts {
     left = registry.left[at]
@@ -144,6 +154,14 @@ spec fn listing(title: Str, count: Int, lines: [Text]) -> [u8] {
     + signed_decimal(count)
     + ['\n']
     + lines.flat_map(line => "  {line}\n".bytes)
+}
+
+spec fn tally(kept: Record) -> [u8] {
+  "\nLoops on record: ".bytes
+    + signed_decimal(kept.loops)
+    + " (".bytes
+    + signed_decimal(kept.new_loops)
+    + " new)\n".bytes
 }
 
 fn section(title: Str, count: Int, lines: [Text]) -> Text {
