@@ -1,7 +1,9 @@
 // These tests run the real main on a simulated machine.
 import file_details
+import tasks
 import server/scenarios {
-  CommandResult, main_host, read_file, run_command, set_disk_fault, start_command, wait, write_file,
+  CommandResult, main_host, power_loss, read_file, run_command, set_disk_fault, start_command, wait,
+  write_file,
 }
 
 const demo_book: [u8] = embed "../demo/book.csv"
@@ -565,5 +567,110 @@ test "a refused run changes no file" with scenarios {
 
     expect run_command("book.csv {arguments}") == refusal(message)
     expect all_files() == before
+  })
+}
+
+test "another run can't use the record, until the first is killed" with scenarios {
+  with_brent(() => {
+    first = start_command("book.csv away.csv -q --record record.csv")
+    wait(1s)
+    before = all_files()
+    expect run_command("book.csv firms.csv --record ./record.csv --remaining left.csv")
+      == refusal("./record.csv: another run is using it")
+    expect all_files() == before
+
+    first.signal(:kill)
+    _ = first.wait_for_exit(1s)
+    expect run_command("book.csv firms.csv -q --record record.csv")
+      == CommandResult { stdout: report_of_both(1) }
+  })
+}
+
+test "runs that start together never tear up the same units" with scenarios {
+  with_brent(() => {
+    results = simulate(only: [], () => {
+      tasks.map_index(3, _ => run_command("book.csv firms.csv --record record.csv"))
+    })
+
+    expect results.all(
+      result => result.exit_code == 0 or result == refusal("record.csv: another run is using it")
+    )
+    expect results.sum(result => result.stderr.count("agreed")) == 2
+    expect run_command("book.csv firms.csv --record record.csv")
+      == CommandResult { stdout: report_of_both(0) }
+  })
+}
+
+// Birch and Cedar agree at once, and Dogwood two seconds later.
+const slow_dogwood =
+  "firm,contract,answer,after,valid_for\nDogwood,,consent,2s,1m\n*,,consent,,1m\n"
+
+test "Ctrl-C leaves the report, the record and the remaining book alike" with scenarios {
+  with_brent(() => {
+    write_file("firms.csv", slow_dogwood)
+    process = start_command("book.csv firms.csv -q --record record.csv --remaining left.csv")
+    wait(1s)
+    process.signal(:int)
+    expect process.wait_for_exit(1s) == 130 and process.stdout() == stopped_after_cedar()
+    expect record_as_of_yesterday() == record_header + cedar_loop
+      and read_file("left.csv") == book_after_cedar
+  })
+}
+
+fn stopped_after_cedar() -> Text {
+  "Stopped early, dropping 1 open proposal.\n\n{cedar_report.replace("1\n  Dogwood", "0")}\nLoops on record: 1 (1 new)\n"
+}
+
+test "if the record can't be written, the run stops and reports just its loops" with scenarios {
+  with_brent(() => {
+    write_file("firms.csv", slow_dogwood)
+    process = start_command("book.csv firms.csv --record record.csv --remaining left.csv")
+    wait(1s)
+    main_host().edit_disk(disk => disk.max_file_size = both_loops.size - 10)
+    expect process.wait_for_exit(1m) == 3 and process.stdout() == stopped_after_cedar()
+    expect process.stderr().count("agreed") == 1
+    expect process.stderr().contains("tearup: the record couldn't be written: record.csv: ")
+    expect record_as_of_yesterday() == record_header + cedar_loop
+      and read_file("left.csv") == book_after_cedar
+  })
+}
+
+test "if even the header can't be written, nobody is asked" with scenarios {
+  with_brent(() => {
+    write_file("record.csv", "")
+    set_disk_fault(:full)
+    result = run_command("book.csv firms.csv --record record.csv")
+    expect result.exit_code == 3 and not result.stderr.contains("proposed")
+    expect result.stdout
+      == "Stopped early, dropping 0 open proposals.\n\n{nothing_done}\nLoops on record: 0 (0 new)\n"
+  })
+}
+
+test "whatever fails, no loop that was shown as agreed is lost, and none counts twice"
+    with scenarios {
+  with_brent(() => {
+    write_file("firms.csv", slow_dogwood)
+    earlier =
+      each<Text?>(none, record_header + cedar_loop.trim_end(), both_loops.trim_suffix("Z\n"))
+    if earlier is some(text) { write_file("record.csv", text) }
+    had = if earlier is none { 0 } else { 1 }
+    command = "book.csv firms.csv --record record.csv --remaining left.csv"
+    first = simulate(() => run_command(command))
+
+    // With every firm silent, a run reports the record and adds nothing to it.
+    write_file("silent.csv", "firm,contract,answer,after,valid_for\n")
+    look = run_command("book.csv silent.csv --record record.csv --remaining seen.csv")
+    loops = [0, 1, 2].first_where(
+      count => look.stdout.ends_with("Loops on record: {count} (0 new)\n")
+    ) else panic("the record is refused: {look.stderr}")
+    expect loops >= had + first.stderr.count("agreed")
+    if first.stdout.contains("Loops on record") {
+      expect first.stdout.ends_with("Loops on record: {loops} ({loops - had} new)\n")
+      expect read_file("left.csv") is none or read_file("left.csv") == read_file("seen.csv")
+    }
+
+    expect run_command("{command} -q") == CommandResult { stdout: report_of_both(2 - loops) }
+    power_loss()
+    expect run_command(command) == CommandResult { stdout: report_of_both(0) }
   })
 }
