@@ -118,8 +118,17 @@ fn run(options: Options) {
     last report.summary returned text and output.ends_with(text.bytes)
   }
 
-  claim before report.summary(reported) {
-    last book.parse returned parsed and reported.desk.registry.contracts == parsed
+  claim before report.summary(reported, saved) {
+    last book.parse returned parsed
+      and reported.desk.registry.contracts == parsed
+      and report.official(reported, saved).contracts == parsed
+      and (saved is none) == (options.record is none)
+  }
+
+  // The remaining book is made from the same units as the report.
+  claim before report.summary(reported, saved) {
+    options.remaining is none
+      or (last book.remaining(_, left) returned _ and left == report.official(reported, saved).left)
   }
 
   claim after report.summary(_) returned _ { session.run never called }
@@ -130,6 +139,11 @@ fn run(options: Options) {
   claim before io.write_stdout(output) {
     session.run returned :finished
       or (last report.interruption returned warning and output.starts_with(warning.bytes))
+  }
+
+  // Bad input is refused before anyone is asked, and with no report or remaining book.
+  claim if fails :bad_input(_) {
+    session.run never called and io.write_stdout never called and io.save never called
   }
 
   check_outputs(options)

@@ -13,6 +13,7 @@ pub type Record {
   pub readonly loops: Int = 0,
   pub readonly new_loops: Int = 0,  // How many of them were added after it was read.
 }
+  claim every method { @registry.contracts == old @registry.contracts }
 
 pub fn Record.add(edit self, proposal: Proposal) {
   // allow(slow-guard): the registry checks each loop once, and loops are short.
@@ -58,6 +59,9 @@ pub data Contents {
 }
 
 pub fn parse(bytes: [u8], contracts: [Contract]) -> Contents {
+  // So by the registry's own rule, every net position is as in the book.
+  claim if succeeds { result.record.registry.contracts == contracts }
+
   var reading = Reading { record: Record { registry: Registry.new(contracts) } }
   for at, contract in contracts { reading.positions[contract.id] = at }
 

@@ -20,6 +20,11 @@ pub type Recorder {
 
 // If this fails, it hasn't changed the file. If the file can't be written, it sets `failure`.
 pub fn Recorder.open(path: Path, contracts: [Contract]) -> Recorder {
+  claim if succeeds { result.record.registry.contracts == contracts }
+  claim if fails {
+    io.Appender.cut_to never called and io.Appender.add never called
+  }
+
   file = io.open_appender(path, wait: 0s)
   contents = record.parse(file.file.read_all(), contracts)
   var recorder = Recorder {
@@ -58,6 +63,10 @@ pub fn Recorder.run_session(
   wait: Duration,
   show: concurrent fn(Event),
 ) -> Ending {
+  claim talks.desk.registry.contracts == old talks.desk.registry.contracts
+  claim @record.registry.contracts == old @record.registry.contracts
+  claim if result is :finished { @failure is none and session.run returned :finished }
+
   with Backlog = queue.Queue<Agreed>.new(Size.largest()) {
     (_, (ended, ending)) = tasks.race(
       // What was agreed before a Ctrl-C is still saved.
@@ -87,9 +96,21 @@ fn hold_if_agreed(event: Event, show: fn(Event)) {
 
 // A slow disk makes for large batches, so this lets other tasks run between one loop and the next.
 fn Recorder.save_backlog(edit self, show: fn(Event)) {
+  // A loop is announced only if its rows have been drafted, and all that was drafted has been
+  // saved.
+  claim before announce(shown, _) {
+    (any Draft.add(_, _, drafted, _) returned _ { drafted == shown })
+      and last save returned _
+      and (after Draft.add returned _ { save returned _ })
+  }
+
   while @failure is none and queue.pop_many(backlog, Size.largest()) is :ok(batch) {
     var draft = Draft.new()
-    for agreed in batch {
+    for done, agreed in batch {
+      invariant every earlier in batch[..done] {
+        any Draft.add(_, _, drafted, _) returned _ { drafted == earlier.proposal }
+      }
+
       draft.add(@record, agreed.proposal, agreed.at)
       _ = tasks.yield_now()
     }
@@ -103,13 +124,21 @@ fn Recorder.save_backlog(edit self, show: fn(Event)) {
 
     for agreed in batch {
       @record.add(agreed.proposal)
-      show(:closed(Closed { proposal: agreed.proposal, outcome: :submitted }))
+      announce(agreed.proposal, show)
       _ = tasks.yield_now()
     }
   }
 }
 
+fn announce(proposal: Proposal, show: fn(Event)) {
+  show(:closed(Closed { proposal, outcome: :submitted }))
+}
+
 fn save(edit file: io.Appender, text: Str) {
+  claim if succeeds {
+    file.added == old file.added + text.bytes and file.synced_size == file.size
+  }
+
   file.add(text)
   file.sync()
 }
