@@ -6,6 +6,8 @@ import file_details
 import io
 import sockets
 import system
+import tasks
+import unix
 import ./book { Contract }
 import ./firms { Firms }
 import ./negotiation { Negotiation, Tries }
@@ -36,6 +38,8 @@ Options is cli.Cli {
   remaining as "--remaining FILE",
   quiet as "-q --quiet"
 }
+
+const stop_signals: List<unix.SignalKind> = [:int, :term, :hup]
 
 type Failure = bad_input(Text) | lost_request | lost_output(List<Text>)
 
@@ -154,7 +158,7 @@ fn run(options: Options) {
   var talks = Negotiation.new(start, options.tries)
   with Firms = take script {
     // If the negotiation stops early, the user still needs to know what has been submitted.
-    (ending, signal) = sockets.until_signal([:int, :term, :hup], 1m, () => {
+    (ending, signal) = sockets.until_signal(stop_signals, 1m, () => {
       if edit keeper is some(opened) {
         opened.run_session(edit talks, options.wait, event => show(options, contracts, event))
       } else {
@@ -168,10 +172,10 @@ fn run(options: Options) {
     }
 
     kept = keeper?.record
-    if options.remaining is some(file) {
-      io.save(file.path(), book.remaining(book_text, report.official(talks, kept).left)) catch e {
-        losses.push("the remaining book couldn't be saved: {e.unquoted()}")
-      }
+    late_signal = if options.remaining is some(file) {
+      save_remaining(file.path(), book_text, report.official(talks, kept).left, edit losses)
+    } else {
+      none
     }
 
     unsaved = keeper?.unsaved else 0
@@ -181,9 +185,25 @@ fn run(options: Options) {
     }
 
     if not losses.is_empty() { fail Failure.lost_output(losses) }
-    if signal is some(received) { Signals.exit_with_signal(received) }
+    if (signal else late_signal) is some(received) { Signals.exit_with_signal(received) }
     if ending is :lost_request { fail Failure.lost_request }
   }
+}
+
+// Returns any signal that came meanwhile. It has to wait, or this and the report would be lost.
+fn save_remaining(
+  path: Path,
+  book_text: Str,
+  left: [Int],
+  edit losses: List<Text>,
+) -> unix.SignalKind? {
+  (_, signal) = sockets.until_signal(stop_signals, 1m, () => {
+    tasks.uncanceled(forever, () => io.save(path, book.remaining(book_text, left))) catch e {
+      losses.push("the remaining book couldn't be saved: {e.unquoted()}")
+    }
+  })
+
+  signal
 }
 
 fn show(options: Options, contracts: [Contract], event: Event) {

@@ -674,3 +674,14 @@ test "whatever fails, no loop that was shown as agreed is lost, and none counts 
     expect run_command(command) == CommandResult { stdout: report_of_both(0) }
   })
 }
+
+test "a signal while the remaining book is saved loses neither it nor the report" with scenarios {
+  with_brent(() => {
+    set_disk_fault(:slow(2s))
+    process = start_command("book.csv away.csv -q --wait 1s --remaining left.csv")
+    wait(2s)
+    process.signal(:int)
+    expect process.wait_for_exit(1m) == 130 and process.stdout() == cedar_report
+    expect read_file("left.csv") == book_after_cedar
+  })
+}
