@@ -1,6 +1,6 @@
 import system { FakeDisk }
 import ./firms { Firms }
-import ./helpers { book_of }
+import ./helpers { Trade, book_from, book_of }
 import ./simulated_firms
 
 with Fs, Disk, FileInfo, FileControl = FakeDisk.new()
@@ -94,4 +94,26 @@ test "a power cut at any point loses no loop that was shown" {
 
   Disk.restart(each(0..10))
   expect Screen.count() <= open_record().record.loops
+}
+
+test "whatever loops are found, the next run reads back just what was agreed" (
+  trades: [Trade; 16],
+  refused: u8,
+) {
+  drawn = book_from(trades)
+  if drawn.is_empty() { return }
+  var left = drawn.map(contract => Int(contract.units))
+  for refusal in ["*,c{Int(refused) % drawn.size},refuse,1s,\n", "", ""] {
+    var recorder = Recorder.open("record.csv", drawn)
+    expect recorder.record.registry.left == left and recorder.fragment_line is none
+
+    var talks = Negotiation.new(recorder.record.registry, 2)
+    answers = "firm,contract,answer,after,valid_for\n{refusal}*,,consent,,1m"
+    with Firms = simulated_firms.parse(answers, drawn) {
+      expect recorder.run_session(edit talks, 5s, _ => {}) is :finished
+    }
+
+    left = talks.desk.registry.left
+    expect recorder.record.registry.left == left
+  }
 }
