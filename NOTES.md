@@ -74,6 +74,9 @@
   bytes at the end of the record, as a power cut can leave, count as cut off.
 - A record that opens but can't be written, even at the start, is a failed write: the run exits
   with 3. Loops that were agreed but not recorded count among the open proposals that are dropped.
+- If the disk won't even take back a failed write, any whole loops that it leaves count in the
+  report, as they will in the next run, though they were never shown as agreed.
 - An exit with 3 outranks one for Ctrl-C or a lost request.
+- A Ctrl-C that comes while the remaining book is saved waits for that and for the report.
 - The remaining book keeps the book's line endings, quotes and spaces, except for spaces outside a
   cell's quotes.

@@ -84,7 +84,8 @@ The numbers are those of the rules in NOTES.md.
 2. A loop is submitted only if both sides of each of its contracts have consented to that exact
    proposal (its number, contracts and amount), and no consent has expired by a fresh reading of the
    clock. It's submitted as soon as such a last consent is heard. A consent is credited only to the
-   firm that was asked and gave it. That the `Firms` port reaches the right firm is trusted.
+   firm that was asked and gave it. That the `Firms` port reaches the right firm is trusted, and so
+   is that the loops in a record had consent when they were written.
 3. Open proposals together never hold more of a contract than is left.
 4. Hearing a refusal, silence or consent to something else closes that proposal, frees exactly its
    units and leaves the others alone. A check for expiries does so for every proposal that has an
@@ -102,16 +103,29 @@ The numbers are those of the rules in NOTES.md.
    cells and under the right title and count, and no other row. It names just the firms from which
    silence and no answer has been heard, and just the unretired contracts that are out of tries.
    If the session says that it stopped early, so does the report. That the session notices, turning
-   the rows into lined-up text, and when a wait counts as over, are only tested.
+   the rows into lined-up text, and when a wait counts as over, are only tested. With a record, the
+   registry here is the record's.
 7. A proposal is for exactly the smallest free amount among its contracts when it's made, and that
    amount never changes. When a loop's turn comes, it's proposed unless it has nothing free, is
    ruled out, or needs a silent firm or a contract that's out of tries. Passing over one changes
    nothing, so it loses no try. That each loop gets its turn, that just the failed ones are ruled
    out, and that the progress lines show each proposal and its end in order, are only tested.
 
+And with a record or a remaining book:
+- **Rule 9.** The recorder shows a loop as agreed only after it has drafted that loop's rows, and a
+  write and a sync of the record have since succeeded. That those are the bytes written, that no
+  other code shows a loop as agreed, and what a kill or a power cut leaves, are only tested.
+- **Rule 10.** Whatever record is accepted, every firm's net position is as in the book. The
+  remaining book is made from the same units as the report. That those are the units which the
+  record's file leaves, and the remaining book's text, are only tested.
+- **Rule 11.** If a file is refused, no negotiation has begun, and there's no report or remaining
+  book. A record that's refused for what it holds hasn't been cut or added to.
+
 **Checked at run time.** What the search finds isn't proved. So before anyone is asked, the desk
 checks that the loop is closed and has one set of terms. A firm that's blamed for a failure is
-checked to be a party. Either check panics if it fails, and the proofs above rely on both.
+checked to be a party. Each loop of a record, once its rows have been accepted, is checked again in
+the same way as a proposal, and that it leaves no contract below zero. These checks panic if they
+fail, and the proofs above rely on them.
 
 **Only tested,** besides what's named above
 - Reading the files, the simulated firms, and that the command passes its options and its one
@@ -125,6 +139,10 @@ checked to be a party. Either check panics if it fails, and the proofs above rel
   checks each proposal's amount and why it closed (and when, if no reply is lost or late), and
   writes out the report that it expects. On large books, every amount is checked against the
   progress lines.
+- Which records are refused, and which count as cut off, for a cut at every byte. The record's lock,
+  and telling that two paths are one file.
+- Runs with a record under a simulated kill, power cut or failing disk at each file operation, and
+  large ones under a real kill, Ctrl-C and a limit on the file's size.
 - That the time taken grows about as fast as the files and the proposals do, for books of a few
   firms, one of which may stand for a crowd of clients.
 
@@ -134,6 +152,10 @@ A book of 100,000 contracts among 200 firms that answer in 20ms takes about 1.5 
 waiting, and 130 MB. Open requests have no limit and each takes memory, so if they answer in 2s it
 needs 1.3 GB. If memory runs out, the run stops early with a report, or at worst exits with 102 and
 none.
+
+Recording that book adds about half a second and 40 MB, and makes a file of 15 MB. Carrying on from
+it takes half a second and 200 MB. A slow disk holds back the lines for agreed loops, but not the
+replies: no consent of 200ms expired when each sync took 3 seconds.
 
 Many contracts between the same firms cost no more than others, and nor do a bank's many clients.
 But the search is slow if very many firms trade with one another under one set of terms: 100,000

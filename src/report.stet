@@ -42,6 +42,8 @@ data Findings {
 
 // If a record is kept, only its loops count as submitted.
 pub fn official(talks: Negotiation, kept: read Record?) -> read Registry {
+  claim if kept is some(saved) { result == saved.registry } else { result == talks.desk.registry }
+
   if kept is some(saved) { saved.registry } else { talks.desk.registry }
 }
 
