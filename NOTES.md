@@ -2,12 +2,7 @@
 
 ## Open questions
 
-- **Should a script be allowed to name contracts and firms that have left the book?** It isn't, as
-  before. So a script that names a retired contract needs that row removed before it's used with the
-  remaining book. With `--record` and the first book, it works as it is.
-- **Should a record be mended if a power cut leaves a gap in it?** Some disks can save the end of an
-  unfinished write and lose its middle. That looks just like damage to loops that were shown as
-  agreed, so the record is refused, with the line. Only what's missing from its end counts as cut off.
+None.
 
 ## Rules that must always hold
 
@@ -30,6 +25,9 @@
 10. The report and the remaining book match the record, and whatever record is accepted, every
     firm's net position is as in the book.
 11. Every exit with 2 comes before anyone is asked, prints no report and changes no file.
+12. A row with negative units is proposed, recorded and reported exactly as if its firms were
+    swapped and its units positive.
+13. A book with only positive units gives the same results as before negative ones were accepted.
 
 ## Other rules
 
@@ -64,8 +62,9 @@
   cell's quotes, only plain spaces and tabs are allowed. Names, ids and terms are otherwise compared
   exactly, so `71.5` doesn't match `71.50`.
 - The book is refused for a repeated id, a firm that trades with itself, a contract with no terms,
-  units that aren't a positive 64-bit whole number, or a control character in a cell. The script is
-  refused if it names a firm or a contract that isn't in the book.
+  units that are zero or aren't a whole number from -9223372036854775807 to 9223372036854775807, or
+  a control character in a cell.
+- Units are digits, which may have one plain `-` or `+` straight before them, and leading zeros.
 - A loop's `submitted` time is when its last consent was heard. It reaches the disk, and is shown as
   agreed, a little later, so other lines of progress may come first.
 - The record is read like the other files, but its columns have to be in order, and a row needs a
@@ -80,3 +79,5 @@
 - A Ctrl-C that comes while the remaining book is saved waits for that and for the report.
 - The remaining book keeps the book's line endings, quotes and spaces, except for spaces outside a
   cell's quotes.
+- A negative row stays negative in the remaining book, with its firms as they were written. So `-60`
+  reduced by 40 is `-20`.

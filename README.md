@@ -52,6 +52,10 @@ or else the first `*` row that fits. With neither, it's silent.
 | `after` | How long the answer takes, such as `400ms`. Blank means at once. |
 | `valid_for` | How long a consent lasts from when it's given, such as `1m`. |
 
+A script is refused if it names a contract or a firm that isn't in the book, even one that has left
+it. So remove those rows before you use it with the remaining book. With `--record` and the first
+book, it works as it is.
+
 **The record** is CSV, and is created if it's missing. It has a row for each contract of each loop,
 with the contract's units before and after that loop, and the time in UTC:
 
@@ -66,6 +70,8 @@ with the contract's units before and after that loop, and the time in UTC:
 - A loop is shown as agreed only once it's on disk. If a kill or a power cut leaves the last loop
   incomplete, it was never submitted, and the next run removes it with a warning.
 - A record that doesn't fit the book, can't be opened or is being used by another run is refused.
+- So is one with a gap in its middle, which a power cut can leave on some disks. That looks just like
+  damage to agreed loops, so the message gives the line, and you have to mend it by hand.
 - If a write fails, the run stops early, reports just the record's loops and exits with 3.
 
 **The remaining book** is the book without its retired contracts, and with the new units of the
