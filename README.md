@@ -41,6 +41,15 @@ request for lack of memory, and then it exits with 1.
 **The book** is CSV with the columns `id`, `seller`, `buyer` and `units`, and at least one more.
 The other columns are the terms, and contracts match only if all of those are spelled the same.
 
+Units are whole numbers from -9223372036854775807 to 9223372036854775807, except for zero. A row with
+negative units is a contract in the other direction, so here Birch sells 60 to Alder:
+
+    id,seller,buyer,units,product
+    T2,Alder,Birch,-60,Brent
+
+Progress, the report and the record show each contract the way that it really runs, with no minus
+sign. So a record still fits if a later export writes the same contract the other way round.
+
 **The firms' script** is CSV with these columns. A firm follows the first of its own rows that fits,
 or else the first `*` row that fits. With neither, it's silent.
 

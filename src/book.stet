@@ -4,10 +4,14 @@ import ./sheet { Row }
 
 pub type Units = Int where it >= 1
 
+// A row's units, which are negative if its contract runs from its buyer to its seller.
+type SignedUnits = Int where it != 0 and it >= -Int.max_value()
+
 // A contract's cells in the columns that hold terms. They aren't joined, so that "a b", "c" can't
 // match "a", "b c".
 pub type Terms = List<Text>
 
+// The seller is the firm that really sells, whichever way round the row was written.
 pub data Contract { id: Text, seller: Text, buyer: Text, terms: Terms, units: Units }
 
 data Columns { id: Size, seller: Size, buyer: Size, units: Size }
@@ -43,8 +47,9 @@ fn parse_contract(row: Row, columns: Columns) -> Contract {
     fail row.mistake("{seller} is both the seller and the buyer")
   }
 
-  units = parse_units(row.cells[columns.units])
-    else fail row.mistake("units must be a whole number from 1 to {Int.max_value()}")
+  units = parse_units(row.cells[columns.units]) else fail row.mistake(
+    "units must be a whole number from -{Int.max_value()} to {Int.max_value()}, and not zero"
+  )
 
   var terms = List<Text>()
   for at, cell in row.cells {
@@ -52,12 +57,17 @@ fn parse_contract(row: Row, columns: Columns) -> Contract {
   }
 
   if terms.all(term => term.is_empty()) { fail row.mistake("the contract has no terms") }
+  if units < 0 {
+    return Contract { id, seller: buyer, buyer: seller, terms, units: -units }
+  }
+
   Contract { id, seller, buyer, terms, units }
 }
 
-fn parse_units(text: Str) -> Units? { Units.of(try text.to_int()) }
+fn parse_units(text: Str) -> SignedUnits? { SignedUnits.of(try text.to_int()) }
 
-// Returns the book that was parsed from `text`, with `left` units of each contract.
+// Returns the book that was parsed from `text`, with `left` units of each contract. A row's firms
+// stay as they were written, so its units have to keep their sign.
 pub fn remaining(text: Str, left: [Int]) -> Text {
   (file, units_at) = {
     parsed = sheet.parse(text)
@@ -69,10 +79,12 @@ pub fn remaining(text: Str, left: [Int]) -> Text {
 
   var changes = List<csv.Change>()
   for at, row in file.rows {
-    if left[at] == 0 {
+    written = parse_units(row.cells[units_at]) else panic("the book has been parsed")
+    units = written.sign() * left[at]
+    if units == 0 {
       changes.push(:remove(row.number))
-    } else if parse_units(row.cells[units_at]) != left[at] {
-      changes.push(:set(row.number, units_at, "{left[at]}"))
+    } else if units != written {
+      changes.push(:set(row.number, units_at, "{units}"))
     }
   }
 

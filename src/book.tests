@@ -12,10 +12,34 @@ fn mistake_in(rows: Str) -> Text {
   "accepted"
 }
 
-test "units are whole, positive and in range" {
-  expect mistake_in("c1,A,B,9223372036854775807,oil") == "accepted"
-  expect mistake_in("c1,A,B,{each("0", "-1", "1.5", "", "ten", "9223372036854775808")},oil")
-    == "2: units must be a whole number from 1 to 9223372036854775807"
+const bad_units =
+  "2: units must be a whole number from -9223372036854775807 to 9223372036854775807, and not zero"
+
+test "units are whole, in range and not zero" {
+  sign = each("", "-")
+  expect mistake_in("c1,A,B,{sign}9223372036854775807,oil") == "accepted"
+  digits = each("0", "00", "1.5", "", "ten", "9223372036854775808", "9223372036854775809")
+  expect mistake_in("c1,A,B,{sign}{digits},oil") == bad_units
+}
+
+test "a negative number has one plain minus straight before its digits" {
+  units = each("(60)", "60-", "--60", "- 60", "-+60", "+-60", "\u{2212}60", "\u{2013}60")
+  expect mistake_in("c1,A,B,{units},oil") == bad_units
+}
+
+test "a row with negative units is a contract in the other direction" {
+  units = each("-60", "-060", " -60\u{a0}", "\"-60\"")
+  expect parse("id,seller,buyer,units,terms\nc1,A,B,{units},-5\nc2,A,B,60,-5\n") == [
+    Contract { id: "c1", seller: "B", buyer: "A", terms: ["-5"], units: 60 },
+    Contract { id: "c2", seller: "A", buyer: "B", terms: ["-5"], units: 60 },
+  ]
+}
+
+test "a row with negative units gets the book's other checks" {
+  expect mistake_in("c1,A,B,1,oil\nc1,B,A,-1,oil") == "3: the id c1 is used twice"
+  expect mistake_in("c1,A,A,-1,oil") == "2: A is both the seller and the buyer"
+  expect mistake_in("c1,A, ,-1,oil") == "2: a contract needs an id, a seller and a buyer"
+  expect mistake_in("c1,A,B,-1,") == "2: the contract has no terms"
 }
 
 test "a mistake names its line" {
@@ -63,7 +87,22 @@ test "the remaining book is written as the book was, but for what's retired or r
   expect parse(remaining(text, [0, 0, 0])).is_empty()
 }
 
-data Line { term: Text, left: u8, padding: Padding, is_quoted: Bool, has_blank_line_before: Bool }
+test "a negative row stays negative in the remaining book, with its firms as they were" {
+  header = "id,seller,buyer,units,terms\n"
+  text = "{header}c1,A,B,-060,oil\nc2,A,B,\"-7\",oil\nc3,B,A,-9223372036854775807,oil\n"
+  expect remaining(text, [60, 7, Int.max_value()]) == text
+  expect remaining(text, [20, 1, 0]) == "{header}c1,A,B,-20,oil\nc2,A,B,\"-1\",oil\n"
+  expect remaining(text, [0, 0, Int.max_value() - 1]) == "{header}c3,B,A,-9223372036854775806,oil\n"
+}
+
+data Line {
+  term: Text,
+  left: u8,
+  padding: Padding,
+  is_quoted: Bool,
+  is_negative: Bool,
+  has_blank_line_before: Bool,
+}
 
 table Padding | text: Str {
   nothing     | ""
@@ -78,7 +117,8 @@ test "any remaining book reads back as the contracts that are left" (lines: List
     printable = line.term.chars.filter(c => not c.is_unsafe_to_print()).map(c => "{c}").join("")
     term = if line.is_quoted { "\"t{printable.replace("\"", "\"\"")},\n\"" } else { "oil" }
     gap = ending.repeat(if line.has_blank_line_before { 2 } else { 1 })
-    text.add("{gap}{line.padding.text}{term},{line.padding.text}3,c{at},A,B")
+    units = if line.is_negative { -3 } else { 3 }
+    text.add("{gap}{line.padding.text}{term},{line.padding.text}{units},c{at},A,B")
   }
 
   text.add(each("", ending))
