@@ -16,8 +16,14 @@ COMMAND = [os.environ["PROGRAM"], "book.csv", "firms.csv"]
 BOTH = ["--record", "record.csv", "--remaining", "left.csv", "--wait", "1m"]
 
 
-def book_text(sizes):
-    rows = [f"c{at},{c[0]},{c[1]},{sizes[at]},{c[3]}\n" for at, c in enumerate(BOOK) if sizes[at]]
+def book_text(sizes, negative=()):
+    """The contracts at the positions in `negative` are written the other way round."""
+    rows = []
+    for at, ((seller, buyer, _, terms), units) in enumerate(zip(BOOK, sizes)):
+        if at in negative:
+            seller, buyer, units = buyer, seller, -units
+        if units:
+            rows.append(f"c{at},{seller},{buyer},{units},{terms}\n")
     return "id,seller,buyer,units,terms\n" + "".join(rows)
 
 
@@ -67,7 +73,7 @@ def shown_as_agreed(progress):
     return [by_number[number] for number in re.findall(r"^#(\d+) agreed", progress, re.M)]
 
 
-def run(earlier, stop_by=None, most_bytes=None):
+def run(earlier, stop_by=None, most_bytes=None, negative=()):
     """Runs with both options, and checks all that it leaves. Returns the exit code and the loops."""
 
     def limit():
@@ -100,7 +106,7 @@ def run(earlier, stop_by=None, most_bytes=None):
         rows = re.findall(r"^  c(\d+) .* (\d+) +(\d+)$", report, re.M)
         changed = {at: (c[2], left[at]) for at, c in enumerate(BOOK) if left[at] != c[2]}
         assert {int(at): (int(before), int(after)) for at, before, after in rows} == changed
-        assert read("left.csv") == book_text(left)
+        assert read("left.csv") == book_text(left, negative)
     return code, loops
 
 
@@ -112,6 +118,22 @@ def interrupted(name, expected_code, **how):
     assert code == 0, code
     assert not has_loop(c for c, left in zip(BOOK, read_record()[1]) if left), "a loop was missed"
     print(f"{name}: {len(loops)} loops, and then {len(all_loops)}")
+    os.remove("record.csv")
+
+
+def changing_exports():
+    """Each run is given the same contracts, but different ones have negative units."""
+    sizes = [contract[2] for contract in BOOK]
+    first, second = range(0, len(BOOK), 2), range(0, len(BOOK), 3)
+    write("book.csv", book_text(sizes, first))
+    code, loops = run([], stop_by=signal.SIGINT, negative=first)
+    assert code == -signal.SIGINT, code
+
+    write("book.csv", book_text(sizes, second))
+    code, all_loops = run(loops, negative=second)
+    assert code == 0, code
+    assert not has_loop(c for c, left in zip(BOOK, read_record()[1]) if left), "a loop was missed"
+    print(f"negative units: {len(loops)} loops, and then {len(all_loops)}")
     os.remove("record.csv")
 
 
@@ -133,6 +155,7 @@ def short_consents():
 
     # As in large.py, there are none on an idle machine.
     assert progress.count(" expired\n") * 20 < progress.count(" proposed: ")
+    os.remove("record.csv")
 
 
 write("book.csv", book_text([contract[2] for contract in BOOK]))
@@ -141,3 +164,4 @@ interrupted("Ctrl-C", -signal.SIGINT, stop_by=signal.SIGINT)
 # There's room for the report and the remaining book, but not for the whole record.
 interrupted("a failed write", 3, most_bytes=9_000_000)
 short_consents()
+changing_exports()
