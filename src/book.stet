@@ -1,5 +1,6 @@
 // The book of contracts, as the documentation unit holds it before the run.
 import csv
+import ./registry { position }
 import ./sheet { Row }
 
 pub type Units = Int where it >= 1
@@ -36,6 +37,25 @@ pub fn parse(text: Str) -> List<Contract> {
 }
 
 fn parse_contract(row: Row, columns: Columns) -> Contract {
+  spec firms = (row.cells[columns.seller], row.cells[columns.buyer])
+  spec number = parsed_int(row.cells[columns.units])
+
+  // A negative row has its firms swapped and its units made positive, and any other is as written.
+  claim if succeeds {
+    number is some(written)
+      and result.id == row.cells[columns.id]
+      and result.units == max(written, -written)
+      and (result.seller, result.buyer) == if written < 0 { (firms.1, firms.0) } else { firms }
+  }
+
+  // Every firm is left with the position that the row gives it in the system that exported it.
+  claim if succeeds and number is some(written) {
+    every firm: Text {
+      position(result, result.units, firm, result.terms)
+        == (if firm == firms.1 { written } else { 0 }) - (if firm == firms.0 { written } else { 0 })
+    }
+  }
+
   id = row.cells[columns.id]
   seller = row.cells[columns.seller]
   buyer = row.cells[columns.buyer]
@@ -64,7 +84,13 @@ fn parse_contract(row: Row, columns: Columns) -> Contract {
   Contract { id, seller, buyer, terms, units }
 }
 
-fn parse_units(text: Str) -> SignedUnits? { SignedUnits.of(try text.to_int()) }
+fn parse_units(text: Str) -> SignedUnits? {
+  claim (result is not none)
+    == (parsed_int(text) is some(number) and 1 <= max(number, -number) <= 9223372036854775807)
+  claim if result is some(units) { parsed_int(text) == units }
+
+  SignedUnits.of(try text.to_int())
+}
 
 // Returns the book that was parsed from `text`, with `left` units of each contract. A row's firms
 // stay as they were written, so its units have to keep their sign.
