@@ -136,6 +136,13 @@ And with a record or a remaining book:
 - **Rule 11.** If a file is refused, no negotiation has begun, and there's no report or remaining
   book. A record that's refused for what it holds hasn't been cut or added to.
 
+And with negative units:
+- **Rule 12.** A row that's accepted becomes a contract with its id and its units without their sign.
+  Its firms are swapped if the units are negative and not otherwise, so each firm has the position
+  that the row gives it. A cell counts as units just if it's a whole number in the range, and not
+  zero. Splitting the file into cells, that no good row is refused, and that a contract keeps its
+  terms and its place, are only tested.
+
 **Checked at run time.** What the search finds isn't proved. So before anyone is asked, the desk
 checks that the loop is closed and has one set of terms. A firm that's blamed for a failure is
 checked to be a party. Each loop of a record, once its rows have been accepted, is checked again in
@@ -148,6 +155,9 @@ fail, and the proofs above rely on them.
 - That no loop is left untried unless it needs a firm that never answered or a contract that ran out
   of tries, and that a failed loop isn't proposed again. Small books are compared with a search of
   every path.
+- That writing any rows the other way round changes nothing in the progress, the report or the
+  record, and that the remaining book reads back as the same contracts (rule 12). Rule 13 rests on
+  the tests of books with only positive units.
 - Which of the suspects is blamed for an expiry.
 - Whole runs under an independent auditor, with generated books and answers, slow searches, early
   stops, lost requests, and lost, late and reordered replies. It counts tries and free units itself,
