@@ -94,64 +94,70 @@ Neither file can be the book, the script or the other one. An exit with 2 change
 The numbers are those of the rules in NOTES.md.
 
 **Proved**
+
+The proofs start from the book as it was read. Reading the files is only tested, apart from what
+rule 12 says.
+
 1. In the registry, every firm's net position for each set of terms is exactly what it was in the
    book, and no contract grows or goes below zero.
-2. A loop is submitted only if both sides of each of its contracts have consented to that exact
-   proposal (its number, contracts and amount), and no consent has expired by a fresh reading of the
-   clock. It's submitted as soon as such a last consent is heard. A consent is credited only to the
-   firm that was asked and gave it. That the `Firms` port reaches the right firm is trusted, and so
-   is that the loops in a record had consent when they were written.
+2. A loop is agreed just when its last consent is heard: both sides of each of its contracts have
+   consented to that exact proposal (its number, contracts and amount), and no consent has expired
+   by then. A consent is credited only to the firm that was asked and gave it. That a request
+   reaches the right firm is trusted.
+
+   With a record, an agreed loop is saved a little later, and its consents aren't checked again.
+   That only agreed loops are saved is only tested, and those of earlier runs are taken on trust.
 3. Open proposals together never hold more of a contract than is left.
 4. Hearing a refusal, silence or consent to something else closes that proposal, frees exactly its
    units and leaves the others alone. A check for expiries does so for every proposal that has an
-   expired consent, and no other. That the session hears every reply, and makes that check on time,
-   is only tested.
+   expired consent, and no other. That every reply is heard, and that the check is made on time, is
+   only tested.
 5. A contract loses a try only when a proposal for it fails and one of its own firms is blamed. An
    expiry is blamed only on the firm whose consent expired or one that hadn't consented. Each search
-   is given every contract that has free units, a try left and no silent firm, and freeing units
-   marks another search as due. That the search then misses no loop is only tested.
+   for loops is given every contract that has free units, a try left and no silent firm, and another
+   is due whenever units are freed. That it's then made, and misses no loop, is only tested.
 
-   Each search and each step of the negotiation ends (a panic counts as an end), and a run makes at
-   most as many proposals as the book has units and tries in all. That limit rules out an endless
-   run of proposals, and not a slow one. That the session's own loop of waits ends is only tested.
-6. The report has one row for each contract that the registry retired or reduced, with the right
-   cells and under the right title and count, and no other row. It names just the firms from which
-   silence and no answer has been heard, and just the unretired contracts that are out of tries.
-   If the session says that it stopped early, so does the report. That the session notices, turning
-   the rows into lined-up text, and when a wait counts as over, are only tested. With a record, the
-   registry here is the record's.
+   Each search ends, as does dealing with each loop, reply or expiry (a panic counts as an end). A
+   run makes at most as many proposals as the book has units and tries in all. That rules out endless
+   proposals, and not a slow run. That the run never waits forever is only tested.
+6. The report has one row for each contract that was retired or reduced, with the right cells and
+   under the right title and count, and no other row. With a record, it goes by the record's loops.
+   It names just the firms that let a wait pass and never answered, and just the unretired contracts
+   that are out of tries. Turning the rows into lined-up text, when a wait counts as over, and that
+   the report says so if the run stopped early, are only tested.
 7. A proposal is for exactly the smallest free amount among its contracts when it's made, and that
-   amount never changes. When a loop's turn comes, it's proposed unless it has nothing free, is
-   ruled out, or needs a silent firm or a contract that's out of tries. Passing over one changes
-   nothing, so it loses no try. That each loop gets its turn, that just the failed ones are ruled
-   out, and that the progress lines show each proposal and its end in order, are only tested.
+   amount never changes. A loop that was found is passed over only if it has nothing free, is marked
+   as failed, or needs a silent firm or a contract that's out of tries, and it loses no try by that.
+   That each loop that was found is considered, that just the failed ones are marked, and that the
+   progress shows each proposal and its end in order, are only tested.
 
 And with a record or a remaining book:
-- **Rule 9.** The recorder shows a loop as agreed only after it has drafted that loop's rows, and a
-  write and a sync of the record have since succeeded. That those are the bytes written, that no
-  other code shows a loop as agreed, and what a kill or a power cut leaves, are only tested.
+- **Rule 9.** The code that keeps the record shows a loop as agreed only after it has prepared that
+  loop's rows, and a write to the record has since been synced to disk. That the write holds those
+  rows, that no other code shows a loop as agreed, and what a kill or a power cut leaves, are only
+  tested.
 - **Rule 10.** Whatever record is accepted, every firm's net position is as in the book. The
-  remaining book is made from the same units as the report. That those are the units which the
-  record's file leaves, and the remaining book's text, are only tested.
-- **Rule 11.** If a file is refused, no negotiation has begun, and there's no report or remaining
-  book. A record that's refused for what it holds hasn't been cut or added to.
+  remaining book is made from the same units as the report. That those units match the record's
+  file, and the remaining book's text, are only tested.
+- **Rule 11.** If a file is refused, no firm has been asked, and there's no report or remaining
+  book. A record that's refused for what it holds hasn't been cut or added to. That an exit with 2
+  changes no file in any other way is only tested.
 
 And with negative units:
 - **Rule 12.** A row that's accepted becomes a contract with its id and its units without their sign.
   Its firms are swapped if the units are negative and not otherwise, so each firm has the position
   that the row gives it. A cell counts as units just if it's a whole number in the range, and not
-  zero. Splitting the file into cells, that no good row is refused, and that a contract keeps its
-  terms and its place, are only tested.
+  zero. Splitting the file into cells, telling which column is which, that no good row is refused or
+  left out, and that a contract keeps its terms and its place, are only tested.
 
-**Checked at run time.** What the search finds isn't proved. So before anyone is asked, the desk
-checks that the loop is closed and has one set of terms. A firm that's blamed for a failure is
-checked to be a party. Each loop of a record, once its rows have been accepted, is checked again in
-the same way as a proposal, and that it leaves no contract below zero. These checks panic if they
-fail, and the proofs above rely on them.
+**Checked at run time.** What the search finds isn't proved. So before anyone is asked, each loop is
+checked to be closed and to have one set of terms. So is each loop of a record, which must also
+leave no contract below zero. A firm that's blamed for a failure is checked to be a party. If one of
+these checks fails, the program panics, and the proofs above rely on that.
 
 **Only tested,** besides what's named above
-- Reading the files, the simulated firms, and that the command passes its options and its one
-  negotiation along.
+- The simulated firms, and that the run uses the options that were given, and reports on the same
+  negotiation that it held.
 - That no loop is left untried unless it needs a firm that never answered or a contract that ran out
   of tries, and that a failed loop isn't proposed again. Small books are compared with a search of
   every path.
