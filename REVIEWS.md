@@ -67,3 +67,93 @@ Each of these was seen, and follows README.md and NOTES.md, but could hurt a use
   seconds, and none expired.
 
 A power cut and running out of memory weren't tried.
+
+## 2027-01-09, of 3d59251
+
+The code is the same as above, so that bug is still open. This review looked elsewhere, and found two
+more about speed and a small one about memory. No wrong amount, wrong report or lost loop was seen.
+
+### Bug 1: a bank's clients take minutes, though every firm consents at once
+
+**Input.** A dealer has sold a block to a bank. 100,000 clients buy from the bank and sell back to
+it, and 100,000 others buy from the bank and sell to the dealer.
+
+    { echo id,seller,buyer,units,product; echo X,Dealer,Bank,1000000000,P
+      seq 100000 | sed 's/.*/a&,Bank,R&,100,P\nb&,R&,Bank,60,P/'
+      seq 100000 | sed 's/.*/c&,Bank,S&,100,P\nd&,S&,Dealer,100,P/'; } > book.csv
+    printf 'firm,contract,answer,after,valid_for\n*,,consent,,1m\n' > firms.csv
+    tmp/main book.csv firms.csv -q
+
+**Right answer.** A report within seconds. README.md says that a bank's many clients cost no more
+than others. With X as the last row, the same book gets the same reductions in 1.5 seconds.
+
+**What it did.** It took 201 seconds. Twice the book takes four or five times as long: 50,001
+contracts took 1.8 seconds, 100,001 took 9 and 200,001 took 45. Unlike the bug above, this needs no
+refusal and no small contract.
+- With X first and the other rows shuffled, it took 149 seconds.
+- It isn't the only such shape. Of 200 drawn books of up to three banks and their clients, 12 took
+  8 to 18 times as long when they were made four times as large. In some, the banks' rows came last.
+
+### Bug 2: with a high `--tries`, the time grows with the square of the proposals
+
+**Input.** Three firms and 3,000 contracts, and C refuses at once.
+
+    { echo id,seller,buyer,units,product
+      seq 1000 | sed 's/.*/a&,A,B,100,P\nb&,B,C,100,P\nc&,C,A,100,P/'; } > book.csv
+    printf 'firm,contract,answer,after,valid_for\nC,,refuse,,\n*,,consent,,1m\n' > firms.csv
+    tmp/main book.csv firms.csv --tries 1000 2> progress
+
+**Right answer.** About ten seconds. README.md says that the time grows about as fast as the files
+and the proposals do for books of a few firms, and `--tries` is the only way to get every loop tried.
+With `seq 200000` and the default tries, as many proposals take 8.5 seconds.
+
+**What it did.** It took 234 seconds for 1,000,000 proposals. `--tries 100` took 2.4 seconds, 200 took
+8.6 and 400 took 30, though the proposals only doubled each time. And 5,000 random contracts among 50
+firms, ten of which refuse, took 74 seconds for 384,952 proposals with `--tries 500`.
+
+### Bug 3, small: running out of memory exits as a panic does
+
+**Input.** The book of bug 2 with `seq 30000`, the script of bug 1, and a limit of 80 MB:
+
+    STET_MEMORY=80M tmp/main book.csv firms.csv -q --record record.csv
+
+**Right answer.** README.md says that the run "stops early with a report, or at worst exits with 102
+and none". It doesn't list 101, which is the code for a panic.
+
+**What it did.** It exited with 101, no report and 95 lines of stack traces, every time. Of 300 runs
+on 100,000 contracts with limits from 60 to 260 MB, 113 exited with 101 and none with 102. All but one
+of those ended before any loop was agreed. The other had no record, and had shown 67,406 as agreed.
+
+### For the owner to decide
+
+Each of these was seen, and follows README.md and NOTES.md, but could hurt a user.
+
+1. **A firm that answers once and then goes quiet is waited for again and again.** X runs from A to B,
+   with 20 contracts from B to C and 20 from C to A, all of 100 units. C consents to one loop of
+   another product, and is otherwise silent. The run sat through 99 waits, one after another: 10
+   seconds with `--wait 100ms`, which would be 8 minutes by default. The report doesn't name C.
+   Should a firm be left out, or named, after several waits in a row?
+2. **A book that's too large for memory stops making progress.** With 100,000 contracts, firms that
+   answer in 2s and a limit of 700 MB, the run stopped early. Of three runs with one record, the first
+   agreed 702 of some 72,000 loops, and the next two none. Should open requests have a limit?
+3. **The report can be sent to a file that the run also writes.** `--remaining out > out` lost the
+   report. `--record rec >> rec` added it to the record, which the next run refused. Both exited with
+   0 and no warning. Should these be refused, as naming the book is?
+
+### What else was tried
+
+- Those 300 runs short of memory. None hung, no record lacked a loop that was shown as agreed, and
+  every report's count of loops matched its record.
+- Closed standard streams, a full standard error, `nohup` with a hang-up, Ctrl-C during a long
+  search, and empty, repeated or dash-like options.
+- Books as spreadsheets export them: blank columns and rows, a repeated header, line breaks in
+  quotes, Latin-1, semicolons, bare CRs, invisible characters and a cut inside quotes. Each was read
+  rightly or refused, and its record and remaining book could be used again.
+- Consents of 200ms on 1,000,000 contracts: with 50,000 sets of terms, with a different delay for each
+  firm, and with half of the firms refusing. Where no firm was silent, one proposal expired in nearly
+  four million. On 100,000 contracts, a wait of 1ms, or one 5ms longer than the answers, made no firm
+  late.
+- Rings of 3 to 100 firms with up to 30,000 contracts on each side, with and without a refusing firm.
+  None took over 4 seconds.
+
+A power cut and a full disk weren't tried.
