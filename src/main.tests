@@ -878,3 +878,103 @@ test "writing any rows the other way round changes nothing" (drawn: List<(Trade,
     expect outcome_of(mixed) == outcome_of(plain)
   })
 }
+
+const small_book = "T1,Alder,Birch,100,Brent\nT2,Birch,Alder,60,Brent\n"
+
+const small_report = """
+  Contracts retired: 1
+    id  seller  buyer  terms  before  after
+    T2  Birch   Alder  Brent      60      0
+
+  Contracts reduced: 1
+    id  seller  buyer  terms  before  after
+    T1  Alder   Birch  Brent     100     40
+
+  Firms that never answered: 0
+
+  """
+
+fn refusal_to_replace(path: Str) -> CommandResult {
+  refusal("{path}: it's a record, which --remaining never replaces")
+}
+
+test "--remaining is refused if it names a record, which still works afterward" with scenarios {
+  with_brent(() => {
+    write_book(small_book)
+    write_file("record.csv", record_of_t2)
+    expect run_command("book.csv firms.csv --remaining record.csv")
+      == refusal_to_replace("record.csv")
+    expect run_command("book.csv firms.csv --record record.csv")
+      == CommandResult { stdout: "{small_report}\nLoops on record: 1 (0 new)\n" }
+  })
+}
+
+test "--remaining is refused if it names another book's record, and no record is begun"
+    with scenarios {
+  with_brent(() => {
+    write_file(
+      "old.csv",
+      "Loop, ID, Seller, Buyer, Before, After, Submitted\r\n"
+        + "1,U1,Elm,Fir,5,0,2027-01-08T14:03:59Z\r\n1,U2,Fir,Elm,5,0,2027-01-08T14:03:59Z\r\n",
+    )
+    before = all_files()
+    expect run_command("book.csv firms.csv --record new.csv --remaining old.csv")
+      == refusal_to_replace("old.csv")
+    expect all_files() == before
+  })
+}
+
+test "--remaining replaces a file that only resembles a record" with scenarios {
+  with_brent(() => {
+    write_file(
+      "left.csv",
+      each(
+        "loop,id,seller,buyer,before,after,submitted,units\nx,U1,Elm,Fir,x,x,x,5\n",
+        "id,loop,seller,buyer,before,after,submitted\n",
+        "loop,id,seller\n",
+        "notes\n{record_header}",
+        "",
+      ),
+    )
+    expect report_on(small_book, "--remaining left.csv") == small_report
+    expect read_file("left.csv") == "id,seller,buyer,units,product\nT1,Alder,Birch,40,Brent\n"
+  })
+}
+
+test "--remaining leaves a record that another run is using" with scenarios {
+  with_brent(() => {
+    first = start_command("book.csv away.csv -q --record record.csv")
+    wait(1s)
+    expect run_command("book.csv firms.csv --remaining record.csv")
+      == refusal_to_replace("record.csv")
+    expect first.wait_for_exit(1m) == 0 and record_as_of_yesterday() == record_header + cedar_loop
+  })
+}
+
+test "--remaining leaves a file that becomes a record during the run" with scenarios {
+  with_brent(() => {
+    if each(false, true) { write_file("record.csv", "") }
+    first = start_command("book.csv away.csv -q --remaining record.csv")
+    wait(1s)
+    expect run_command("book.csv firms.csv --record record.csv").exit_code == 0
+    expect first.wait_for_exit(1m) == 3 and first.stdout() == cedar_report
+    expect first.stderr()
+      == "tearup: the remaining book couldn't be saved: record.csv: it has become a record\n"
+    expect record_as_of_yesterday() == both_loops
+  })
+}
+
+const record_lost = "tearup: the record may have lost loops: record.csv: "
+
+test "a run whose record is removed after its last write says so, and keeps the rest"
+    with scenarios {
+  with_brent(() => {
+    process = start_command("book.csv away.csv -q --record record.csv --remaining left.csv")
+    wait(1s)
+    main_host().run_function(() => io.remove("record.csv"))
+    expect process.wait_for_exit(1m) == 3
+    expect process.stderr() == "{record_lost}it was removed during the run\n"
+    expect process.stdout() == "{cedar_report}\nLoops on record: 1 (1 new)\n"
+    expect read_file("left.csv") == book_after_cedar
+  })
+}
