@@ -978,3 +978,119 @@ test "a run whose record is removed after its last write says so, and keeps the 
     expect read_file("left.csv") == book_after_cedar
   })
 }
+
+// Ways to write a column's name that a record's reader accepts.
+table Spelling | before: Str | after: Str {
+  plain        | ""          | ""
+  spaced       | " \t"       | "\u{a0}"
+  quoted       | " \""       | "\" "
+  broken       | "\"\n"      | "\r\n\""
+}
+
+test "whatever --record accepts as a header, --remaining leaves alone" (
+  spellings: [(Spelling, Bool); 7],
+  choices: [u8; 3],
+) with scenarios {
+  with_brent(() => {
+    var names = List<Text>()
+    for at, name in record_header.trim().split(',').list() {
+      (spelling, is_upper) = spellings[at]
+      names.push(
+        spelling.before + (if is_upper { name.upper_ascii() } else { name }) + spelling.after
+      )
+    }
+
+    start = ["", "\u{feff}", "\r\n\n", "\n".repeat(70_000)][choices[0] % 4]
+    end = ["", "\r", "\u{0}\u{0}", "\n", "\r\n{cedar_loop}", "\n1,T1,Al"][choices[1] % 6]
+    write_file("record.csv", start + names.join(",") + end)
+    expect run_command("book.csv firms.csv --record record.csv").exit_code == 0
+
+    // A record with damaged rows can still be mended by hand.
+    damages: List<List<u8>> = [[], ['\n', 0xff], ['\n', '"'], ['\n', 0, ',']]
+    damage = damages[choices[2] % 4]
+    header = start + names.join(",")
+    write_file(
+      "record.csv",
+      if damage.is_empty() { concat([header, end]) } else { concat([header, damage]) },
+    )
+    main_host().run_function(() => file_details.make_symlink("record.csv", "soft"))
+    before = all_files()
+    for path in ["record.csv", "soft"] {
+      expect run_command("book.csv firms.csv --remaining {path}") == refusal_to_replace(path)
+    }
+
+    expect all_files() == before
+  })
+}
+
+test "whenever a record is begun, it isn't replaced by a book that's being saved" with scenarios {
+  with_brent(() => {
+    set_disk_fault(:slow(1s))
+    first = start_command("book.csv firms.csv -q --remaining record.csv")
+    wait(250ms * each(0..12))
+    second = run_command("book.csv firms.csv --record record.csv")
+    codes = (first.wait_for_exit(1m), second.exit_code)
+
+    // Either the book got there first and isn't taken for a record, or the record stays.
+    expect codes == (0, 2) or (codes is (some(2 | 3), 0) and record_as_of_yesterday() == both_loops)
+  })
+}
+
+type Tampering = none_at_all | removed | renamed | replaced | cut | added_to | overwritten
+
+// Does it to record.csv, at a place in the file that `spot` chooses.
+fn tamper(how: Tampering, spot: u8) {
+  main_host().run_function(() => {
+    bytes = io.read("record.csv")
+    at = Int(spot) * bytes.size / 256
+    match how {
+      :none_at_all => {}
+      :removed => io.remove("record.csv")
+      :renamed => io.rename("record.csv", "left.csv")
+      :replaced => io.save("record.csv", bytes)
+      :cut => io.open_to_write("record.csv").resize(at)
+      :added_to => io.open_to_write("record.csv").add(bytes[at..])
+      :overwritten => io.open_to_write("record.csv").write_at(at, "?")
+    }
+  })
+}
+
+test "a run exits with 0 only if its record is as it left it" (how: Tampering, spot: u8)
+    with scenarios {
+  with_brent(() => {
+    // With an earlier loop on record, this run adds none.
+    new_loops = each(0, 1)
+    if new_loops == 0 { write_file("record.csv", record_header + cedar_loop) }
+    process = start_command("book.csv away.csv -q --record record.csv --remaining left.csv")
+    wait(1s)
+    written = read_file("record.csv")
+    tamper(how, spot)
+    exit_code = process.wait_for_exit(1m)
+    expect process.stdout() == "{cedar_report}\nLoops on record: 1 ({new_loops} new)\n"
+    expect read_file("left.csv") == if how is :renamed { written } else { book_after_cedar }
+    if how is :none_at_all {
+      expect exit_code == 0 and process.stderr() == "" and read_file("record.csv") == written
+    } else {
+      expect exit_code == 3 and process.stderr().contains("record.csv: it was ")
+    }
+  })
+}
+
+test "harm to the record is noticed if a write follows, or the remaining book is being saved" (
+  how: Tampering,
+  spot: u8,
+) with scenarios {
+  with_brent(() => {
+    write_file("firms.csv", slow_dogwood)
+    process = start_command("book.csv firms.csv -q --record record.csv --remaining left.csv")
+    wait(1s)
+    if each(false, true) {
+      // The second loop is synced by 3s, and then the remaining book takes two more syncs.
+      set_disk_fault(:slow(1s))
+      wait(2500ms)
+    }
+
+    tamper(how, spot)
+    expect process.wait_for_exit(1m) == if how is :none_at_all { 0 } else { 3 }
+  })
+}
