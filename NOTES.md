@@ -28,6 +28,8 @@ None.
 12. A row with negative units is proposed, recorded and reported exactly as if its firms were
     swapped and its units positive.
 13. A book with only positive units gives the same results as before negative ones were accepted.
+14. The remaining book never replaces a record, and a run exits with 0 only if its record still
+    holds every loop that it reports.
 
 ## Other rules
 
@@ -75,6 +77,9 @@ None.
   with 3. Loops that were agreed but not recorded count among the open proposals that are dropped.
 - If the disk won't even take back a failed write, any whole loops that it leaves count in the
   report, as they will in the next run, though they were never shown as agreed.
+- The record is checked last of all, after the report is printed. One that was replaced by an exact
+  copy counts as replaced, but one that was only touched doesn't.
+- A file that can't be read might be a record, so `--remaining` leaves it, and the run exits with 3.
 - An exit with 3 outranks one for Ctrl-C or a lost request.
 - A Ctrl-C that comes while the remaining book is saved waits for that and for the report.
 - The remaining book keeps the book's line endings, quotes and spaces, except for spaces outside a

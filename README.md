@@ -82,10 +82,14 @@ with the contract's units before and after that loop, and the time in UTC:
 - So is one with a gap in its middle, which a power cut can leave on some disks. That looks just like
   damage to agreed loops, so the message gives the line, and you have to mend it by hand.
 - If a write fails, the run stops early, reports just the record's loops and exits with 3.
+- If it's removed, replaced or changed during the run, the run says so and exits with 3. The report
+  and the remaining book still have all the loops that were on record.
 
 **The remaining book** is the book without its retired contracts, and with the new units of the
 reduced ones. It's replaced whole or not at all. Use it as the next book with a new record or none,
-since the old record's loops have been taken out of it already.
+since the old record's loops have been taken out of it already. It never replaces a file whose first
+row is a record's header. That's refused, or if the file becomes a record during the run, it's left
+as it is and the run exits with 3.
 
 Neither file can be the book, the script or the other one. An exit with 2 changes no file.
 

@@ -13,6 +13,7 @@ import ./firms { Firms }
 import ./negotiation { Negotiation, Tries }
 import ./recorder { Recorder }
 import ./registry { Registry }
+import ./remaining_file
 import ./report
 import ./session { Event }
 import ./sheet
@@ -85,6 +86,11 @@ fn check_outputs(options: Options) {
     if options.record is some(other) {
       refuse_overwriting("--remaining", file.path(), "the record", other.path())
     }
+
+    // A file that can't be read won't be replaced either, and trying to will say so.
+    if remaining_file.is_record(file.path()) catch _ { false } {
+      fail Failure.bad_input("{file.path()}: it's a record, which --remaining never replaces")
+    }
   }
 }
 
@@ -145,9 +151,15 @@ fn run(options: Options) {
       or (last report.interruption returned warning and output.starts_with(warning.bytes))
   }
 
+  // Nor does one whose record wasn't found intact, once all else had been written.
+  claim if succeeds and options.record is not none { last Recorder.check_intact returned _ }
+  claim after Recorder.check_intact returned _ {
+    io.write_stdout never called and remaining_file.save never called
+  }
+
   // Bad input is refused before anyone is asked, and with no report or remaining book.
   claim if fails :bad_input(_) {
-    session.run never called and io.write_stdout never called and io.save never called
+    session.run never called and io.write_stdout never called and remaining_file.save never called
   }
 
   check_outputs(options)
@@ -184,6 +196,18 @@ fn run(options: Options) {
       losses.push("the report is incomplete: {e.text()}")
     }
 
+    // This comes last, since the record can be harmed for as long as the run goes on.
+    if keeper is some(opened) and opened.failure is none {
+      opened.check_intact() catch e {
+        reason = match e {
+          recorder.Harm(harm) => "{opened.path}: {harm.message}"
+          io.Error(error) => error.unquoted()
+        }
+
+        losses.push("the record may have lost loops: {reason}")
+      }
+    }
+
     if not losses.is_empty() { fail Failure.lost_output(losses) }
     if (signal else late_signal) is some(received) { Signals.exit_with_signal(received) }
     if ending is :lost_request { fail Failure.lost_request }
@@ -198,8 +222,16 @@ fn save_remaining(
   edit losses: List<Text>,
 ) -> unix.SignalKind? {
   (_, signal) = sockets.until_signal(stop_signals, 1m, () => {
-    tasks.uncanceled(forever, () => io.save(path, book.remaining(book_text, left))) catch e {
-      losses.push("the remaining book couldn't be saved: {e.unquoted()}")
+    tasks.uncanceled(
+      forever,
+      () => remaining_file.save(path, book.remaining(book_text, left)),
+    ) catch e {
+      reason = match e {
+        remaining_file.IsRecord(_) => "{path}: it has become a record"
+        io.Error(error) => error.unquoted()
+      }
+
+      losses.push("the remaining book couldn't be saved: {reason}")
     }
   })
 

@@ -1001,18 +1001,14 @@ test "whatever --record accepts as a header, --remaining leaves alone" (
     }
 
     start = ["", "\u{feff}", "\r\n\n", "\n".repeat(70_000)][choices[0] % 4]
-    end = ["", "\r", "\u{0}\u{0}", "\n", "\r\n{cedar_loop}", "\n1,T1,Al"][choices[1] % 6]
-    write_file("record.csv", start + names.join(",") + end)
+    header = start + names.join(",")
+    write_file("record.csv", "{header}\n")
     expect run_command("book.csv firms.csv --record record.csv").exit_code == 0
 
-    // A record with damaged rows can still be mended by hand.
-    damages: List<List<u8>> = [[], ['\n', 0xff], ['\n', '"'], ['\n', 0, ',']]
-    damage = damages[choices[2] % 4]
-    header = start + names.join(",")
-    write_file(
-      "record.csv",
-      if damage.is_empty() { concat([header, end]) } else { concat([header, damage]) },
-    )
+    // Only the first row counts, since a record with damaged rows can still be mended by hand.
+    end = ["", "\r", "\u{0}\u{0}", "\n", "\r\n{cedar_loop}", "\n1,T1,Al"][choices[1] % 6]
+    damages: List<List<u8>> = [['\n', 0xff], ['\n', '"'], ['\n', 0, ',']]
+    write_file("record.csv", concat([header, damages.get(choices[2] % 6) else end.bytes]))
     main_host().run_function(() => file_details.make_symlink("record.csv", "soft"))
     before = all_files()
     for path in ["record.csv", "soft"] {

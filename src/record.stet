@@ -65,8 +65,7 @@ pub fn parse(bytes: [u8], contracts: [Contract]) -> Contents {
   var reading = Reading { record: Record { registry: Registry.new(contracts) } }
   for at, contract in contracts { reading.positions[contract.id] = at }
 
-  // After a power cut, the end of a file may have zeros in place of what was being written.
-  written = bytes[..bytes.find_last_where(byte => byte != 0).map(at => at + 1) else 0]
+  written = without_final_zeros(bytes)
   if header.bytes.starts_with(written.strip_prefix("\u{feff}") else written) {
     return Contents {
       record: take reading.record,
@@ -99,6 +98,18 @@ pub fn parse(bytes: [u8], contracts: [Contract]) -> Contents {
     missing: if whole.ends_with("\n") { "" } else { "\n" },
     fragment_line,
   }
+}
+
+// After a power cut, the end of a file may have zeros in place of what was being written.
+fn without_final_zeros(bytes: [u8]) -> [u8] {
+  bytes[..bytes.find_last_where(byte => byte != 0).map(at => at + 1) else 0]
+}
+
+// Whether the first row would be accepted as a record's header, whatever follows it.
+pub fn has_header(bytes: [u8]) -> Bool {
+  written = without_final_zeros(bytes)
+  _ = rows_of(written[..sheet.end_of_first_row(written) else written.size]) catch _ { return false }
+  true
 }
 
 fn start_of_line(bytes: [u8], line: Int) -> Size {

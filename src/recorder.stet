@@ -1,5 +1,6 @@
 // Keeps the record on disk during a run. It has a task of its own, so that replies are heard while
 // the disk is busy, and the loops that are agreed meanwhile are saved together.
+import crc
 import file_details
 import io
 import queue
@@ -11,6 +12,8 @@ import ./record { Draft, Record }
 import ./session { Ending, Event }
 
 pub type Recorder {
+  pub readonly path: Path,
+  checksum: u64,      // Of all that the file should hold.
   file: io.Appender,  // It holds the lock until it's dropped, or the program ends.
   pub readonly record: Record,
   pub readonly fragment_line: Int?,        // Where a cut-off loop began, when it was opened.
@@ -26,8 +29,11 @@ pub fn Recorder.open(path: Path, contracts: [Contract]) -> Recorder {
   }
 
   file = io.open_appender(path, wait: 0s)
-  contents = record.parse(file.file.read_all(), contracts)
+  bytes = file.file.read_all()
+  contents = record.parse(bytes, contracts)
   var recorder = Recorder {
+    path,
+    checksum: crc.crc64(crc.crc64(0, bytes[..contents.whole_size]), contents.missing),
     file,
     record: take contents.record,
     fragment_line: contents.fragment_line,
@@ -45,6 +51,22 @@ pub fn Recorder.open(path: Path, contracts: [Contract]) -> Recorder {
   }
 
   recorder
+}
+
+pub table Harm | message: Str {
+  removed      | "it was removed during the run"
+  replaced     | "it was replaced during the run"
+  changed      | "it was changed during the run"
+}
+
+// Fails unless the path still leads to this run's file, which holds just what was saved. Nothing
+// stops another program from changing it, and a write notices only some changes that came before.
+pub fn Recorder.check_intact(self) {
+  var checksum: u64 = 0
+  @file.file.read_with(piece => { checksum = crc.crc64(checksum, piece) })
+  found = io.stat(@path) else fail Harm.removed
+  if not found.is_same_file(@file.file.stat()) { fail Harm.replaced }
+  if found.size != @file.size or checksum != @checksum { fail Harm.changed }
 }
 
 data Agreed { proposal: Proposal, at: Moment }
@@ -122,6 +144,7 @@ fn Recorder.save_backlog(edit self, show: fn(Event)) {
       return
     }
 
+    @checksum = crc.crc64(@checksum, draft.text)
     for agreed in batch {
       @record.add(agreed.proposal)
       announce(agreed.proposal, show)

@@ -49,6 +49,21 @@ pub fn cells_of(line: Str) -> List<Text>? {
   (try rows.first()).map(cell => copy unicode.trim(cell))
 }
 
+// Returns where the first row's line break is. Blank lines may come before it, and quotes may hold
+// other line breaks.
+pub fn end_of_first_row(bytes: [u8]) -> Size? {
+  start = bytes.size - (bytes.strip_prefix("\u{feff}") else bytes).size
+  var is_quoted = false
+  for at in bytes.skip(start, line_breaks)..bytes.size {
+    if bytes[at] == '"' { is_quoted = not is_quoted }
+    if bytes[at] == '\n' and not is_quoted { return at }
+  }
+
+  none
+}
+
+const line_breaks = ascii_set("\r\n")
+
 // Returns the position of a column that the file must have.
 pub fn Sheet.column(self, name: Str) -> Size {
   @columns.find_where(column => column == name)

@@ -26,3 +26,12 @@ test "$code" = 2
 grep -q 'no such file or folder' err
 
 "$PROGRAM" --help | grep -q usage
+
+# A device can take the remaining book, and isn't read to see whether it's a record.
+"$PROGRAM" book.csv firms.csv -q --wait 2s --remaining /dev/stdout | grep -c '^c1,A,B,2,oil$' > /dev/null
+
+# A report that's sent to the record spoils it.
+code=0
+"$PROGRAM" book.csv firms.csv -q --wait 2s --record record.csv > record.csv 2> err || code=$?
+test "$code" = 3
+grep -q 'record.csv: it was changed during the run' err
