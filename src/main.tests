@@ -1090,3 +1090,45 @@ test "harm to the record is noticed if a write follows, or the remaining book is
     expect process.wait_for_exit(1m) == if how is :none_at_all { 0 } else { 3 }
   })
 }
+
+test "silent firms don't use up the tries that a willing firm's loop needs" with scenarios {
+  with_tool(() => {
+    (silent_firms, options) = each<(Int, Text)>((7, "--wait 1s"), (4, "--wait 1500ms --tries 2"))
+    var rows = "X,A,B,100,Brent\n", names = ""
+    for number in 1..=silent_firms {
+      rows.add("bS{number},B,S{number},100,Brent\naS{number},S{number},A,100,Brent\n")
+      names.add("  S{number}\n")
+    }
+
+    write_file(
+      "firms.csv",
+      "firm,contract,answer,after,valid_for\nA,,consent,,200ms\nB,,consent,,200ms\nW,,consent,,200ms\n",
+    )
+    expect report_on("{rows}bW,B,W,100,Brent\naW,W,A,100,Brent\n", options) == """
+      Contracts retired: 3
+        id  seller  buyer  terms  before  after
+        X   A       B      Brent     100      0
+        bW  B       W      Brent     100      0
+        aW  W       A      Brent     100      0
+
+      Contracts reduced: 0
+
+      Firms that never answered: {silent_firms}
+      {names}
+      """
+  })
+}
+
+test "refusals still use up a contract's tries, even if a sixth loop would be agreed"
+    with scenarios {
+  with_tool(() => {
+    var rows = "X,A,B,100,Brent\n", script = "firm,contract,answer,after,valid_for\n"
+    for number in 1..=6 {
+      rows.add("Y{number},B,A,100,Brent\n")
+      if number < 6 { script.add("B,Y{number},refuse,,\n") }
+    }
+
+    write_file("firms.csv", "{script}*,,consent,,1m\n")
+    expect report_on(rows) == "{nothing_done}\nContracts that ran out of tries: 1\n  X\n"
+  })
+}
