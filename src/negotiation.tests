@@ -1,5 +1,5 @@
 import ./firms { Answer, Firms }
-import ./helpers { registry_of }
+import ./helpers { Trade, book_from, registry_of }
 import ./proposal { Consent }
 
 fn at(seconds: Int) -> MonotonicTime { MonotonicTime.distant_past() + 1s * seconds }
@@ -158,4 +158,101 @@ test "a negotiation starts from what earlier loops have left" {
   earlier.replay(Proposal { number: 1, legs: [0, 1, 2], units: 6 })
   var talks = Negotiation.new(earlier, 5)
   expect talks.next_round() == [Proposal { number: 1, legs: [0, 3, 4], units: 4 }]
+}
+
+type Step = search | consents(u8) | refuses(u8) | lets_wait_pass(u8) | time_passes
+
+// A failed proposal, the firm that pays for it, and those that it expired waiting for. There are
+// none of those once a silent firm has paid.
+data Setback { legs: Legs, payer: Text, awaited: List<Text> = [] }
+
+// Counts tries by the rules' own words, from the whole history.
+type Tally { setbacks: List<Setback> = [], answered: Set<Text> = Set(), silent: Set<Text> = Set() }
+
+fn Tally.note(edit self, firm: Text, answer: Answer) {
+  if answer is not :silence { @answered.add(firm) }
+  @silent.add(firm)
+  @silent = @silent.difference(@answered)
+  for edit setback in @setbacks {
+    if @silent.has(firm) and setback.awaited.has(firm) {
+      setback = Setback { legs: setback.legs, payer: firm }
+    }
+  }
+}
+
+fn Tally.note_expiry(edit self, legs: Legs, blamed: Text, awaited: List<Text>) {
+  if awaited.any(firm => @silent.has(firm)) {
+    expect awaited.has(blamed) and @silent.has(blamed)
+    @setbacks.push(Setback { legs, payer: blamed })
+  } else {
+    @setbacks.push(Setback { legs, payer: blamed, awaited })
+  }
+}
+
+fn Tally.tries_used(self, at: Size, contract: Contract) -> Int {
+  @setbacks.count(one => one.legs.has(at) and [contract.seller, contract.buyer].has(one.payer))
+}
+
+test "in any order of events, an expiry costs only a silent firm that it waited for" (
+  trades: [Trade; 24],
+  steps: [Step; 60],
+  tries: u8,
+) {
+  contracts = book_from(trades)
+  var talks = Negotiation.new(Registry.new(contracts), Int(tries % 3) + 1), tally = Tally {}
+  var requests = List<(Text, Proposal)>(), now = 0
+  for step in [:search] + steps[..] {
+    match step {
+      :search => for proposal in talks.next_round() {
+        for firm in talks.parties(proposal) { requests.push((firm, proposal)) }
+      }
+      :time_passes => {
+        now += 1
+        for Closed { proposal, outcome } in talks.expire(at(now)) {
+          :expired(_, blamed) = outcome else panic("only expiries are due")
+          awaited = requests.filter(request => request.1 == proposal).map(request => request.0)
+          tally.note_expiry(proposal.legs, blamed, awaited)
+        }
+      }
+      :consents(choice) | :refuses(choice) | :lets_wait_pass(choice) => {
+        if requests.is_empty() { continue }
+        (firm, proposal) = requests.remove(Int(choice) % requests.size)
+
+        // C and D seldom answer, or they'd seldom be silent.
+        answer: Answer = if step is :lets_wait_pass(_) or (firm >= "C" and choice % 5 > 0) {
+          :silence
+        } else if step is :refuses(_) and choice % 3 == 0 {
+          :refusal
+        } else {
+          consent(proposal, until: now + 1)
+        }
+
+        tally.note(firm, answer)
+        if talks.reply(firm, proposal, answer, now) is some(:refused(_) | :unanswered(_)) {
+          tally.setbacks.push(Setback { legs: proposal.legs, payer: firm })
+        }
+      }
+    }
+
+    for leg, contract in contracts {
+      expect talks.setbacks[leg] == tally.tries_used(leg, contract)
+    }
+  }
+}
+
+test "tries that are given back stay so, even if the silent firm answers after all" {
+  var talks = Negotiation.new(registry_of("AB3 BC1 CA1 BD1 DA1 DE1 ED1"), 1)
+  [with_c, with_d, other] = talks.next_round() else panic("three loops fit")
+  for proposal in [with_c, with_d] {
+    expect talks.reply("A", proposal, consent(proposal, until: 1)) is none
+    expect talks.reply("B", proposal, consent(proposal)) is none
+  }
+
+  expect talks.expire(at(1)).map(closed => closed.outcome)
+    == [:expired("A", "C"), :expired("A", "A")]
+  expect talks.is_set_aside(0)
+
+  expect talks.reply("D", with_d, :silence) is none and not talks.is_set_aside(0)
+  expect talks.reply("D", other, consent(other)) is none and talks.silent.is_empty()
+  expect talks.setbacks == [0, 1, 1, 1, 1, 0, 0]
 }
