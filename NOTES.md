@@ -30,6 +30,8 @@ None.
 13. A book with only positive units gives the same results as before negative ones were accepted.
 14. The remaining book never replaces a record, and a run exits with 0 only if its record still
     holds every loop that it reports.
+15. Waiting for a firm that never answers costs no tries except on that firm's own contracts, and
+    the run still ends.
 
 ## Other rules
 
@@ -52,8 +54,11 @@ None.
 - An expiry or silence that a pause of the program caused counts like any other.
 - Consent to anything other than what was asked counts as a refusal.
 - A refusal or silence uses one try of each of that firm's two contracts in the loop.
-- An expiry does so for one firm, either the one whose consent expired or one that was still
-  awaited: whichever has been a suspect in most expiries since it last completed a loop.
+- An expiry does so for one firm. If an awaited firm counts as never having answered, it's that one.
+  Otherwise it's the one whose consent expired or one that was still awaited: whichever has been a
+  suspect in most expiries since it last completed a loop.
+- If an awaited firm comes to count as never having answered later, the first to do so takes over
+  the expiry. The other tries are given back, even if that firm then answers after all.
 - A firm has "never answered" if it let a whole wait pass and has answered nothing in the run. It's
   left out of new loops, unless it then answers another request. A firm that was never asked isn't
   listed.

@@ -74,12 +74,17 @@ fn Said.expiry_for(self, proposal: Proposal) -> MonotonicTime? {
   if @consent is some(given) and given.proposal == proposal { given.expires } else { none }
 }
 
+// A proposal that expired, and the firms that it awaited which hadn't answered anything yet.
+data Lapse { legs: List<Size>, blamed: Text, unheard: List<Text> }
+
 type Auditor {
   contracts: List<Contract>,
   tries: Int,
   is_reliable: Bool,  // Whether all that the firms say reaches the program at once.
   left: List<Int>,
-  tries_used: List<Int>,
+  tries_used: List<Int>,  // By refusals and silence.
+  lapses: List<Lapse> = [],
+  answered_first: Set<Text> = Set(),  // Firms that answered before they let any wait pass.
   open: List<Proposal> = [],
   proposed_at: Map<Int, MonotonicTime> = Map(),
   failed: List<List<Size>> = [],
@@ -94,7 +99,22 @@ fn Auditor.parties(self, proposal: Proposal) -> List<Text> {
   proposal.legs.flat_map(leg => [@contracts[leg].seller, @contracts[leg].buyer])
 }
 
-fn Auditor.is_out_of_tries(self, at: Size) -> Bool { @tries_used[at] >= @tries }
+// Any awaited firm that has been silent may pay for an expiry. The firm that was blamed at the time
+// may too, unless one of them is known to be `silent`.
+fn Auditor.payers(self, lapse: Lapse, silent: Set<Text>) -> List<Text> {
+  late = let_wait_pass().difference(@answered_first)
+  lapse.unheard.filter(firm => late.has(firm))
+    + if lapse.unheard.any(firm => silent.has(firm)) { [] } else { [lapse.blamed] }
+}
+
+// Returns none if that depends on which of those firms pays.
+fn Auditor.is_out_of_tries(self, at: Size, silent: Set<Text> = Set()) -> Bool? {
+  parties = [@contracts[at].seller, @contracts[at].buyer]
+  choices = @lapses.filter(lapse => lapse.legs.has(at)).map(lapse => @payers(lapse, silent))
+  least = @tries_used[at] + choices.count(payers => payers.all(firm => parties.has(firm)))
+  most = @tries_used[at] + choices.count(payers => payers.any(firm => parties.has(firm)))
+  if least >= @tries { true } else if most < @tries { false } else { none }
+}
 
 // What's left of a contract after the agreed proposals, less those that are still open.
 fn Auditor.free(self, at: Size) -> Int {
@@ -102,10 +122,11 @@ fn Auditor.free(self, at: Size) -> Int {
 }
 
 fn Auditor.watch(edit self, event: Event) {
+  @answered_first.add_all(heard().difference(let_wait_pass()))
   match event {
     :proposed(proposal) => {
       expect not @failed.has(in_book_order(proposal.legs))
-      expect not proposal.legs.any(leg => @is_out_of_tries(leg))
+      expect not proposal.legs.any(leg => @is_out_of_tries(leg) == true)
       expect proposal.legs.map(leg => @free(leg)).min() == proposal.units
       expect not @proposed_at.has(proposal.number)
       @proposed_at[proposal.number] = Clock.monotonic()
@@ -118,7 +139,8 @@ fn Auditor.watch(edit self, event: Event) {
       if @is_reliable { @check_timing(proposal, outcome) }
       match outcome {
         :submitted => for leg in proposal.legs { @left[leg] -= proposal.units }
-        :refused(firm) | :unanswered(firm) | :expired(_, firm) => @note_failure(proposal, firm)
+        :refused(firm) | :unanswered(firm) => @note_failure(proposal, firm)
+        :expired(_, firm) => @note_expiry(proposal, firm)
       }
     }
   }
@@ -132,6 +154,14 @@ fn Auditor.note_failure(edit self, proposal: Proposal, culprit: Text) {
   for leg in proposal.legs {
     if [@contracts[leg].seller, @contracts[leg].buyer].has(culprit) { @tries_used[leg] += 1 }
   }
+}
+
+fn Auditor.note_expiry(edit self, proposal: Proposal, blamed: Text) {
+  expect @parties(proposal).has(blamed)
+  @failed.push(in_book_order(proposal.legs))
+  answered = heard()
+  unheard = @parties(proposal).filter(firm => not answered.has(firm))
+  @lapses.push(Lapse { legs: proposal.legs, blamed, unheard })
 }
 
 // What the firms really said has to bear out the outcome.
@@ -171,15 +201,24 @@ fn Auditor.check_timing(self, proposal: Proposal, outcome: Outcome) {
   expect is_awaited
 }
 
+// The firms with an answer that has reached the program.
+fn heard() -> Set<Text> {
+  calls = Firms.ask.calls.filter(call => call.result is some(:consents(_) | :refuses))
+  Set.of(calls.map(call => call.args.firm))
+}
+
+fn let_wait_pass() -> Set<Text> {
+  calls = Firms.ask.calls.filter(call => call.result is some(:timed_out | :canceled | :malformed))
+  Set.of(calls.map(call => call.args.firm))
+}
+
 // The firms that were asked and whose answers, if they gave any, never reached the program.
 fn never_heard() -> Set<Text> {
-  heard = Firms.ask.calls.filter(call => call.result is some(:consents(_) | :refuses))
-  Set.of(Firms.ask.calls.map(call => call.args.firm))
-    .difference(Set.of(heard.map(call => call.args.firm)))
+  Set.of(Firms.ask.calls.map(call => call.args.firm)).difference(heard())
 }
 
 // The report that the user should get, with one space between words.
-fn Auditor.expected_report(self, silent: Set<Text>) -> List<Text> {
+fn Auditor.expected_report(self, talks: Negotiation, silent: Set<Text>) -> List<Text> {
   var retired = List<Text>(), reduced = List<Text>(), set_aside = List<Text>()
   for at, contract in @contracts {
     left = @left[at]
@@ -187,7 +226,9 @@ fn Auditor.expected_report(self, silent: Set<Text>) -> List<Text> {
       "{contract.id} {contract.seller} {contract.buyer} {contract.terms[0]} {contract.units} {left}"
     if left == 0 { retired.push(row) }
     if 0 < left < contract.units { reduced.push(row) }
-    if left > 0 and @is_out_of_tries(at) { set_aside.push(contract.id) }
+    if left > 0 and (@is_out_of_tries(at, silent) else talks.is_set_aside(at)) {
+      set_aside.push(contract.id)
+    }
   }
 
   var lines = List<Text>()
@@ -226,10 +267,9 @@ fn audited_run(
   is_reliable: Bool,
   search_time: Duration?,
 ) -> Negotiation {
-  opening = contracts.map(contract => Int(contract.units))
   var auditor = Auditor.new(contracts, tries, is_reliable)
   var talks = Negotiation.new(Registry.new(contracts), tries)
-  silent = with Firms = Moody {} {
+  with Firms = Moody {} {
     if search_time is some(duration) {
       session.run(
         edit talks,
@@ -241,24 +281,29 @@ fn audited_run(
       session.run(edit talks, wait, event => auditor.watch(event))
     }
 
-    never_heard()
+    auditor.check_end(talks)
   }
 
-  expect auditor.open.is_empty() and talks.desk.registry.left == auditor.left
-  expect net_positions(contracts, auditor.left) == net_positions(contracts, opening)
+  talks
+}
+
+fn Auditor.check_end(self, talks: Negotiation) {
+  silent = never_heard()
+  opening = @contracts.map(contract => Int(contract.units))
+  expect @open.is_empty() and talks.desk.registry.left == @left
+  expect net_positions(@contracts, @left) == net_positions(@contracts, opening)
   expect talks.silent == silent
-  for at in 0..contracts.size { expect talks.is_set_aside(at) == auditor.is_out_of_tries(at) }
+  for at in 0..@contracts.size {
+    expect @is_out_of_tries(at, silent) != (not talks.is_set_aside(at))
+  }
 
-  expect report_lines(talks) == auditor.expected_report(silent)
+  expect report_lines(talks) == @expected_report(talks, silent)
 
-  remaining = every_loop(contracts, at => {
-    auditor.left[at] > 0
-      and not auditor.is_out_of_tries(at)
-      and not silent.has(contracts[at].seller)
+  remaining = every_loop(@contracts, at => {
+    @left[at] > 0 and not talks.is_set_aside(at) and not silent.has(@contracts[at].seller)
   })
 
-  expect remaining.all(legs => auditor.failed.has(legs))
-  talks
+  expect remaining.all(legs => @failed.has(legs))
 }
 
 test "the rules hold for any book and any answers" (
@@ -337,7 +382,7 @@ test "the report is right whenever the run is stopped" (
     overdue =
       Firms.ask.calls.filter(call => auditor.proposed_at[call.args.proposal.number] + wait <= now)
     silent = Set.of(overdue.map(call => call.args.firm)).difference(answered)
-    expect report_lines(talks) == auditor.expected_report(silent)
+    expect report_lines(talks) == auditor.expected_report(talks, silent)
     expect talks.desk.open.size == auditor.open.size
   }
 }
@@ -387,7 +432,7 @@ test "the run ends, and its report is right, whichever request's task is stopped
 
     expect ending is :whole(how)
       and how == if Countdown.has_struck() { :lost_request } else { :finished }
-    expect report_lines(talks) == auditor.expected_report(talks.silent)
+    expect report_lines(talks) == auditor.expected_report(talks, talks.silent)
     expect talks.desk.open.size == auditor.open.size
 
     // The lost request isn't taken for its firm's silence.

@@ -21,6 +21,10 @@ pub data Closed { proposal: Proposal, outcome: Outcome }
 
 data Expiry { at: MonotonicTime, number: Int, firm: Text }
 
+// An expiry, and the firm whose contracts have paid for it. If one of the `awaited` firms falls
+// silent, that firm's pay instead, and then none is awaited.
+data Charge { legs: Legs, payer: Text, awaited: List<Text> }
+
 // A copy of all that a search needs, so that replies can be heard while it runs.
 pub type Snapshot { network: Network, candidates: List<Size>, free: List<Int> }
 
@@ -30,7 +34,9 @@ pub type Negotiation {
   pub readonly may_have_loops: Bool = true,
   network: Network,
   tries: Tries,
-  setbacks: List<Int>,  // For each contract, how many proposals one of its own firms has held up.
+  setbacks: List<Size>,  // For each contract, how many proposals one of its own firms has held up.
+  charges: List<Charge> = [],  // The expiries that waited for a firm that had yet to answer.
+  charges_awaiting: Map<Text, List<Size>> = Map(),  // For each firm, positions in `charges`.
   // For each firm, the expiries that it may have caused since it last completed a loop.
   suspicions: Map<Text, Int> = Map(),
   answered: Set<Text> = Set(),
@@ -190,6 +196,7 @@ pub fn Negotiation.hear(edit self, reply: Reply, now: MonotonicTime) -> Closed? 
   claim notes_presence(old self, self, reply)
 
   @note_presence(reply)
+  if @silent.has(reply.firm) { @pass_charges_to(reply.firm) }
   pending = try @desk.open.get(reply.number)
   match reply.answer {
     :consent(consent) if consent.proposal == pending.proposal => {
@@ -229,6 +236,20 @@ fn Negotiation.note_presence(edit self, reply: Reply) {
   } else {
     @answered.add(reply.firm)
     if @silent.swap_remove(reply.firm) { @may_have_loops = true }
+  }
+}
+
+// Has a silent firm pay for the expiries that waited for it, and gives the others their tries back.
+fn Negotiation.pass_charges_to(edit self, firm: Text) {
+  contracts = @desk.registry.contracts
+  for at in @charges_awaiting.swap_remove(firm) else [] {
+    edit charge = @charges[at]
+    if not charge.awaited.has(firm) { continue }
+    change_tries(edit @setbacks, contracts, charge.legs, charge.payer, -1)
+    change_tries(edit @setbacks, contracts, charge.legs, firm, 1)
+    charge.payer = firm
+    charge.awaited = []
+    @may_have_loops = true
   }
 }
 
@@ -316,12 +337,28 @@ fn Negotiation.expire_first(edit self, now: ProofOnly<MonotonicTime>) -> Closed?
   var closed: Closed? = none
   if @desk.open.get(expiry.number) is some(pending)
       and pending.consents.get(expiry.firm)?.expires == expiry.at {
-    culprit = @blame(pending.proposal, @awaited(pending) + [expiry.firm])
+    culprit = @choose_payer(pending.proposal, @awaited(pending), expiry.firm)
     closed = @abandon(expiry.number, culprit, :expired(expiry.firm, culprit))
   }
 
   @expiries.pop(is_sooner)
   closed
+}
+
+// An awaited firm that's silent pays for the expiry. Otherwise a suspect does, but the charge is
+// kept in case one falls silent later.
+fn Negotiation.choose_payer(edit self, proposal: Proposal, awaited: [Text], expired: Text) -> Text {
+  suspect = @blame(proposal, awaited + [expired])
+  unheard = awaited.filter(firm => not @answered.has(firm))
+  if unheard.first_where(firm => @silent.has(firm)) is some(firm) { return firm }
+  if unheard.is_empty() { return suspect }
+
+  for firm in unheard {
+    @charges_awaiting.get_or_insert(firm, []).push(@charges.size)
+  }
+
+  @charges.push(Charge { legs: proposal.legs, payer: suspect, awaited: unheard })
+  suspect
 }
 
 fn is_sooner(a: Expiry, b: Expiry) -> Bool { (a.at, a.number) < (b.at, b.number) }
@@ -368,33 +405,37 @@ fn Negotiation.abandon(edit self, number: Int, culprit: Text, outcome: Outcome) 
 
   pending = @desk.withdraw(number) else panic("the proposal is open")
   @network.rule_out(pending.proposal.legs)
-  use_tries(edit @setbacks, @desk.registry.contracts, pending.proposal.legs, culprit)
+  change_tries(edit @setbacks, @desk.registry.contracts, pending.proposal.legs, culprit, 1)
   @may_have_loops = true
   Closed { proposal: pending.proposal, outcome }
 }
 
-fn use_tries(edit setbacks: List<Int>, contracts: [Contract], legs: [Size], culprit: Text) {
+// Changes how many tries each of a firm's contracts in a loop has used.
+fn change_tries(
+  edit setbacks: List<Size>,
+  contracts: [Contract],
+  legs: [Size],
+  firm: Text,
+  change: Int,
+) {
   proved require setbacks.size == contracts.size and is_loop(contracts, legs)
-  claim setbacks.size == contracts.size and setbacks.sum() > old setbacks.sum()
+  claim setbacks.size == contracts.size
+  claim if change > 0 { setbacks.sum() > old setbacks.sum() }
   claim every at, used in setbacks {
-    used
-      == (old setbacks)[at]
-        + if legs.has(at) and (contracts[at].seller == culprit or contracts[at].buyer == culprit) {
-          1
-        } else {
-          0
-        }
+    used == (old setbacks)[at] + change * cost(contracts, legs, firm, at)
   }
 
-  var has_used_any = false
+  var is_party = false
   for leg in legs {
-    invariant setbacks.sum() >= old setbacks.sum() + if has_used_any { 1 } else { 0 }
+    invariant if change > 0 {
+      setbacks.sum() >= old setbacks.sum() + if is_party { 1 } else { 0 }
+    }
 
-    if contracts[leg].seller == culprit or contracts[leg].buyer == culprit {
-      setbacks[leg] += 1
-      has_used_any = true
+    if contracts[leg].seller == firm or contracts[leg].buyer == firm {
+      setbacks[leg] += change
+      is_party = true
     }
   }
 
-  if not has_used_any { panic("only the parties to a proposal are asked about it") }
+  if not is_party { panic("only the parties to a proposal are asked about it") }
 }

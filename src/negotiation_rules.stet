@@ -90,15 +90,17 @@ spec fn units_freed(closed: Closed?, at: Int) -> Int {
   }
 }
 
-// A failed proposal costs a try to each of its contracts that the firm at fault is a party to.
+// A failed loop costs a try to each of its contracts that the firm that pays is a party to.
+spec fn cost(contracts: [Contract], legs: [Size], payer: Text, at: Int) -> Int {
+  contract = contracts.get(at) else return 0
+  if legs.has(at) and (contract.seller == payer or contract.buyer == payer) { 1 } else { 0 }
+}
+
 spec fn tries_used(contracts: [Contract], closed: Closed?, at: Int) -> Int {
   ended = closed else return 0
-  contract = contracts.get(at) else return 0
-  is_at_fault = match ended.outcome {
-    :submitted => false
+  match ended.outcome {
+    :submitted => 0
     :refused(firm) | :unanswered(firm) | :expired(_, firm) =>
-      contract.seller == firm or contract.buyer == firm
+      cost(contracts, ended.proposal.legs, firm, at)
   }
-
-  if is_at_fault and ended.proposal.legs.has(at) { 1 } else { 0 }
 }
