@@ -99,3 +99,70 @@ test "one search leaves no loop but those that are ruled out" (
 
   expect allowed.all(legs => legs.any(leg => left[leg] == 0))
 }
+
+// Says which loops are preferred, by listing all of them. `failed` is in the order of failure.
+fn plain_search(
+  contracts: [Contract],
+  candidates: [Size],
+  offered: [Int],
+  failed: [Legs],
+) -> List<Legs> {
+  var free = List.filled_by(offered.size, leg => if candidates.has(leg) { offered[leg] } else { 0 })
+  var found = List<Legs>()
+  all = every_loop(contracts, leg => free[leg] > 0)
+  for first in candidates {
+    // Only the failed loops that could be made again have a bearing.
+    blocked = failed
+      .filter(legs => legs.has(first) and legs.all(leg => free[leg] > 0))
+      .map(legs => beginning_at(first, legs))
+    choices = all
+      .filter(legs => legs.has(first) and not failed.any(other => in_book_order(other) == legs))
+      .map(legs => beginning_at(first, legs))
+    for legs in choices.sorted_by(choice => preference(choice, blocked, candidates)) {
+      units = legs.map(leg => free[leg]).min() else panic("a loop has contracts")
+      if units > 0 { found.push(legs) }
+      for leg in legs { free[leg] -= units }
+    }
+
+    free[first] = 0
+  }
+
+  found
+}
+
+fn beginning_at(first: Size, legs: [Size]) -> Legs {
+  at = legs.find(first) else panic("the loop has that contract")
+  legs[at..] + legs[..at]
+}
+
+// The loop that parts soonest from the failed ones is best, then the one that follows the earliest
+// of them, then the shortest, and then the one with the first candidates.
+fn preference(legs: Legs, blocked: [Legs], candidates: [Size]) -> List<Int> {
+  var followed = List<Int>()
+  for size in 2..=legs.size {
+    if blocked.find_where(other => other.first_items(size) == legs[..size]) is some(at) {
+      followed.push(at)
+    }
+  }
+
+  ranks = legs.map(leg => Int(candidates.find(leg) else panic("it's a candidate")))
+  [Int(followed.size)] + followed + [Int(legs.size)] + ranks
+}
+
+test "the search prefers the same loops as the plain one" (trades: [Trade; 20], order: [u8; 20]) {
+  contracts = book_from(trades)
+  free = contracts.map(contract => Int(contract.units))
+  var network = Network.new(contracts), failed = List<Legs>()
+  for round in 0..12 {
+    candidates = List
+      .filled_by(contracts.size, at => Size(at))
+      .filter(at => order[(at + round) % 20] % 8 != 7)
+      .sorted_by(at => order[(at + 2 * round) % 20] % 3)
+    loops = network.find_loops(candidates, free)
+    expect loops == plain_search(contracts, candidates, free, failed)
+    for legs in loops {
+      network.rule_out(legs)
+      failed.push(legs)
+    }
+  }
+}

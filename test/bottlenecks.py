@@ -1,0 +1,94 @@
+#!/usr/bin/env python3
+"""Draws books that make a search go over the same ground again, and checks that it doesn't.
+
+Each kind comes in every order of rows, with equal or mixed units. As in growth.py, the work has to
+grow no faster than the files and the progress do.
+"""
+import itertools
+import os
+import random
+import resource
+import subprocess
+
+SCALE = 8
+
+# How much more a line may cost in the large book. For quadratic work it comes near SCALE.
+MOST_GROWTH = 3
+
+
+def small_contracts(rng, scale):
+    """Every loop needs one of a few small contracts, and is refused by one firm or by clients."""
+    size = 1_500 * scale
+    per_client = rng.choice([size, 1, 2, 10])
+    book = [("A", "B", 100)] * rng.choice([1, 1, 3])
+    seller = rng.choice("BZ")
+    if seller == "Z":
+        book += rng.choice([[("B", "Z", 10**9)], [("B", "Z", 100)] * size])
+        per_client = size
+    for at in range(size):
+        book += [(seller, f"C{at // per_client}", 100), (f"C{at // per_client}", "A", 100)]
+    if rng.random() < 0.5:
+        book += [(f"P{at}", f"Q{at}", 100) for at in range(size)]
+    willing = [f"{firm},,consent,,1h" for firm in {"A", "B", seller}]
+    return book, willing + ["*,,refuse,,"], 5
+
+
+def idle_clients(rng, scale):
+    """Half of a bank's clients lead back to a dealer, directly or not, and the rest lead nowhere."""
+    size = 4_000 * scale
+    book = rng.choice([[("Dealer", "Bank", 10**9)], [("Dealer", "Bank", 100)] * size])
+    buyer = rng.choice(["Dealer", "Broker"])
+    if buyer == "Broker":
+        book = [("Broker", "Dealer", 10**9)] + book
+    for at in range(size):
+        book += [("Bank", f"R{at}", 100), (f"R{at}", "Bank", 60)]
+    for at in range(size):
+        book += [("Bank", f"S{at}", 100), (f"S{at}", buyer, 100)]
+    return book, ["*,,consent,,1h"], 5
+
+
+def high_tries(rng, scale):
+    """The book stays the same, and only the tries grow."""
+    firms = rng.choice(["ABC", "ABCD"])
+    book = [(seller, buyer, 100) for seller, buyer in zip(firms, firms[1:] + "A")] * 400
+    return book, ["C,,refuse,,", "*,,consent,,1h"], 50 * scale
+
+
+def cost_per_line(kind, order, is_mixed, scale):
+    """Returns the processor's time for each line that's read, and each line of progress."""
+    rng = random.Random(f"{kind.__name__} {order} {is_mixed}")
+    book, script, tries = kind(rng, scale)
+    if is_mixed:
+        book = [(a, b, units if units == 10**9 else rng.randint(1, 1000)) for a, b, units in book]
+    if order == "reversed":
+        book.reverse()
+    elif order == "shuffled":
+        rng.shuffle(book)
+    elif order == "shuffled after the first":
+        book[1:] = rng.sample(book[1:], len(book) - 1)
+
+    rows = [f"c{at},{seller},{buyer},{units},t" for at, (seller, buyer, units) in enumerate(book)]
+    with open("book.csv", "w") as file:
+        file.write("\n".join(["id,seller,buyer,units,terms", *rows, ""]))
+    with open("firms.csv", "w") as file:
+        file.write("\n".join(["firm,contract,answer,after,valid_for", *script, ""]))
+
+    before = resource.getrusage(resource.RUSAGE_CHILDREN)
+    command = [os.environ["PROGRAM"], "book.csv", "firms.csv", "--tries", str(tries)]
+    progress = subprocess.run(command, check=True, capture_output=True, timeout=60).stderr
+    after = resource.getrusage(resource.RUSAGE_CHILDREN)
+    seconds = after.ru_utime + after.ru_stime - before.ru_utime - before.ru_stime
+    # A few milliseconds are too few to compare.
+    return max(seconds, 0.05) / (len(book) + len(script) + progress.count(b"\n"))
+
+
+def growth(*shape):
+    return cost_per_line(*shape, SCALE) / cost_per_line(*shape, 1)
+
+
+if __name__ == "__main__":
+    ORDERS = ["as written", "reversed", "shuffled", "shuffled after the first"]
+    for kind in [small_contracts, idle_clients, high_tries]:
+        growths = [growth(kind, *rows) for rows in itertools.product(ORDERS, [False, True])]
+        print(f"growth with {kind.__name__}:", " ".join(f"{one:.1f}" for one in growths))
+        assert max(growths) <= MOST_GROWTH, "the work grows too fast"
