@@ -3,6 +3,7 @@ import graph { Graph }
 import ./book { Contract, Terms, Units }
 import ./proposal { Legs }
 import ./sales { Sale, Sales }
+import ./walk { Route, Walker }
 
 // The book as a graph, with a link for each contract. A node is a firm under one set of terms, so
 // no path can mix terms.
@@ -73,7 +74,7 @@ pub fn Network.find_loops(
     free,
     ranks,
     sales: Sales.new(@node_count, candidates.size),
-    visits: List.filled(@node_count, Visit {}),
+    walker: Walker.new(@node_count),
   }
 
   search.survey()
@@ -84,9 +85,6 @@ pub fn Network.find_loops(
   take search.loops
 }
 
-// The latest walk that reached a node, and the contract that it came by.
-data Visit { walk: Int = 0, by: Size = 0 }
-
 type Search {
   network: read Network,
   candidates: [Size],
@@ -94,10 +92,10 @@ type Search {
   free: List<Int>,
   ranks: List<Size>,  // Each candidate's position among them.
   sales: Sales,       // The contracts that may be on a loop.
-  visits: List<Visit>,
-  walk: Int = 0,
+  walker: Walker,
+  routes: Map<(Size, Size), Route> = Map(),  // By the seller and buyer of a loop's first contract.
   components: List<u32> = [],
-  steps_since_survey: Int = 0,
+  steps_at_survey: Int = 0,
   loops: List<Legs> = [],
 }
 
@@ -117,7 +115,7 @@ fn Search.survey(edit self) {
     if not @may_be_on_loop(leg) { @sales.remove(@sale(leg)) }
   }
 
-  @steps_since_survey = 0
+  @steps_at_survey = @walker.steps
 }
 
 fn Search.may_be_on_loop(self, leg: Size) -> Bool {
@@ -138,13 +136,28 @@ fn Search.offer(edit self, leg: Size) {
 // A path, and the ruled-out loops that begin with it.
 data Branch { path: Legs, ruled_out: List<Legs> }
 
-// A new loop follows some ruled-out ones for a while, perhaps only along `first`, and then leaves
-// them all. This tries each place where it could leave them, as Yen's algorithm does. Free units
-// only dwindle during a search, so no place needs a second visit.
 fn Search.take_loops_through(edit self, first: Size) {
   if not @may_be_on_loop(first) { return }
 
   through_first = @ruled_out_from(first)
+  if through_first.is_empty() {
+    // Every contract between these two firms has the same ways back.
+    pair = (@network.links[first].seller, @network.links[first].buyer)
+    route = @take_loops_along([first], @routes.swap_remove(pair) else Route.new())
+    if not route.is_blank() { @routes[pair] = route }
+  } else {
+    @take_loops_around(first, through_first)
+  }
+
+  // No other loop can use it either, so the next survey may drop it and whatever depends on it.
+  @free[first] = 0
+  @sales.remove(@sale(first))
+}
+
+// A new loop follows some ruled-out ones for a while, perhaps only along `first`, and then leaves
+// them all. This tries each place where it could leave them, as Yen's algorithm does. Free units
+// only dwindle during a search, so no place needs a second visit.
+fn Search.take_loops_around(edit self, first: Size, through_first: List<Legs>) {
   longest = through_first.map(legs => legs.size).max() else 1
   var branches: List<Branch> = [Branch { path: [first], ruled_out: through_first }]
   for depth in 1..=longest {
@@ -153,7 +166,7 @@ fn Search.take_loops_through(edit self, first: Size) {
 
       by_next_leg = branch.ruled_out.group_by(legs => legs[depth])
       for next, _ in by_next_leg { @sales.remove(@sale(next)) }
-      @take_loops_along(branch.path)
+      _ = @take_loops_along(branch.path, Route.new())
       for next, ruled_out in by_next_leg {
         @offer(next)
         is_whole_loop = ruled_out[0].size == depth + 1
@@ -163,33 +176,31 @@ fn Search.take_loops_through(edit self, first: Size) {
       }
     }
   }
-
-  // No other loop can use it either, so the next survey may drop it and whatever depends on it.
-  @free[first] = 0
-  @sales.remove(@sale(first))
 }
 
 fn Search.is_usable(self, path: [Size]) -> Bool { path.all(leg => @may_be_on_loop(leg)) }
 
-fn Search.take_loops_along(edit self, path: [Size]) {
+// Returns the route, with what these walks have added to it.
+fn Search.take_loops_along(edit self, path: [Size], take route: Route) -> Route {
   first = path[0]
-  while @loop_along(path) is some(legs) {
+  while @loop_along(path, edit route) is some(legs) {
     decreases @free[first]
 
     @use_up(legs)
     @loops.push(legs)
   }
+
+  route
 }
 
-fn Search.loop_along(edit self, path: [Size]) -> Legs? {
+fn Search.loop_along(edit self, path: [Size], edit route: Route) -> Legs? {
   claim if result is some(legs) {
     legs.has(path[0]) and @free == old @free and @free[path[0]] > 0
   }
 
-  if @steps_since_survey > @survey_cost * @network.links.size { @survey() }
+  if @walker.steps - @steps_at_survey > @survey_cost * @network.links.size { @survey() }
   if not @is_usable(path) { return none }
-  last = try @close(path)
-  @trace_back(path[0], last)
+  path + try @walker.close(@sales, path.map(leg => @sale(leg)), edit route)
 }
 
 // Returns the ruled-out loops through `first` that would otherwise be found, turned to begin there.
@@ -201,55 +212,6 @@ fn Search.ruled_out_from(self, first: Size) -> List<Legs> {
   }
 
   loops
-}
-
-// Extends `path` to a loop by the fewest contracts, visiting no firm twice. If that can be done, it
-// returns the last contract and leaves the rest of the loop in `visits`.
-fn Search.close(edit self, path: [Size]) -> Size? {
-  links = @network.links
-  home = links[path[0]].seller
-  start = links[path[path.size - 1]].buyer
-  if not @sales.has_any_to(home) { return none }
-
-  @walk += 1
-  for leg in path { @visits[links[leg].buyer] = Visit { walk: @walk, by: leg } }
-
-  if @sales.first_between(start, home) is some(last) { return last.leg }
-
-  var frontier = Deque<Size>()
-  frontier.push_back(start)
-  while frontier.pop_front() is some(node) {
-    decreases @unvisited() + frontier.size
-
-    spec before = @unvisited() + frontier.size
-    for (_, sale) in @sales.firsts[node].pairs() {
-      invariant @unvisited() + frontier.size <= before
-
-      @steps_since_survey += 1
-      if @visits[sale.buyer].walk == @walk { continue }
-      @visits[sale.buyer] = Visit { walk: @walk, by: sale.leg }
-
-      // This is tried at once, and not in the buyer's turn, since `node` may have very many others.
-      if @sales.first_between(sale.buyer, home) is some(last) { return last.leg }
-      frontier.push_back(sale.buyer)
-    }
-  }
-
-  none
-}
-
-spec fn Search.unvisited(self) -> Int { @visits.count(visit => visit.walk != @walk) }
-
-fn Search.trace_back(self, first: Size, last: Size) -> Legs {
-  var legs: Legs = [last], node = @network.links[last].seller
-  while legs.size < @visits.size {
-    leg = @visits[node].by
-    legs.push(leg)
-    if leg == first { return legs.reversed() }
-    node = @network.links[leg].seller
-  }
-
-  panic("a loop visits no firm twice")
 }
 
 fn Search.use_up(edit self, legs: [Size]) {
