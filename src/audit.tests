@@ -275,7 +275,7 @@ fn audited_run(
         edit talks,
         wait,
         event => auditor.watch(event),
-        snapshot => slow_search(snapshot, duration),
+        (edit searcher, news, pause) => slow_search(edit searcher, news, pause, duration),
       )
     } else {
       session.run(edit talks, wait, event => auditor.watch(event))
@@ -373,7 +373,7 @@ test "the report is right whenever the run is stopped" (
         edit talks,
         wait,
         event => auditor.watch(event),
-        snapshot => slow_search(snapshot, 2s),
+        (edit searcher, news, pause) => slow_search(edit searcher, news, pause, 2s),
       )
     })
 
@@ -426,7 +426,7 @@ test "the run ends, and its report is right, whichever request's task is stopped
         edit talks,
         wait,
         event => auditor.watch(event),
-        snapshot => slow_search(snapshot, 2s),
+        (edit searcher, news, pause) => slow_search(edit searcher, news, pause, 2s),
       )
     })
 

@@ -1,9 +1,10 @@
 // Shorthand that several modules' tests share.
 import tasks
 import ./book { Contract, Units }
-import ./negotiation { Snapshot }
 import ./proposal { Legs }
 import ./registry { Registry }
+import ./search { News, Search }
+import ./session { Stopped }
 
 // Makes a book from words such as "AB5", in which A sells B five units of oil. "AB5g" is for gas.
 pub fn book_of(words: Str) -> List<Contract> {
@@ -79,7 +80,17 @@ pub fn in_book_order(legs: [Size]) -> List<Size> {
 }
 
 // In a test the real search takes no time, so nothing could happen during it.
-pub fn slow_search(snapshot: Snapshot, duration: Duration) -> List<Legs> {
-  _ = tasks.sleep(duration)
-  snapshot.find_loops()
+pub fn slow_search(
+  edit searcher: Search,
+  news: News,
+  pause: fn() fails Stopped,
+  duration: Duration,
+) -> List<Legs> {
+  end = Clock.monotonic() + duration
+  while Clock.monotonic() < end {
+    _ = tasks.sleep(250ms)
+    pause()
+  }
+
+  searcher.find_loops(news, pause)
 }

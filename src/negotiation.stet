@@ -9,7 +9,8 @@ import ./desk {
 import ./firms { Reply }
 import ./proposal { Consent, Legs, Proposal, has_consented, is_loop }
 import ./registry { Registry }
-import ./search { Network }
+import ./ruled_out { RuledOut }
+import ./search { News, Offer }
 
 pub type Tries = Int where it >= 1
 
@@ -25,14 +26,15 @@ data Expiry { at: MonotonicTime, number: Int, firm: Text }
 // silent, that firm's pay instead, and then none is awaited.
 data Charge { legs: Legs, payer: Text, awaited: List<Text> }
 
-// A copy of all that a search needs, so that replies can be heard while it runs.
-pub type Snapshot { network: Network, candidates: List<Size>, free: List<Int> }
-
 pub type Negotiation {
   pub readonly desk: Desk,
-  // Whether anything that a search depends on has changed since the last snapshot.
+  // Whether anything that a search depends on has changed since the last one.
   pub readonly may_have_loops: Bool = true,
-  network: Network,
+  // What the search has yet to be told of: the contracts whose offers may have changed, or none if
+  // all may have, and the loops that have failed.
+  changed: Set<Size>? = none,
+  newly_failed: List<Legs> = [],
+  ruled_out: RuledOut,
   tries: Tries,
   setbacks: List<Size>,  // For each contract, how many proposals one of its own firms has held up.
   charges: List<Charge> = [],  // The expiries that waited for a firm that had yet to answer.
@@ -64,12 +66,12 @@ pub type Negotiation {
   // Only a proposal that fails uses up tries.
   claim every pub method except [hear, expire] { @setbacks == old @setbacks }
   // Whatever could make room for a loop, or drop one that was found, calls for another search.
-  claim every method except [snapshot] {
+  claim every method except [take_news] {
     @may_have_loops
       or (not old @may_have_loops
         and identical(@silent, old @silent)
         and @setbacks == old @setbacks
-        and identical(@network, old @network)
+        and identical(@ruled_out, old @ruled_out)
         and every at, free in @desk.free { free <= (old @desk.free)[at] })
   }
   // A firm that has answered is never listed as silent.
@@ -100,7 +102,7 @@ pub fn Negotiation.new(take registry: Registry, tries: Tries) -> Negotiation {
   claim result.may_have_loops and result.silent.is_empty() and result.answered.is_empty()
 
   Negotiation {
-    network: Network.new(registry.contracts),
+    ruled_out: RuledOut.new(registry.contracts.size),
     setbacks: List.filled(registry.contracts.size, 0),
     tries,
     desk: Desk.new(registry),
@@ -114,39 +116,37 @@ fn Negotiation.may_propose(self, at: Size) -> Bool {
   not @is_set_aside(at) and not @silent.has(contract.seller) and not @silent.has(contract.buyer)
 }
 
-pub fn Negotiation.snapshot(edit self) -> Snapshot {
+// Returns what has changed since the last search, for the next one.
+pub fn Negotiation.take_news(edit self) -> News {
   claim terminates
 
-  // The search is given every contract that's in play and has free units, and no other.
-  claim every at: Size {
-    result.candidates.has(at) == (@is_in_play(at) and @desk.free[at] > 0)
-  }
-
-  claim result.free == @desk.free and identical(result.network, @network)
-  claim identical(self, Negotiation { ..old self, may_have_loops: false })
-
+  legs = @changed?.keys() else List.filled_by(@setbacks.size, at => Size(at))
+  @changed = Set<Size>()
   @may_have_loops = false
-  var candidates = List<Size>()
-  for at, free in @desk.free {
-    if free > 0 and @may_propose(at) { candidates.push(at) }
-  }
-
-  // A refusal doesn't say which of the firm's two contracts was the trouble. Letting untroubled
-  // contracts go first keeps the bad one from using up the other's tries.
-  candidates.sort_by_int(at => @setbacks[at])
-  Snapshot { network: @network, candidates, free: @desk.free }
+  News { offers: legs.map(at => (at, @offer(at))), failed: replace(edit @newly_failed, []) }
 }
 
-pub fn Snapshot.find_loops(self) -> List<Legs> { @network.find_loops(@candidates, @free) }
+fn Negotiation.offer(self, at: Size) -> Offer {
+  if not @may_propose(at) { return Offer {} }
+
+  // A refusal doesn't say which of the firm's two contracts was the trouble. Letting those with
+  // fewest setbacks go first keeps the bad one from using up the other's tries.
+  free = @desk.free[at]
+  Offer { free, is_held: free < @desk.registry.left[at], setbacks: @setbacks[at] }
+}
+
+fn note_changes(edit changed: Set<Size>?, legs: [Size]) {
+  if edit changed is some(set) { set.extend(legs) }
+}
 
 // Opens a proposal for a loop from the latest search, unless a reply has ruled it out since or it
 // has nothing free. An earlier loop takes more than the search expected only if units were freed
-// after the snapshot, so whenever that leaves this one nothing, another search is already due.
+// after that began, so whenever that leaves this one nothing, another search is already due.
 pub fn Negotiation.propose(edit self, legs: Legs) -> Proposal? {
   claim terminates
   claim (result is not none)
     == ((every leg in legs { (old self).is_in_play(leg) and (old @desk.free)[leg] > 0 })
-      and not (old @network).is_ruled_out(legs))
+      and not (old @ruled_out).has(legs))
   claim if result is some(proposal) {
     proposal.legs == legs
       and takes_smallest_free(proposal, old @desk.free)
@@ -156,10 +156,12 @@ pub fn Negotiation.propose(edit self, legs: Legs) -> Proposal? {
     identical(self, old self)
   }
 
-  if not legs.all(leg => @may_propose(leg)) or @network.is_ruled_out(legs) { return none }
+  if not legs.all(leg => @may_propose(leg)) or @ruled_out.has(legs) { return none }
 
   // allow(slow-guard): the desk checks each loop once, and loops are short.
-  @desk.propose(legs)
+  proposal = try @desk.propose(legs)
+  note_changes(edit @changed, legs)
+  proposal
 }
 
 pub fn Negotiation.parties(self, proposal: Proposal) -> List<Text> {
@@ -201,6 +203,7 @@ pub fn Negotiation.hear(edit self, reply: Reply, now: MonotonicTime) -> Closed? 
   match reply.answer {
     :consent(consent) if consent.proposal == pending.proposal => {
       if not @add_consent(reply.firm, consent, now) { return none }
+      note_changes(edit @changed, consent.proposal.legs)
       for firm in @parties(consent.proposal) { @suspicions.swap_remove(firm) }
       Closed { proposal: consent.proposal, outcome: :submitted }
     }
@@ -229,14 +232,17 @@ fn Negotiation.note_presence(edit self, reply: Reply) {
     silent: @silent,
     answered: @answered,
     may_have_loops: @may_have_loops,
+    changed: @changed,
   })
 
-  if reply.answer is :silence {
-    if not @answered.has(reply.firm) and @silent.add(reply.firm) { @may_have_loops = true }
+  has_changed = if reply.answer is :silence {
+    not @answered.has(reply.firm) and @silent.add(reply.firm)
   } else {
     @answered.add(reply.firm)
-    if @silent.swap_remove(reply.firm) { @may_have_loops = true }
+    @silent.swap_remove(reply.firm)
   }
+
+  if has_changed { (@may_have_loops, @changed) = (true, none) }
 }
 
 // Has a silent firm pay for the expiries that waited for it, and gives the others their tries back.
@@ -249,7 +255,7 @@ fn Negotiation.pass_charges_to(edit self, firm: Text) {
     change_tries(edit @setbacks, contracts, charge.legs, firm, 1)
     charge.payer = firm
     charge.awaited = []
-    @may_have_loops = true
+    (@may_have_loops, @changed) = (true, none)
   }
 }
 
@@ -376,7 +382,7 @@ fn Negotiation.blame(edit self, proposal: Proposal, suspects: [Text]) -> Text {
 
   for firm in suspects { @suspicions.increment(firm) }
   culprit = suspects.max_by(firm => {
-    need = @legs_of(firm, proposal).map(leg => @network.times_ruled_out(leg)).max()
+    need = @legs_of(firm, proposal).map(leg => @ruled_out.counts[leg]).max()
       else panic("a party has contracts in the loop")
     (@suspicions[firm], -need)
   })
@@ -398,13 +404,16 @@ fn Negotiation.abandon(edit self, number: Int, culprit: Text, outcome: Outcome) 
   claim identical(self, Negotiation {
     ..old self,
     desk: @desk,
-    network: @network,
+    changed: @changed,
+    newly_failed: @newly_failed,
+    ruled_out: @ruled_out,
     setbacks: @setbacks,
     may_have_loops: true,
   })
 
   pending = @desk.withdraw(number) else panic("the proposal is open")
-  @network.rule_out(pending.proposal.legs)
+  if @ruled_out.add(pending.proposal.legs) { @newly_failed.push(pending.proposal.legs) }
+  note_changes(edit @changed, pending.proposal.legs)
   change_tries(edit @setbacks, @desk.registry.contracts, pending.proposal.legs, culprit, 1)
   @may_have_loops = true
   Closed { proposal: pending.proposal, outcome }

@@ -1,10 +1,17 @@
 import ./firms { Answer, Firms }
 import ./helpers { Trade, book_from, registry_of }
 import ./proposal { Consent }
+import ./search { Search }
 
 fn at(seconds: Int) -> MonotonicTime { MonotonicTime.distant_past() + 1s * seconds }
 
-fn Negotiation.search(edit self) -> List<Legs> { @snapshot().find_loops() }
+// Makes a new search each time, and so has to tell it everything.
+fn Negotiation.search(edit self) -> List<Legs> {
+  @changed = none
+  @newly_failed = @ruled_out.loops.keys()
+  var searcher = Search.new(@desk.registry.contracts)
+  searcher.find_loops(@take_news(), () => {})
+}
 
 fn Negotiation.next_round(edit self) -> List<Proposal> {
   loops = @search()

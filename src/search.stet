@@ -1,21 +1,50 @@
-// Finds loops among contracts that have free units.
+// Finds loops among contracts that have free units. A run may search once for each proposal, so a
+// search is told only what has changed, and builds on what the last one left.
 import graph { Graph }
 import ./book { Contract, Terms, Units }
 import ./proposal { Legs }
 import ./sales { Sale, Sales }
 import ./walk { Route, Walker }
 
-// The book as a graph, with a link for each contract. A node is a firm under one set of terms, so
-// no path can mix terms.
-pub type Network { links: List<Link>, node_count: Size, ruled_out: List<Legs> = [] }
-
-data Link {
-  seller: Size,
-  buyer: Size,
-  ruled_out: List<Size> = [],  // Positions in the network's list, of the loops through this link.
+// How a contract stands. If it's out of play, it has nothing free and isn't held.
+pub data Offer {
+  free: Int = 0,
+  is_held: Bool = false,  // Whether open proposals have units of it, which they may free.
+  setbacks: Size = 0,
 }
 
-pub fn Network.new(contracts: [Contract]) -> Network {
+// What has changed since the last search. At first, no contract is in play.
+pub data News { offers: List<(Size, Offer)>, failed: List<Legs> = [] }
+
+// A contract, as an edge of a graph. A node is a firm under one set of terms, so no path can mix
+// terms.
+data Link { seller: Size, buyer: Size }
+
+pub type Search {
+  links: List<Link>,
+  offers: List<Offer>,
+  free: List<Int>,  // What each offer has left, after the loops that this search has found.
+  ranks: List<Int>,  // The order in which the contracts choose, or `unranked` if nothing is free.
+  sales: Sales,  // The contracts that may still be on a loop.
+  touched: List<Size> = [],  // Those that this search has taken units from, or is done with.
+  failed: List<Legs> = [],
+  failed_through: Map<Size, List<Size>> = Map(),  // For each contract, positions in `failed`.
+  walker: Walker,
+  routes: Map<(Size, Size), Route> = Map(),  // By the seller and buyer of a loop's first contract.
+  survey_cost: Int,
+  was_surveyed: List<Bool>,
+  components: List<u32> = [],
+  steps_at_survey: Int = 0,
+  loops: List<Legs> = [],
+}
+
+const unranked = -1
+
+// About how many steps of a walk a survey costs for each contract. Surveying no more often than
+// this keeps surveys from taking most of the time.
+const usual_survey_cost = 16
+
+pub fn Search.new(contracts: [Contract], survey_cost: Int = usual_survey_cost) -> Search {
   var nodes = Map<(Text, Terms), Size>(), links = List<Link>()
   for contract in contracts {
     seller = node_for(edit nodes, contract.seller, contract.terms)
@@ -23,7 +52,16 @@ pub fn Network.new(contracts: [Contract]) -> Network {
     links.push(Link { seller, buyer })
   }
 
-  Network { links, node_count: nodes.size }
+  Search {
+    offers: List.filled(links.size, Offer {}),
+    free: List.filled(links.size, 0),
+    ranks: List.filled(links.size, unranked),
+    sales: Sales.new(nodes.size, links.size),
+    walker: Walker.new(nodes.size),
+    survey_cost,
+    was_surveyed: List.filled(links.size, false),
+    links,
+  }
 }
 
 fn node_for(edit nodes: Map<(Text, Terms), Size>, firm: Text, terms: Terms) -> Size {
@@ -31,159 +69,196 @@ fn node_for(edit nodes: Map<(Text, Terms), Size>, firm: Text, terms: Terms) -> S
   nodes.get_or_insert((firm, terms), next)
 }
 
-// Keeps this exact loop from being found again. Each of its contracts can still be in others.
-pub fn Network.rule_out(edit self, legs: Legs) {
-  for leg in legs { @links[leg].ruled_out.push(@ruled_out.size) }
-  @ruled_out.push(legs)
-}
+// Takes loops that haven't failed out of the free units, until none is left. The contracts with
+// fewest setbacks get the first choice, and then those earliest in the book. Each looks for a short
+// loop, since that needs fewer consents. No amounts are returned, because more units may be free by
+// the time that a loop is proposed.
+//
+// It calls `pause` often, to let other work be done. If that fails, no more searches can be made.
+pub fn Search.find_loops<E>(edit self, news: News, pause: fn() fails E) -> List<Legs> fails E {
+  // The last search left no loop, so a new one needs a contract that had nothing free then.
+  var freed = @take_in(news, pause)
+  var next_check = 1
+  for turn in 1..=@links.size {
+    @survey_if_due(pause)
+    first = @sales.first() else break
+    @take_loops_through(first, pause)
+    @finish_with(first.leg)
 
-pub fn Network.times_ruled_out(self, leg: Size) -> Size { @links[leg].ruled_out.size }
-
-pub fn Network.is_ruled_out(self, legs: [Size]) -> Bool {
-  rarest = legs.min_by(leg => @times_ruled_out(leg)) else return false
-  @links[rarest].ruled_out.any(at => turned(@ruled_out[at], rarest) == turned(legs, rarest))
-}
-
-// Returns the same loop, beginning at `first`.
-fn turned(legs: [Size], first: Size) -> Legs {
-  start = legs.find(first) else panic("a link lists only its own loops")
-  legs[start..] + legs[..start]
-}
-
-// Takes loops out of the free units of the `candidates` until none is left. Earlier candidates get
-// the first choice, and each looks for a short loop, since that needs fewer consents. No amounts
-// are returned, because more units may be free by the time that a loop is proposed.
-pub fn Network.find_loops(
-  self,
-  candidates: [Size],
-  free_units: [Int],
-  survey_cost: Int = usual_survey_cost,
-) -> List<Legs> {
-  claim terminates
-
-  var free = List.filled(@links.size, 0), ranks = List<Size>.filled(@links.size, 0)
-  for rank, leg in candidates {
-    free[leg] = free_units[leg]
-    ranks[leg] = rank
+    // A check may waste a walk, so they're made ever more seldom.
+    if turn == next_check {
+      if not @may_have_loop(edit freed, pause) { break }
+      next_check *= 2
+    }
   }
 
-  var search = Search {
-    network: self,
-    candidates,
-    survey_cost,
-    free,
-    ranks,
-    sales: Sales.new(@node_count, candidates.size),
-    walker: Walker.new(@node_count),
+  @routes.clear()
+  replace(edit @loops, [])
+}
+
+// Returns the contracts that have free units again.
+fn Search.take_in<E>(edit self, news: News, pause: fn() fails E) -> List<Size> fails E {
+  for legs in news.failed {
+    for leg in legs { @failed_through.get_or_insert(leg, []).push(@failed.size) }
+    @failed.push(legs)
   }
 
-  search.survey()
-  for leg in candidates { search.offer(leg) }
+  var changed = replace(edit @touched, []), freed = List<Size>()
+  for (leg, offer) in news.offers {
+    @offers[leg] = offer
+    changed.push(leg)
+  }
 
-  for first in candidates { search.take_loops_through(first) }
+  for leg in changed {
+    if @free[leg] == 0 and @offers[leg].free > 0 { freed.push(leg) }
+    @set_free(leg, @offers[leg].free)
+  }
 
-  take search.loops
+  if changed.any(leg => @free[leg] > 0 and not @was_surveyed[leg]) {
+    // Counting the held contracts saves another survey each time that one is freed.
+    @survey(counts_held: true)
+    changed = List.filled_by(@links.size, leg => Size(leg))
+  }
+
+  @restock(changed, pause)
+  freed
 }
 
-type Search {
-  network: read Network,
-  candidates: [Size],
-  survey_cost: Int,
-  free: List<Int>,
-  ranks: List<Size>,  // Each candidate's position among them.
-  sales: Sales,       // The contracts that may be on a loop.
-  walker: Walker,
-  routes: Map<(Size, Size), Route> = Map(),  // By the seller and buyer of a loop's first contract.
-  components: List<u32> = [],
-  steps_at_survey: Int = 0,
-  loops: List<Legs> = [],
+fn Search.set_free(edit self, leg: Size, units: Int) {
+  @free[leg] = units
+  @ranks[leg] = if units > 0 { @offers[leg].setbacks * @links.size + leg } else { unranked }
 }
 
-// About how many steps of a walk a survey costs for each contract. Surveying no more often than
-// this keeps surveys from taking most of the time.
-pub const usual_survey_cost = 16
+// Finds the strongly connected components. A contract that joins two can't be on any loop, and
+// would otherwise cost a walk over the whole book.
+fn Search.survey(edit self, counts_held: Bool) {
+  var edges = List<(Int, Int)>()
+  for leg, link in @links {
+    @was_surveyed[leg] = if counts_held {
+      @free[leg] > 0 or @offers[leg].is_held
+    } else {
+      @sales.by_leg[leg] is not none
+    }
 
-// Drops the contracts that can't be on any loop, which are those that are used up and those that
-// join two strongly connected components. Otherwise each would cost a walk over the whole book.
-fn Search.survey(edit self) {
-  links = @network.links
-  live = @candidates.filter(leg => @free[leg] > 0)
-  edges = live.map(leg => (Int(links[leg].seller), Int(links[leg].buyer)))
-  whole = Graph.from_edges(@network.node_count, edges) else panic("links join known nodes")
+    if @was_surveyed[leg] { edges.push((link.seller, link.buyer)) }
+  }
+
+  whole = Graph.from_edges(@sales.shelves.size, edges) else panic("links join known nodes")
   @components = whole.strongly_connected_components().labels
-  for leg in live {
-    if not @may_be_on_loop(leg) { @sales.remove(@sale(leg)) }
-  }
-
   @steps_at_survey = @walker.steps
 }
 
-fn Search.may_be_on_loop(self, leg: Size) -> Bool {
-  link = @network.links[leg]
-  @free[leg] > 0 and @components[link.seller] == @components[link.buyer]
+// As contracts are used up, others may come to be on no loop.
+fn Search.survey_if_due<E>(edit self, pause: fn() fails E) fails E {
+  if @walker.steps - @steps_at_survey <= @survey_cost * @links.size { return }
+  @survey(counts_held: false)
+  @restock(@sales.by_leg.filter_map(sale => sale?.leg), pause)
 }
 
-fn Search.sale(self, leg: Size) -> Sale {
-  link = @network.links[leg]
-  Sale { rank: @ranks[leg], leg, seller: link.seller, buyer: link.buyer }
+// Makes a sale of each of these contracts that may be on a loop, and of no other.
+fn Search.restock<E>(edit self, legs: [Size], pause: fn() fails E) fails E {
+  for done, leg in legs {
+    if done % 256 == 0 { pause() }
+    Link { seller, buyer } = @links[leg]
+    is_usable = @free[leg] > 0 and @components[seller] == @components[buyer]
+    @stock(leg, if is_usable { Sale { rank: @ranks[leg], leg, seller, buyer } } else { none })
+  }
 }
 
-// Lets walks go by this contract.
-fn Search.offer(edit self, leg: Size) {
-  if @may_be_on_loop(leg) { @sales.add(@sale(leg)) }
+fn Search.stock(edit self, leg: Size, sale: Sale?) {
+  if @sales.by_leg[leg] != sale { @sales.set(leg, sale) }
 }
 
-// A path, and the ruled-out loops that begin with it.
-data Branch { path: Legs, ruled_out: List<Legs> }
+// Drops a contract that no more loops can use, until the next search.
+fn Search.finish_with(edit self, leg: Size) {
+  @stock(leg, none)
+  @touched.push(leg)
+}
 
-fn Search.take_loops_through(edit self, first: Size) {
-  if not @may_be_on_loop(first) { return }
+// Returns false if none of these contracts is on a loop, and drops those that it finds aren't.
+fn Search.may_have_loop<E>(edit self, edit legs: List<Size>, pause: fn() fails E) -> Bool fails E {
+  while legs.last() is some(leg) {
+    decreases legs.size
 
-  through_first = @ruled_out_from(first)
-  if through_first.is_empty() {
-    // Every contract between these two firms has the same ways back.
-    pair = (@network.links[first].seller, @network.links[first].buyer)
-    route = @take_loops_along([first], @routes.swap_remove(pair) else Route.new())
-    if not route.is_blank() { @routes[pair] = route }
-  } else {
-    @take_loops_around(first, through_first)
+    @survey_if_due(pause)
+    if @sales.by_leg[leg] is some(sale) {
+      if @has_way_back(sale, pause) { return true }
+      @finish_with(sale.leg)
+    }
+
+    legs.pop()
   }
 
-  // No other loop can use it either, so the next survey may drop it and whatever depends on it.
-  @free[first] = 0
-  @sales.remove(@sale(first))
+  false
 }
 
-// A new loop follows some ruled-out ones for a while, perhaps only along `first`, and then leaves
+// The way back may make a loop that has failed.
+fn Search.has_way_back<E>(edit self, sale: Sale, pause: fn() fails E) -> Bool fails E {
+  var route = Route.new()
+  @loop_along([sale], edit route, pause) is not none
+}
+
+fn Search.take_loops_through<E>(edit self, first: Sale, pause: fn() fails E) fails E {
+  through_first = @failed_from(first)
+  if not through_first.is_empty() {
+    @take_loops_around(first, through_first, pause)
+    return
+  }
+
+  // Every contract between these two firms has the same ways back.
+  pair = (first.seller, first.buyer)
+  route = @take_loops_along([first], @routes.swap_remove(pair) else Route.new(), pause)
+  if not route.is_blank() { @routes[pair] = route }
+}
+
+// Returns the failed loops through `first` that would otherwise be found, turned to begin there.
+// A contract of a lower rank has had its turn.
+fn Search.failed_from(self, first: Sale) -> List<Legs> {
+  var loops = List<Legs>()
+  for at in @failed_through.get(first.leg) else [] {
+    legs = @failed[at]
+    start = legs.find(first.leg) else panic("a contract lists only its own loops")
+    if legs.all(leg => @ranks[leg] >= first.rank) { loops.push(legs[start..] + legs[..start]) }
+  }
+
+  loops
+}
+
+// A path, and the failed loops that begin with it.
+data Branch { path: List<Sale>, failed: List<Legs> }
+
+// A new loop follows some failed ones for a while, perhaps only along `first`, and then leaves
 // them all. This tries each place where it could leave them, as Yen's algorithm does. Free units
 // only dwindle during a search, so no place needs a second visit.
-fn Search.take_loops_around(edit self, first: Size, through_first: List<Legs>) {
-  longest = through_first.map(legs => legs.size).max() else 1
-  var branches: List<Branch> = [Branch { path: [first], ruled_out: through_first }]
+fn Search.take_loops_around<E>(edit self, first: Sale, failed: List<Legs>, pause: fn() fails E)
+    fails E {
+  longest = failed.map(legs => legs.size).max() else 1
+  var branches: List<Branch> = [Branch { path: [first], failed }]
   for depth in 1..=longest {
     for branch in replace(edit branches, []) {
-      if not @is_usable(branch.path) { continue }
-
-      by_next_leg = branch.ruled_out.group_by(legs => legs[depth])
-      for next, _ in by_next_leg { @sales.remove(@sale(next)) }
-      _ = @take_loops_along(branch.path, Route.new())
-      for next, ruled_out in by_next_leg {
-        @offer(next)
-        is_whole_loop = ruled_out[0].size == depth + 1
-        if not is_whole_loop {
-          branches.push(Branch { path: branch.path + [next], ruled_out })
+      by_next_leg = branch.failed.group_by(legs => legs[depth])
+      followed = by_next_leg.keys().filter_map(next => @sales.by_leg[next])
+      for next in followed { @stock(next.leg, none) }
+      _ = @take_loops_along(branch.path, Route.new(), pause)
+      for next in followed {
+        @stock(next.leg, next)
+        if next.buyer != first.seller {
+          branches.push(Branch { path: branch.path + [next], failed: by_next_leg[next.leg] })
         }
       }
     }
   }
 }
 
-fn Search.is_usable(self, path: [Size]) -> Bool { path.all(leg => @may_be_on_loop(leg)) }
-
 // Returns the route, with what these walks have added to it.
-fn Search.take_loops_along(edit self, path: [Size], take route: Route) -> Route {
-  first = path[0]
-  while @loop_along(path, edit route) is some(legs) {
+fn Search.take_loops_along<E>(
+  edit self,
+  path: [Sale],
+  take route: Route,
+  pause: fn() fails E,
+) -> Route fails E {
+  first = path[0].leg
+  while @loop_along(path, edit route, pause) is some(legs) {
     decreases @free[first]
 
     @use_up(legs)
@@ -193,37 +268,18 @@ fn Search.take_loops_along(edit self, path: [Size], take route: Route) -> Route 
   route
 }
 
-fn Search.loop_along(edit self, path: [Size], edit route: Route) -> Legs? {
-  claim if result is some(legs) {
-    legs.has(path[0]) and @free == old @free and @free[path[0]] > 0
-  }
-
-  if @walker.steps - @steps_at_survey > @survey_cost * @network.links.size { @survey() }
-  if not @is_usable(path) { return none }
-  path + try @walker.close(@sales, path.map(leg => @sale(leg)), edit route)
-}
-
-// Returns the ruled-out loops through `first` that would otherwise be found, turned to begin there.
-fn Search.ruled_out_from(self, first: Size) -> List<Legs> {
-  var loops = List<Legs>()
-  for at in @network.links[first].ruled_out {
-    legs = @network.ruled_out[at]
-    if legs.all(leg => @free[leg] != 0) { loops.push(turned(legs, first)) }
-  }
-
-  loops
+fn Search.loop_along<E>(edit self, path: [Sale], edit route: Route, pause: fn() fails E) -> Legs?
+    fails E {
+  pause()
+  if path.any(sale => @sales.by_leg[sale.leg] is none) { return none }
+  path.map(sale => sale.leg) + try @walker.close(@sales, path, edit route)
 }
 
 fn Search.use_up(edit self, legs: [Size]) {
-  claim every leg in legs { @free[leg] < (old @free)[leg] }
-
   units: Units = legs.map(leg => @free[leg]).min() else panic("a loop has contracts")
-  for done, leg in legs {
-    invariant every at, free in @free {
-      if legs[..done].has(at) { free + units <= (old @free)[at] } else { free == (old @free)[at] }
-    }
-
-    @free[leg] -= units
-    if @free[leg] == 0 { @sales.remove(@sale(leg)) }
+  for leg in legs {
+    @set_free(leg, @free[leg] - units)
+    if @free[leg] == 0 { @stock(leg, none) }
+    @touched.push(leg)
   }
 }

@@ -1,8 +1,18 @@
 import ./helpers { Trade, book_from, book_of, every_loop, in_book_order }
+import ./ruled_out { RuledOut }
 
-fn loops_in(contracts: [Contract]) -> List<Legs> {
-  candidates = List.filled_by(contracts.size, at => Size(at))
-  Network.new(contracts).find_loops(candidates, contracts.map(contract => Int(contract.units)))
+// Offers all of every contract.
+fn whole(contracts: [Contract]) -> List<(Size, Offer)> {
+  List.filled_by(contracts.size, at => (Size(at), Offer { free: contracts[at].units }))
+}
+
+fn Search.tell(edit self, offers: List<(Size, Offer)>, failed: List<Legs> = []) -> List<Legs> {
+  @find_loops(News { offers, failed }, () => {})
+}
+
+fn loops_in(contracts: [Contract], failed: List<Legs> = []) -> List<Legs> {
+  var search = Search.new(contracts)
+  search.tell(whole(contracts), failed)
 }
 
 test "a loop is found once, with its contracts in order" {
@@ -17,9 +27,13 @@ test "a contract takes its shortest loop first, and another with what's left" {
   expect loops_in(book_of("AB9 BC9 CA9 BA2")) == [[0, 3], [0, 1, 2]]
 }
 
-test "only candidates are used, in their order" {
-  network = Network.new(book_of("AB1 BA1 BA1 BA1"))
-  expect network.find_loops([0, 3, 2], [1, 1, 1, 1]) == [[0, 3]]
+test "only what's offered is used, and first the contracts with fewest setbacks" {
+  var search = Search.new(book_of("AB1 BA1 BA1 BA1"))
+  expect search.tell([
+    (0, Offer { free: 1 }),
+    (2, Offer { free: 1, setbacks: 1 }),
+    (3, Offer { free: 1 }),
+  ]) == [[0, 3]]
 }
 
 test "the loops are real, fit together and leave no other" (trades: [Trade; 16]) {
@@ -37,42 +51,37 @@ test "the loops are real, fit together and leave no other" (trades: [Trade; 16])
 }
 
 test "a loop that's ruled out gives way to one that shares all but one of its contracts" {
-  var network = Network.new(book_of("AB1 BC1 CA1 CA1"))
-  network.rule_out(each<Legs>([0, 1, 2], [2, 0, 1]))
-  expect network.find_loops([0, 1, 2, 3], [1, 1, 1, 1]) == [[0, 1, 3]]
-
-  network.rule_out([1, 3, 0])
-  expect network.find_loops([0, 1, 2, 3], [1, 1, 1, 1]).is_empty()
+  contracts = book_of("AB1 BC1 CA1 CA1")
+  var search = Search.new(contracts)
+  expect search.tell(whole(contracts), [each<Legs>([0, 1, 2], [2, 0, 1])]) == [[0, 1, 3]]
+  expect search.tell([], [[1, 3, 0]]).is_empty()
 }
 
-test "a ruled-out loop doesn't lead through a contract that's no candidate" {
-  var network = Network.new(book_of("AB1 BC1 CA1 CA1"))
-  network.rule_out([0, 1, 2])
-  expect network.find_loops([0, 2, 3], [1, 1, 1, 1]).is_empty()
+test "a ruled-out loop doesn't lead through a contract that isn't offered" {
+  contracts = book_of("AB1 BC1 CA1 CA1")
+  var search = Search.new(contracts)
+  expect search.tell(whole(contracts).filter(pair => pair.0 != 1), [[0, 1, 2]]).is_empty()
 }
 
 test "ruling out what's found visits every loop exactly once" (trades: [Trade; 16]) {
   contracts = book_from(trades)
-  candidates = List.filled_by(contracts.size, at => Size(at))
-  var network = Network.new(contracts), visited = List<Legs>()
+  var search = Search.new(contracts)
+  var ruled_out = RuledOut.new(contracts.size)
+  var visited = List<Legs>()
+
+  // These books are too small to be surveyed again at the usual cost.
+  var eager = Search.new(contracts, survey_cost: 0), loops = List<Legs>()
   loop {
-    loops = network.find_loops(candidates, contracts.map(contract => Int(contract.units)))
+    failed = copy loops
+    loops = search.tell(whole(contracts), failed)
     if loops.is_empty() { break }
 
-    // These books are too small to be surveyed again at the usual cost.
-    expect loops == network.find_loops(
-      candidates,
-      contracts.map(contract => Int(contract.units)),
-      survey_cost: 0,
-    )
-    for legs in every_loop(contracts, _ => true) {
-      expect network.is_ruled_out(legs) == visited.has(legs)
-    }
+    expect loops == eager.tell(whole(contracts), failed)
+    for legs in every_loop(contracts, _ => true) { expect ruled_out.has(legs) == visited.has(legs) }
 
     for found in loops {
-      expect not visited.has(in_book_order(found))
+      expect not visited.has(in_book_order(found)) and ruled_out.add(found)
       visited.push(in_book_order(found))
-      network.rule_out(found)
     }
   }
 
@@ -84,13 +93,13 @@ test "one search leaves no loop but those that are ruled out" (
   is_ruled_out: [Bool; 7],
 ) {
   contracts = book_from(trades)
-  var network = Network.new(contracts), allowed = List<Legs>()
+  var failed = List<Legs>(), allowed = List<Legs>()
   for at, legs in every_loop(contracts, _ => true) {
-    if is_ruled_out[at % 7] { network.rule_out(legs) } else { allowed.push(legs) }
+    if is_ruled_out[at % 7] { failed.push(legs) } else { allowed.push(legs) }
   }
 
   var left = contracts.map(contract => Int(contract.units))
-  for found in network.find_loops(List.filled_by(contracts.size, at => Size(at)), left) {
+  for found in loops_in(contracts, failed) {
     expect allowed.has(in_book_order(found))
     units = found.map(leg => left[leg]).min() else panic("a loop has contracts")
     expect units > 0
@@ -149,20 +158,41 @@ fn preference(legs: Legs, blocked: [Legs], candidates: [Size]) -> List<Int> {
   [Int(followed.size)] + followed + [Int(legs.size)] + ranks
 }
 
-test "the search prefers the same loops as the plain one" (trades: [Trade; 20], order: [u8; 20]) {
-  contracts = book_from(trades)
-  free = contracts.map(contract => Int(contract.units))
-  var network = Network.new(contracts), failed = List<Legs>()
-  for round in 0..12 {
-    candidates = List
-      .filled_by(contracts.size, at => Size(at))
-      .filter(at => order[(at + round) % 20] % 8 != 7)
-      .sorted_by(at => order[(at + 2 * round) % 20] % 3)
-    loops = network.find_loops(candidates, free)
-    expect loops == plain_search(contracts, candidates, free, failed)
-    for legs in loops {
-      network.rule_out(legs)
-      failed.push(legs)
+data Change { leg: u8, free: u8, is_held: Bool, setbacks: u8 }
+
+// Each round, most of the loops that were found fail, and a few contracts change.
+fn compare_with_plain(take search: Search, contracts: [Contract], rounds: [[Change; 2]]) {
+  var offers = whole(contracts).map(pair => pair.1), failed = List<Legs>()
+  var news = News { offers: whole(contracts) }
+  for round, changes in rounds {
+    candidates = List.filled_by(contracts.size, at => Size(at)).sorted_by(at => offers[at].setbacks)
+    loops = search.find_loops(news, () => {})
+    expect loops == plain_search(contracts, candidates, offers.map(offer => offer.free), failed)
+
+    news = News { offers: [], failed: if round % 4 == 3 { loops.first_items(1) } else { loops } }
+    failed += news.failed
+    for change in changes {
+      leg = Size(Int(change.leg) % contracts.size)
+      offers[leg] = Offer {
+        free: Int(change.free % 4),
+        is_held: change.is_held,
+        setbacks: Size(change.setbacks % 3),
+      }
+
+      news.offers.push((leg, offers[leg]))
     }
   }
+}
+
+test "whatever changes, each search prefers the same loops as the plain one" (
+  trades: [Trade; 20],
+  rounds: [[Change; 2]; 16],
+) {
+  contracts = book_from(trades)
+  if contracts.is_empty() { return }
+  compare_with_plain(
+    Search.new(contracts, survey_cost: each(0, usual_survey_cost)),
+    contracts,
+    rounds,
+  )
 }

@@ -1,12 +1,12 @@
 // Runs a negotiation to its end. Each request to a firm has a task of its own, and one task owns
 // the negotiation and hears their replies through a queue.
-import cores
 import queue
 import tasks
 import ./firms { Reply }
-import ./negotiation { Closed, Negotiation, Snapshot }
+import ./negotiation { Closed, Negotiation }
 import ./proposal { Legs, Proposal }
 import ./registry { Registry }
+import ./search { News, Search }
 
 pub type Event = proposed(Proposal) | closed(Closed)
 
@@ -38,7 +38,7 @@ pub fn run(
   edit talks: Negotiation,
   wait: Duration,
   tell: fn(Event),
-  find_loops: concurrent fn(Snapshot) -> List<Legs> = search_on_helper,
+  find_loops: fn(edit Search, News, fn() fails Stopped) -> List<Legs> fails Stopped = search_now,
 ) -> ignorable Ending {
   claim never uses Registry.submit except [hear_now]
 
@@ -59,9 +59,12 @@ pub fn run(
   }
 }
 
-// The search runs on another thread, so that it doesn't use up the time that firms have to answer.
-pub fn search_on_helper(snapshot: Snapshot) -> List<Legs> {
-  cores.compute(() => snapshot.find_loops()) else []
+pub data Stopped {}
+
+pub fn search_now(edit searcher: Search, news: News, pause: fn() fails Stopped) -> List<Legs> {
+  // The requests that are ready go first, so that more may be freed before anything is proposed.
+  _ = tasks.sleep(0s)
+  searcher.find_loops(news, pause)
 }
 
 type Job { request: Request, duty: Duty }
@@ -86,16 +89,19 @@ fn ask(take job: Job, wait: Duration) {
 fn coordinate(
   edit talks: Negotiation,
   tell: fn(Event),
-  find_loops: concurrent fn(Snapshot) -> List<Legs>,
+  find_loops: fn(edit Search, News, fn() fails Stopped) -> List<Legs> fails Stopped,
 ) {
-  var awaited = 0
+  var searcher = Search.new(talks.desk.registry.contracts), awaited = 0
   while not tasks.is_canceled() {
     if talks.may_have_loops {
-      snapshot = talks.snapshot()
-      (heard, loops) =
-        tasks.race(() => listen_until_canceled(edit talks, tell), () => find_loops(snapshot))
+      news = talks.take_news()
+      loops = find_loops(edit searcher, news, () => {
+        if not tasks.yield_now() { fail Stopped {} }
+        awaited -= catch_up(edit talks, tell)
+      }) catch Stopped(_) {
+        return
+      }
 
-      awaited -= heard
       for legs in loops {
         if tasks.is_canceled() { return }
         if talks.propose(legs) is some(proposal) {
@@ -125,13 +131,6 @@ fn ask_parties(talks: Negotiation, proposal: Proposal) -> Int {
   }
 
   sent
-}
-
-// Returns how many replies were heard.
-fn listen_until_canceled(edit talks: Negotiation, tell: fn(Event)) -> Int {
-  var heard = 0
-  while not tasks.is_canceled() { heard += listen(edit talks, tell) }
-  heard
 }
 
 // Waits for a reply or the next expiry, and then catches up.

@@ -93,7 +93,12 @@ test "consents don't expire unheard during a long search" {
   script = "firm,contract,answer,after,valid_for\nA,,refuse,1s,\n*,,consent,2s,1s"
   var talks = Negotiation.new(Registry.new(contracts), 5)
   with Firms = simulated_firms.parse(script, contracts) {
-    run(edit talks, 10s, _ => {}, snapshot => slow_search(snapshot, 5s))
+    run(
+      edit talks,
+      10s,
+      _ => {},
+      (edit searcher, news, pause) => slow_search(edit searcher, news, pause, 5s),
+    )
   }
 
   expect talks.desk.registry.left == [1, 1, 0, 0]
@@ -109,7 +114,7 @@ fn proposals_with_slow_search(book: Str, script: Str) -> List<Text> {
       edit talks,
       10s,
       event => if event is :proposed(made) { proposals.push("{made.legs} by {made.units}") },
-      snapshot => slow_search(snapshot, 5s),
+      (edit searcher, news, pause) => slow_search(edit searcher, news, pause, 5s),
     )
   }
 
@@ -143,7 +148,7 @@ test "replies are heard while loops with nothing free are being passed over" {
       edit talks,
       10s,
       event => events.push(event),
-      _ => List<Legs>.filled(1000, [0, 1]) + [[2, 3]],
+      (edit _, _, _) => List<Legs>.filled(1000, [0, 1]) + [[2, 3]],
     )
   }
 

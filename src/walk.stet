@@ -21,7 +21,7 @@ pub type Route {
   length: Size = 0,     // No way back has fewer sales.
   long_walks: Int = 0,  // How many have passed many sales to find a way of that length.
   // For a node and a number of sales to go, the rank before which none of its sales leads back.
-  cursors: Map<(Size, Size), Size> = Map(),
+  cursors: Map<(Size, Size), Int> = Map(),
 }
 
 pub fn Route.new() -> Route { Route {} }
@@ -70,7 +70,7 @@ fn Walker.begin(edit self, path: [Sale]) {
 
 // Searches breadth first. It returns the sale to `home`, and leaves the way to that in `visits`.
 fn Walker.spread(edit self, sales: Sales, start: Size, home: Size) -> Sale? {
-  if sales.first_between(start, home) is some(last) { return last }
+  if sales.shelves[start].first_to(home) is some(last) { return last }
 
   var frontier = Deque<Size>()
   frontier.push_back(start)
@@ -78,7 +78,7 @@ fn Walker.spread(edit self, sales: Sales, start: Size, home: Size) -> Sale? {
     decreases @unvisited() + frontier.size
 
     spec before = @unvisited() + frontier.size
-    for (_, sale) in sales.firsts[node].pairs() {
+    for (_, sale) in sales.shelves[node].firsts.pairs() {
       invariant @unvisited() + frontier.size <= before
 
       @steps += 1
@@ -86,7 +86,7 @@ fn Walker.spread(edit self, sales: Sales, start: Size, home: Size) -> Sale? {
       @visits[sale.buyer] = Visit { walk: @walk, from: node, by: sale.leg }
 
       // This is tried at once, and not in the buyer's turn, since `node` may have very many others.
-      if sales.first_between(sale.buyer, home) is some(last) { return last }
+      if sales.shelves[sale.buyer].first_to(home) is some(last) { return last }
       frontier.push_back(sale.buyer)
     }
   }
@@ -119,10 +119,10 @@ fn Walker.follow(
 ) -> Legs? {
   decreases length
 
-  if length <= 1 { return [(try sales.first_between(node, home)).leg] }
+  if length <= 1 { return [(try sales.shelves[node].first_to(home)).leg] }
 
   cursor = route.cursors.get((node, length)) else 0
-  for (rank, sale) in sales.firsts[node].iter().at_least(cursor).pairs() {
+  for (rank, sale) in sales.shelves[node].firsts.iter().at_least(cursor).pairs() {
     @steps += 1
     if @visits[sale.buyer].walk == @walk { continue }
     if @follow(sales, sale.buyer, home, length - 1, edit route) is some(rest) {
@@ -131,6 +131,6 @@ fn Walker.follow(
     }
   }
 
-  route.cursors[(node, length)] = Size.largest()
+  route.cursors[(node, length)] = Int.max_value()
   none
 }

@@ -27,7 +27,7 @@ const node_count = 360
 test "a route leads where a fresh walk would, however many sales have gone" {
   all = crowded_sales(u64(each(0..12)))
   var sales = Sales.new(node_count, all.size), walker = Walker.new(node_count), route = Route.new()
-  for sale in all { sales.add(sale) }
+  for sale in all { sales.set(sale.leg, sale) }
 
   path = [Sale { rank: 0, leg: all.size, seller: 0, buyer: 1 }]
   var has_used_cursors = false
@@ -37,7 +37,7 @@ test "a route leads where a fresh walk would, however many sales have gone" {
     expect found == walker.close(sales, path, edit blank)
     legs = found else break
     has_used_cursors = has_used_cursors or not route.cursors.is_empty()
-    sales.remove(all[legs[walker.steps % legs.size]])
+    sales.set(legs[walker.steps % legs.size], none)
   }
 
   expect has_used_cursors
