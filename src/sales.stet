@@ -11,42 +11,53 @@ pub type Shelf {
   pub readonly firsts: SortedMap<Int, Sale> = SortedMap.new(),  // The first to each buyer, by rank.
 }
 
-// Its sales to one buyer. Most piles have just one, so the first isn't kept with the others.
-type Pile { first: Sale, others: SortedMap<Int, Size> = SortedMap.new() }
+// Its sales to one buyer. Most piles have just one, so the first isn't kept with the others. Only
+// hidden ones come before it.
+type Pile { first: Sale? = none, others: SortedMap<Int, Sale> = SortedMap.new() }
 
 pub fn Shelf.first_to(self, buyer: Size) -> Sale? { @by_buyer.get(buyer)?.first }
 
+// No sale to that buyer may be hidden.
 pub fn Shelf.add(edit self, sale: Sale) {
-  if edit @by_buyer.get(sale.buyer) is some(pile) {
-    if pile.first.rank < sale.rank {
-      _ = pile.others.put(sale.rank, sale.leg)
-      return
-    }
-
-    _ = pile.others.put(pile.first.rank, pile.first.leg)
-    _ = @firsts.remove(pile.first.rank)
-    pile.first = sale
+  edit pile = @by_buyer.get_or_insert(sale.buyer, Pile {})
+  if pile.first is some(first) and first.rank < sale.rank {
+    _ = pile.others.put(sale.rank, sale)
   } else {
-    @by_buyer[sale.buyer] = Pile { first: sale }
+    pile.put_first(sale, edit @firsts)
   }
-
-  _ = @firsts.put(sale.rank, sale)
 }
 
-pub fn Shelf.remove(edit self, sale: Sale) {
+pub fn Shelf.remove(edit self, sale: Sale, is_hidden: fn(Size) -> Bool) {
   edit pile = @by_buyer.get(sale.buyer) else panic("the sale is on the shelf")
-  if pile.first.rank != sale.rank {
-    _ = pile.others.remove(sale.rank)
-    return
+  if pile.first == sale { pile.pass_first(edit @firsts, is_hidden) }
+  _ = pile.others.remove(sale.rank)
+  if pile.first is none and pile.others.is_empty() { @by_buyer.swap_remove(sale.buyer) }
+}
+
+fn Pile.put_first(edit self, sale: Sale?, edit firsts: SortedMap<Int, Sale>) {
+  if replace(edit @first, sale) is some(former) {
+    _ = firsts.remove(former.rank)
+    _ = @others.put(former.rank, former)
   }
 
-  _ = @firsts.remove(sale.rank)
-  if pile.others.pop_first() is some(next) {
-    pile.first = Sale { ..sale, rank: next.key, leg: next.value }
-    _ = @firsts.put(next.key, pile.first)
-  } else {
-    @by_buyer.swap_remove(sale.buyer)
+  if sale is some(first) {
+    _ = @others.remove(first.rank)
+    _ = firsts.put(first.rank, first)
   }
+}
+
+// Moves on to the next sale that isn't hidden.
+fn Pile.pass_first(edit self, edit firsts: SortedMap<Int, Sale>, is_hidden: fn(Size) -> Bool) {
+  first = @first else return
+  var next: Sale? = none
+  for (_, sale) in @others.iter().greater_than(first.rank).pairs() {
+    if not is_hidden(sale.leg) {
+      next = sale
+      break
+    }
+  }
+
+  @put_first(next, edit firsts)
 }
 
 pub type Sales {
@@ -54,6 +65,9 @@ pub type Sales {
   pub readonly by_leg: List<Sale?>,
   by_rank: SortedMap<Int, Size> = SortedMap.new(),
   purchases: List<Int>,  // For each buyer, how many sales to it there are.
+  is_hidden: List<Bool>,
+  // The seller and buyer of each that may have hidden sales.
+  hidden_piles: List<(Size, Size)> = [],
 }
 
 pub fn Sales.new(node_count: Size, leg_count: Size) -> Sales {
@@ -61,6 +75,7 @@ pub fn Sales.new(node_count: Size, leg_count: Size) -> Sales {
     shelves: List.filled_by(node_count, _ => Shelf {}),
     by_leg: List<Sale?>.filled(leg_count, none),
     purchases: List.filled(node_count, 0),
+    is_hidden: List.filled(leg_count, false),
   }
 }
 
@@ -71,7 +86,7 @@ pub fn Sales.has_any_to(self, buyer: Size) -> Bool { @purchases[buyer] > 0 }
 // Makes `sale` the contract's sale, in place of any that it had.
 pub fn Sales.set(edit self, leg: Size, sale: Sale?) {
   if replace(edit @by_leg[leg], sale) is some(former) {
-    @shelves[former.seller].remove(former)
+    @shelves[former.seller].remove(former, other => @is_hidden[other])
     _ = @by_rank.remove(former.rank)
     @purchases[former.buyer] -= 1
   }
@@ -80,5 +95,36 @@ pub fn Sales.set(edit self, leg: Size, sale: Sale?) {
     @shelves[added.seller].add(added)
     _ = @by_rank.put(added.rank, leg)
     @purchases[added.buyer] += 1
+  }
+}
+
+// Keeps walks off these contracts until they're shown again. Meanwhile, sales can be removed but
+// not added. There may be thousands in one pile, so they're only marked, and not taken out.
+pub fn Sales.hide(edit self, legs: [Size]) {
+  for leg in legs {
+    @is_hidden[leg] = true
+    if @by_leg[leg] is some(sale) and @hidden_piles.last() != (sale.seller, sale.buyer) {
+      @hidden_piles.push((sale.seller, sale.buyer))
+    }
+  }
+
+  for (seller, buyer) in @hidden_piles {
+    edit shelf = @shelves[seller]
+    edit pile = shelf.by_buyer.get(buyer) else panic("every sale is in a pile")
+    if pile.first is some(first) and @is_hidden[first.leg] {
+      pile.pass_first(edit shelf.firsts, other => @is_hidden[other])
+    }
+  }
+}
+
+pub fn Sales.show(edit self, legs: [Size]) {
+  for leg in legs { @is_hidden[leg] = false }
+  for (seller, buyer) in replace(edit @hidden_piles, []) {
+    edit shelf = @shelves[seller]
+    edit pile = shelf.by_buyer.get(buyer) else continue
+    lowest = copy (pile.others.first() else continue).value
+    if lowest.rank < (pile.first?.rank else Int.max_value()) {
+      pile.put_first(lowest, edit shelf.firsts)
+    }
   }
 }

@@ -3,7 +3,11 @@
 const leg_count = 12
 const node_count = 3
 
-test "a walk is shown each pair's first sale, in order" (steps: List<(Bool, u8)>) {
+test "a walk is shown each pair's first sale that isn't hidden, in order" (
+  steps: List<(Bool, u8)>,
+  hidden: List<u8>,
+  removed: List<u8>,
+) {
   var sales = Sales.new(node_count, leg_count), present = Map<Size, Sale>()
   for (is_added, number) in steps {
     leg = Size(number % leg_count)
@@ -14,21 +18,36 @@ test "a walk is shown each pair's first sale, in order" (steps: List<(Bool, u8)>
     }
 
     sales.set(leg, copy present.get(leg))
-    all = present.values().sorted_by(sale => sale.rank)
-    firsts = all.filter(sale => {
-      not all.any(other => {
-        other.rank < sale.rank and other.seller == sale.seller and other.buyer == sale.buyer
-      })
-    })
+    expect_shown(sales, present, [])
+  }
 
-    expect sales.first() == all.first()
-    for node, shelf in sales.shelves {
-      expect shelf.firsts.values() == firsts.filter(sale => sale.seller == node)
-      expect sales.has_any_to(node) == all.any(sale => sale.buyer == node)
-      for buyer in 0..node_count {
-        expect shelf.first_to(buyer)
-          == firsts.first_where(sale => sale.seller == node and sale.buyer == buyer)
-      }
+  sales.hide(hidden.map(number => Size(number % leg_count)))
+  for number in removed {
+    expect_shown(sales, present, hidden)
+    present.swap_remove(Size(number % leg_count))
+    sales.set(Size(number % leg_count), none)
+  }
+
+  sales.show(hidden.map(number => Size(number % leg_count)))
+  expect_shown(sales, present, [])
+}
+
+fn expect_shown(sales: Sales, present: Map<Size, Sale>, hidden: [u8]) {
+  all = present.values().sorted_by(sale => sale.rank)
+  shown = all.filter(sale => not hidden.any(number => number % leg_count == sale.leg))
+  firsts = shown.filter(sale => {
+    not shown.any(other => {
+      other.rank < sale.rank and other.seller == sale.seller and other.buyer == sale.buyer
+    })
+  })
+
+  expect sales.first() == all.first()
+  for node, shelf in sales.shelves {
+    expect shelf.firsts.values() == firsts.filter(sale => sale.seller == node)
+    expect sales.has_any_to(node) == all.any(sale => sale.buyer == node)
+    for buyer in 0..node_count {
+      expect shelf.first_to(buyer)
+        == firsts.first_where(sale => sale.seller == node and sale.buyer == buyer)
     }
   }
 }

@@ -2,6 +2,7 @@
 // search is told only what has changed, and builds on what the last one left.
 import graph { Graph }
 import ./book { Contract, Terms, Units }
+import ./failures { Failures }
 import ./proposal { Legs }
 import ./sales { Sale, Sales }
 import ./walk { Route, Walker }
@@ -27,8 +28,7 @@ pub type Search {
   ranks: List<Int>,  // The order in which the contracts choose, or `unranked` if nothing is free.
   sales: Sales,  // The contracts that may still be on a loop.
   touched: List<Size> = [],  // Those that this search has taken units from, or is done with.
-  failed: List<Legs> = [],
-  failed_through: Map<Size, List<Size>> = Map(),  // For each contract, positions in `failed`.
+  failures: Failures = Failures.new(),
   walker: Walker,
   routes: Map<(Size, Size), Route> = Map(),  // By the seller and buyer of a loop's first contract.
   survey_cost: Int,
@@ -80,7 +80,6 @@ pub fn Search.find_loops<E>(edit self, news: News, pause: fn() fails E) -> List<
   var freed = @take_in(news, pause)
   var next_check = 1
   for turn in 1..=@links.size {
-    @survey_if_due(pause)
     first = @sales.first() else break
     @take_loops_through(first, pause)
     @finish_with(first.leg)
@@ -98,10 +97,7 @@ pub fn Search.find_loops<E>(edit self, news: News, pause: fn() fails E) -> List<
 
 // Returns the contracts that have free units again.
 fn Search.take_in<E>(edit self, news: News, pause: fn() fails E) -> List<Size> fails E {
-  for legs in news.failed {
-    for leg in legs { @failed_through.get_or_insert(leg, []).push(@failed.size) }
-    @failed.push(legs)
-  }
+  for legs in news.failed { @failures.add(legs) }
 
   var changed = replace(edit @touched, []), freed = List<Size>()
   for (leg, offer) in news.offers {
@@ -180,7 +176,6 @@ fn Search.may_have_loop<E>(edit self, edit legs: List<Size>, pause: fn() fails E
   while legs.last() is some(leg) {
     decreases legs.size
 
-    @survey_if_due(pause)
     if @sales.by_leg[leg] is some(sale) {
       if @has_way_back(sale, pause) { return true }
       @finish_with(sale.leg)
@@ -199,10 +194,13 @@ fn Search.has_way_back<E>(edit self, sale: Sale, pause: fn() fails E) -> Bool fa
 }
 
 fn Search.take_loops_through<E>(edit self, first: Sale, pause: fn() fails E) fails E {
-  through_first = @failed_from(first)
-  if not through_first.is_empty() {
-    @take_loops_around(first, through_first, pause)
-    return
+  if not @sales.has_any_to(first.seller) { return }
+  if @failures.read(first.leg) {
+    live = failures.live_loops(@failures.legs_after(first.leg), first.leg, @ranks)
+    if not live.is_empty() {
+      @take_loops_around(first, live, pause)
+      return
+    }
   }
 
   // Every contract between these two firms has the same ways back.
@@ -211,43 +209,40 @@ fn Search.take_loops_through<E>(edit self, first: Sale, pause: fn() fails E) fai
   if not route.is_blank() { @routes[pair] = route }
 }
 
-// Returns the failed loops through `first` that would otherwise be found, turned to begin there.
-// A contract of a lower rank has had its turn.
-fn Search.failed_from(self, first: Sale) -> List<Legs> {
-  var loops = List<Legs>()
-  for at in @failed_through.get(first.leg) else [] {
-    legs = @failed[at]
-    start = legs.find(first.leg) else panic("a contract lists only its own loops")
-    if legs.all(leg => @ranks[leg] >= first.rank) { loops.push(legs[start..] + legs[..start]) }
-  }
-
-  loops
-}
-
-// A path, and the failed loops that begin with it.
-data Branch { path: List<Sale>, failed: List<Legs> }
+// A path, and where each of the failed loops that begin with it goes on, in the history.
+data Branch { path: List<Sale>, failed: List<Size> }
 
 // A new loop follows some failed ones for a while, perhaps only along `first`, and then leaves
 // them all. This tries each place where it could leave them, as Yen's algorithm does. Free units
 // only dwindle during a search, so no place needs a second visit.
-fn Search.take_loops_around<E>(edit self, first: Sale, failed: List<Legs>, pause: fn() fails E)
+fn Search.take_loops_around<E>(edit self, first: Sale, take failed: List<Size>, pause: fn() fails E)
     fails E {
-  longest = failed.map(legs => legs.size).max() else 1
-  var branches: List<Branch> = [Branch { path: [first], failed }]
-  for depth in 1..=longest {
-    for branch in replace(edit branches, []) {
-      by_next_leg = branch.failed.group_by(legs => legs[depth])
-      followed = by_next_leg.keys().filter_map(next => @sales.by_leg[next])
-      for next in followed { @stock(next.leg, none) }
-      _ = @take_loops_along(branch.path, Route.new(), pause)
-      for next in followed {
-        @stock(next.leg, next)
-        if next.buyer != first.seller {
-          branches.push(Branch { path: branch.path + [next], failed: by_next_leg[next.leg] })
-        }
+  var branches = Deque<Branch>()
+  branches.push_back(Branch { path: [first], failed })
+  for _ in 0..@failures.legs_after(first.leg).size {
+    branch = branches.pop_front() else break
+    history = @failures.legs_after(first.leg)
+    followed = branch.failed.map(at => Size(history[at]))
+    loops_before = @loops.size
+    @take_loops_avoiding(branch.path, followed, pause)
+    if @loops.size > loops_before and not @has_way_back(first, pause) { return }
+
+    for leg, places in branch.failed.group_by(at => @failures.legs_after(first.leg)[at]) {
+      if @sales.by_leg[leg] is some(next) and next.buyer != first.seller {
+        branches.push_back(Branch {
+          path: branch.path + [next],
+          failed: places.map(at => Size(at + 1)),
+        })
       }
     }
   }
+}
+
+fn Search.take_loops_avoiding<E>(edit self, path: [Sale], avoided: [Size], pause: fn() fails E)
+    fails E {
+  @sales.hide(avoided)
+  _ = @take_loops_along(path, Route.new(), pause)
+  @sales.show(avoided)
 }
 
 // Returns the route, with what these walks have added to it.
@@ -271,6 +266,7 @@ fn Search.take_loops_along<E>(
 fn Search.loop_along<E>(edit self, path: [Sale], edit route: Route, pause: fn() fails E) -> Legs?
     fails E {
   pause()
+  @survey_if_due(pause)
   if path.any(sale => @sales.by_leg[sale.leg] is none) { return none }
   path.map(sale => sale.leg) + try @walker.close(@sales, path, edit route)
 }
