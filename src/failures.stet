@@ -40,12 +40,14 @@ pub fn Failures.legs_after(self, first: Size) -> [u32] {
 // Returns where each of the live loops begins. Those are the ones that a search for `first` would
 // otherwise find again: every contract has free units, and has yet to have its turn.
 pub fn live_loops(legs: [u32], first: Size, ranks: [Int]) -> List<Size> {
-  var starts = List<Size>(), start: Size = 0, lowest = ranks[first]
+  rank = ranks[first]
+  var starts = List<Size>(), start: Size = 0, lowest = rank
   for at, leg in legs {
-    lowest = min(lowest, ranks[leg])
     if leg == first {
-      if lowest == ranks[first] { starts.push(start) }
-      (start, lowest) = (at + 1, ranks[first])
+      if lowest == rank { starts.push(start) }
+      (start, lowest) = (at + 1, rank)
+    } else {
+      lowest = min(lowest, ranks[leg])
     }
   }
 

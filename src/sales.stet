@@ -2,6 +2,10 @@
 // needs only the one that comes first, so it's shown no other.
 import sorted { SortedMap }
 
+// A contract, as an edge of a graph. A node is a firm under one set of terms, so no path can mix
+// terms.
+pub data Link { seller: Size, buyer: Size }
+
 // A contract between two nodes. One with a lower rank is chosen first, and no two have the same.
 pub data Sale { rank: Int, leg: Size, seller: Size, buyer: Size }
 
@@ -14,6 +18,8 @@ pub type Shelf {
 // Its sales to one buyer. Most piles have just one, so the first isn't kept with the others. Only
 // hidden ones come before it.
 type Pile { first: Sale? = none, others: SortedMap<Int, Sale> = SortedMap.new() }
+
+pub fn Shelf.new() -> Shelf { Shelf {} }
 
 pub fn Shelf.first_to(self, buyer: Size) -> Sale? { @by_buyer.get(buyer)?.first }
 
@@ -67,7 +73,7 @@ pub type Sales {
   purchases: List<Int>,  // For each buyer, how many sales to it there are.
   is_hidden: List<Bool>,
   // The seller and buyer of each that may have hidden sales.
-  hidden_piles: List<(Size, Size)> = [],
+  pub readonly hidden_piles: List<(Size, Size)> = [],
 }
 
 pub fn Sales.new(node_count: Size, leg_count: Size) -> Sales {

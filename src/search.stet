@@ -3,8 +3,9 @@
 import graph { Graph }
 import ./book { Contract, Terms, Units }
 import ./failures { Failures }
+import ./forks { Forks }
 import ./proposal { Legs }
-import ./sales { Sale, Sales }
+import ./sales { Link, Sale, Sales, Shelf }
 import ./walk { Route, Walker }
 
 // How a contract stands. If it's out of play, it has nothing free and isn't held.
@@ -17,10 +18,6 @@ pub data Offer {
 // What has changed since the last search. At first, no contract is in play.
 pub data News { offers: List<(Size, Offer)>, failed: List<Legs> = [] }
 
-// A contract, as an edge of a graph. A node is a firm under one set of terms, so no path can mix
-// terms.
-data Link { seller: Size, buyer: Size }
-
 pub type Search {
   links: List<Link>,
   offers: List<Offer>,
@@ -29,22 +26,45 @@ pub type Search {
   sales: Sales,  // The contracts that may still be on a loop.
   touched: List<Size> = [],  // Those that this search has taken units from, or is done with.
   failures: Failures = Failures.new(),
+  changes: Int = 0,                 // How many times a rank has been changed.
+  turns: Map<Size, Turn> = Map(),   // The latest of each contract that has failed loops.
+  forks: Map<Size, Forks> = Map(),  // For the contracts that have had many quiet turns in a row.
   walker: Walker,
   routes: Map<(Size, Size), Route> = Map(),  // By the seller and buyer of a loop's first contract.
-  survey_cost: Int,
+  tuning: Tuning,
   was_surveyed: List<Bool>,
   components: List<u32> = [],
-  steps_at_survey: Int = 0,
+  survey_due: Int = 0,  // At this many of the walker's steps.
   loops: List<Legs> = [],
 }
 
 const unranked = -1
 
-// About how many steps of a walk a survey costs for each contract. Surveying no more often than
-// this keeps surveys from taking most of the time.
-const usual_survey_cost = 16
+// Even a turn with no walk takes time, which a survey might have saved.
+const steps_per_turn = 4
 
-pub fn Search.new(contracts: [Contract], survey_cost: Int = usual_survey_cost) -> Search {
+// A contract's turn is quiet if keeping up with the changes since its last would have cost less
+// than going through its history again.
+data Turn {
+  rank: Int,
+  changes: Int = 0,
+  quiet_in_a_row: Int = 0,
+  // In its latest turn without forks. Each costs about as much as a change.
+  piles_hidden: Size = 0,
+}
+
+// None of this affects which loops are found.
+pub data Tuning {
+  // About how many steps of a walk a survey costs for each contract. Surveying no more often than
+  // this keeps surveys from taking most of the time.
+  survey_cost: Int = 16,
+  // About how many entries of a history can be read in the time that forks take to note a change.
+  change_cost: Int = 32,
+  quiet_turns_before_forks: Int = 8,
+  most_to_hide: Size = 64,
+}
+
+pub fn Search.new(contracts: [Contract], tuning: Tuning = Tuning {}) -> Search {
   var nodes = Map<(Text, Terms), Size>(), links = List<Link>()
   for contract in contracts {
     seller = node_for(edit nodes, contract.seller, contract.terms)
@@ -58,7 +78,7 @@ pub fn Search.new(contracts: [Contract], survey_cost: Int = usual_survey_cost) -
     ranks: List.filled(links.size, unranked),
     sales: Sales.new(nodes.size, links.size),
     walker: Walker.new(nodes.size),
-    survey_cost,
+    tuning,
     was_surveyed: List.filled(links.size, false),
     links,
   }
@@ -83,6 +103,7 @@ pub fn Search.find_loops<E>(edit self, news: News, pause: fn() fails E) -> List<
     first = @sales.first() else break
     @take_loops_through(first, pause)
     @finish_with(first.leg)
+    @survey_due -= steps_per_turn
 
     // A check may waste a walk, so they're made ever more seldom.
     if turn == next_check {
@@ -98,6 +119,9 @@ pub fn Search.find_loops<E>(edit self, news: News, pause: fn() fails E) -> List<
 // Returns the contracts that have free units again.
 fn Search.take_in<E>(edit self, news: News, pause: fn() fails E) -> List<Size> fails E {
   for legs in news.failed { @failures.add(legs) }
+  for first in @forks.keys() {
+    if not @is_quiet(first) { @forks.swap_remove(first) }
+  }
 
   var changed = replace(edit @touched, []), freed = List<Size>()
   for (leg, offer) in news.offers {
@@ -122,7 +146,11 @@ fn Search.take_in<E>(edit self, news: News, pause: fn() fails E) -> List<Size> f
 
 fn Search.set_free(edit self, leg: Size, units: Int) {
   @free[leg] = units
-  @ranks[leg] = if units > 0 { @offers[leg].setbacks * @links.size + leg } else { unranked }
+  rank = if units > 0 { @offers[leg].setbacks * @links.size + leg } else { unranked }
+  if replace(edit @ranks[leg], rank) == rank { return }
+
+  @changes += 1
+  for _, edit forks in @forks { forks.note_rank(leg) }
 }
 
 // Finds the strongly connected components. A contract that joins two can't be on any loop, and
@@ -141,12 +169,12 @@ fn Search.survey(edit self, counts_held: Bool) {
 
   whole = Graph.from_edges(@sales.shelves.size, edges) else panic("links join known nodes")
   @components = whole.strongly_connected_components().labels
-  @steps_at_survey = @walker.steps
+  @survey_due = @walker.steps + @tuning.survey_cost * @links.size
 }
 
 // As contracts are used up, others may come to be on no loop.
 fn Search.survey_if_due<E>(edit self, pause: fn() fails E) fails E {
-  if @walker.steps - @steps_at_survey <= @survey_cost * @links.size { return }
+  if @walker.steps <= @survey_due { return }
   @survey(counts_held: false)
   @restock(@sales.by_leg.filter_map(sale => sale?.leg), pause)
 }
@@ -162,7 +190,14 @@ fn Search.restock<E>(edit self, legs: [Size], pause: fn() fails E) fails E {
 }
 
 fn Search.stock(edit self, leg: Size, sale: Sale?) {
-  if @sales.by_leg[leg] != sale { @sales.set(leg, sale) }
+  former = copy @sales.by_leg[leg]
+  if former == sale { return }
+
+  @sales.set(leg, sale)
+  for _, edit forks in @forks {
+    if former is some(removed) { forks.note_sale(removed, is_added: false) }
+    if sale is some(added) { forks.note_sale(added, is_added: true) }
+  }
 }
 
 // Drops a contract that no more loops can use, until the next search.
@@ -190,12 +225,17 @@ fn Search.may_have_loop<E>(edit self, edit legs: List<Size>, pause: fn() fails E
 // The way back may make a loop that has failed.
 fn Search.has_way_back<E>(edit self, sale: Sale, pause: fn() fails E) -> Bool fails E {
   var route = Route.new()
-  @loop_along([sale], edit route, pause) is not none
+  @loop_along([sale], none, edit route, pause) is not none
 }
 
 fn Search.take_loops_through<E>(edit self, first: Sale, pause: fn() fails E) fails E {
-  if not @sales.has_any_to(first.seller) { return }
+  if not @sales.has_any_to(first.seller) or @sales.shelves[first.buyer].firsts.is_empty() { return }
   if @failures.read(first.leg) {
+    if @prepare_forks(first) {
+      @take_loops_by_forks(first, pause)
+      return
+    }
+
     live = failures.live_loops(@failures.legs_after(first.leg), first.leg, @ranks)
     if not live.is_empty() {
       @take_loops_around(first, live, pause)
@@ -205,7 +245,7 @@ fn Search.take_loops_through<E>(edit self, first: Sale, pause: fn() fails E) fai
 
   // Every contract between these two firms has the same ways back.
   pair = (first.seller, first.buyer)
-  route = @take_loops_along([first], @routes.swap_remove(pair) else Route.new(), pause)
+  route = @take_loops_along([first], none, @routes.swap_remove(pair) else Route.new(), pause)
   if not route.is_blank() { @routes[pair] = route }
 }
 
@@ -224,7 +264,10 @@ fn Search.take_loops_around<E>(edit self, first: Sale, take failed: List<Size>, 
     history = @failures.legs_after(first.leg)
     followed = branch.failed.map(at => Size(history[at]))
     loops_before = @loops.size
-    @take_loops_avoiding(branch.path, followed, pause)
+    @sales.hide(followed)
+    @turns[first.leg].piles_hidden += @sales.hidden_piles.size
+    _ = @take_loops_along(branch.path, none, Route.new(), pause)
+    @sales.show(followed)
     if @loops.size > loops_before and not @has_way_back(first, pause) { return }
 
     for leg, places in branch.failed.group_by(at => @failures.legs_after(first.leg)[at]) {
@@ -238,22 +281,72 @@ fn Search.take_loops_around<E>(edit self, first: Sale, take failed: List<Size>, 
   }
 }
 
-fn Search.take_loops_avoiding<E>(edit self, path: [Sale], avoided: [Size], pause: fn() fails E)
-    fails E {
-  @sales.hide(avoided)
-  _ = @take_loops_along(path, Route.new(), pause)
-  @sales.show(avoided)
+// Notes that it's this contract's turn. Returns whether it has forks, which it gets if it has had
+// enough quiet turns.
+fn Search.prepare_forks(edit self, first: Sale) -> Bool {
+  if @turns.get(first.leg)?.rank == first.rank and @is_quiet(first.leg) {
+    @turns[first.leg].quiet_in_a_row += 1
+  } else {
+    @turns[first.leg] = Turn { rank: first.rank }
+    @forks.swap_remove(first.leg)
+  }
+
+  edit turn = @turns[first.leg]
+  turn.changes = @changes
+  if turn.quiet_in_a_row < @tuning.quiet_turns_before_forks {
+    turn.piles_hidden = 0
+    return false
+  }
+
+  _ = @forks.get_or_insert_by(first.leg, () => Forks.new(first, @tuning.most_to_hide))
+  true
+}
+
+fn Search.is_quiet(self, first: Size) -> Bool {
+  turn = @turns[first]
+  (@changes - turn.changes - turn.piles_hidden) * @tuning.change_cost
+    <= @failures.legs_after(first).size
+}
+
+// Does just what `take_loops_around` does.
+fn Search.take_loops_by_forks<E>(edit self, first: Sale, pause: fn() fails E) fails E {
+  if not @has_way_back(first, pause) { return }
+  @forks[first.leg].begin_turn(@failures.legs_after(first.leg), @links, @ranks, @sales, pause)
+  for _ in 0..@forks[first.leg].size() {
+    fork = @forks[first.leg].next() else break
+    legs = @forks[first.leg].path(fork)
+    path = legs.filter_map(leg => @sales.by_leg[leg])
+    loops_before = @loops.size
+    var has_exit = true
+    if path.size == legs.size {
+      followed = @forks[first.leg].prepare(fork, @sales)
+      @sales.hide(followed)
+      _ = @take_loops_along(path, fork, Route.new(), pause)
+      has_exit = not exits(@sales, @forks, path, fork).firsts.is_empty()
+      @sales.show(followed)
+    }
+
+    @forks[first.leg].close(fork, has_exit)
+    if @loops.size > loops_before and not @has_way_back(first, pause) { return }
+  }
+}
+
+// Returns the sales that a walk may go on by, from a path that may be a fork's.
+fn exits(sales: Sales, forks: Map<Size, Forks>, path: [Sale], fork: Size?) -> read Shelf {
+  if fork is some(at) and forks[path[0].leg].exits(at) is some(kept) { return kept }
+  sales.shelves[path[path.size - 1].buyer]
 }
 
 // Returns the route, with what these walks have added to it.
 fn Search.take_loops_along<E>(
   edit self,
   path: [Sale],
+  fork: Size?,
   take route: Route,
   pause: fn() fails E,
 ) -> Route fails E {
   first = path[0].leg
-  while @loop_along(path, edit route, pause) is some(legs) {
+  while @loop_along(path, fork, edit route, pause) is some(legs) {
     decreases @free[first]
 
     @use_up(legs)
@@ -263,12 +356,18 @@ fn Search.take_loops_along<E>(
   route
 }
 
-fn Search.loop_along<E>(edit self, path: [Sale], edit route: Route, pause: fn() fails E) -> Legs?
-    fails E {
+fn Search.loop_along<E>(
+  edit self,
+  path: [Sale],
+  fork: Size?,
+  edit route: Route,
+  pause: fn() fails E,
+) -> Legs? fails E {
   pause()
   @survey_if_due(pause)
   if path.any(sale => @sales.by_leg[sale.leg] is none) { return none }
-  path.map(sale => sale.leg) + try @walker.close(@sales, path, edit route)
+  path.map(sale => sale.leg)
+    + try @walker.close(@sales, path, exits(@sales, @forks, path, fork), edit route)
 }
 
 fn Search.use_up(edit self, legs: [Size]) {

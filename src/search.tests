@@ -70,7 +70,7 @@ test "ruling out what's found visits every loop exactly once" (trades: [Trade; 1
   var visited = List<Legs>()
 
   // These books are too small to be surveyed again at the usual cost.
-  var eager = Search.new(contracts, survey_cost: 0), loops = List<Legs>()
+  var eager = Search.new(contracts, Tuning { survey_cost: 0 }), loops = List<Legs>()
   loop {
     failed = copy loops
     loops = search.tell(whole(contracts), failed)
@@ -190,9 +190,13 @@ test "whatever changes, each search prefers the same loops as the plain one" (
 ) {
   contracts = book_from(trades)
   if contracts.is_empty() { return }
-  compare_with_plain(
-    Search.new(contracts, survey_cost: each(0, usual_survey_cost)),
-    contracts,
-    rounds,
+
+  // These books are too small for surveys, forks and kept exits, unless they're made to seem cheap.
+  tuning = each(
+    Tuning {},
+    Tuning { survey_cost: 0, change_cost: 0, quiet_turns_before_forks: 1 },
+    Tuning { change_cost: 0, quiet_turns_before_forks: 1, most_to_hide: 1 },
   )
+
+  compare_with_plain(Search.new(contracts, tuning), contracts, rounds)
 }
