@@ -35,8 +35,14 @@ pub fn Shelf.add(edit self, sale: Sale) {
 
 pub fn Shelf.remove(edit self, sale: Sale, is_hidden: fn(Size) -> Bool) {
   edit pile = @by_buyer.get(sale.buyer) else panic("the sale is on the shelf")
-  if pile.first == sale { pile.pass_first(edit @firsts, is_hidden) }
-  _ = pile.others.remove(sale.rank)
+  if pile.first == sale {
+    pile.first = none
+    _ = @firsts.remove(sale.rank)
+    pile.put_first(pile.next_after(sale, is_hidden), edit @firsts)
+  } else {
+    _ = pile.others.remove(sale.rank)
+  }
+
   if pile.first is none and pile.others.is_empty() { @by_buyer.swap_remove(sale.buyer) }
 }
 
@@ -52,18 +58,12 @@ fn Pile.put_first(edit self, sale: Sale?, edit firsts: SortedMap<Int, Sale>) {
   }
 }
 
-// Moves on to the next sale that isn't hidden.
-fn Pile.pass_first(edit self, edit firsts: SortedMap<Int, Sale>, is_hidden: fn(Size) -> Bool) {
-  first = @first else return
-  var next: Sale? = none
-  for (_, sale) in @others.iter().greater_than(first.rank).pairs() {
-    if not is_hidden(sale.leg) {
-      next = sale
-      break
-    }
+fn Pile.next_after(self, passed: Sale, is_hidden: fn(Size) -> Bool) -> Sale? {
+  for (_, sale) in @others.iter().greater_than(passed.rank).pairs() {
+    if not is_hidden(sale.leg) { return sale }
   }
 
-  @put_first(next, edit firsts)
+  none
 }
 
 pub type Sales {
@@ -71,6 +71,8 @@ pub type Sales {
   pub readonly by_leg: List<Sale?>,
   by_rank: SortedMap<Int, Size> = SortedMap.new(),
   purchases: List<Int>,  // For each buyer, how many sales to it there are.
+  // For each seller, a bit for each buyer that it has had. This spares a walk most of its lookups.
+  buyer_bits: List<u64>,
   is_hidden: List<Bool>,
   // The seller and buyer of each that may have hidden sales.
   pub readonly hidden_piles: List<(Size, Size)> = [],
@@ -81,11 +83,18 @@ pub fn Sales.new(node_count: Size, leg_count: Size) -> Sales {
     shelves: List.filled_by(node_count, _ => Shelf {}),
     by_leg: List<Sale?>.filled(leg_count, none),
     purchases: List.filled(node_count, 0),
+    buyer_bits: List<u64>.filled(node_count, 0),
     is_hidden: List.filled(leg_count, false),
   }
 }
 
 pub fn Sales.first(self) -> Sale? { @by_leg[(try @by_rank.first()).value] }
+
+pub fn Sales.first_between(self, seller: Size, buyer: Size) -> Sale? {
+  if (@buyer_bits[seller] & bit_for(buyer)) == 0 { none } else { @shelves[seller].first_to(buyer) }
+}
+
+fn bit_for(buyer: Size) -> u64 { u64(1) << (buyer % 64) }
 
 pub fn Sales.has_any_to(self, buyer: Size) -> Bool { @purchases[buyer] > 0 }
 
@@ -101,6 +110,7 @@ pub fn Sales.set(edit self, leg: Size, sale: Sale?) {
     @shelves[added.seller].add(added)
     _ = @by_rank.put(added.rank, leg)
     @purchases[added.buyer] += 1
+    @buyer_bits[added.seller] |= bit_for(added.buyer)
   }
 }
 
@@ -118,7 +128,7 @@ pub fn Sales.hide(edit self, legs: [Size]) {
     edit shelf = @shelves[seller]
     edit pile = shelf.by_buyer.get(buyer) else panic("every sale is in a pile")
     if pile.first is some(first) and @is_hidden[first.leg] {
-      pile.pass_first(edit shelf.firsts, other => @is_hidden[other])
+      pile.put_first(pile.next_after(first, other => @is_hidden[other]), edit shelf.firsts)
     }
   }
 }

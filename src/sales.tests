@@ -46,7 +46,7 @@ fn expect_shown(sales: Sales, present: Map<Size, Sale>, hidden: [u8]) {
     expect shelf.firsts.values() == firsts.filter(sale => sale.seller == node)
     expect sales.has_any_to(node) == all.any(sale => sale.buyer == node)
     for buyer in 0..node_count {
-      expect shelf.first_to(buyer)
+      expect sales.first_between(node, buyer)
         == firsts.first_where(sale => sale.seller == node and sale.buyer == buyer)
     }
   }

@@ -169,7 +169,9 @@ fn Search.survey(edit self, counts_held: Bool) {
 
   whole = Graph.from_edges(@sales.shelves.size, edges) else panic("links join known nodes")
   @components = whole.strongly_connected_components().labels
-  @survey_due = @walker.steps + @tuning.survey_cost * @links.size
+
+  // One that counts the held contracts drops fewer, so the next is due sooner.
+  @survey_due = @walker.steps + @tuning.survey_cost * @links.size / if counts_held { 4 } else { 1 }
 }
 
 // As contracts are used up, others may come to be on no loop.

@@ -94,7 +94,7 @@ fn Walker.spread(edit self, sales: Sales, start: Size, exits: Shelf, home: Size)
       @visits[sale.buyer] = Visit { walk: @walk, from: node, by: sale.leg }
 
       // This is tried at once, and not in the buyer's turn, since `node` may have very many others.
-      if sales.shelves[sale.buyer].first_to(home) is some(last) { return last }
+      if sales.first_between(sale.buyer, home) is some(last) { return last }
       frontier.push_back(sale.buyer)
     }
   }
