@@ -39,20 +39,32 @@ pub type Negotiation {
   setbacks: List<Size>,  // For each contract, how many proposals one of its own firms has held up.
   charges: List<Charge> = [],  // The expiries that waited for a firm that had yet to answer.
   charges_awaiting: Map<Text, List<Size>> = Map(),  // For each firm, positions in `charges`.
+  // The tries that had been used when a firm last fell silent, and how many firms have done so.
+  settled: ProofOnly<List<Size>>,
+  pub readonly silences: Size = 0,
   // For each firm, the expiries that it may have caused since it last completed a loop.
   suspicions: Map<Text, Int> = Map(),
   answered: Set<Text> = Set(),
   pub readonly silent: Set<Text> = Set(),  // Firms that missed a deadline and have never answered.
   expiries: Heap<Expiry> = Heap(),  // This may still have some for proposals that have closed.
 }
-  claim @setbacks.size == @desk.free.size
+  claim @setbacks.size == @desk.free.size and @settled.size == @setbacks.size
   // Each proposal that has closed took a try or some units, and there are only so many of those.
+  // Tries are given back only when a firm falls silent, which none does twice.
   claim @desk.proposed - @desk.open.size
-    <= @setbacks.sum()
+    <= @silences * allowance(@desk.registry.contracts, @tries)
+      + (@setbacks.sum() - @settled.sum())
       + @desk.registry.contracts.sum(contract => contract.units)
       - @desk.registry.left.sum()
-  // A contract goes past its tries only by proposals that were open already.
-  claim every at, used in @setbacks { used < @tries + @desk.free[at] }
+  claim @silences <= @silent.size + @answered.size
+  // Since then, a contract has gone past its tries only by proposals that were open already.
+  claim every at, used in @setbacks { used - @settled[at] < @tries + @desk.free[at] }
+  // No expiry that waited for a silent firm is still charged to another, and none will be missed.
+  claim every at, charge in @charges {
+    is_loop(@desk.registry.contracts, charge.legs) and every firm in charge.awaited {
+      not @silent.has(firm) and is_listed(@charges_awaiting, firm, at)
+    }
+  }
   // No consent's expiry is forgotten.
   claim is_heap(@expiries.items(), is_sooner)
   claim every number, pending in @desk.open {
@@ -64,7 +76,9 @@ pub type Negotiation {
     @tries == old @tries and @desk.registry.contracts == old @desk.registry.contracts
   }
   // Only a proposal that fails uses up tries.
-  claim every pub method except [hear, expire] { @setbacks == old @setbacks }
+  claim every pub method except [hear, expire] {
+    @setbacks == old @setbacks and @charges == old @charges
+  }
   // Whatever could make room for a loop, or drop one that was found, calls for another search.
   claim every method except [take_news] {
     @may_have_loops
@@ -74,10 +88,22 @@ pub type Negotiation {
         and identical(@ruled_out, old @ruled_out)
         and every at, free in @desk.free { free <= (old @desk.free)[at] })
   }
+  // The search is told of every contract whose offer changes.
+  claim every method except [take_news] {
+    every at in 0..@setbacks.size {
+      @is_news(at)
+        or (not (old self).is_news(at)
+          and @desk.free[at] == (old @desk.free)[at]
+          and @setbacks[at] == (old @setbacks)[at]
+          and identical(@silent, old @silent))
+    }
+  }
   // A firm that has answered is never listed as silent.
   claim every firm in @silent { not @answered.has(firm) }
   claim every method except [hear, note_presence] {
-    identical(@silent, old @silent) and identical(@answered, old @answered)
+    identical(@silent, old @silent)
+      and identical(@answered, old @answered)
+      and @silences == old @silences
   }
   // Only a reply can add a consent, or change the registry.
   claim every method except [hear, add_consent] {
@@ -87,12 +113,24 @@ pub type Negotiation {
 // Whatever the firms answer and the search finds, a run can make only so many proposals.
 pub proof fn proposals_are_limited(talks: Negotiation) {
   claim talks.desk.proposed
-    <= talks.desk.registry.contracts.size * talks.tries
-      + talks.desk.registry.contracts.sum(contract => contract.units)
+    <= (talks.silences + 1) * allowance(talks.desk.registry.contracts, talks.tries)
+  claim talks.silences <= talks.silent.size + talks.answered.size
 
   // The open proposals are limited by the units that they hold, and the failed ones by the tries.
   prove talks.desk.open.size <= talks.desk.registry.left.sum() - talks.desk.free.sum()
-  prove talks.setbacks.sum() <= talks.setbacks.size * talks.tries + talks.desk.free.sum()
+
+  tries_are_limited(talks.setbacks, talks.settled, talks.desk.free, talks.tries)
+}
+
+proof fn tries_are_limited(setbacks: [Size], settled: [Size], free: [Int], tries: Int) {
+  require settled.size == setbacks.size, free.size == setbacks.size
+  require every at, used in setbacks { used - settled[at] < tries + free[at] }
+  claim setbacks.sum() - settled.sum() <= setbacks.size * tries + free.sum()
+
+  last = setbacks.size - 1
+  if last >= 0 {
+    tries_are_limited(setbacks[..last], settled[..last], free[..last], tries)
+  }
 }
 
 // The registry may have loops from earlier runs. Nothing else carries over from those.
@@ -100,10 +138,13 @@ pub fn Negotiation.new(take registry: Registry, tries: Tries) -> Negotiation {
   claim result.desk.registry == old registry and result.desk.open.is_empty()
   claim result.tries == tries and every used in result.setbacks { used == 0 }
   claim result.may_have_loops and result.silent.is_empty() and result.answered.is_empty()
+  claim result.silences == 0 and result.changed is none
 
+  setbacks = List<Size>.filled(registry.contracts.size, 0)
   Negotiation {
     ruled_out: RuledOut.new(registry.contracts.size),
-    setbacks: List.filled(registry.contracts.size, 0),
+    settled: proof_only(setbacks),
+    setbacks,
     tries,
     desk: Desk.new(registry),
   }
@@ -119,6 +160,22 @@ fn Negotiation.may_propose(self, at: Size) -> Bool {
 // Returns what has changed since the last search, for the next one.
 pub fn Negotiation.take_news(edit self) -> News {
   claim terminates
+
+  // The search is offered the free units of a contract that's in play, and none of any other.
+  claim every at in 0..@setbacks.size {
+    if (old self).is_news(at) { result.offers.any(entry => entry.0 == at) }
+  }
+
+  claim every (at, offer) in result.offers {
+    offer.free == if @is_in_play(at) { @desk.free[at] } else { 0 }
+  }
+
+  claim identical(self, Negotiation {
+    ..old self,
+    may_have_loops: false,
+    changed: @changed,
+    newly_failed: @newly_failed,
+  })
 
   legs = @changed?.keys() else List.filled_by(@setbacks.size, at => Size(at))
   @changed = Set<Size>()
@@ -192,13 +249,16 @@ pub fn Negotiation.hear(edit self, reply: Reply, now: MonotonicTime) -> Closed? 
   claim leaves_others(old @desk.open, @desk.open, reply.number)
   claim every at, free in @desk.free { free == (old @desk.free)[at] + units_freed(result, at) }
   claim every at, used in @setbacks {
-    used == (old @setbacks)[at] + tries_used(@desk.registry.contracts, result, at)
+    used
+      == (old @setbacks)[at]
+        + tries_used(@desk.registry.contracts, result, at)
+        + charged(@desk.registry.contracts, @charges, at)
+        - charged(@desk.registry.contracts, old @charges, at)
   }
 
-  claim notes_presence(old self, self, reply)
+  claim notes_presence(old self, self, reply) and passes_charges(old self, self, reply.firm)
 
   @note_presence(reply)
-  if @silent.has(reply.firm) { @pass_charges_to(reply.firm) }
   pending = try @desk.open.get(reply.number)
   match reply.answer {
     :consent(consent) if consent.proposal == pending.proposal => {
@@ -226,36 +286,72 @@ fn Negotiation.add_consent(edit self, firm: Text, consent: Consent, now: Monoton
 }
 
 fn Negotiation.note_presence(edit self, reply: Reply) {
-  claim notes_presence(old self, self, reply)
-  claim identical(self, Negotiation {
-    ..old self,
-    silent: @silent,
-    answered: @answered,
-    may_have_loops: @may_have_loops,
-    changed: @changed,
-  })
-
-  has_changed = if reply.answer is :silence {
-    not @answered.has(reply.firm) and @silent.add(reply.firm)
-  } else {
-    @answered.add(reply.firm)
-    @silent.swap_remove(reply.firm)
+  claim notes_presence(old self, self, reply) and passes_charges(old self, self, reply.firm)
+  claim identical(@desk, old @desk) and identical(@expiries, old @expiries)
+  claim every at, used in @setbacks {
+    used - charged(@desk.registry.contracts, @charges, at)
+      == (old @setbacks)[at] - charged(@desk.registry.contracts, old @charges, at)
   }
 
-  if has_changed { (@may_have_loops, @changed) = (true, none) }
+  firm = reply.firm
+  if reply.answer is not :silence {
+    @answered.add(firm)
+    if not @silent.swap_remove(firm) { return }
+  } else {
+    if @answered.has(firm) or @silent.has(firm) { return }
+
+    proof tries_are_limited(@setbacks, @settled, @desk.free, @tries)
+    waiting = @charges_awaiting.swap_remove(firm) else []
+    pass_charges(edit @charges, edit @setbacks, @desk.registry.contracts, waiting, firm)
+    @silent.add(firm)
+    @silences += 1
+    @settled = proof_only(@setbacks)
+  }
+
+  @may_have_loops = true
+  @changed = none
 }
 
 // Has a silent firm pay for the expiries that waited for it, and gives the others their tries back.
-fn Negotiation.pass_charges_to(edit self, firm: Text) {
-  contracts = @desk.registry.contracts
-  for at in @charges_awaiting.swap_remove(firm) else [] {
-    edit charge = @charges[at]
+fn pass_charges(
+  edit charges: List<Charge>,
+  edit setbacks: List<Size>,
+  contracts: [Contract],
+  waiting: [Size],
+  firm: Text,
+) {
+  proved require setbacks.size == contracts.size
+  proved require every at, charge in charges {
+    is_loop(contracts, charge.legs) and if charge.awaited.has(firm) { waiting.has(at) }
+  }
+
+  claim setbacks.size == contracts.size and charges.size == old charges.size
+  claim every at, charge in charges { is_passed_on((old charges)[at], charge, firm) }
+  claim every at, used in setbacks {
+    used - charged(contracts, charges, at)
+      == (old setbacks)[at] - charged(contracts, old charges, at)
+  }
+
+  for done, position in waiting {
+    invariant setbacks.size == contracts.size and charges.size == old charges.size
+    invariant every at, charge in charges {
+      if waiting[..done].has(at) {
+        is_passed_on((old charges)[at], charge, firm)
+      } else {
+        charge == (old charges)[at]
+      }
+    }
+
+    invariant every at, used in setbacks {
+      used - charged(contracts, charges, at)
+        == (old setbacks)[at] - charged(contracts, old charges, at)
+    }
+
+    charge = charges[position]
     if not charge.awaited.has(firm) { continue }
-    change_tries(edit @setbacks, contracts, charge.legs, charge.payer, -1)
-    change_tries(edit @setbacks, contracts, charge.legs, firm, 1)
-    charge.payer = firm
-    charge.awaited = []
-    (@may_have_loops, @changed) = (true, none)
+    change_tries(edit setbacks, contracts, charge.legs, charge.payer, -1)
+    change_tries(edit setbacks, contracts, charge.legs, firm, 1)
+    charges[position] = Charge { legs: copy charge.legs, payer: firm, awaited: [] }
   }
 }
 
@@ -282,6 +378,10 @@ pub fn Negotiation.expire(edit self, now: MonotonicTime) -> List<Closed> {
 
   claim every number, _ in @desk.open { (old @desk.open).has(number) }
   claim every closed in result { is_fair_expiry(old @desk.open, closed, now) }
+
+  // A firm that's silent now pays for the expiry, and one that falls silent later will.
+  claim every closed in result { @spares_others(old @desk.open, closed) }
+  claim keeps_charges(old @charges, @charges)
   claim every at, free in @desk.free {
     free == (old @desk.free)[at] + result.sum(closed => units_freed(closed, at))
   }
@@ -314,6 +414,8 @@ pub fn Negotiation.expire(edit self, now: MonotonicTime) -> List<Closed> {
     }
 
     invariant every one in closed { is_fair_expiry(old @desk.open, one, now) }
+    invariant every one in closed { @spares_others(old @desk.open, one) }
+    invariant keeps_charges(old @charges, @charges)
 
     if @expire_first(proof_only(now)) is some(one) { closed.push(one) }
   }
@@ -325,9 +427,10 @@ pub fn Negotiation.expire(edit self, now: MonotonicTime) -> List<Closed> {
 // consent.
 fn Negotiation.expire_first(edit self, now: ProofOnly<MonotonicTime>) -> Closed? {
   proved require @next_expiry() is some(at) and at <= now
-  claim @expiries.size < old @expiries.size
+  claim @expiries.size < old @expiries.size and keeps_charges(old @charges, @charges)
   claim if result is some(one) {
     is_fair_expiry(old @desk.open, one, now)
+      and @spares_others(old @desk.open, one)
       and not @desk.open.has(one.proposal.number)
       and leaves_others(old @desk.open, @desk.open, one.proposal.number)
   } else {
@@ -343,7 +446,7 @@ fn Negotiation.expire_first(edit self, now: ProofOnly<MonotonicTime>) -> Closed?
   var closed: Closed? = none
   if @desk.open.get(expiry.number) is some(pending)
       and pending.consents.get(expiry.firm)?.expires == expiry.at {
-    culprit = @choose_payer(pending.proposal, @awaited(pending), expiry.firm)
+    culprit = @choose_payer(pending, expiry.firm)
     closed = @abandon(expiry.number, culprit, :expired(expiry.firm, culprit))
   }
 
@@ -353,18 +456,43 @@ fn Negotiation.expire_first(edit self, now: ProofOnly<MonotonicTime>) -> Closed?
 
 // An awaited firm that's silent pays for the expiry. Otherwise a suspect does, but the charge is
 // kept in case one falls silent later.
-fn Negotiation.choose_payer(edit self, proposal: Proposal, awaited: [Text], expired: Text) -> Text {
-  suspect = @blame(proposal, awaited + [expired])
+fn Negotiation.choose_payer(edit self, pending: Pending, expired: Text) -> Text {
+  proved require is_loop(@desk.registry.contracts, pending.proposal.legs)
+  claim result == expired or not pending.consents.has(result)
+  claim @is_fair_payer(pending, result)
+  claim keeps_charges(old @charges, @charges)
+  claim identical(self, Negotiation {
+    ..old self,
+    suspicions: @suspicions,
+    charges: @charges,
+    charges_awaiting: @charges_awaiting,
+  })
+
+  awaited = @awaited(pending)
+  suspect = @blame(pending.proposal, awaited + [expired])
   unheard = awaited.filter(firm => not @answered.has(firm))
   if unheard.first_where(firm => @silent.has(firm)) is some(firm) { return firm }
   if unheard.is_empty() { return suspect }
 
-  for firm in unheard {
-    @charges_awaiting.get_or_insert(firm, []).push(@charges.size)
+  list_under(edit @charges_awaiting, unheard, @charges.size)
+  @charges.push(Charge { legs: pending.proposal.legs, payer: suspect, awaited: unheard })
+  suspect
+}
+
+fn list_under(edit index: Map<Text, List<Size>>, firms: [Text], position: Size) {
+  claim every firm: Text, at: Size {
+    is_listed(index, firm, at)
+      == (is_listed(old index, firm, at) or (firms.has(firm) and at == position))
   }
 
-  @charges.push(Charge { legs: proposal.legs, payer: suspect, awaited: unheard })
-  suspect
+  for done, next in firms {
+    invariant every firm: Text, at: Size {
+      is_listed(index, firm, at)
+        == (is_listed(old index, firm, at) or (firms[..done].has(firm) and at == position))
+    }
+
+    index.get_or_insert(next, []).push(position)
+  }
 }
 
 fn is_sooner(a: Expiry, b: Expiry) -> Bool { (a.at, a.number) < (b.at, b.number) }
@@ -401,6 +529,11 @@ fn Negotiation.abandon(edit self, number: Int, culprit: Text, outcome: Outcome) 
   claim (old @desk.open).get(number)?.proposal == result.proposal and result.outcome == outcome
   claim not @desk.open.has(number) and leaves_others(old @desk.open, @desk.open, number)
   claim every at, free in @desk.free { free == (old @desk.free)[at] + share(result.proposal, at) }
+  claim @desk.registry == old @desk.registry
+  claim every at, used in @setbacks {
+    used == (old @setbacks)[at] + cost(@desk.registry.contracts, result.proposal.legs, culprit, at)
+  }
+
   claim identical(self, Negotiation {
     ..old self,
     desk: @desk,

@@ -10,7 +10,7 @@ fn Negotiation.search(edit self) -> List<Legs> {
   @changed = none
   @newly_failed = @ruled_out.loops.keys()
   var searcher = Search.new(@desk.registry.contracts)
-  searcher.find_loops(@take_news(), () => {})
+  searcher.find_loops_at_once(@take_news())
 }
 
 fn Negotiation.next_round(edit self) -> List<Proposal> {

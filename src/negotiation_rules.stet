@@ -104,3 +104,69 @@ spec fn tries_used(contracts: [Contract], closed: Closed?, at: Int) -> Int {
       cost(contracts, ended.proposal.legs, firm, at)
   }
 }
+
+// The tries that the kept charges account for.
+spec fn charged(contracts: [Contract], charges: [Charge], at: Int) -> Int {
+  charges.sum(charge => cost(contracts, charge.legs, charge.payer, at))
+}
+
+// If the expiry waited for this firm, the firm now pays for it, for good.
+spec fn is_passed_on(before: Charge, after: Charge, firm: Text) -> Bool {
+  if before.awaited.has(firm) {
+    after.legs == before.legs and after.payer == firm and after.awaited.is_empty()
+  } else {
+    after == before
+  }
+}
+
+// The charges change only when a firm falls silent, and then just those that waited for it.
+spec fn passes_charges(before: Negotiation, after: Negotiation, firm: Text) -> Bool {
+  if after.silent.has(firm) and not before.silent.has(firm) {
+    after.silences == before.silences + 1
+      and after.charges.size == before.charges.size
+      and every at, charge in after.charges { is_passed_on(before.charges[at], charge, firm) }
+  } else {
+    after.silences == before.silences and after.charges == before.charges
+  }
+}
+
+spec fn is_listed(index: Map<Text, List<Size>>, firm: Text, at: Int) -> Bool {
+  index.get(firm) is some(listed) and listed.has(at)
+}
+
+spec fn keeps_charges(before: [Charge], after: [Charge]) -> Bool {
+  before.size <= after.size and every at, charge in before { after[at] == charge }
+}
+
+spec fn Negotiation.spares_others(self, open: Map<Int, Pending>, closed: Closed) -> Bool {
+  open.get(closed.proposal.number) is some(pending)
+    and closed.outcome is :expired(_, payer)
+    and @is_fair_payer(pending, payer)
+}
+
+// If the proposal was waiting for a firm that hasn't answered, then an awaited firm that's silent
+// pays, or else the charge is kept for that firm to take over.
+spec fn Negotiation.is_fair_payer(self, pending: Pending, payer: Text) -> Bool {
+  every leg in pending.proposal.legs {
+    @desk.registry.contracts.get(leg) is some(contract)
+      and (pending.consents.has(contract.seller)
+        or @answered.has(contract.seller)
+        or (@silent.has(payer) and not pending.consents.has(payer))
+        or @has_charge(pending.proposal.legs, payer, contract.seller))
+  }
+}
+
+spec fn Negotiation.has_charge(self, legs: [Size], payer: Text, awaited: Text) -> Bool {
+  any charge in @charges {
+    charge.legs == legs and charge.payer == payer and charge.awaited.has(awaited)
+  }
+}
+
+spec fn Negotiation.is_news(self, at: Int) -> Bool {
+  @changed is not some(changed) or changed.has(at)
+}
+
+// The book's tries and units in all.
+pub spec fn allowance(contracts: [Contract], tries: Int) -> Int {
+  contracts.size * tries + contracts.sum(contract => contract.units)
+}

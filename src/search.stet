@@ -116,6 +116,13 @@ pub fn Search.find_loops<E>(edit self, news: News, pause: fn() fails E) -> List<
   replace(edit @loops, [])
 }
 
+// A claim of this kind can't cover a pause that waits, so it's made of a search with none.
+pub fn Search.find_loops_at_once(edit self, news: News) -> List<Legs> {
+  claim terminates
+
+  @find_loops(news, () => {})
+}
+
 // Returns the contracts that have free units again.
 fn Search.take_in<E>(edit self, news: News, pause: fn() fails E) -> List<Size> fails E {
   for legs in news.failed { @failures.add(legs) }
@@ -365,6 +372,9 @@ fn Search.loop_along<E>(
   edit route: Route,
   pause: fn() fails E,
 ) -> Legs? fails E {
+  claim @free == old @free
+  claim if succeeds and result is some(legs) { legs.has(path[0].leg) }
+
   pause()
   @survey_if_due(pause)
   if path.any(sale => @sales.by_leg[sale.leg] is none) { return none }
@@ -373,8 +383,14 @@ fn Search.loop_along<E>(
 }
 
 fn Search.use_up(edit self, legs: [Size]) {
+  claim every leg in legs { 0 < (old @free)[leg] and @free[leg] < (old @free)[leg] }
+
   units: Units = legs.map(leg => @free[leg]).min() else panic("a loop has contracts")
-  for leg in legs {
+  for done, leg in legs {
+    invariant every at, free in @free {
+      if legs[..done].has(at) { free + units <= (old @free)[at] } else { free == (old @free)[at] }
+    }
+
     @set_free(leg, @free[leg] - units)
     if @free[leg] == 0 { @stock(leg, none) }
     @touched.push(leg)

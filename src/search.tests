@@ -7,7 +7,7 @@ fn whole(contracts: [Contract]) -> List<(Size, Offer)> {
 }
 
 fn Search.tell(edit self, offers: List<(Size, Offer)>, failed: List<Legs> = []) -> List<Legs> {
-  @find_loops(News { offers, failed }, () => {})
+  @find_loops_at_once(News { offers, failed })
 }
 
 fn loops_in(contracts: [Contract], failed: List<Legs> = []) -> List<Legs> {
@@ -166,7 +166,7 @@ fn compare_with_plain(take search: Search, contracts: [Contract], rounds: [[Chan
   var news = News { offers: whole(contracts) }
   for round, changes in rounds {
     candidates = List.filled_by(contracts.size, at => Size(at)).sorted_by(at => offers[at].setbacks)
-    loops = search.find_loops(news, () => {})
+    loops = search.find_loops_at_once(news)
     expect loops == plain_search(contracts, candidates, offers.map(offer => offer.free), failed)
 
     news = News { offers: [], failed: if round % 4 == 3 { loops.first_items(1) } else { loops } }
