@@ -39,6 +39,7 @@ pub type Search {
 }
 
 const unranked = -1
+const items_between_pauses = 256
 
 // Even a turn with no walk takes time, which a survey might have saved.
 const steps_per_turn = 4
@@ -125,7 +126,11 @@ pub fn Search.find_loops_at_once(edit self, news: News) -> List<Legs> {
 
 // Returns the contracts that have free units again.
 fn Search.take_in<E>(edit self, news: News, pause: fn() fails E) -> List<Size> fails E {
-  for legs in news.failed { @failures.add(legs) }
+  for done, legs in news.failed {
+    if done % items_between_pauses == 0 { pause() }
+    @failures.add(legs)
+  }
+
   for first in @forks.keys() {
     if not @is_quiet(first) { @forks.swap_remove(first) }
   }
@@ -136,14 +141,15 @@ fn Search.take_in<E>(edit self, news: News, pause: fn() fails E) -> List<Size> f
     changed.push(leg)
   }
 
-  for leg in changed {
+  for done, leg in changed {
+    if done % items_between_pauses == 0 { pause() }
     if @free[leg] == 0 and @offers[leg].free > 0 { freed.push(leg) }
     @set_free(leg, @offers[leg].free)
   }
 
   if changed.any(leg => @free[leg] > 0 and not @was_surveyed[leg]) {
     // Counting the held contracts saves another survey each time that one is freed.
-    @survey(counts_held: true)
+    @survey(counts_held: true, pause: pause)
     changed = List.filled_by(@links.size, leg => Size(leg))
   }
 
@@ -162,7 +168,7 @@ fn Search.set_free(edit self, leg: Size, units: Int) {
 
 // Finds the strongly connected components. A contract that joins two can't be on any loop, and
 // would otherwise cost a walk over the whole book.
-fn Search.survey(edit self, counts_held: Bool) {
+fn Search.survey<E>(edit self, counts_held: Bool, pause: fn() fails E) fails E {
   var edges = List<(Int, Int)>()
   for leg, link in @links {
     @was_surveyed[leg] = if counts_held {
@@ -174,7 +180,9 @@ fn Search.survey(edit self, counts_held: Bool) {
     if @was_surveyed[leg] { edges.push((link.seller, link.buyer)) }
   }
 
+  pause()
   whole = Graph.from_edges(@sales.shelves.size, edges) else panic("links join known nodes")
+  pause()
   @components = whole.strongly_connected_components().labels
 
   // One that counts the held contracts drops fewer, so the next is due sooner.
@@ -184,14 +192,14 @@ fn Search.survey(edit self, counts_held: Bool) {
 // As contracts are used up, others may come to be on no loop.
 fn Search.survey_if_due<E>(edit self, pause: fn() fails E) fails E {
   if @walker.steps <= @survey_due { return }
-  @survey(counts_held: false)
+  @survey(counts_held: false, pause: pause)
   @restock(@sales.by_leg.filter_map(sale => sale?.leg), pause)
 }
 
 // Makes a sale of each of these contracts that may be on a loop, and of no other.
 fn Search.restock<E>(edit self, legs: [Size], pause: fn() fails E) fails E {
   for done, leg in legs {
-    if done % 256 == 0 { pause() }
+    if done % items_between_pauses == 0 { pause() }
     Link { seller, buyer } = @links[leg]
     is_usable = @free[leg] > 0 and @components[seller] == @components[buyer]
     @stock(leg, if is_usable { Sale { rank: @ranks[leg], leg, seller, buyer } } else { none })

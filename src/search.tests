@@ -200,3 +200,18 @@ test "whatever changes, each search prefers the same loops as the plain one" (
 
   compare_with_plain(Search.new(contracts, tuning), contracts, rounds)
 }
+
+test "a search pauses all through a large book, and stops if a pause fails" {
+  contracts = book_of("AB1 BA1 ".repeat(1000))
+  var search = Search.new(contracts), pauses = 0
+  expect search.find_loops(News { offers: whole(contracts) }, () => { pauses += 1 }).size == 1000
+  expect pauses > 1000
+
+  var left = each(1, 10, 500)
+  expect search.find_loops(News { offers: [] }, () => {
+    left -= 1
+    if left == 0 { fail Enough {} }
+  }) fails Enough {}
+}
+
+data Enough {}
