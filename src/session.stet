@@ -1,6 +1,7 @@
 // Runs a negotiation to its end. Each request to a firm has a task of its own, and one task owns
 // the negotiation and hears their replies through a queue.
 import queue
+import runtime
 import tasks
 import ./firms { Reply }
 import ./negotiation { Closed, Negotiation }
@@ -47,9 +48,9 @@ pub fn run(
       request_lost,
       () => tasks.all(
         () => {
-          coordinate(edit talks, tell, find_loops)
+          is_done = coordinate(edit talks, tell, find_loops)
           queue.close(outbox)
-          not tasks.is_canceled()
+          is_done and not tasks.is_canceled()
         },
         () => tasks.workers(max_tasks: tasks.unlimited, next_job, job => ask(job, wait)),
       ),
@@ -63,8 +64,21 @@ pub data Stopped {}
 
 pub fn search_now(edit searcher: Search, news: News, pause: fn() fails Stopped) -> List<Legs> {
   // The requests that are ready go first, so that more may be freed before anything is proposed.
+  stop_if_out_of_memory()
   _ = tasks.sleep(0s)
-  searcher.find_loops(news, pause)
+  loops = searcher.find_loops(news, pause)
+  stop_if_out_of_memory()
+  loops
+}
+
+// Nothing stops this task's search at the memory limit. But past that, the runtime stops the
+// requests' tasks and their cleanups too, so they couldn't report the loss, and the run would hang.
+fn stop_if_out_of_memory() {
+  limit = runtime.read(:memory_limit) else return
+  if runtime.read(:memory_long_lived) is some(used) and used >= limit {
+    report_loss()
+    fail Stopped {}
+  }
 }
 
 type Job { request: Request, duty: Duty }
@@ -85,25 +99,27 @@ fn ask(take job: Job, wait: Duration) {
 }
 
 // Consents go on expiring while this task is busy. So it hears replies all through a search, and
-// after each loop that it proposes or drops, however many others are waiting.
+// after each loop that it proposes or drops, however many others are waiting. Returns false if it
+// was stopped.
 fn coordinate(
   edit talks: Negotiation,
   tell: fn(Event),
   find_loops: fn(edit Search, News, fn() fails Stopped) -> List<Legs> fails Stopped,
-) {
+) -> Bool {
   var searcher = Search.new(talks.desk.registry.contracts), awaited = 0
   while not tasks.is_canceled() {
     if talks.may_have_loops {
       news = talks.take_news()
       loops = find_loops(edit searcher, news, () => {
+        stop_if_out_of_memory()
         if not tasks.yield_now() { fail Stopped {} }
         awaited -= catch_up(edit talks, tell)
       }) catch Stopped(_) {
-        return
+        return false
       }
 
       for legs in loops {
-        if tasks.is_canceled() { return }
+        if tasks.is_canceled() { return false }
         if talks.propose(legs) is some(proposal) {
           tell(:proposed(proposal))
           awaited += ask_parties(talks, proposal)
@@ -115,10 +131,12 @@ fn coordinate(
         awaited -= catch_up(edit talks, tell)
       }
     } else {
-      if awaited == 0 { return }
+      if awaited == 0 { return true }
       awaited -= listen(edit talks, tell)
     }
   }
+
+  false
 }
 
 // Returns how many requests were sent.

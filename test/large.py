@@ -187,6 +187,14 @@ def high_tries(size):
     assert all(left) and progress.count(" proposed: ") > 0.99 * size * size
 
 
+def short_of_memory():
+    """The book in book.csv has to be far too large for the limit."""
+    command = [os.environ["PROGRAM"], "book.csv", "firms.csv", "-q"]
+    limited = {**os.environ, "STET_MEMORY": "50M"}
+    result = subprocess.run(command, capture_output=True, text=True, env=limited, timeout=30)
+    assert result.returncode == 1 and result.stdout.startswith("Stopped early"), result.stderr
+
+
 def long_script(size):
     book = random_book(size, 200, 20)
     script = [f"*,c{at},consent,20ms,1h" for at in range(size)]
@@ -202,6 +210,7 @@ if __name__ == "__main__":
     ring(2_000)
     hub(2_000)
     three_firms(600_000)
+    short_of_memory()
     bank_and_clients(300_000, 100_000)
     refused_block(16_000)
     refused_small_contract(10_000)
