@@ -2,7 +2,9 @@
 
 ## Open questions
 
-None.
+- `--record rec >> rec` was to stay as it is, but it adds to the run's own record after the last
+  write, and with `>` it writes over agreed loops. So it still isn't refused, but now exits with 3
+  (rule 14). Is that right?
 
 ## Rules that must always hold
 

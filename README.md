@@ -35,8 +35,11 @@ Progress goes to standard error, and the report to standard output:
 | `-q`, `--quiet` | Don't print progress. |
 
 It exits with 0 whatever the firms answered, 2 for bad input and 3 if the report or a file can't be
-written. Ctrl-C drops the open proposals, and reports what had been submitted. So does losing a
-request for lack of memory, and then it exits with 1.
+written, or the record was harmed. Ctrl-C drops the open proposals, and reports what had been
+submitted. So does running short of memory, and then it exits with 1.
+
+A proposal that expires while waiting for a firm that never answers uses tries of just that firm's
+two contracts. Until the firm's wait is over, others may lose tries, but those are then given back.
 
 **The book** is CSV with the columns `id`, `seller`, `buyer` and `units`, and at least one more.
 The other columns are the terms, and contracts match only if all of those are spelled the same.
@@ -118,12 +121,14 @@ rule 12 says.
    only tested.
 5. A contract loses a try only when a proposal for it fails and one of its own firms is blamed. An
    expiry is blamed only on the firm whose consent expired or one that hadn't consented. Each search
-   for loops is given every contract that has free units, a try left and no silent firm, and another
-   is due whenever units are freed. That it's then made, and misses no loop, is only tested.
+   for loops is told of every contract whose free units have changed, or that has come into play or
+   left it, and another is due whenever units are freed. That it's then made, remembers what it was
+   told and misses no loop is only tested.
 
-   Each search ends, as does dealing with each loop, reply or expiry (a panic counts as an end). A
-   run makes at most as many proposals as the book has units and tries in all. That rules out endless
-   proposals, and not a slow run. That the run never waits forever is only tested.
+   A search ends if its pauses to hear replies do, as does dealing with each loop, reply or expiry
+   (a panic counts as an end). A run makes at most as many proposals as the book has units and tries
+   in all, and as many again for each firm that falls silent. That rules out endless proposals, and
+   not a slow run. That the run never waits forever is only tested.
 6. The report has one row for each contract that was retired or reduced, with the right cells and
    under the right title and count, and no other row. With a record, it goes by the record's loops.
    It names just the firms that let a wait pass and never answered, and just the unretired contracts
@@ -154,10 +159,19 @@ And with negative units:
   zero. Splitting the file into cells, telling which column is which, that no good row is refused or
   left out, and that a contract keeps its terms and its place, are only tested.
 
+And with silent firms, or a record that could be lost:
+- **Rule 14.** With a record, a run succeeds only if a check of the record passed after the report
+  and the remaining book were written. What that check notices, and that the remaining book never
+  replaces a record, are only tested.
+- **Rule 15.** If a proposal expires while waiting for a firm that's silent, a silent firm that
+  hadn't consented pays for it. If it was waiting for a firm that falls silent later, the tries move
+  then to the first such firm's contracts, and never move again. No other tries are given back.
+
 **Checked at run time.** What the search finds isn't proved. So before anyone is asked, each loop is
 checked to be closed and to have one set of terms. So is each loop of a record, which must also
-leave no contract below zero. A firm that's blamed for a failure is checked to be a party. If one of
-these checks fails, the program panics, and the proofs above rely on that.
+leave no contract below zero. A firm that's blamed for a failure is checked to be a party, and a try
+that's given back to have been used. If one of these checks fails, the program panics, and the
+proofs above rely on that.
 
 **Only tested,** besides what's named above
 - The simulated firms, and that the run uses the options that were given, and reports on the same
@@ -165,6 +179,8 @@ these checks fails, the program panics, and the proofs above rely on that.
 - That no loop is left untried unless it needs a firm that never answered or a contract that ran out
   of tries, and that a failed loop isn't proposed again. Small books are compared with a search of
   every path.
+- Which loops are preferred. Series of searches on small books are compared with a plain search that
+  lists every loop.
 - That writing any rows the other way round changes nothing in the progress, the report or the
   record, and that the remaining book reads back as the same contracts (rule 12). Rule 13 rests on
   the tests of books with only positive units.
@@ -179,24 +195,40 @@ these checks fails, the program panics, and the proofs above rely on that.
 - Runs with a record under a simulated kill, power cut or failing disk at each file operation, and
   large ones under a real kill, Ctrl-C and a limit on the file's size.
 - That the time taken grows about as fast as the files and the proposals do, for books of a few
-  firms, one of which may stand for a crowd of clients.
+  firms, one of which may stand for a crowd of clients. Likewise for refusals around a few small
+  contracts, a bank with many clients that lead nowhere, and up to 400 tries.
 
 ## Speed, and short consents
 
-A book of 100,000 contracts among 200 firms that answer in 20ms takes about 1.5 seconds beyond the
-waiting, and 130 MB. Open requests have no limit and each takes memory, so if they answer in 2s it
-needs 1.3 GB. If memory runs out, the run stops early with a report, or at worst exits with 102 and
-none.
+A book of 100,000 contracts among 200 firms that answer in 20ms takes about 2 seconds beyond the
+waiting, and 140 MB. Open requests have no limit and each takes memory, so if they answer in 2s it
+needs 1.3 GB. If memory runs out, the run stops early with a report, or at worst exits with 101 or
+102 and none.
 
 Recording that book adds about half a second and 40 MB, and makes a file of 15 MB. Carrying on from
 it takes half a second and 200 MB. A slow disk holds back the lines for agreed loops, but not the
 replies: no consent of 200ms expired when each sync took 3 seconds.
 
-Many contracts between the same firms cost no more than others, and nor do a bank's many clients.
-But the search is slow if very many firms trade with one another under one set of terms: 100,000
-contracts among 20,000 such firms take 18 seconds. And a loop's cost grows with the square of its
-length, so one of 8,000 firms takes up to 1 GB and half a second. Such webs, and loops of thousands,
-may be slow enough to outlast short consents.
+With instant answers, these take about twice as long for twice the proposals, in any order of rows:
+
+| Book | Proposals | Seconds |
+|-|-:|-:|
+| Refusals around one small contract, among 20,001 | 50,000 | 1 |
+| A dealer's block, and a bank with 200,000 clients | 200,000 | 2 |
+| 3,000 contracts among three firms, one of which refuses, with `--tries 1000` | 1,000,000 | 12 |
+
+These shapes stay slow, and twice the size takes three or four times as long:
+- Very many firms that trade with one another under one set of terms. 100,000 contracts among 20,000
+  such firms take 20 to 50 seconds.
+- Clients that each buy from one bank and sell to another, in both directions. 20,000 take a second.
+- Refusals around a small contract, if its loops go through a crowd of clients and then at least one
+  more firm. 10,000 clients take 10 seconds. Likewise if many earlier contracts are only on loops
+  that have failed, or if there are dozens of small contracts, or hundreds of tries as well.
+- Thousands of failed loops through each of many contracts. With 300 contracts among three firms,
+  `--tries 2000` takes 6 seconds and `--tries 4000` takes 25.
+- Very long loops. One of 8,000 firms takes up to 1 GB and a second.
+
+Such webs, and loops of thousands, may be slow enough to outlast short consents.
 
 A consent runs out even while the program is busy, so replies are heard during a search and between
 loops (rule 8). With consents good for 200ms, no proposal among willing firms expired in that book,
@@ -205,3 +237,21 @@ twenty for a busy machine. If the program is paused for longer than a consent la
 reads its progress, the loop is withdrawn and a firm is blamed as for any other expiry. While nobody
 reads it, Ctrl-C has to wait too. Likewise, suspending the program for longer than the wait can make
 a willing firm count as silent. Only the progress names the loops that were lost to an expiry.
+
+## Limits
+
+- **Refusals can hide a loop that everyone wants.** If five loops through a contract are refused by
+  one of its own firms, a sixth isn't proposed. The report names the contract, and `--tries` raises
+  the limit.
+- **A firm that answers once and then goes quiet is waited for again and again,** until its contracts
+  are out of tries. The report doesn't name it.
+- **A record that has lost its end between runs is accepted,** and those loops are torn up again. If
+  it was cut between two loops there's no warning, and otherwise the warning speaks of one incomplete
+  loop, however many are gone.
+- **The record has no terms.** It still fits if a later book has other terms under the same ids, and
+  the report then shows its loops with the new terms.
+- **A book that's too large for memory may make no progress,** even over many runs with a record,
+  since open requests have no limit.
+- **Sending the report to a file that the run also writes isn't refused.** `--remaining out > out`
+  loses the report, and exits with 0. `--record rec >> rec` spoils the record, and exits with 3 as
+  for any other change to it.
