@@ -1132,3 +1132,18 @@ test "refusals still use up a contract's tries, even if a sixth loop would be ag
     expect report_on(rows) == "{nothing_done}\nContracts that ran out of tries: 1\n  X\n"
   })
 }
+
+test "a header whose sync failed isn't left for the next run to build on" with scenarios {
+  with_brent(() => {
+    command = "book.csv firms.csv -q --record record.csv"
+    first = simulate(
+      replay: "error(Disk.sync_yielding, 1, failed(other)), error(Disk.size, 2, failed(other)), late_power_loss(after_failed_sync, 1)",
+      () => run_command(command),
+    )
+    expect first.exit_code == 3
+
+    // The power fails after this run.
+    expect run_command(command) == CommandResult { stdout: report_of_both(2) }
+    expect run_command(command) == CommandResult { stdout: report_of_both(0) }
+  })
+}
