@@ -48,6 +48,10 @@ pub fn Recorder.open(path: Path, contracts: [Contract]) -> Recorder {
     io.sync_parent(file_details.resolve_link(path))
   } catch e {
     recorder.failure = e
+
+    // Bytes whose sync failed read back, but a power cut would lose them and what the next run
+    // adds. If they can't be cut off either, there's nothing more to try.
+    recorder.file.cut_to(contents.whole_size) catch _ {}
   }
 
   recorder
