@@ -223,7 +223,8 @@ These shapes stay slow, and twice the size takes three or four times as long:
 - Clients that each buy from one bank and sell to another, in both directions. 20,000 take a second.
 - Refusals around a small contract, if its loops go through a crowd of clients and then at least one
   more firm. 10,000 clients take 10 seconds. Likewise if many earlier contracts are only on loops
-  that have failed, or if there are dozens of small contracts, or hundreds of tries as well.
+  that have failed, if there are dozens of small contracts, or several and a block that every loop
+  needs, or if there are hundreds of tries as well.
 - Thousands of failed loops through each of many contracts. With 300 contracts among three firms,
   `--tries 2000` takes 6 seconds and `--tries 4000` takes 25.
 - Very long loops. One of 8,000 firms takes up to 1 GB and a second.

@@ -57,6 +57,13 @@ pub fn Forks.note_sale(edit self, sale: Sale, is_added: Bool) {
   }
 }
 
+// Returns how many loops the next turn has to review, because one of their contracts has come or
+// gone. That's most of them, if it's another that many loops need.
+pub fn Forks.reviews_due(edit self, ranks: [Int]) -> Int {
+  @changed.retain(leg => @members[leg].is_live != (ranks[leg] >= @first.rank))
+  @changed.keys().sum(leg => @members[leg].loops.size)
+}
+
 // Works out which loops are live, as `failures.live_loops` does, but only from what has changed.
 pub fn Forks.begin_turn<E>(
   edit self,

@@ -52,6 +52,7 @@ data Turn {
   quiet_in_a_row: Int = 0,
   // In its latest turn without forks. Each costs about as much as a change.
   piles_hidden: Size = 0,
+  spent: Int = 0,  // On going through its history since it last used its forks, in entries.
 }
 
 // None of this affects which loops are found.
@@ -59,8 +60,10 @@ pub data Tuning {
   // About how many steps of a walk a survey costs for each contract. Surveying no more often than
   // this keeps surveys from taking most of the time.
   survey_cost: Int = 16,
-  // About how many entries of a history can be read in the time that forks take to note a change.
+  // About how many entries of a history can be read in the time that forks take to note a change,
+  // and to review a loop.
   change_cost: Int = 32,
+  review_cost: Int = 512,
   quiet_turns_before_forks: Int = 8,
   most_to_hide: Size = 64,
 }
@@ -298,8 +301,8 @@ fn Search.take_loops_around<E>(edit self, first: Sale, take failed: List<Size>, 
   }
 }
 
-// Notes that it's this contract's turn. Returns whether it has forks, which it gets if it has had
-// enough quiet turns.
+// Notes that it's this contract's turn. Returns whether to take it by forks, which it gets if it
+// has had enough quiet turns.
 fn Search.prepare_forks(edit self, first: Sale) -> Bool {
   if @turns.get(first.leg)?.rank == first.rank and @is_quiet(first.leg) {
     @turns[first.leg].quiet_in_a_row += 1
@@ -310,13 +313,19 @@ fn Search.prepare_forks(edit self, first: Sale) -> Bool {
 
   edit turn = @turns[first.leg]
   turn.changes = @changes
-  if turn.quiet_in_a_row < @tuning.quiet_turns_before_forks {
-    turn.piles_hidden = 0
-    return false
+  if turn.quiet_in_a_row >= @tuning.quiet_turns_before_forks {
+    edit forks = @forks.get_or_insert_by(first.leg, () => Forks.new(first, @tuning.most_to_hide))
+
+    // Many reviews are put off until doing without has cost as much, since they may be undone.
+    turn.spent += @failures.legs_after(first.leg).size + turn.piles_hidden * @tuning.change_cost
+    if forks.reviews_due(@ranks) * @tuning.review_cost <= turn.spent {
+      turn.spent = 0
+      return true
+    }
   }
 
-  _ = @forks.get_or_insert_by(first.leg, () => Forks.new(first, @tuning.most_to_hide))
-  true
+  turn.piles_hidden = 0
+  false
 }
 
 fn Search.is_quiet(self, first: Size) -> Bool {

@@ -194,8 +194,8 @@ test "whatever changes, each search prefers the same loops as the plain one" (
   // These books are too small for surveys, forks and kept exits, unless they're made to seem cheap.
   tuning = each(
     Tuning {},
-    Tuning { survey_cost: 0, change_cost: 0, quiet_turns_before_forks: 1 },
-    Tuning { change_cost: 0, quiet_turns_before_forks: 1, most_to_hide: 1 },
+    Tuning { survey_cost: 0, change_cost: 0, review_cost: 0, quiet_turns_before_forks: 1 },
+    Tuning { change_cost: 0, review_cost: 4, quiet_turns_before_forks: 1, most_to_hide: 1 },
   )
 
   compare_with_plain(Search.new(contracts, tuning), contracts, rounds)

@@ -23,7 +23,9 @@ def small_contracts(rng, scale):
     book = [("A", "B", 100)] * rng.choice([1, 1, 3])
     seller = rng.choice("BZ")
     if seller == "Z":
-        book += rng.choice([[("B", "Z", 10**9)], [("B", "Z", 100)] * size])
+        # As README.md says, several small contracts beside a block stay slow.
+        is_block = rng.random() < 0.5 and len(book) == 1
+        book += [("B", "Z", 10**9)] if is_block else [("B", "Z", 100)] * size
         per_client = size
     for at in range(size):
         book += [(seller, f"C{at // per_client}", 100), (f"C{at // per_client}", "A", 100)]
