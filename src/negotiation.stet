@@ -333,7 +333,6 @@ fn pass_charges(
   }
 
   for done, position in waiting {
-    invariant setbacks.size == contracts.size and charges.size == old charges.size
     invariant every at, charge in charges {
       if waiting[..done].has(at) {
         is_passed_on((old charges)[at], charge, firm)
@@ -342,6 +341,7 @@ fn pass_charges(
       }
     }
 
+    // The tries move just as the charges do.
     invariant every at, used in setbacks {
       used - charged(contracts, charges, at)
         == (old setbacks)[at] - charged(contracts, old charges, at)
