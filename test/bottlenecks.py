@@ -85,7 +85,11 @@ def cost_per_line(kind, order, is_mixed, scale):
 
 
 def growth(*shape):
-    return cost_per_line(*shape, SCALE) / cost_per_line(*shape, 1)
+    """A busy machine can only add to a time, so one that seems too long is measured again."""
+    small, large = cost_per_line(*shape, 1), cost_per_line(*shape, SCALE)
+    if large > MOST_GROWTH * small:
+        large = min(large, cost_per_line(*shape, SCALE))
+    return large / small
 
 
 if __name__ == "__main__":

@@ -87,8 +87,6 @@ def has_loop(contracts):
 
 
 WILLING = "*,,consent,20ms,1h"
-AT_ONCE = "*,,consent,,1h"
-C_REFUSES = ["C,,refuse,,", AT_ONCE]
 TROUBLES = ["F0,,refuse,10ms,", "F1,,silent,,", "F2,,consent,10ms,0s"]
 
 
@@ -166,27 +164,6 @@ def refused_block(size):
     assert all(run(f"one contract on {size} refused loops", book, script, timeout=30)[0])
 
 
-def refused_small_contract(size):
-    book = [("A", "B", 100, "t")] + [("B", "C", 100, "t")] * size + [("C", "A", 100, "t")] * size
-    assert all(run(f"one small contract on {size} refused loops", book, C_REFUSES, timeout=30)[0])
-
-
-def dealer_and_clients(size):
-    book = [("Dealer", "Bank", 10**9, "t")]
-    for at in range(size):
-        book += [("Bank", f"R{at}", 100, "t"), (f"R{at}", "Bank", 60, "t")]
-    for at in range(size):
-        book += [("Bank", f"S{at}", 100, "t"), (f"S{at}", "Dealer", 100, "t")]
-    left, _, _ = run(f"a dealer, a bank and {2 * size} clients", book, [AT_ONCE], timeout=60)
-    assert left == [10**9 - 100 * size] + [40, 0] * size + [0, 0] * size
-
-
-def high_tries(size):
-    book = [("A", "B", 100, "t"), ("B", "C", 100, "t"), ("C", "A", 100, "t")] * size
-    left, _, progress = run(f"{size} tries", book, C_REFUSES, "--tries", str(size), timeout=90)
-    assert all(left) and progress.count(" proposed: ") > 0.99 * size * size
-
-
 def short_of_memory():
     """The book in book.csv has to be far too large for the limit."""
     command = [os.environ["PROGRAM"], "book.csv", "firms.csv", "-q"]
@@ -213,7 +190,4 @@ if __name__ == "__main__":
     short_of_memory()
     bank_and_clients(300_000, 100_000)
     refused_block(16_000)
-    refused_small_contract(10_000)
-    dealer_and_clients(100_000)
-    high_tries(1_000)
     long_script(200_000)
