@@ -119,11 +119,11 @@ rule 12 says.
    units and leaves the others alone. A check for expiries does so for every proposal that has an
    expired consent, and no other. That every reply is heard, and that the check is made on time, is
    only tested.
-5. A contract loses a try only when a proposal for it fails and one of its own firms is blamed. An
-   expiry is blamed only on the firm whose consent expired or one that hadn't consented. Each search
-   for loops is told of every contract whose free units have changed, or that has come into play or
-   left it, and another is due whenever units are freed. That it's then made, remembers what it was
-   told and misses no loop is only tested.
+5. A contract loses a try only when a proposal for it fails and one of its own firms is blamed, then
+   or as rule 15 says. An expiry is blamed only on the firm whose consent expired or one that hadn't
+   consented. Each search for loops is told of every contract whose free units have changed, or that
+   has come into play or left it, and another is due whenever units are freed. That it's then made,
+   remembers what it was told and misses no loop is only tested.
 
    A search ends if its pauses to hear replies do, as does dealing with each loop, reply or expiry
    (a panic counts as an end). A run makes at most as many proposals as the book has units and tries
@@ -165,7 +165,8 @@ And with silent firms, or a record that could be lost:
   replaces a record, are only tested.
 - **Rule 15.** If a proposal expires while waiting for a firm that's silent, a silent firm that
   hadn't consented pays for it. If it was waiting for a firm that falls silent later, the tries move
-  then to the first such firm's contracts, and never move again. No other tries are given back.
+  then to the first such firm's contracts, and never move again. That no other tries are given back
+  is only tested.
 
 **Checked at run time.** What the search finds isn't proved. So before anyone is asked, each loop is
 checked to be closed and to have one set of terms. So is each loop of a record, which must also

@@ -159,7 +159,10 @@ fn run(options: Options) {
 
   // Bad input is refused before anyone is asked, and with no report or remaining book.
   claim if fails :bad_input(_) {
-    session.run never called and io.write_stdout never called and remaining_file.save never called
+    session.run never called
+      and io.write_stdout never called
+      and io.save never called
+      and io.update never called
   }
 
   check_outputs(options)

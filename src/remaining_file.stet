@@ -12,7 +12,7 @@ pub fn is_record(path: Path) -> Bool {
   var start = List<u8>()
   file = io.open(path)
   while start.size < file.size() and sheet.end_of_first_row(start) is none {
-    start = file.read_exact(0, min(2 * start.size + 4096, file.size())) else []
+    start = file.read_exact(0, min(2 * start.size + 4096, file.size())) else break
   }
 
   record.has_header(start)
