@@ -215,7 +215,7 @@ With instant answers, these take about twice as long for twice the proposals, in
 | Book | Proposals | Seconds |
 |-|-:|-:|
 | Refusals around one small contract, among 20,001 | 50,000 | 1 |
-| A dealer's block, and a bank with 200,000 clients | 200,000 | 2 |
+| A dealer's block, and a bank with 200,000 clients | 200,000 | 3 |
 | 3,000 contracts among three firms, one of which refuses, with `--tries 1000` | 1,000,000 | 12 |
 
 These shapes stay slow, and twice the size takes three or four times as long:
@@ -233,12 +233,13 @@ These shapes stay slow, and twice the size takes three or four times as long:
 Such webs, and loops of thousands, may be slow enough to outlast short consents.
 
 A consent runs out even while the program is busy, so replies are heard during a search and between
-loops (rule 8). With consents good for 200ms, no proposal among willing firms expired in that book,
-or in one of 1,000,000 contracts. That's measured and not proved, and test/large.py allows one in
-twenty for a busy machine. If the program is paused for longer than a consent lasts, as when nobody
-reads its progress, the loop is withdrawn and a firm is blamed as for any other expiry. While nobody
-reads it, Ctrl-C has to wait too. Likewise, suspending the program for longer than the wait can make
-a willing firm count as silent. Only the progress names the loops that were lost to an expiry.
+loops (rule 8). With consents good for 200ms, no proposal among willing firms expired in the first
+book above, or in one of 1,000,000 contracts. That's measured and not proved, and test/large.py
+allows one in twenty for a busy machine. If the program is paused for longer than a consent lasts,
+as when nobody reads its progress, the loop is withdrawn and a firm is blamed as for any other
+expiry. While nobody reads it, Ctrl-C has to wait too. Likewise, suspending the program for longer
+than the wait can make a willing firm count as silent. Only the progress names the loops that were
+lost to an expiry.
 
 ## Limits
 
