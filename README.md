@@ -98,106 +98,130 @@ Neither file can be the book, the script or the other one. An exit with 2 change
 
 ## How sure it is
 
-The numbers are those of the rules in NOTES.md.
+A proof covers every input, and a test covers only the inputs that it tries. The proofs start from
+the book as it was read. NOTES.md has the rules that all of these checks are for.
 
-**Proved**
+### Positions and amounts
 
-The proofs start from the book as it was read. Reading the files is only tested, apart from what
-rule 12 says.
+It's proved that:
+- Every firm's net position for each set of terms is exactly what it was in the book, whatever
+  record is accepted. No contract grows or goes below zero.
+- Open proposals together never hold more of a contract than is left.
+- A proposal is for exactly the smallest free amount among its contracts when it's made, and that
+  amount never changes.
 
-1. In the registry, every firm's net position for each set of terms is exactly what it was in the
-   book, and no contract grows or goes below zero.
-2. A loop is agreed just when its last consent is heard: both sides of each of its contracts have
-   consented to that exact proposal (its number, contracts and amount), and no consent has expired
-   by then. A consent is credited only to the firm that was asked and gave it. That a request
-   reaches the right firm is trusted.
+### Consent, refusals and silence
 
-   With a record, an agreed loop is saved a little later, and its consents aren't checked again.
-   That only agreed loops are saved is only tested, and those of earlier runs are taken on trust.
-3. Open proposals together never hold more of a contract than is left.
-4. Hearing a refusal, silence or consent to something else closes that proposal, frees exactly its
-   units and leaves the others alone. A check for expiries does so for every proposal that has an
-   expired consent, and no other. That every reply is heard, and that the check is made on time, is
-   only tested.
-5. A contract loses a try only when a proposal for it fails and one of its own firms is blamed, then
-   or as rule 15 says. An expiry is blamed only on the firm whose consent expired or one that hadn't
-   consented. Each search for loops is told of every contract whose free units have changed, or that
-   has come into play or left it, and another is due whenever units are freed. That it's then made,
-   remembers what it was told and misses no loop is only tested.
+It's proved that:
+- A loop is agreed just when its last consent is heard. By then both sides of each of its contracts
+  have consented to that exact proposal (its number, contracts and amount), and no consent has
+  expired. A consent is credited only to the firm that was asked and gave it.
+- Hearing a refusal, silence or consent to something else closes that proposal, frees exactly its
+  units and leaves the others alone. A check for expiries does the same for every proposal that has
+  an expired consent, and for no other.
 
-   A search ends if its pauses to hear replies do, as does dealing with each loop, reply or expiry
-   (a panic counts as an end). A run makes at most as many proposals as the book has units and tries
-   in all, and as many again for each firm that falls silent. That rules out endless proposals, and
-   not a slow run. That the run never waits forever is only tested.
-6. The report has one row for each contract that was retired or reduced, with the right cells and
-   under the right title and count, and no other row. With a record, it goes by the record's loops.
-   It names just the firms that let a wait pass and never answered, and just the unretired contracts
-   that are out of tries. Turning the rows into lined-up text, when a wait counts as over, and that
-   the report says so if the run stopped early, are only tested.
-7. A proposal is for exactly the smallest free amount among its contracts when it's made, and that
-   amount never changes. A loop that was found is passed over only if it has nothing free, is marked
-   as failed, or needs a silent firm or a contract that's out of tries, and it loses no try by that.
-   That each loop that was found is considered, that just the failed ones are marked, and that the
-   progress shows each proposal and its end in order, are only tested.
+It's only tested that every reply is heard, that the check for expiries is made on time, and that
+the simulated firms follow their script. That a request reaches the right firm is trusted.
 
-And with a record or a remaining book:
-- **Rule 9.** The code that keeps the record shows a loop as agreed only after it has prepared that
-  loop's rows, and a write to the record has since been synced to disk. That the write holds those
-  rows, that no other code shows a loop as agreed, and what a kill or a power cut leaves, are only
-  tested.
-- **Rule 10.** Whatever record is accepted, every firm's net position is as in the book. The
-  remaining book is made from the same units as the report. That those units match the record's
-  file, and the remaining book's text, are only tested.
-- **Rule 11.** If a file is refused, no firm has been asked, and there's no report or remaining
-  book. A record that's refused for what it holds hasn't been cut or added to. That an exit with 2
-  changes no file in any other way is only tested.
+### Tries
 
-And with negative units:
-- **Rule 12.** A row that's accepted becomes a contract with its id and its units without their sign.
-  Its firms are swapped if the units are negative and not otherwise, so each firm has the position
-  that the row gives it. A cell counts as units just if it's a whole number in the range, and not
-  zero. Splitting the file into cells, telling which column is which, that no good row is refused or
-  left out, and that a contract keeps its terms and its place, are only tested.
+It's proved that:
+- A contract loses a try only when one of its own firms pays for a failed proposal that it was in.
+- For an expiry, the firm that pays is the one whose consent expired or one that hadn't consented.
+- If a proposal expires while waiting for a firm that's silent, a silent firm that hadn't consented
+  pays. If it was waiting for a firm that falls silent later, the tries move then to the first such
+  firm's contracts, and never move again.
 
-And with silent firms, or a record that could be lost:
-- **Rule 14.** With a record, a run succeeds only if a check of the record passed after the report
-  and the remaining book were written. What that check notices, and that the remaining book never
-  replaces a record, are only tested.
-- **Rule 15.** If a proposal expires while waiting for a firm that's silent, a silent firm that
-  hadn't consented pays for it. If it was waiting for a firm that falls silent later, the tries move
-  then to the first such firm's contracts, and never move again. That no other tries are given back
-  is only tested.
+It's only tested which firm pays for any other expiry, and that no other tries are given back.
 
-**Checked at run time.** What the search finds isn't proved. So before anyone is asked, each loop is
-checked to be closed and to have one set of terms. So is each loop of a record, which must also
-leave no contract below zero. A firm that's blamed for a failure is checked to be a party, and a try
-that's given back to have been used. If one of these checks fails, the program panics, and the
-proofs above rely on that.
+### Finding loops
 
-**Only tested,** besides what's named above
-- The simulated firms, and that the run uses the options that were given, and reports on the same
-  negotiation that it held.
-- That no loop is left untried unless it needs a firm that never answered or a contract that ran out
-  of tries, and that a failed loop isn't proposed again. Small books are compared with a search of
-  every path.
-- Which loops are preferred. Series of searches on small books are compared with a plain search that
-  lists every loop.
-- That writing any rows the other way round changes nothing in the progress, the report or the
-  record, and that the remaining book reads back as the same contracts (rule 12). Rule 13 rests on
-  the tests of books with only positive units.
-- Which of the suspects is blamed for an expiry.
-- Whole runs under an independent auditor, with generated books and answers, slow searches, early
-  stops, lost requests, and lost, late and reordered replies. It counts tries and free units itself,
-  checks each proposal's amount and why it closed (and when, if no reply is lost or late), and
-  writes out the report that it expects. On large books, every amount is checked against the
-  progress lines.
-- Which records are refused, and which count as cut off, for a cut at every byte. The record's lock,
-  and telling that two paths are one file.
-- Runs with a record under a simulated kill, power cut or failing disk at each file operation, and
-  large ones under a real kill, Ctrl-C and a limit on the file's size.
-- That the time taken grows about as fast as the files and the proposals do, for books of a few
-  firms, one of which may stand for a crowd of clients. Likewise for refusals around a few small
-  contracts, a bank with many clients that lead nowhere, and up to 400 tries.
+It's proved that:
+- Each search is told of every contract whose free units have changed, or that has come into play or
+  left it. Another search is due whenever units are freed.
+- A loop that was found is passed over only if it has nothing free, is marked as failed, or needs a
+  silent firm or a contract that's out of tries. It loses no try by that.
+
+What a search finds isn't proved. It's only tested that a search is made when it's due, that it
+remembers what it was told, and that each loop that it finds is considered. So is the rule that no
+loop is left untried unless it needs a firm that never answered or a contract that ran out of tries,
+and that just the failed loops are marked and never proposed again. For those, and for which loops
+are preferred, small books are compared with a plain search that lists every loop.
+
+### Coming to an end
+
+It's proved that:
+- A search ends if its pauses to hear replies do, and so does dealing with each loop, reply or
+  expiry. A panic counts as an end.
+- A run makes at most as many proposals as the book has units and tries in all, and as many again
+  for each firm that falls silent. That rules out endless proposals, but not a slow run.
+
+It's only tested that the run never waits forever, and that its time grows about as fast as the
+files and the proposals do. That's tried on books of a few firms, one of which may stand for a crowd
+of clients. It's also tried on refusals around a few small contracts, on a bank with many clients
+that lead nowhere, and with up to 400 tries.
+
+### The report
+
+It's proved that:
+- The report has one row for each contract that was retired or reduced, with the right cells and
+  under the right title and count, and no other row. With a record, it goes by the record's loops.
+- It names just the firms that let a wait pass and never answered, and just the unretired contracts
+  that are out of tries.
+- The remaining book is made from the same units as the report.
+
+It's only tested that the rows are lined up as text, when a wait counts as over, and that the report
+says so if the run stopped early. So are the remaining book's text, that the progress shows each
+proposal and its end in order, and that a run uses the options that were given and reports on the
+same negotiation that it held.
+
+### The record
+
+It's proved that:
+- The code that keeps the record shows a loop as agreed only after it has prepared that loop's rows,
+  and a write to the record has since been synced to disk.
+- A run succeeds only if a check of the record passed after the report and the remaining book were
+  written.
+
+An agreed loop is saved a little later, and its consents aren't checked again. The loops of earlier
+runs are taken on trust. All of these are only tested:
+- Only agreed loops are saved, each write holds their rows, and no other code shows a loop as agreed.
+- The report's units match the record's file, and the last check notices harm to it.
+- No agreed loop is lost. That's tried with a simulated kill, power cut or failing disk at each file
+  operation, and on large books with a real kill, Ctrl-C and a limit on the file's size.
+- The right records are refused, and the right ones count as cut off, for a cut at every byte.
+- Two runs can't use one record, two paths to one file are noticed, and the remaining book never
+  replaces a record.
+
+### Reading the files
+
+It's proved that:
+- A row of the book that's accepted becomes a contract with its id, and its units without their
+  sign. Its firms are swapped if the units are negative and not otherwise, so each firm has the
+  position that the row gives it.
+- A cell counts as units just if it's a whole number in the range, and not zero.
+- If a file is refused, no firm has been asked, and there's no report or remaining book. A record
+  that's refused for what it holds hasn't been cut or added to.
+
+The rest of reading is only tested: splitting a file into cells, telling which column is which, that
+no good row is refused or left out, and that a contract keeps its terms and its place. It's also
+only tested that an exit with 2 changes no file in any other way, that writing rows the other way
+round changes nothing in the progress, the report or the record, and that the remaining book reads
+back as the same contracts.
+
+### Checks as it runs
+
+Before anyone is asked, each loop is checked to be closed and to have one set of terms. So is each
+loop of a record, which must also leave no contract below zero. A firm that pays for a failed
+proposal is checked to be a party to it, and a try that's given back is checked to have been used.
+If one of these checks fails, the program panics, and the proofs above rely on that.
+
+### Tests of whole runs
+
+An independent auditor watches whole runs with generated books and answers, slow searches, early
+stops, lost requests, and lost, late and reordered replies. It counts tries and free units itself,
+checks each proposal's amount and why it closed (and when, if no reply is lost or late), and writes
+out the report that it expects. On large books, every amount is checked against the progress.
 
 ## Speed, and short consents
 
@@ -233,7 +257,7 @@ These shapes stay slow, and twice the size takes three or four times as long:
 Such webs, and loops of thousands, may be slow enough to outlast short consents.
 
 A consent runs out even while the program is busy, so replies are heard during a search and between
-loops (rule 8). With consents good for 200ms, no proposal among willing firms expired in the first
+loops. With consents good for 200ms, no proposal among willing firms expired in the first
 book above, or in one of 1,000,000 contracts. That's measured and not proved, and test/large.py
 allows one in twenty for a busy machine. If the program is paused for longer than a consent lasts,
 as when nobody reads its progress, the loop is withdrawn and a firm is blamed as for any other
