@@ -25,6 +25,9 @@ pub fn book_of(words: Str) -> List<Contract> {
 
 pub fn registry_of(words: Str) -> Registry { Registry.new(book_of(words)) }
 
+// Makes the text of a firms' script from its rows.
+pub fn script_of(rows: Str) -> Text { "firm,contract,answer,after,valid_for\n{rows}" }
+
 // Few firms and small amounts, so that generated contracts often form loops and tie.
 pub table Firm | letter: Str {
   a            | "A"

@@ -5,13 +5,30 @@ import server/scenarios {
   CommandResult, main_host, power_loss, read_file, run_command, set_disk_fault, start_command, wait,
   write_file,
 }
-import ./helpers { Trade, book_from }
+import ./helpers { Trade, book_from, script_of }
 
 const demo_book: [u8] = embed "../demo/book.csv"
 const demo_firms: [u8] = embed "../demo/firms.csv"
 
-fn with_tool(scene: fn()) {
-  scenarios.run(main, autostart: false, () => {
+// The machine begins with no files.
+fn with_tool(scene: fn()) { scenarios.run(main, autostart: false, scene) }
+
+fn write_book(rows: Str) {
+  write_file("book.csv", "id,seller,buyer,units,product\n{rows}")
+}
+
+fn write_script(rows: Str, path: Str = "firms.csv") { write_file(path, script_of(rows)) }
+
+// Everyone consents in firms.csv, and the scene writes its own book.
+fn with_willing_firms(scene: fn()) {
+  with_tool(() => {
+    write_script("*,,consent,10ms,1m\n")
+    scene()
+  })
+}
+
+fn with_demo(scene: fn()) {
+  with_tool(() => {
     write_file("book.csv", demo_book)
     write_file("firms.csv", demo_firms)
     scene()
@@ -56,7 +73,7 @@ const nothing_done =
   "Contracts retired: 0\n\nContracts reduced: 0\n\nFirms that never answered: 0\n"
 
 test "the demo works around a refusal, an expiry and silence" with scenarios {
-  with_tool(() => {
+  with_demo(() => {
     expect run_command("book.csv firms.csv")
       == CommandResult { stdout: demo_report, stderr: demo_progress }
     expect run_command("book.csv firms.csv -q") == CommandResult { stdout: demo_report }
@@ -65,19 +82,16 @@ test "the demo works around a refusal, an expiry and silence" with scenarios {
 
 test "a book with no loop asks nobody" with scenarios {
   with_tool(() => {
-    write_file(
-      "book.csv",
-      "id,seller,buyer,units,terms\n{each("", "c1,A,B,5,oil\nc2,B,A,5,gas\n")}",
-    )
-    write_file("firms.csv", "firm,contract,answer,after,valid_for\n")
+    write_book(each("", "c1,A,B,5,oil\nc2,B,A,5,gas\n"))
+    write_script("")
     expect run_command("book.csv firms.csv") == CommandResult { stdout: nothing_done }
   })
 }
 
 test "--wait decides who is silent" with scenarios {
   with_tool(() => {
-    write_file("book.csv", "id,seller,buyer,units,terms\nc1,B,A,5,oil\nc2,A,B,5,oil\n")
-    write_file("firms.csv", "firm,contract,answer,after,valid_for\n*,,consent,6s,1m\n")
+    write_book("c1,B,A,5,oil\nc2,A,B,5,oil\n")
+    write_script("*,,consent,6s,1m\n")
     expect run_command("book.csv firms.csv").stdout.ends_with("never answered: 2\n  A\n  B\n")
     expect run_command("book.csv firms.csv --wait 7s").stdout.starts_with("Contracts retired: 2\n")
   })
@@ -85,11 +99,8 @@ test "--wait decides who is silent" with scenarios {
 
 test "contracts that ran out of tries are named" with scenarios {
   with_tool(() => {
-    write_file(
-      "book.csv",
-      "id,seller,buyer,units,terms\nc1,A,B,5,oil\nc2,B,A,5,oil\nc3,B,A,5,oil\n",
-    )
-    write_file("firms.csv", "firm,contract,answer,after,valid_for\nB,c2,refuse,,\n*,,consent,,1m\n")
+    write_book("c1,A,B,5,oil\nc2,B,A,5,oil\nc3,B,A,5,oil\n")
+    write_script("B,c2,refuse,,\n*,,consent,,1m\n")
     expect run_command("book.csv firms.csv --tries 1").stdout
       == "{nothing_done}\nContracts that ran out of tries: 2\n  c1\n  c2\n"
     expect run_command("book.csv firms.csv --tries 2").stdout.starts_with("Contracts retired: 2\n")
@@ -101,7 +112,7 @@ fn refusal(message: Str) -> CommandResult {
 }
 
 test "bad input is refused before any firm is asked" with scenarios {
-  with_tool(() => {
+  with_demo(() => {
     expect run_command("missing.csv firms.csv") == refusal("missing.csv: no such file or folder")
     expect run_command("book.csv firms.csv --wait 0s")
       == refusal("--wait: must be longer than 0s (see --help)")
@@ -110,14 +121,14 @@ test "bad input is refused before any firm is asked" with scenarios {
     expect run_command("book.csv book.csv")
       == refusal("book.csv: line 1: the column firm is missing")
 
-    write_file("book.csv", "id,seller,buyer,units,terms\nc1,A,B,5,\n")
+    write_book("c1,A,B,5,\n")
     expect run_command("book.csv firms.csv")
       == refusal("book.csv: line 2: the contract has no terms")
   })
 }
 
 test "a report that can't be written is an error" with scenarios {
-  with_tool(() => {
+  with_demo(() => {
     process = start_command("book.csv firms.csv -q")
     process.close_output()
     expect process.wait_for_exit(1m) == 3
@@ -126,7 +137,7 @@ test "a report that can't be written is an error" with scenarios {
 }
 
 test "Ctrl-C reports what was submitted, and blames no firm that still had time" with scenarios {
-  with_tool(() => {
+  with_demo(() => {
     process = start_command("book.csv firms.csv -q")
     wait(3s)
     process.signal(:int)
@@ -146,7 +157,7 @@ test "the report shows wide names, blank terms and the largest amounts in full" 
         c2,三井,"Ash, Ltd",1,oil,
         """,
     )
-    write_file("firms.csv", "firm,contract,answer,after,valid_for\n*,,consent,,1m\n")
+    write_script("*,,consent,,1m\n")
     expect run_command("book.csv firms.csv").stdout == """
       Contracts retired: 1
         id  seller  buyer     terms   before  after
@@ -164,18 +175,14 @@ test "the report shows wide names, blank terms and the largest amounts in full" 
 
 // T1 is first proposed in two loops through Cedar, and `detours` are its other ways round.
 fn run_with_detours(detours: Str, refusals: Str = "Cedar,,refuse,,") -> CommandResult {
-  write_file(
-    "book.csv",
-    """
-      id,seller,buyer,units,product
-      T1,Alder,Birch,100,Brent
-      T2,Birch,Cedar,50,Brent
-      T3,Birch,Cedar,50,Brent
-      T4,Cedar,Alder,100,Brent
-      {detours}
-      """,
-  )
-  write_file("firms.csv", "firm,contract,answer,after,valid_for\n{refusals}\n*,,consent,,1m\n")
+  write_book("""
+    T1,Alder,Birch,100,Brent
+    T2,Birch,Cedar,50,Brent
+    T3,Birch,Cedar,50,Brent
+    T4,Cedar,Alder,100,Brent
+    {detours}
+    """)
+  write_script("{refusals}\n*,,consent,,1m\n")
   result = run_command("book.csv firms.csv")
   expect result.exit_code == 0
   result
@@ -301,11 +308,9 @@ const brent_book = """
 
 // Everyone consents in firms.csv, but Dogwood is silent in away.csv.
 fn with_brent(scene: fn()) {
-  with_tool(() => {
-    header = "firm,contract,answer,after,valid_for\n"
+  with_willing_firms(() => {
     write_file("book.csv", brent_book)
-    write_file("firms.csv", "{header}*,,consent,10ms,1m\n")
-    write_file("away.csv", "{header}Dogwood,,silent,,\n*,,consent,10ms,1m\n")
+    write_script("Dogwood,,silent,,\n*,,consent,10ms,1m\n", "away.csv")
     scene()
   })
 }
@@ -494,7 +499,7 @@ test "a loop that was cut off is removed with a warning, and proposed again" wit
 
 test "a record that lacks its last line break fits a book that has grown and been reordered"
     with scenarios {
-  with_brent(() => {
+  with_willing_firms(() => {
     rows = brent_book.lines()
     write_file(
       "book.csv",
@@ -603,12 +608,11 @@ test "runs that start together never tear up the same units" with scenarios {
 }
 
 // Birch and Cedar agree at once, and Dogwood two seconds later.
-const slow_dogwood =
-  "firm,contract,answer,after,valid_for\nDogwood,,consent,2s,1m\n*,,consent,,1m\n"
+const slow_dogwood = "Dogwood,,consent,2s,1m\n*,,consent,,1m\n"
 
 test "Ctrl-C leaves the report, the record and the remaining book alike" with scenarios {
   with_brent(() => {
-    write_file("firms.csv", slow_dogwood)
+    write_script(slow_dogwood)
     process = start_command("book.csv firms.csv -q --record record.csv --remaining left.csv")
     wait(1s)
     process.signal(:int)
@@ -624,7 +628,7 @@ fn stopped_after_cedar() -> Text {
 
 test "if the record can't be written, the run stops and reports just its loops" with scenarios {
   with_brent(() => {
-    write_file("firms.csv", slow_dogwood)
+    write_script(slow_dogwood)
     process = start_command("book.csv firms.csv --record record.csv --remaining left.csv")
     wait(1s)
     main_host().edit_disk(disk => disk.max_file_size = both_loops.size - 10)
@@ -650,7 +654,7 @@ test "if even the header can't be written, nobody is asked" with scenarios {
 test "whatever fails, no loop that was shown as agreed is lost, and none counts twice"
     with scenarios {
   with_brent(() => {
-    write_file("firms.csv", slow_dogwood)
+    write_script(slow_dogwood)
     earlier =
       each<Text?>(none, record_header + cedar_loop.trim_end(), both_loops.trim_suffix("Z\n"))
     if earlier is some(text) { write_file("record.csv", text) }
@@ -659,7 +663,7 @@ test "whatever fails, no loop that was shown as agreed is lost, and none counts 
     first = simulate(() => run_command(command))
 
     // With every firm silent, a run reports the record and adds nothing to it.
-    write_file("silent.csv", "firm,contract,answer,after,valid_for\n")
+    write_script("", "silent.csv")
     look = run_command("book.csv silent.csv --record record.csv --remaining seen.csv")
     loops = [0, 1, 2].first_where(
       count => look.stdout.ends_with("Loops on record: {count} (0 new)\n")
@@ -687,10 +691,6 @@ test "a signal while the remaining book is saved loses neither it nor the report
   })
 }
 
-fn write_book(rows: Str) {
-  write_file("book.csv", "id,seller,buyer,units,product\n{rows}")
-}
-
 // Returns the report of a run that has to succeed.
 fn report_on(rows: Str, options: Str = "") -> Text {
   write_book(rows)
@@ -701,23 +701,11 @@ fn report_on(rows: Str, options: Str = "") -> Text {
 
 test "a negative row is proposed, recorded and reported the way that it really runs"
     with scenarios {
-  with_brent(() => {
+  with_willing_firms(() => {
     rows = "T1,Alder,Birch,100,Brent\nT2,Alder,Birch,-60,Brent\n"
-    expected = """
-      Contracts retired: 1
-        id  seller  buyer  terms  before  after
-        T2  Birch   Alder  Brent      60      0
-
-      Contracts reduced: 1
-        id  seller  buyer  terms  before  after
-        T1  Alder   Birch  Brent     100     40
-
-      Firms that never answered: 0
-
-      """
-    expect report_on(rows) == expected
+    expect report_on(rows) == small_report
     expect run_command("book.csv firms.csv --record record.csv") == CommandResult {
-      stdout: "{expected}\nLoops on record: 1 (1 new)\n",
+      stdout: "{small_report}\nLoops on record: 1 (1 new)\n",
       stderr: """
         #1 proposed: reduce T1, T2 by 60 (Alder > Birch > Alder)
         #1 agreed, and submitted to the registry
@@ -737,7 +725,7 @@ const record_of_t2 = """
   """
 
 test "a loop may mix both kinds of row" with scenarios {
-  with_brent(() => {
+  with_willing_firms(() => {
     rows = "T1,Birch,Alder,-50,Brent\nT2,Birch,Cedar,70,Brent\nT3,Alder,Cedar,-80,Brent\n"
     expect report_on(rows) == """
       Contracts retired: 1
@@ -756,17 +744,14 @@ test "a loop may mix both kinds of row" with scenarios {
 }
 
 test "rows that only look opposed make no loop" with scenarios {
-  with_brent(() => {
+  with_willing_firms(() => {
     expect report_on("T1,Alder,Birch,100,Brent\nT2,Birch,Alder,-60,Brent\n") == nothing_done
   })
 }
 
 test "a refusal frees a negative row for another loop" with scenarios {
-  with_brent(() => {
-    write_file(
-      "firms.csv",
-      "firm,contract,answer,after,valid_for\nBirch,T2,refuse,10ms,\n*,,consent,10ms,1m\n",
-    )
+  with_tool(() => {
+    write_script("Birch,T2,refuse,10ms,\n*,,consent,10ms,1m\n")
     rows = """
       T1,Birch,Alder,-100,Brent
       T2,Alder,Birch,-100,Brent
@@ -790,7 +775,7 @@ test "a refusal frees a negative row for another loop" with scenarios {
 }
 
 test "a record fits whichever way round the book writes its contracts" with scenarios {
-  with_brent(() => {
+  with_willing_firms(() => {
     write_file("record.csv", record_of_t2)
     first = each("T1,Alder,Birch,100,Brent", "T1,Birch,Alder,-100,Brent")
     second = each("T2,Alder,Birch,-60,Brent", "T2,Birch,Alder,60,Brent")
@@ -814,7 +799,7 @@ test "a record fits whichever way round the book writes its contracts" with scen
 }
 
 test "a record doesn't fit a contract whose sign alone has changed" with scenarios {
-  with_brent(() => {
+  with_willing_firms(() => {
     write_file("record.csv", record_of_t2)
     write_book("T1,Alder,Birch,100,Brent\nT2,Birch,Alder,-60,Brent\n")
     expect run_command("book.csv firms.csv --record record.csv")
@@ -823,7 +808,7 @@ test "a record doesn't fit a contract whose sign alone has changed" with scenari
 }
 
 test "the largest negative amount is reported in full" with scenarios {
-  with_brent(() => {
+  with_willing_firms(() => {
     rows = "T1,Alder,Birch,-9223372036854775807,Brent\nT2,Alder,Birch,9223372036854775806,Brent\n"
     expect report_on(rows) == """
       Contracts retired: 1
@@ -841,7 +826,7 @@ test "the largest negative amount is reported in full" with scenarios {
 }
 
 test "bad units are refused with the file, the line and the range" with scenarios {
-  with_brent(() => {
+  with_willing_firms(() => {
     units = each("-9223372036854775808", "0", "-0", "(60)", "60-", "--60", "- 60")
     write_book("T1,Alder,Birch,100,Brent\nT2,Alder,Birch,{units},Brent\n")
     range = "from -9223372036854775807 to 9223372036854775807"
@@ -862,7 +847,7 @@ fn outcome_of(rows: Str) -> (CommandResult, Text?, List<Contract>) {
 
 test "writing any rows the other way round changes nothing" (drawn: List<(Trade, Bool)>)
     with scenarios {
-  with_brent(() => {
+  with_tool(() => {
     // These rows put the firms that the script names in every book.
     var plain = "x1,A,B,2,oil\nx2,C,D,2,oil\n", mixed = "x1,B,A,-2,oil\nx2,C,D,2,oil\n"
     for at, Contract { id, seller, buyer, units, terms } in book_from(drawn.map(pair => pair.0)) {
@@ -871,10 +856,7 @@ test "writing any rows the other way round changes nothing" (drawn: List<(Trade,
       mixed.add(if drawn[at].1 { "{id},{buyer},{seller},-{units},{terms[0]}\n" } else { row })
     }
 
-    write_file(
-      "firms.csv",
-      "firm,contract,answer,after,valid_for\nA,x1,refuse,5ms,\nD,x2,silent,,\n*,,consent,10ms,1m\n",
-    )
+    write_script("A,x1,refuse,5ms,\nD,x2,silent,,\n*,,consent,10ms,1m\n")
     expect outcome_of(mixed) == outcome_of(plain)
   })
 }
@@ -899,7 +881,7 @@ fn refusal_to_replace(path: Str) -> CommandResult {
 }
 
 test "--remaining is refused if it names a record, which still works afterward" with scenarios {
-  with_brent(() => {
+  with_willing_firms(() => {
     write_book(small_book)
     write_file("record.csv", record_of_t2)
     expect run_command("book.csv firms.csv --remaining record.csv")
@@ -925,7 +907,7 @@ test "--remaining is refused if it names another book's record, and no record is
 }
 
 test "--remaining replaces a file that only resembles a record" with scenarios {
-  with_brent(() => {
+  with_willing_firms(() => {
     write_file(
       "left.csv",
       each(
@@ -1077,7 +1059,7 @@ test "harm to the record is noticed if a write follows, or the remaining book is
   spot: u8,
 ) with scenarios {
   with_brent(() => {
-    write_file("firms.csv", slow_dogwood)
+    write_script(slow_dogwood)
     process = start_command("book.csv firms.csv -q --record record.csv --remaining left.csv")
     wait(1s)
     if each(false, true) {
@@ -1100,10 +1082,7 @@ test "silent firms don't use up the tries that a willing firm's loop needs" with
       names.add("  S{number}\n")
     }
 
-    write_file(
-      "firms.csv",
-      "firm,contract,answer,after,valid_for\nA,,consent,,200ms\nB,,consent,,200ms\nW,,consent,,200ms\n",
-    )
+    write_script("A,,consent,,200ms\nB,,consent,,200ms\nW,,consent,,200ms\n")
     expect report_on("{rows}bW,B,W,100,Brent\naW,W,A,100,Brent\n", options) == """
       Contracts retired: 3
         id  seller  buyer  terms  before  after
@@ -1122,13 +1101,13 @@ test "silent firms don't use up the tries that a willing firm's loop needs" with
 test "refusals still use up a contract's tries, even if a sixth loop would be agreed"
     with scenarios {
   with_tool(() => {
-    var rows = "X,A,B,100,Brent\n", script = "firm,contract,answer,after,valid_for\n"
+    var rows = "X,A,B,100,Brent\n", refusals = ""
     for number in 1..=6 {
       rows.add("Y{number},B,A,100,Brent\n")
-      if number < 6 { script.add("B,Y{number},refuse,,\n") }
+      if number < 6 { refusals.add("B,Y{number},refuse,,\n") }
     }
 
-    write_file("firms.csv", "{script}*,,consent,,1m\n")
+    write_script("{refusals}*,,consent,,1m\n")
     expect report_on(rows) == "{nothing_done}\nContracts that ran out of tries: 1\n  X\n"
   })
 }

@@ -1,6 +1,6 @@
 import system { FakeDisk }
 import ./firms { Firms }
-import ./helpers { Trade, book_from, book_of }
+import ./helpers { Trade, book_from, book_of, script_of }
 import ./simulated_firms
 
 with Fs, Disk, FileInfo, FileControl = FakeDisk.new()
@@ -19,13 +19,7 @@ with Screen = Tally {}
 // Three loops are agreed each second, for three seconds.
 const contracts = book_of("AB1 BA1 AC1 CA1 AD1 DA1 ".repeat(3))
 
-const script = """
-  firm,contract,answer,after,valid_for
-  A,,consent,,1m
-  B,,consent,1s,1m
-  C,,consent,2s,1m
-  D,,consent,3s,1m
-  """
+const script = script_of("A,,consent,,1m\nB,,consent,1s,1m\nC,,consent,2s,1m\nD,,consent,3s,1m")
 
 fn open_record() -> Recorder { Recorder.open("record.csv", contracts) }
 
@@ -108,7 +102,7 @@ test "whatever loops are found, the next run reads back just what was agreed" (
     expect recorder.record.registry.left == left and recorder.fragment_line is none
 
     var talks = Negotiation.new(recorder.record.registry, 2)
-    answers = "firm,contract,answer,after,valid_for\n{refusal}*,,consent,,1m"
+    answers = script_of("{refusal}*,,consent,,1m")
     with Firms = simulated_firms.parse(answers, drawn) {
       expect recorder.run_session(edit talks, 5s, _ => {}) is :finished
     }

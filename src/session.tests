@@ -1,6 +1,6 @@
 import sim
 import ./firms { Firms }
-import ./helpers { book_of, registry_of, slow_search }
+import ./helpers { book_of, registry_of, script_of, slow_search }
 import ./proposal { Consent }
 import ./simulated_firms
 
@@ -10,7 +10,7 @@ fn timeline(book: Str, script: Str, busy: Duration = 0s) -> List<Text> {
   contracts = book_of(book)
   start = Clock.monotonic()
   var talks = Negotiation.new(Registry.new(contracts), 5), lines = List<Text>()
-  with Firms = simulated_firms.parse("firm,contract,answer,after,valid_for\n{script}", contracts) {
+  with Firms = simulated_firms.parse(script_of(script), contracts) {
     run(edit talks, 10s, event => {
       what = match event {
         :proposed(proposal) => "#{proposal.number} {proposal.legs}"
@@ -90,7 +90,7 @@ test "consents don't expire unheard while other proposals are being made" {
 test "consents don't expire unheard during a long search" {
   sim.set_max_delay(0ms)
   contracts = book_of("AB1 BA1 CD1 DC1")
-  script = "firm,contract,answer,after,valid_for\nA,,refuse,1s,\n*,,consent,2s,1s"
+  script = script_of("A,,refuse,1s,\n*,,consent,2s,1s")
   var talks = Negotiation.new(Registry.new(contracts), 5)
   with Firms = simulated_firms.parse(script, contracts) {
     run(
@@ -109,7 +109,7 @@ fn proposals_with_slow_search(book: Str, script: Str) -> List<Text> {
   sim.set_max_delay(0ms)
   contracts = book_of(book)
   var talks = Negotiation.new(Registry.new(contracts), 5), proposals = List<Text>()
-  with Firms = simulated_firms.parse("firm,contract,answer,after,valid_for\n{script}", contracts) {
+  with Firms = simulated_firms.parse(script_of(script), contracts) {
     run(
       edit talks,
       10s,
@@ -141,7 +141,7 @@ test "the contracts of a loop that had nothing free are searched again" {
 test "replies are heard while loops with nothing free are being passed over" {
   sim.set_max_delay(0ms)
   contracts = book_of("AB1 BA1 CD1 DC1")
-  script = "firm,contract,answer,after,valid_for\n*,,consent,,1s"
+  script = script_of("*,,consent,,1s")
   var talks = Negotiation.new(Registry.new(contracts), 5), events = List<Event>()
   with Firms = simulated_firms.parse(script, contracts) {
     run(

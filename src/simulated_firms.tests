@@ -1,9 +1,7 @@
 import sim
-import ./helpers { book_of }
+import ./helpers { book_of, script_of }
 
-fn scripted(rows: Str) -> SimulatedFirms {
-  parse("firm,contract,answer,after,valid_for\n{rows}", book_of("AB1 BA1 BA1 BC1"))
-}
+fn scripted(rows: Str) -> SimulatedFirms { parse(script_of(rows), book_of("AB1 BA1 BA1 BC1")) }
 
 const first = Proposal { number: 1, legs: [0, 1], units: 1 }
 const second = Proposal { number: 2, legs: [0, 2], units: 1 }
