@@ -1,7 +1,7 @@
 // The command as a whole, on a simulated machine. The files in scenes/ each test one feature.
 import server/scenarios { CommandResult, run_command, start_command, wait, write_file }
-import ./scenes/machine { refusal, with_tool, write_book, write_script }
-import ./scenes/samples { nothing_done }
+import ./scenes/machine { refusal, with_tool, with_willing_firms, write_book, write_script }
+import ./scenes/samples { nothing_done, small_book }
 
 const demo_book: [u8] = embed "../demo/book.csv"
 const demo_firms: [u8] = embed "../demo/firms.csv"
@@ -56,6 +56,31 @@ test "the demo works around a refusal, an expiry and silence" with scenarios {
   })
 }
 
+test "an expired consent frees its contracts for a longer loop" with scenarios {
+  with_tool(() => {
+    write_book(
+      "T1,Fir,Gum,25,Wheat\nT2,Gum,Fir,25,Wheat\nT3,Gum,Birch,25,Wheat\nT4,Birch,Fir,30,Wheat\n"
+    )
+    write_script("Fir,,consent,,800ms\nGum,T2,consent,2s,1m\n*,,consent,10ms,1m\n")
+    result = run_command("book.csv firms.csv")
+    expect result.exit_code == 0
+    expect result.stderr.contains("#1 withdrawn: the consent of Fir expired")
+    expect result.stdout == """
+      Contracts retired: 2
+        id  seller  buyer  terms  before  after
+        T1  Fir     Gum    Wheat      25      0
+        T3  Gum     Birch  Wheat      25      0
+
+      Contracts reduced: 1
+        id  seller  buyer  terms  before  after
+        T4  Birch   Fir    Wheat      30      5
+
+      Firms that never answered: 0
+
+      """
+  })
+}
+
 test "a book with no loop asks nobody" with scenarios {
   with_tool(() => {
     write_book(each("", "c1,A,B,5,oil\nc2,B,A,5,gas\n"))
@@ -70,6 +95,43 @@ test "--wait decides who is silent" with scenarios {
     write_script("*,,consent,6s,1m\n")
     expect run_command("book.csv firms.csv").stdout.ends_with("never answered: 2\n  A\n  B\n")
     expect run_command("book.csv firms.csv --wait 7s").stdout.starts_with("Contracts retired: 2\n")
+  })
+}
+
+test "a firm that answers too late is listed, but not one that was never asked" with scenarios {
+  with_tool(() => {
+    write_book("{small_book}T3,Alder,Cedar,10,Brent\n")
+    write_script("Birch,,consent,3s,1m\nCedar,,silent,,\n*,,consent,10ms,1m\n")
+    result = run_command("book.csv firms.csv --wait 1s")
+    expect result.exit_code == 0 and result.stderr.contains("Birch didn't answer in time")
+    expect result.stdout == nothing_done.replace("answered: 0", "answered: 1\n  Birch")
+  })
+}
+
+test "a spreadsheet's export is read, and its terms match by their spelling" with scenarios {
+  with_willing_firms(() => {
+    rows = [
+      `Product, ID ,Units,Buyer,Seller,Price`,
+      `Brent,T1,100,Birch,"Ash, Ltd",71.5`,
+      `Brent,T2,100,"Ash, Ltd",Birch,71.50`,
+      `Brent, T3 ,+030,"Ash, Ltd",Birch, 71.5`,
+    ]
+
+    write_file("book.csv", "{rows.join("\r\n")}\r\n")
+    expect run_command("book.csv firms.csv -q") == CommandResult {
+      stdout: """
+        Contracts retired: 1
+          id  seller  buyer     terms         before  after
+          T3  Birch   Ash, Ltd  Brent / 71.5      30      0
+
+        Contracts reduced: 1
+          id  seller    buyer  terms         before  after
+          T1  Ash, Ltd  Birch  Brent / 71.5     100     70
+
+        Firms that never answered: 0
+
+        """,
+    }
   })
 }
 
@@ -112,6 +174,11 @@ test "bad input is refused before any firm is asked" with scenarios {
     write_book("c1,A,B,5,\n")
     expect run_command("book.csv firms.csv")
       == refusal("book.csv: line 2: the contract has no terms")
+
+    write_book(small_book)
+    write_script("Birch,T9,refuse,,\n*,,consent,10ms,1m\n")
+    expect run_command("book.csv firms.csv")
+      == refusal(`firms.csv: line 2: the book has no contract "T9"`)
   })
 }
 

@@ -39,6 +39,15 @@ test "a second run carries on from the record, and asks nobody about its loops" 
   })
 }
 
+test "a refusal isn't carried over to the next run" with scenarios {
+  with_brent(() => {
+    write_script("Dogwood,,refuse,,\n*,,consent,10ms,1m\n", "wary.csv")
+    expect run_command("book.csv wary.csv --record record.csv").stderr.contains("Dogwood refused")
+    expect run_command("book.csv firms.csv -q --record record.csv")
+      == CommandResult { stdout: report_of_both(1) }
+  })
+}
+
 test "a record that lacks its last line break fits a book that has grown and been reordered"
     with scenarios {
   with_willing_firms(() => {

@@ -2,6 +2,7 @@
 import server/scenarios {
   CommandResult, read_file, run_command, set_disk_fault, start_command, wait, write_file,
 }
+import ./machine { with_willing_firms, write_book, write_script }
 import ./samples { book_after_cedar, cedar_report, with_brent }
 
 test "the remaining book is ready to be the next one" with scenarios {
@@ -22,6 +23,46 @@ test "the remaining book is ready to be the next one" with scenarios {
       Firms that never answered: 0
 
       """
+  })
+}
+
+test "a negative row stays negative, and a refused loop is left for the next run" with scenarios {
+  with_willing_firms(() => {
+    by_cedar = "T3,Alder,Cedar,30,Brent\nT4,Cedar,Birch,30,Brent\n"
+    write_book("T1,Alder,Birch,-100,Brent\nT2,Alder,Birch,60,Brent\n{by_cedar}")
+    write_script("Cedar,,refuse,,\n*,,consent,10ms,1m\n", "wary.csv")
+    expect run_command("book.csv wary.csv -q --remaining left.csv") == CommandResult {
+      stdout: """
+        Contracts retired: 1
+          id  seller  buyer  terms  before  after
+          T2  Alder   Birch  Brent      60      0
+
+        Contracts reduced: 1
+          id  seller  buyer  terms  before  after
+          T1  Birch   Alder  Brent     100     40
+
+        Firms that never answered: 0
+
+        """,
+    }
+
+    expect read_file("left.csv")
+      == "id,seller,buyer,units,product\nT1,Alder,Birch,-40,Brent\n{by_cedar}"
+    expect run_command("left.csv firms.csv -q") == CommandResult {
+      stdout: """
+        Contracts retired: 2
+          id  seller  buyer  terms  before  after
+          T3  Alder   Cedar  Brent      30      0
+          T4  Cedar   Birch  Brent      30      0
+
+        Contracts reduced: 1
+          id  seller  buyer  terms  before  after
+          T1  Birch   Alder  Brent      40     10
+
+        Firms that never answered: 0
+
+        """,
+    }
   })
 }
 

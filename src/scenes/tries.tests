@@ -24,6 +24,18 @@ test "refusals still use up a contract's tries, even if a sixth loop would be ag
 
     write_script("{refusals}*,,consent,,1m\n")
     expect report_on(rows) == "{nothing_done}\nContracts that ran out of tries: 1\n  X\n"
+    expect report_on(rows, "--tries 6") == """
+      Contracts retired: 2
+        id  seller  buyer  terms  before  after
+        X   A       B      Brent     100      0
+        Y6  B       A      Brent     100      0
+
+      Contracts reduced: 0
+
+      Firms that never answered: 0
+
+      """
+    expect run_command("book.csv firms.csv --tries 6").stderr.contains("#6 agreed")
   })
 }
 
