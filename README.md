@@ -1,48 +1,68 @@
 # tearup
 
-Finds loops of contracts that cancel out among several firms, proposes reducing every contract in a
-loop by the same amount, and asks all the parties at once. A refusal, an expired consent or silence
-frees the contracts for other loops, and agreed reductions go to a registry. It ends by listing the
-contracts retired, those reduced and the firms that never answered.
+A bank holds many contracts that offset one another around loops of trading firms. Say that Alder
+has sold oil to Birch, Birch to Cedar and Cedar back to Alder. Then all three contracts can be
+reduced by the same amount, and no firm's net position changes.
 
-The firms and the registry are simulated, in real time. Nothing is sent, and nothing is saved unless
-you ask.
+tearup finds such loops in a list of contracts, which is called the *book*. It proposes a reduction
+for each loop, and asks all of the loop's firms at once. If they all consent, the reduction is
+submitted to a registry. If one refuses or stays silent, or a consent expires, the contracts are
+freed for other loops. The run ends with a report of the contracts that were retired, those that
+were reduced and the firms that never answered.
 
-## Running it
+The firms and the registry are simulated, in real time, and a *script* says how each firm answers.
+Nothing is sent, and nothing is saved unless you ask.
+
+## An example
+
+This book, demo/small/book.csv, has two loops, and both need T1:
+
+    id,seller,buyer,units,product
+    T1,Alder,Birch,100,Brent
+    T2,Birch,Cedar,100,Brent
+    T3,Cedar,Alder,100,Brent
+    T4,Birch,Dogwood,60,Brent
+    T5,Dogwood,Alder,80,Brent
+
+In this script, demo/small/firms.csv, Cedar refuses after 400ms. Every other firm consents after
+200ms, and its consent lasts for a minute:
+
+    firm,contract,answer,after,valid_for
+    Cedar,,refuse,400ms,
+    *,,consent,200ms,1m
+
+Build the program, and run it on those two files:
 
     stet build
-    tmp/main demo/book.csv demo/firms.csv --wait 2s
+    tmp/main demo/small/book.csv demo/small/firms.csv
 
-Progress goes to standard error, and the report to standard output:
+It prints its progress to standard error. Cedar's refusal frees T1 for the loop through Dogwood:
 
-    #1 proposed: reduce T1, T2, T3 by 60 (Alder > Birch > Cedar > Alder)
-    ...
+    #1 proposed: reduce T1, T2, T3 by 100 (Alder > Birch > Cedar > Alder)
     #1 withdrawn: Cedar refused
-    #5 proposed: reduce T1, T4, T5 by 30 (Alder > Birch > Dogwood > Alder)
-    #5 agreed, and submitted to the registry
-    ...
-    Contracts retired: 3
-      id   seller   buyer  terms            before  after
-      T5   Dogwood  Alder  Brent / 2027-06      70      0
-    ...
+    #2 proposed: reduce T1, T4, T5 by 60 (Alder > Birch > Dogwood > Alder)
+    #2 agreed, and submitted to the registry
 
-| Option | Meaning |
-|-|-|
-| `--wait TIME` | How long a firm has to answer. The default is 5s. |
-| `--tries N` | Set a contract aside once its own firms have held up N proposals. The default is 5. |
-| `--record FILE` | Keep every submitted loop in this file, and carry on from those that it has. |
-| `--remaining FILE` | Write the book as it stands at the end, even after an early stop. |
-| `-q`, `--quiet` | Don't print progress. |
+Then it prints its report to standard output:
 
-It exits with 0 whatever the firms answered, 2 for bad input and 3 if the report or a file can't be
-written, or the record was harmed. Ctrl-C drops the open proposals, and reports what had been
-submitted. So does running short of memory, and then it exits with 1.
+    Contracts retired: 1
+      id  seller  buyer    terms  before  after
+      T4  Birch   Dogwood  Brent      60      0
 
-A proposal that expires while waiting for a firm that never answers uses tries of just that firm's
-two contracts. Until the firm's wait is over, others may lose tries, but those are then given back.
+    Contracts reduced: 2
+      id  seller   buyer  terms  before  after
+      T1  Alder    Birch  Brent     100     40
+      T5  Dogwood  Alder  Brent      80     20
 
-**The book** is CSV with the columns `id`, `seller`, `buyer` and `units`, and at least one more.
-The other columns are the terms, and contracts match only if all of those are spelled the same.
+    Firms that never answered: 0
+
+For a larger example, which also has an expired consent and a silent firm, run
+`tmp/main demo/book.csv demo/firms.csv --wait 2s`.
+
+## The book
+
+The book is CSV with the columns `id`, `seller`, `buyer` and `units`, and at least one more. The
+other columns are the *terms*, and contracts match only if all of those are spelled the same.
 
 Units are whole numbers from -9223372036854775807 to 9223372036854775807, except for zero. A row with
 negative units is a contract in the other direction, so here Birch sells 60 to Alder:
@@ -50,11 +70,13 @@ negative units is a contract in the other direction, so here Birch sells 60 to A
     id,seller,buyer,units,product
     T2,Alder,Birch,-60,Brent
 
-Progress, the report and the record show each contract the way that it really runs, with no minus
-sign. So a record still fits if a later export writes the same contract the other way round.
+The progress, the report and any record show each contract the way that it really runs, with no
+minus sign.
 
-**The firms' script** is CSV with these columns. A firm follows the first of its own rows that fits,
-or else the first `*` row that fits. With neither, it's silent.
+## The script
+
+The script is CSV with the columns below. A firm follows the first of its own rows that fits, or else
+the first `*` row that fits. With neither, it's silent.
 
 | Column | Meaning |
 |-|-|
@@ -64,21 +86,39 @@ or else the first `*` row that fits. With neither, it's silent.
 | `after` | How long the answer takes, such as `400ms`. Blank means at once. |
 | `valid_for` | How long a consent lasts from when it's given, such as `1m`. |
 
-A script is refused if it names a contract or a firm that isn't in the book, even one that has left
-it. So remove those rows before you use it with the remaining book. With `--record` and the first
-book, it works as it is.
+A script is refused if it names a contract or a firm that isn't in the book.
 
-**The record** is CSV, and is created if it's missing. It has a row for each contract of each loop,
-with the contract's units before and after that loop, and the time in UTC:
+## Options
+
+| Option | Meaning |
+|-|-|
+| `--wait TIME` | How long a firm has to answer. The default is 5s. |
+| `--tries N` | Set a contract aside once its own firms have held up N proposals. The default is 5. |
+| `--record FILE` | Keep every submitted loop in this file, and carry on from those that it has. |
+| `--remaining FILE` | Write the book as it stands at the end, even after an early stop. |
+| `-q`, `--quiet` | Don't print progress. |
+
+When a proposal fails, the firm that held it up *pays* for it: each of that firm's two contracts in
+the loop uses one *try*. A contract that's out of tries is left out of new loops, and the report
+names it. NOTES.md says which firm pays when a consent expires.
+
+Neither the record nor the remaining book can be the same file as the book, the script or the other.
+
+### Keeping a record
+
+The *record* lets a later run carry on from this one. It's CSV, and is created if it's missing. It
+has a row for each contract of each loop, with the contract's units before and after that loop, and
+the time in UTC:
 
     loop,id,seller,buyer,before,after,submitted
     1,T1,Alder,Birch,100,40,2027-01-09T14:03:59Z
     1,T2,Birch,Alder,60,0,2027-01-09T14:03:59Z
 
 - A run starts from the book less the recorded loops, so give it the same book each time. That may
-  have gained contracts, or been reordered. Refusals, tries and silence aren't carried over.
-- The report's retired and reduced contracts cover the whole record, and its other lists this run.
-  It ends with a line such as `Loops on record: 3 (1 new)`.
+  have gained contracts, been reordered or have a contract written the other way round. Refusals,
+  tries and silence aren't carried over.
+- The report's retired and reduced contracts cover the whole record, and its other lists cover this
+  run. It ends with a line such as `Loops on record: 3 (1 new)`.
 - A loop is shown as agreed only once it's on disk. If a kill or a power cut leaves the last loop
   incomplete, it was never submitted, and the next run removes it with a warning.
 - A record that doesn't fit the book, can't be opened or is being used by another run is refused.
@@ -88,13 +128,28 @@ with the contract's units before and after that loop, and the time in UTC:
 - If it's removed, replaced or changed during the run, the run says so and exits with 3. The report
   and the remaining book still have all the loops that were on record.
 
-**The remaining book** is the book without its retired contracts, and with the new units of the
+### Saving the remaining book
+
+The *remaining book* is the book without its retired contracts, and with the new units of the
 reduced ones. It's replaced whole or not at all. Use it as the next book with a new record or none,
 since the old record's loops have been taken out of it already. It never replaces a file whose first
 row is a record's header. That's refused, or if the file becomes a record during the run, it's left
 as it is and the run exits with 3.
 
-Neither file can be the book, the script or the other one. An exit with 2 changes no file.
+A script that names a contract or a firm that has left the book is refused, so remove those rows
+before you use it with the remaining book. With `--record` and the first book, it works as it is.
+
+## How a run ends
+
+| Exit code | Meaning |
+|-|-|
+| 0 | The run finished, whatever the firms answered. |
+| 1 | The run stopped early, as it does when it's short of memory. |
+| 2 | The input was refused. No firm was asked, and no file was changed. |
+| 3 | The report or a file couldn't be written, or the record was harmed. |
+
+Ctrl-C also stops a run early. A run that stops early drops its open proposals, and reports what had
+been submitted.
 
 ## How sure it is
 
