@@ -5,11 +5,11 @@ Each kind comes in every order of rows, with equal or mixed units. As in growth.
 grow no faster than the files and the progress do.
 """
 import itertools
-import os
 import random
-import resource
-import subprocess
 
+from harness import cost_per_line
+
+ORDERS = ["as written", "reversed", "shuffled", "shuffled after the first"]
 SCALE = 8
 
 # How much more a line may cost in the large book. For quadratic work it comes near SCALE.
@@ -56,8 +56,8 @@ def high_tries(rng, scale):
     return book, ["C,,refuse,,", "*,,consent,,1h"], 50 * scale
 
 
-def cost_per_line(kind, order, is_mixed, scale):
-    """Returns the processor's time for each line that's read, and each line of progress."""
+def cost(kind, order, is_mixed, scale):
+    """Draws a book of this kind, and returns its cost per line."""
     rng = random.Random(f"{kind.__name__} {order} {is_mixed}")
     book, script, tries = kind(rng, scale)
     if is_mixed:
@@ -69,32 +69,19 @@ def cost_per_line(kind, order, is_mixed, scale):
     elif order == "shuffled after the first":
         book[1:] = rng.sample(book[1:], len(book) - 1)
 
-    rows = [f"c{at},{seller},{buyer},{units},t" for at, (seller, buyer, units) in enumerate(book)]
-    with open("book.csv", "w") as file:
-        file.write("\n".join(["id,seller,buyer,units,terms", *rows, ""]))
-    with open("firms.csv", "w") as file:
-        file.write("\n".join(["firm,contract,answer,after,valid_for", *script, ""]))
-
-    before = resource.getrusage(resource.RUSAGE_CHILDREN)
-    command = [os.environ["PROGRAM"], "book.csv", "firms.csv", "--tries", str(tries)]
-    progress = subprocess.run(command, check=True, capture_output=True, timeout=60).stderr
-    after = resource.getrusage(resource.RUSAGE_CHILDREN)
-    seconds = after.ru_utime + after.ru_stime - before.ru_utime - before.ru_stime
-    # A few milliseconds are too few to compare.
-    return max(seconds, 0.05) / (len(book) + len(script) + progress.count(b"\n"))
+    book = [(*contract, "t") for contract in book]
+    return cost_per_line(book, script, "--tries", str(tries), timeout=60)
 
 
 def growth(*shape):
     """A busy machine can only add to a time, so one that seems too long is measured again."""
-    small, large = cost_per_line(*shape, 1), cost_per_line(*shape, SCALE)
+    small, large = cost(*shape, 1), cost(*shape, SCALE)
     if large > MOST_GROWTH * small:
-        large = min(large, cost_per_line(*shape, SCALE))
+        large = min(large, cost(*shape, SCALE))
     return large / small
 
 
-if __name__ == "__main__":
-    ORDERS = ["as written", "reversed", "shuffled", "shuffled after the first"]
-    for kind in [small_contracts, idle_clients, high_tries]:
-        growths = [growth(kind, *rows) for rows in itertools.product(ORDERS, [False, True])]
-        print(f"growth with {kind.__name__}:", " ".join(f"{one:.1f}" for one in growths))
-        assert max(growths) <= MOST_GROWTH, "the work grows too fast"
+for kind in [small_contracts, idle_clients, high_tries]:
+    growths = [growth(kind, *rows) for rows in itertools.product(ORDERS, [False, True])]
+    print(f"growth with {kind.__name__}:", " ".join(f"{one:.1f}" for one in growths))
+    assert max(growths) <= MOST_GROWTH, "the work grows too fast"

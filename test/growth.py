@@ -4,10 +4,9 @@
 A shape is a few firms and the pairs that trade. Each pair has one block contract or very many small
 ones, and one firm may stand for a crowd of clients.
 """
-import os
 import random
-import resource
-import subprocess
+
+from harness import cost_per_line
 
 SHAPES = 10
 SMALL, LARGE = 3_000, 48_000
@@ -17,7 +16,7 @@ MOST_GROWTH = 4
 
 
 def draw(seed, size):
-    """Returns the rows of a book and of a script. The shape depends on the seed alone."""
+    """Returns a book and a script. The shape depends on the seed alone."""
     rng = random.Random(seed)
     firms = "ABCD"[: rng.randint(2, 4)]
     pairs = list(zip(firms, firms[1:] + firms[0]))
@@ -41,27 +40,14 @@ def draw(seed, size):
         f"{firm},c{at},refuse,," if refuses_by_contract else f"{firm},,refuse,,"
         for at, firm in sales[::2]
     ]
-    rows = [f"c{at},{seller},{buyer},{units},t" for at, (seller, buyer, units) in enumerate(book)]
-    return rows, script + ["*,,consent,,1h"]
+    return [(*contract, "t") for contract in book], script + ["*,,consent,,1h"]
 
 
-def cost_per_line(seed, size):
-    """Returns the processor's time for each line that's read, and each line of progress."""
-    book, script = draw(seed, size)
-    with open("book.csv", "w") as file:
-        file.write("\n".join(["id,seller,buyer,units,terms", *book, ""]))
-    with open("firms.csv", "w") as file:
-        file.write("\n".join(["firm,contract,answer,after,valid_for", *script, ""]))
-
-    before = resource.getrusage(resource.RUSAGE_CHILDREN)
-    command = [os.environ["PROGRAM"], "book.csv", "firms.csv"]
-    progress = subprocess.run(command, check=True, capture_output=True, timeout=120).stderr
-    after = resource.getrusage(resource.RUSAGE_CHILDREN)
-    seconds = after.ru_utime + after.ru_stime - before.ru_utime - before.ru_stime
-    # A few milliseconds are too few to compare.
-    return max(seconds, 0.05) / (len(book) + len(script) + progress.count(b"\n"))
+def growth(seed):
+    small, large = [cost_per_line(*draw(seed, size), timeout=120) for size in (SMALL, LARGE)]
+    return large / small
 
 
-growths = [cost_per_line(seed, LARGE) / cost_per_line(seed, SMALL) for seed in range(SHAPES)]
-print("growth by shape:", " ".join(f"{growth:.1f}" for growth in growths))
+growths = [growth(seed) for seed in range(SHAPES)]
+print("growth by shape:", " ".join(f"{one:.1f}" for one in growths))
 assert max(growths) <= MOST_GROWTH, "the work grows too fast"

@@ -1,6 +1,6 @@
 #!/usr/bin/env python3
-"""Runs a book of each of the kinds in bottlenecks.py at full size, with the checks of large.py."""
-from large import run
+"""Runs a book of each of the kinds in bottlenecks.py at full size, and checks its report."""
+from harness import checked_run
 
 AT_ONCE = "*,,consent,,1h"
 C_REFUSES = ["C,,refuse,,", AT_ONCE]
@@ -8,7 +8,8 @@ C_REFUSES = ["C,,refuse,,", AT_ONCE]
 
 def refused_small_contract(size):
     book = [("A", "B", 100, "t")] + [("B", "C", 100, "t")] * size + [("C", "A", 100, "t")] * size
-    assert all(run(f"one small contract on {size} refused loops", book, C_REFUSES, timeout=30)[0])
+    name = f"one small contract on {size} refused loops"
+    assert all(checked_run(name, book, C_REFUSES, timeout=30)[0])
 
 
 def dealer_and_clients(size):
@@ -17,13 +18,15 @@ def dealer_and_clients(size):
         book += [("Bank", f"R{at}", 100, "t"), (f"R{at}", "Bank", 60, "t")]
     for at in range(size):
         book += [("Bank", f"S{at}", 100, "t"), (f"S{at}", "Dealer", 100, "t")]
-    left, _, _ = run(f"a dealer, a bank and {2 * size} clients", book, [AT_ONCE], timeout=60)
+    name = f"a dealer, a bank and {2 * size} clients"
+    left, _, _ = checked_run(name, book, [AT_ONCE], timeout=60)
     assert left == [10**9 - 100 * size] + [40, 0] * size + [0, 0] * size
 
 
 def high_tries(size):
     book = [("A", "B", 100, "t"), ("B", "C", 100, "t"), ("C", "A", 100, "t")] * size
-    left, _, progress = run(f"{size} tries", book, C_REFUSES, "--tries", str(size), timeout=90)
+    options = ["--tries", str(size)]
+    left, _, progress = checked_run(f"{size} tries", book, C_REFUSES, *options, timeout=90)
     assert all(left) and progress.count(" proposed: ") > 0.99 * size * size
 
 

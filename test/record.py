@@ -1,44 +1,27 @@
 #!/usr/bin/env python3
 """Keeps the record of a large book through real kills, signals and failed writes."""
-import collections
 import csv
 import os
 import re
 import resource
 import signal
 import subprocess
-import time
 
-from large import has_loop, random_book
+from harness import (
+    COMMAND, book_text, check_net_positions, has_loop, random_book, read, timed_run, write_book,
+    write_script,
+)
 
 BOOK = random_book(100_000, 200, 20)
-COMMAND = [os.environ["PROGRAM"], "book.csv", "firms.csv"]
 BOTH = ["--record", "record.csv", "--remaining", "left.csv", "--wait", "1m"]
 
 
-def book_text(sizes, negative=()):
-    """The contracts at the positions in `negative` are written the other way round."""
-    rows = []
-    for at, ((seller, buyer, _, terms), units) in enumerate(zip(BOOK, sizes)):
-        if at in negative:
-            seller, buyer, units = buyer, seller, -units
-        if units:
-            rows.append(f"c{at},{seller},{buyer},{units},{terms}\n")
-    return "id,seller,buyer,units,terms\n" + "".join(rows)
-
-
-def read(path):
-    with open(path) as file:
-        return file.read()
-
-
-def write(path, text):
-    with open(path, "w") as file:
-        file.write(text)
-
-
-def write_script(*rows):
-    write("firms.csv", "\n".join(["firm,contract,answer,after,valid_for", *rows, ""]))
+def exported(sizes, negative):
+    """Returns the book with these units, and the contracts in `negative` the other way round."""
+    return [
+        (buyer, seller, -units, terms) if at in negative else (seller, buyer, units, terms)
+        for at, ((seller, buyer, _, terms), units) in enumerate(zip(BOOK, sizes))
+    ]
 
 
 def read_record():
@@ -59,11 +42,7 @@ def read_record():
             loops.append((", ".join(f"c{leg}" for leg, _ in legs), legs[0][1]))
             legs = []
 
-    change = collections.Counter()
-    for (seller, buyer, units, terms), remaining in zip(BOOK, left):
-        change[buyer, terms] += units - remaining
-        change[seller, terms] -= units - remaining
-    assert not any(change.values()), "a net position changed"
+    check_net_positions(BOOK, left)
     return loops, left
 
 
@@ -81,7 +60,7 @@ def run(earlier, stop_by=None, most_bytes=None, negative=()):
             resource.setrlimit(resource.RLIMIT_FSIZE, (most_bytes, most_bytes))
 
     # A silent firm keeps the run from ending before its signal comes.
-    write_script("F1,,silent,," if stop_by else "", "*,,consent,20ms,1h")
+    write_script(["F1,,silent,," if stop_by else "", "*,,consent,20ms,1h"])
     with open("report", "w") as file:
         process = subprocess.Popen(
             COMMAND + BOTH, stdout=file, stderr=subprocess.PIPE, text=True, preexec_fn=limit
@@ -106,7 +85,7 @@ def run(earlier, stop_by=None, most_bytes=None, negative=()):
         rows = re.findall(r"^  c(\d+) .* (\d+) +(\d+)$", report, re.M)
         changed = {at: (c[2], left[at]) for at, c in enumerate(BOOK) if left[at] != c[2]}
         assert {int(at): (int(before), int(after)) for at, before, after in rows} == changed
-        assert read("left.csv") == book_text(left, negative)
+        assert read("left.csv") == book_text(exported(left, negative))
     return code, loops
 
 
@@ -125,11 +104,11 @@ def changing_exports():
     """Each run is given the same contracts, but different ones have negative units."""
     sizes = [contract[2] for contract in BOOK]
     first, second = range(0, len(BOOK), 2), range(0, len(BOOK), 3)
-    write("book.csv", book_text(sizes, first))
+    write_book(exported(sizes, first))
     code, loops = run([], stop_by=signal.SIGINT, negative=first)
     assert code == -signal.SIGINT, code
 
-    write("book.csv", book_text(sizes, second))
+    write_book(exported(sizes, second))
     code, all_loops = run(loops, negative=second)
     assert code == 0, code
     assert not has_loop(c for c, left in zip(BOOK, read_record()[1]) if left), "a loop was missed"
@@ -137,28 +116,19 @@ def changing_exports():
     os.remove("record.csv")
 
 
-def timed_run(options):
-    """Returns the processor's time, and the progress."""
-    start, before = time.monotonic(), resource.getrusage(resource.RUSAGE_CHILDREN)
-    with open("progress", "w") as file:
-        subprocess.run(COMMAND + options, check=True, stdout=subprocess.DEVNULL, stderr=file, timeout=60)
-    after = resource.getrusage(resource.RUSAGE_CHILDREN)
-    print(f"short consents {' '.join(options)}: {time.monotonic() - start:.1f} s")
-    return after.ru_utime + after.ru_stime - before.ru_utime - before.ru_stime, read("progress")
-
-
 def short_consents():
-    write_script("*,,consent,20ms,200ms")
-    plain, _ = timed_run([])
-    recording, progress = timed_run(["--record", "record.csv"])
-    assert recording < 2 * plain + 3, f"{recording:.1f} s with a record, and {plain:.1f} s without"
+    write_script(["*,,consent,20ms,200ms"])
+    plain, recording = timed_run(timeout=60), timed_run("--record", "record.csv", timeout=60)
+    times = f"{recording.cpu:.1f} s with a record, and {plain.cpu:.1f} s without"
+    print(f"short consents: {times}")
+    assert recording.cpu < 2 * plain.cpu + 3, times
 
     # As in large.py, there are none on an idle machine.
-    assert progress.count(" expired\n") * 20 < progress.count(" proposed: ")
+    assert recording.progress.count(" expired\n") * 20 < recording.progress.count(" proposed: ")
     os.remove("record.csv")
 
 
-write("book.csv", book_text([contract[2] for contract in BOOK]))
+write_book(BOOK)
 interrupted("a kill", -signal.SIGKILL, stop_by=signal.SIGKILL)
 interrupted("Ctrl-C", -signal.SIGINT, stop_by=signal.SIGINT)
 # There's room for the report and the remaining book, but not for the whole record.
