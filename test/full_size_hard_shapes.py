@@ -1,5 +1,8 @@
 #!/usr/bin/env python3
-"""Runs a book of each of the kinds in bottlenecks.py at full size, and checks its report."""
+"""Runs the three hard shapes of growth_hard_shapes.py once each, at the sizes in README.md.
+
+That script compares times, and this one checks the answers.
+"""
 from harness import checked_run
 
 AT_ONCE = "*,,consent,,1h"

@@ -1,8 +1,8 @@
 #!/usr/bin/env python3
-"""Draws books that make a search go over the same ground again, and checks that it doesn't.
+"""Checks that the work grows no faster than the files and the progress, for three hard shapes.
 
-Each kind comes in every order of rows, with equal or mixed units. As in growth.py, the work has to
-grow no faster than the files and the progress do.
+Each is made to send a search over the same ground again. It's run at two sizes, in every order of
+rows, with equal or mixed units.
 """
 import itertools
 import random
@@ -36,7 +36,7 @@ def small_contracts(rng, scale):
 
 
 def idle_clients(rng, scale):
-    """Half of a bank's clients lead back to a dealer, directly or not, and the rest lead nowhere."""
+    """Half of a bank's clients lead back to a dealer, directly or not. The rest lead nowhere."""
     size = 4_000 * scale
     book = rng.choice([[("Dealer", "Bank", 10**9)], [("Dealer", "Bank", 100)] * size])
     buyer = rng.choice(["Dealer", "Broker"])
@@ -56,10 +56,10 @@ def high_tries(rng, scale):
     return book, ["C,,refuse,,", "*,,consent,,1h"], 50 * scale
 
 
-def cost(kind, order, is_mixed, scale):
-    """Draws a book of this kind, and returns its cost per line."""
-    rng = random.Random(f"{kind.__name__} {order} {is_mixed}")
-    book, script, tries = kind(rng, scale)
+def cost(shape, order, is_mixed, scale):
+    """Draws a book of this shape, and returns its cost per line."""
+    rng = random.Random(f"{shape.__name__} {order} {is_mixed}")
+    book, script, tries = shape(rng, scale)
     if is_mixed:
         book = [(a, b, units if units == 10**9 else rng.randint(1, 1000)) for a, b, units in book]
     if order == "reversed":
@@ -73,15 +73,15 @@ def cost(kind, order, is_mixed, scale):
     return cost_per_line(book, script, "--tries", str(tries), timeout=60)
 
 
-def growth(*shape):
+def growth(*case):
     """A busy machine can only add to a time, so one that seems too long is measured again."""
-    small, large = cost(*shape, 1), cost(*shape, SCALE)
+    small, large = cost(*case, 1), cost(*case, SCALE)
     if large > MOST_GROWTH * small:
-        large = min(large, cost(*shape, SCALE))
+        large = min(large, cost(*case, SCALE))
     return large / small
 
 
-for kind in [small_contracts, idle_clients, high_tries]:
-    growths = [growth(kind, *rows) for rows in itertools.product(ORDERS, [False, True])]
-    print(f"growth with {kind.__name__}:", " ".join(f"{one:.1f}" for one in growths))
+for shape in [small_contracts, idle_clients, high_tries]:
+    growths = [growth(shape, *rows) for rows in itertools.product(ORDERS, [False, True])]
+    print(f"growth with {shape.__name__}:", " ".join(f"{one:.1f}" for one in growths))
     assert max(growths) <= MOST_GROWTH, "the work grows too fast"

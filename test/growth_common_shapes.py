@@ -1,8 +1,8 @@
 #!/usr/bin/env python3
-"""Draws books of many shapes, and checks that the work grows no faster than input and output do.
+"""Checks that the work grows no faster than the files and the progress, for everyday books.
 
-A shape is a few firms and the pairs that trade. Each pair has one block contract or very many small
-ones, and one firm may stand for a crowd of clients.
+Each shape is drawn at random, and run at two sizes. It's a few firms and the pairs that trade. Each
+pair has one block contract or very many small ones, and one firm may stand for a crowd of clients.
 """
 import random
 
