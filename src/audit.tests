@@ -431,7 +431,7 @@ test "the run ends, and its report is right, whichever request's task is stopped
     })
 
     expect ending is :whole(how)
-      and how == if Countdown.has_struck() { :lost_request } else { :finished }
+      and how == if Countdown.has_struck() { :broke_down } else { :finished }
     expect report_lines(talks) == auditor.expected_report(talks, talks.silent)
     expect talks.desk.open.size == auditor.open.size
 

@@ -42,7 +42,7 @@ Options is cli.Cli {
 
 const stop_signals: List<unix.SignalKind> = [:int, :term, :hup]
 
-type Failure = bad_input(Text) | lost_request | lost_output(List<Text>)
+type Failure = bad_input(Text) | broke_down | lost_output(List<Text>)
 
 fn mistake_in(path: Path, mistake: sheet.Mistake) -> Failure {
   :bad_input("{path}: line {mistake.line}: {mistake.message}")
@@ -145,7 +145,7 @@ fn run(options: Options) {
   claim if succeeds { io.write_stdout returned _ }
 
   // A run that stopped early never passes for a whole one.
-  claim if session.run returned :lost_request { fails }
+  claim if session.run returned :broke_down { fails }
   claim before io.write_stdout(output) {
     session.run returned :finished
       or (last report.interruption returned warning and output.starts_with(warning.bytes))
@@ -213,7 +213,7 @@ fn run(options: Options) {
 
     if not losses.is_empty() { fail Failure.lost_output(losses) }
     if (signal else late_signal) is some(received) { Signals.exit_with_signal(received) }
-    if ending is :lost_request { fail Failure.lost_request }
+    if ending is :broke_down { fail Failure.broke_down }
   }
 }
 
@@ -253,7 +253,7 @@ fn main() -> u8 {
   options = cli.read<Options>("tearup") catch e { return cli.report(e) }
   run(options) catch failure {
     return match failure {
-      :lost_request => report_error(1, "a request was lost, as happens when memory runs out")
+      :broke_down => report_error(1, "a request was lost, as happens when memory runs out")
       :bad_input(message) => report_error(2, message)
       :lost_output(messages) => report_error(3, messages.join("; "))
     }

@@ -25,13 +25,14 @@ fn inbox(take request: queue.Request<Reply>) -> queue.Response<Reply> { Inbox.ha
 
 // The runtime may stop a request's task, as it does when memory runs out, and then no reply will
 // ever come. So each task holds one of these, from before it takes a request until it has replied.
-unique type Duty {} cleanup report_loss()
+unique type Duty {} cleanup report_breakdown()
 
-const request_lost = tasks.Notify.new()
+const breakdown = tasks.Notify.new()
 
-fn report_loss() { request_lost.wake_all() }
+fn report_breakdown() { breakdown.wake_all() }
 
-pub type Ending = finished | canceled | lost_request
+// A session breaks down if a request's task is stopped, or a search runs out of memory.
+pub type Ending = finished | canceled | broke_down
 
 // Each firm has `wait` to answer a request. Unless this finishes, it leaves proposals open. A test
 // can pass a `find_loops` that takes simulated time.
@@ -45,7 +46,7 @@ pub fn run(
 
   with Outbox = queue.Queue<Request>.new(64), Inbox = queue.Queue<Reply>.new(Size.largest()) {
     (is_finished, _) = tasks.cancel_on_wake(
-      request_lost,
+      breakdown,
       () => tasks.all(
         () => {
           is_done = coordinate(edit talks, tell, find_loops)
@@ -56,7 +57,7 @@ pub fn run(
       ),
     )
 
-    if is_finished { :finished } else if tasks.is_canceled() { :canceled } else { :lost_request }
+    if is_finished { :finished } else if tasks.is_canceled() { :canceled } else { :broke_down }
   }
 }
 
@@ -72,11 +73,11 @@ pub fn search_now(edit searcher: Search, news: News, pause: fn() fails Stopped) 
 }
 
 // Nothing stops this task's search at the memory limit. But past that, the runtime stops the
-// requests' tasks and their cleanups too, so they couldn't report the loss, and the run would hang.
+// requests' tasks and their cleanups too, so they couldn't report that, and the run would hang.
 fn stop_if_out_of_memory() {
   limit = runtime.read(:memory_limit) else return
   if runtime.read(:memory_long_lived) is some(used) and used >= limit {
-    report_loss()
+    report_breakdown()
     fail Stopped {}
   }
 }

@@ -173,12 +173,12 @@ test "the run ends if a request's task is stopped, and blames no firm"
     with Firms = OutOfMemoryAtD {} {
   sim.allow_panics(1)
   var talks = Negotiation.new(registry_of("AB1 BA1 CD1 DC1"), 5)
-  expect tasks.within(11s, () => run(edit talks, 10s, _ => {})) is :whole(:lost_request)
+  expect tasks.within(11s, () => run(edit talks, 10s, _ => {})) is :whole(:broke_down)
   expect talks.desk.registry.left == [0, 0, 1, 1] and talks.silent.is_empty()
 }
 
 test "a run whose search is stopped doesn't pass for a finished one"
     with Firms = OutOfMemoryAtD {} {
   var talks = Negotiation.new(registry_of("AB1 BA1"), 5)
-  expect run(edit talks, 10s, _ => {}, (edit _, _, _) => fail Stopped {}) is :lost_request
+  expect run(edit talks, 10s, _ => {}, (edit _, _, _) => fail Stopped {}) is :broke_down
 }
