@@ -2,16 +2,16 @@
 //
 // Progress goes to standard error, and the closing report to standard output.
 import cli
-import file_details
 import io
 import sockets
 import system
 import tasks
 import unix
 import ./book { Contract }
+import ./clashes
 import ./firms { Firms }
 import ./negotiation { Negotiation, Tries }
-import ./recorder { Recorder }
+import ./recorder { Harm, Recorder }
 import ./registry { Registry }
 import ./remaining_file
 import ./report
@@ -55,49 +55,8 @@ fn load<T: Owned>(file: cli.File, parse: fn(Str) -> T fails sheet.Mistake) -> (T
   (text, parsed)
 }
 
-fn refuse_overwriting(option: Str, output: Path, role: Str, other: Path) {
-  is_same = is_same_place(output, other) catch e {
-    // Nothing can be written at such a path, and trying to will say so.
-    if e.reason is :denied | :invalid | :not_folder { return }
-    fail Failure.bad_input(e.unquoted())
-  }
-
-  if is_same { fail Failure.bad_input("{output}: {option} names {role}") }
-}
-
-fn is_same_place(first: Path, second: Path) -> Bool {
-  if io.stat(second) is not none { return io.is_same_file(first, second) }
-
-  // It doesn't exist yet, though a link may lead to where it will be.
-  (a, b) = (file_details.resolve_link(first), file_details.resolve_link(second))
-  io.is_within(a, b) and io.is_within(b, a)
-}
-
-fn check_outputs(options: Options) {
-  (book_path, script_path) = (options.book.path(), options.firms.path())
-  if options.record is some(file) {
-    refuse_overwriting("--record", file.path(), "the book", book_path)
-    refuse_overwriting("--record", file.path(), "the script", script_path)
-  }
-
-  if options.remaining is some(file) {
-    refuse_overwriting("--remaining", file.path(), "the book", book_path)
-    refuse_overwriting("--remaining", file.path(), "the script", script_path)
-    if options.record is some(other) {
-      refuse_overwriting("--remaining", file.path(), "the record", other.path())
-    }
-
-    // A file that can't be read won't be replaced either, and trying to will say so.
-    if remaining_file.is_record(file.path()) catch _ { false } {
-      fail Failure.bad_input("{file.path()}: it's a record, which --remaining never replaces")
-    }
-  }
-}
-
-// This may create or mend the file, so it comes after every other check.
-fn open_record(options: Options, contracts: [Contract]) -> Recorder? {
-  path = (try options.record).path()
-  (is_new, opened) = (not io.exists(path), Recorder.open(path, contracts)) catch e {
+fn open_record(path: Path, contracts: [Contract]) -> Recorder {
+  recorder = Recorder.open(path, contracts) catch e {
     fail match e {
       sheet.Mistake(mistake) => mistake_in(path, mistake)
       io.Error { reason: :busy, .. } => Failure.bad_input("{path}: another run is using it")
@@ -105,21 +64,13 @@ fn open_record(options: Options, contracts: [Contract]) -> Recorder? {
     }
   }
 
-  // Two new names may only now turn out to be one file, as on a disk that ignores case.
-  if is_new
-      and options.remaining is some(file)
-      and (io.is_same_file(path, file.path()) catch _ { false }) {
-    io.remove(path) catch e { fail Failure.bad_input(e.unquoted()) }
-    fail Failure.bad_input("{file.path()}: --remaining names the record")
-  }
-
-  if opened.fragment_line is some(line) {
+  if recorder.fragment_line is some(line) {
     io.print_error(
       "tearup: {path}: line {line}: dropping an incomplete loop, which was never submitted"
     )
   }
 
-  opened
+  recorder
 }
 
 fn run(options: Options) {
@@ -165,10 +116,23 @@ fn run(options: Options) {
       and io.update never called
   }
 
-  check_outputs(options)
+  paths = clashes.Paths {
+    book: options.book.path(),
+    script: options.firms.path(),
+    record: options.record?.path(),
+    remaining: options.remaining?.path(),
+  }
+
+  clashes.check(paths) catch e { fail Failure.bad_input(e.message) }
   (book_text, contracts) = load(options.book, text => book.parse(text))
   (_, script) = load(options.firms, text => simulated_firms.parse(text, contracts))
-  var keeper = open_record(options, contracts)
+
+  // This may create or mend the file, so it comes after every check that can do without it.
+  var keeper = if paths.record is some(path) { open_record(path, contracts) } else { none }
+  if keeper?.is_new == true {
+    clashes.check_new_record(paths) catch e { fail Failure.bad_input(e.message) }
+  }
+
   start = if keeper is some(opened) { opened.record.registry } else { Registry.new(contracts) }
   var talks = Negotiation.new(start, options.tries)
   with Firms = take script {
@@ -203,7 +167,7 @@ fn run(options: Options) {
     if keeper is some(opened) and opened.failure is none {
       opened.check_intact() catch e {
         reason = match e {
-          recorder.Harm(harm) => "{opened.path}: {harm.message}"
+          Harm(harm) => "{opened.path}: {harm.message}"
           io.Error(error) => error.unquoted()
         }
 

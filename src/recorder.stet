@@ -16,6 +16,7 @@ pub type Recorder {
   checksum: u64,      // Of all that the file should hold.
   file: io.Appender,  // It holds the lock until it's dropped, or the program ends.
   pub readonly record: Record,
+  pub readonly is_new: Bool,               // Whether the file was missing until it was opened.
   pub readonly fragment_line: Int?,        // Where a cut-off loop began, when it was opened.
   pub readonly failure: io.Error? = none,  // Nothing is written after this.
   pub readonly unsaved: Int = 0,           // How many agreed loops aren't in the record.
@@ -28,6 +29,7 @@ pub fn Recorder.open(path: Path, contracts: [Contract]) -> Recorder {
     io.Appender.cut_to never called and io.Appender.add never called
   }
 
+  is_new = not io.exists(path)
   file = io.open_appender(path, wait: 0s)
   bytes = file.file.read_all()
   contents = record.parse(bytes, contracts)
@@ -36,6 +38,7 @@ pub fn Recorder.open(path: Path, contracts: [Contract]) -> Recorder {
     checksum: crc.crc64(crc.crc64(0, bytes[..contents.whole_size]), contents.missing),
     file,
     record: take contents.record,
+    is_new,
     fragment_line: contents.fragment_line,
   }
 
