@@ -11,13 +11,14 @@ import ./book { Contract }
 import ./clashes
 import ./firms { Firms }
 import ./negotiation { Negotiation, Tries }
+import ./record { Record }
 import ./recorder { Harm, Recorder }
 import ./registry { Registry }
 import ./remaining_file
 import ./report
-import ./session { Event }
+import ./session { Ending, Event }
 import ./sheet
-import ./simulated_firms
+import ./simulated_firms { SimulatedFirms }
 
 // Tears up contracts that offset one another around loops of firms.
 data Options {
@@ -44,33 +45,13 @@ const stop_signals: List<unix.SignalKind> = [:int, :term, :hup]
 
 type Failure = bad_input(Text) | broke_down | lost_output(List<Text>)
 
-fn mistake_in(path: Path, mistake: sheet.Mistake) -> Failure {
-  :bad_input("{path}: line {mistake.line}: {mistake.message}")
-}
-
-// Returns the file's text, and what it means.
-fn load<T: Owned>(file: cli.File, parse: fn(Str) -> T fails sheet.Mistake) -> (Text, T) {
-  text = io.read_text(file.path()) catch e { fail Failure.bad_input(e.unquoted()) }
-  parsed = parse(text) catch e { fail mistake_in(file.path(), e) }
-  (text, parsed)
-}
-
-fn open_record(path: Path, contracts: [Contract]) -> Recorder {
-  recorder = Recorder.open(path, contracts) catch e {
-    fail match e {
-      sheet.Mistake(mistake) => mistake_in(path, mistake)
-      io.Error { reason: :busy, .. } => Failure.bad_input("{path}: another run is using it")
-      io.Error(error) => Failure.bad_input(error.unquoted())
-    }
-  }
-
-  if recorder.fragment_line is some(line) {
-    io.print_error(
-      "tearup: {path}: line {line}: dropping an incomplete loop, which was never submitted"
-    )
-  }
-
-  recorder
+// A run whose input has been accepted.
+type Job {
+  book_text: Text,
+  contracts: List<Contract>,
+  talks: Negotiation,
+  recorder: Recorder?,
+  losses: List<Text> = [],  // What couldn't be written. None of that stops the rest.
 }
 
 fn run(options: Options) {
@@ -79,17 +60,18 @@ fn run(options: Options) {
     last report.summary returned text and output.ends_with(text.bytes)
   }
 
-  claim before report.summary(reported, saved) {
+  claim before report.summary(reported, record) {
     last book.parse returned parsed
       and reported.desk.registry.contracts == parsed
-      and report.official(reported, saved).contracts == parsed
-      and (saved is none) == (options.record is none)
+      and report.official(reported, record).contracts == parsed
+      and (record is none) == (options.record is none)
   }
 
   // The remaining book is made from the same units as the report.
-  claim before report.summary(reported, saved) {
+  claim before report.summary(reported, record) {
     options.remaining is none
-      or (last book.remaining(_, left) returned _ and left == report.official(reported, saved).left)
+      or (last book.remaining(_, left) returned _
+        and left == report.official(reported, record).left)
   }
 
   claim after report.summary(_) returned _ { session.run never called }
@@ -116,6 +98,24 @@ fn run(options: Options) {
       and io.update never called
   }
 
+  (prepared, script) = prepare(options)
+  var job = prepared
+
+  // If the negotiation stops early, the user still needs to know what has been submitted.
+  (ending, signal) = with Firms = take script { job.negotiate(options) }
+  late_signal = if options.remaining is some(file) { job.save_remaining(file.path()) } else { none }
+  job.print_report(ending)
+
+  // This comes last, since the record can be harmed for as long as the run goes on.
+  job.check_record()
+
+  if not job.losses.is_empty() { fail Failure.lost_output(job.losses) }
+  if (signal else late_signal) is some(received) { Signals.exit_with_signal(received) }
+  if ending is :broke_down { fail Failure.broke_down }
+}
+
+// Reads the files, or refuses them.
+fn prepare(options: Options) -> (Job, SimulatedFirms) {
   paths = clashes.Paths {
     book: options.book.path(),
     script: options.firms.path(),
@@ -124,89 +124,111 @@ fn run(options: Options) {
   }
 
   clashes.check(paths) catch e { fail Failure.bad_input(e.message) }
-  (book_text, contracts) = load(options.book, text => book.parse(text))
-  (_, script) = load(options.firms, text => simulated_firms.parse(text, contracts))
+  (book_text, contracts) = load(paths.book, text => book.parse(text))
+  (_, script) = load(paths.script, text => simulated_firms.parse(text, contracts))
 
   // This may create or mend the file, so it comes after every check that can do without it.
-  var keeper = if paths.record is some(path) { open_record(path, contracts) } else { none }
-  if keeper?.is_new == true {
+  recorder = if paths.record is some(path) { open_record(path, contracts) } else { none }
+  if recorder?.is_new == true {
     clashes.check_new_record(paths) catch e { fail Failure.bad_input(e.message) }
   }
 
-  start = if keeper is some(opened) { opened.record.registry } else { Registry.new(contracts) }
-  var talks = Negotiation.new(start, options.tries)
-  with Firms = take script {
-    // If the negotiation stops early, the user still needs to know what has been submitted.
-    (ending, signal) = sockets.until_signal(stop_signals, 1m, () => {
-      if edit keeper is some(opened) {
-        opened.run_session(edit talks, options.wait, event => show(options, contracts, event))
-      } else {
-        session.run(edit talks, options.wait, event => show(options, contracts, event))
-      }
-    })
-
-    var losses = List<Text>()
-    if keeper?.failure is some(e) {
-      losses.push("the record couldn't be written: {e.unquoted()}")
-    }
-
-    kept = keeper?.record
-    late_signal = if options.remaining is some(file) {
-      save_remaining(file.path(), book_text, report.official(talks, kept).left, edit losses)
-    } else {
-      none
-    }
-
-    unsaved = keeper?.unsaved else 0
-    warning = if ending is :finished { "" } else { report.interruption(talks, unsaved) }
-    io.write_stdout(warning + report.summary(talks, kept)) catch e {
-      losses.push("the report is incomplete: {e.text()}")
-    }
-
-    // This comes last, since the record can be harmed for as long as the run goes on.
-    if keeper is some(opened) and opened.failure is none {
-      opened.check_intact() catch e {
-        reason = match e {
-          Harm(harm) => "{opened.path}: {harm.message}"
-          io.Error(error) => error.unquoted()
-        }
-
-        losses.push("the record may have lost loops: {reason}")
-      }
-    }
-
-    if not losses.is_empty() { fail Failure.lost_output(losses) }
-    if (signal else late_signal) is some(received) { Signals.exit_with_signal(received) }
-    if ending is :broke_down { fail Failure.broke_down }
-  }
+  registry = recorder?.record.registry else Registry.new(contracts)
+  (Job { book_text, contracts, talks: Negotiation.new(registry, options.tries), recorder }, script)
 }
 
+fn mistake_in(path: Path, mistake: sheet.Mistake) -> Failure {
+  :bad_input("{path}: line {mistake.line}: {mistake.message}")
+}
+
+// Returns the file's text, and what it means.
+fn load<T: Owned>(path: Path, parse: fn(Str) -> T fails sheet.Mistake) -> (Text, T) {
+  text = io.read_text(path) catch e { fail Failure.bad_input(e.unquoted()) }
+  parsed = parse(text) catch e { fail mistake_in(path, e) }
+  (text, parsed)
+}
+
+fn open_record(path: Path, contracts: [Contract]) -> Recorder {
+  recorder = Recorder.open(path, contracts) catch e {
+    fail match e {
+      sheet.Mistake(mistake) => mistake_in(path, mistake)
+      io.Error { reason: :busy, .. } => Failure.bad_input("{path}: another run is using it")
+      io.Error(error) => Failure.bad_input(error.unquoted())
+    }
+  }
+
+  if recorder.fragment_line is some(line) {
+    io.print_error(
+      "tearup: {path}: line {line}: dropping an incomplete loop, which was never submitted"
+    )
+  }
+
+  recorder
+}
+
+// Returns how the session ended, and the signal that stopped it, if any.
+fn Job.negotiate(edit self, options: Options) -> (Ending, unix.SignalKind?) {
+  (ending, signal) = sockets.until_signal(stop_signals, 1m, () => {
+    if edit @recorder is some(recorder) {
+      recorder.run_session(edit @talks, options.wait, event => show(options, @contracts, event))
+    } else {
+      session.run(edit @talks, options.wait, event => show(options, @contracts, event))
+    }
+  })
+
+  if @recorder?.failure is some(e) {
+    @losses.push("the record couldn't be written: {e.unquoted()}")
+  }
+
+  (ending, signal)
+}
+
+fn show(options: Options, contracts: [Contract], event: Event) {
+  if not options.quiet { io.print_error(report.progress_line(contracts, event)) }
+}
+
+fn Job.record(self) -> read Record? { @recorder?.record }
+
 // Returns any signal that came meanwhile. It has to wait, or this and the report would be lost.
-fn save_remaining(
-  path: Path,
-  book_text: Str,
-  left: [Int],
-  edit losses: List<Text>,
-) -> unix.SignalKind? {
+fn Job.save_remaining(edit self, path: Path) -> unix.SignalKind? {
   (_, signal) = sockets.until_signal(stop_signals, 1m, () => {
+    left = report.official(@talks, @record()).left
     tasks.uncanceled(
       forever,
-      () => remaining_file.save(path, book.remaining(book_text, left)),
+      () => remaining_file.save(path, book.remaining(@book_text, left)),
     ) catch e {
       reason = match e {
         remaining_file.IsRecord(_) => "{path}: it has become a record"
         io.Error(error) => error.unquoted()
       }
 
-      losses.push("the remaining book couldn't be saved: {reason}")
+      @losses.push("the remaining book couldn't be saved: {reason}")
     }
   })
 
   signal
 }
 
-fn show(options: Options, contracts: [Contract], event: Event) {
-  if not options.quiet { io.print_error(report.progress_line(contracts, event)) }
+fn Job.print_report(edit self, ending: Ending) {
+  unsaved = @recorder?.unsaved else 0
+  warning = if ending is :finished { "" } else { report.interruption(@talks, unsaved) }
+  io.write_stdout(warning + report.summary(@talks, @record())) catch e {
+    @losses.push("the report is incomplete: {e.text()}")
+  }
+}
+
+fn Job.check_record(edit self) {
+  recorder = @recorder else return
+  if recorder.failure is not none { return }
+
+  recorder.check_intact() catch e {
+    reason = match e {
+      Harm(harm) => "{recorder.path}: {harm.message}"
+      io.Error(error) => error.unquoted()
+    }
+
+    @losses.push("the record may have lost loops: {reason}")
+  }
 }
 
 fn report_error(exit_code: u8, message: Str) -> u8 {

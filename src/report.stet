@@ -41,15 +41,15 @@ data Findings {
 }
 
 // If a record is kept, only its loops count as submitted.
-pub fn official(talks: Negotiation, kept: read Record?) -> read Registry {
-  claim if kept is some(saved) { result == saved.registry } else { result == talks.desk.registry }
+pub fn official(talks: Negotiation, record: read Record?) -> read Registry {
+  claim result == if record is some(present) { present.registry } else { talks.desk.registry }
 
-  if kept is some(saved) { saved.registry } else { talks.desk.registry }
+  record?.registry else talks.desk.registry
 }
 
-pub fn summary(talks: Negotiation, kept: read Record? = none) -> Text {
+pub fn summary(talks: Negotiation, record: read Record? = none) -> Text {
   // Each list is under its own title, with its own count, and there's nothing else.
-  claim if findings(talks, official(talks, kept)) returns found
+  claim if findings(talks, official(talks, record)) returns found
       and table_lines(found.retired) returns retired
       and table_lines(found.reduced) returns reduced {
     result.bytes
@@ -63,10 +63,10 @@ pub fn summary(talks: Negotiation, kept: read Record? = none) -> Text {
         } else {
           ['\n'] + listing("Contracts that ran out of tries", found.set_aside.size, found.set_aside)
         })
-        + if kept is some(saved) { tally(saved) } else { [] }
+        + if record is some(present) { tally(present) } else { [] }
   }
 
-  found = findings(talks, official(talks, kept))
+  found = findings(talks, official(talks, record))
   var text = section("Contracts retired", found.retired.size, table_lines(found.retired))
   text.add("\n" + section("Contracts reduced", found.reduced.size, table_lines(found.reduced)))
   text.add("\n" + name_list("Firms that never answered", found.silent))
@@ -74,8 +74,8 @@ pub fn summary(talks: Negotiation, kept: read Record? = none) -> Text {
     text.add("\n" + name_list("Contracts that ran out of tries", found.set_aside))
   }
 
-  if kept is some(saved) {
-    text.add("\nLoops on record: {saved.loops} ({saved.new_loops} new)\n")
+  if record is some(present) {
+    text.add("\nLoops on record: {present.loops} ({present.new_loops} new)\n")
   }
 
   text
@@ -158,11 +158,11 @@ spec fn listing(title: Str, count: Int, lines: [Text]) -> [u8] {
     + lines.flat_map(line => "  {line}\n".bytes)
 }
 
-spec fn tally(kept: Record) -> [u8] {
+spec fn tally(record: Record) -> [u8] {
   "\nLoops on record: ".bytes
-    + signed_decimal(kept.loops)
+    + signed_decimal(record.loops)
     + " (".bytes
-    + signed_decimal(kept.new_loops)
+    + signed_decimal(record.new_loops)
     + " new)\n".bytes
 }
 
