@@ -11,6 +11,7 @@ import ./proposal { Consent, Legs, Proposal, has_consented, is_loop }
 import ./registry { Registry }
 import ./ruled_out { RuledOut }
 import ./search { News, Offer }
+import ./suspicions { Suspicions }
 
 pub type Tries = Int where it >= 1
 
@@ -42,8 +43,7 @@ pub type Negotiation {
   // The tries that had been used when a firm last fell silent, and how many firms have done so.
   settled: ProofOnly<List<Size>>,
   pub readonly silences: Size = 0,
-  // For each firm, the expiries that it may have caused since it last completed a loop.
-  suspicions: Map<Text, Int> = Map(),
+  suspicions: Suspicions,
   answered: Set<Text> = Set(),
   pub readonly silent: Set<Text> = Set(),  // Firms that missed a deadline and have never answered.
   expiries: Heap<Expiry> = Heap(),  // This may still have some for proposals that have closed.
@@ -143,6 +143,7 @@ pub fn Negotiation.new(take registry: Registry, tries: Tries) -> Negotiation {
   setbacks = List<Size>.filled(registry.contracts.size, 0)
   Negotiation {
     ruled_out: RuledOut.new(registry.contracts.size),
+    suspicions: Suspicions.new(registry.contracts.size),
     settled: proof_only(setbacks),
     setbacks,
     tries,
@@ -264,7 +265,7 @@ pub fn Negotiation.hear(edit self, reply: Reply, now: MonotonicTime) -> Closed? 
     :consent(consent) if consent.proposal == pending.proposal => {
       if not @add_consent(reply.firm, consent, now) { return none }
       note_changes(edit @changed, consent.proposal.legs)
-      for firm in @parties(consent.proposal) { @suspicions.swap_remove(firm) }
+      @suspicions.clear(@parties(consent.proposal))
       Closed { proposal: consent.proposal, outcome: :submitted }
     }
     // To consent to something else is to refuse what was asked.
@@ -469,9 +470,12 @@ fn Negotiation.choose_payer(edit self, pending: Pending, expired: Text) -> Text 
   })
 
   awaited = @awaited(pending)
-  suspect = @blame(pending.proposal, awaited + [expired])
+  suspects = awaited + [expired]
+  @suspicions.add(suspects)
   unheard = awaited.filter(firm => not @answered.has(firm))
   if unheard.first_where(firm => @silent.has(firm)) is some(firm) { return firm }
+
+  suspect = @suspicions.most_suspected(suspects, @desk.registry.contracts, pending.proposal.legs)
   if unheard.is_empty() { return suspect }
 
   list_under(edit @charges_awaiting, unheard, @charges.size)
@@ -501,28 +505,6 @@ fn Negotiation.awaited(self, pending: Pending) -> List<Text> {
   @parties(pending.proposal).filter(firm => not pending.consents.has(firm))
 }
 
-// One expiry can't show whether the consent was too short or another firm too slow. But a firm
-// that's at fault keeps turning up among the suspects, while the others complete loops. A tie
-// spares the firm whose contract most loops have needed, since setting that aside would lose most.
-fn Negotiation.blame(edit self, proposal: Proposal, suspects: [Text]) -> Text {
-  claim suspects.has(result)
-    and identical(self, Negotiation { ..old self, suspicions: @suspicions })
-
-  for firm in suspects { @suspicions.increment(firm) }
-  culprit = suspects.max_by(firm => {
-    need = @legs_of(firm, proposal).map(leg => @ruled_out.counts[leg]).max()
-      else panic("a party has contracts in the loop")
-    (@suspicions[firm], -need)
-  })
-
-  culprit else panic("an expired consent has a firm")
-}
-
-fn Negotiation.legs_of(self, firm: Text, proposal: Proposal) -> Legs {
-  contracts = @desk.registry.contracts
-  proposal.legs.filter(leg => contracts[leg].seller == firm or contracts[leg].buyer == firm)
-}
-
 // Frees an open proposal's contracts for other loops. Each time, the culprit's contracts come
 // nearer to being set aside, which is what bounds the number of proposals in a run.
 fn Negotiation.abandon(edit self, number: Int, culprit: Text, outcome: Outcome) -> Closed {
@@ -541,12 +523,14 @@ fn Negotiation.abandon(edit self, number: Int, culprit: Text, outcome: Outcome) 
     newly_failed: @newly_failed,
     ruled_out: @ruled_out,
     setbacks: @setbacks,
+    suspicions: @suspicions,
     may_have_loops: true,
   })
 
   pending = @desk.withdraw(number) else panic("the proposal is open")
   if @ruled_out.add(pending.proposal.legs) { @newly_failed.push(pending.proposal.legs) }
   note_changes(edit @changed, pending.proposal.legs)
+  @suspicions.note_failure(pending.proposal.legs)
   change_tries(edit @setbacks, @desk.registry.contracts, pending.proposal.legs, culprit, 1)
   @may_have_loops = true
   Closed { proposal: pending.proposal, outcome }
