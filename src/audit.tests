@@ -75,7 +75,7 @@ fn Said.expiry_for(self, proposal: Proposal) -> MonotonicTime? {
 }
 
 // A proposal that expired, and the firms that it awaited which hadn't answered anything yet.
-data Lapse { legs: List<Size>, blamed: Text, unheard: List<Text> }
+data Lapse { legs: List<Size>, payer: Text, unheard: List<Text> }
 
 type Auditor {
   contracts: List<Contract>,
@@ -99,12 +99,12 @@ fn Auditor.parties(self, proposal: Proposal) -> List<Text> {
   proposal.legs.flat_map(leg => [@contracts[leg].seller, @contracts[leg].buyer])
 }
 
-// Any awaited firm that has been silent may pay for an expiry. The firm that was blamed at the time
+// Any awaited firm that has been silent may pay for an expiry. The firm that paid at the time
 // may too, unless one of them is known to be `silent`.
 fn Auditor.payers(self, lapse: Lapse, silent: Set<Text>) -> List<Text> {
   late = let_wait_pass().difference(@answered_first)
   lapse.unheard.filter(firm => late.has(firm))
-    + if lapse.unheard.any(firm => silent.has(firm)) { [] } else { [lapse.blamed] }
+    + if lapse.unheard.any(firm => silent.has(firm)) { [] } else { [lapse.payer] }
 }
 
 // Returns none if that depends on which of those firms pays.
@@ -148,20 +148,20 @@ fn Auditor.watch(edit self, event: Event) {
   for at in 0..@left.size { expect @free(at) >= 0 }
 }
 
-fn Auditor.note_failure(edit self, proposal: Proposal, culprit: Text) {
-  expect @parties(proposal).has(culprit)
+fn Auditor.note_failure(edit self, proposal: Proposal, payer: Text) {
+  expect @parties(proposal).has(payer)
   @failed.push(in_book_order(proposal.legs))
   for leg in proposal.legs {
-    if [@contracts[leg].seller, @contracts[leg].buyer].has(culprit) { @tries_used[leg] += 1 }
+    if [@contracts[leg].seller, @contracts[leg].buyer].has(payer) { @tries_used[leg] += 1 }
   }
 }
 
-fn Auditor.note_expiry(edit self, proposal: Proposal, blamed: Text) {
-  expect @parties(proposal).has(blamed)
+fn Auditor.note_expiry(edit self, proposal: Proposal, payer: Text) {
+  expect @parties(proposal).has(payer)
   @failed.push(in_book_order(proposal.legs))
   answered = heard()
   unheard = @parties(proposal).filter(firm => not answered.has(firm))
-  @lapses.push(Lapse { legs: proposal.legs, blamed, unheard })
+  @lapses.push(Lapse { legs: proposal.legs, payer, unheard })
 }
 
 // What the firms really said has to bear out the outcome.
@@ -181,7 +181,7 @@ fn Auditor.check_cause(self, proposal: Proposal, outcome: Outcome) {
   }
 }
 
-// A proposal closes as soon as it can, and a firm that had consented isn't blamed for another's
+// A proposal closes as soon as it can, and a firm that had consented doesn't pay for another's
 // expiry.
 fn Auditor.check_timing(self, proposal: Proposal, outcome: Outcome) {
   long_ago = Clock.monotonic() - slack
@@ -190,7 +190,7 @@ fn Auditor.check_timing(self, proposal: Proposal, outcome: Outcome) {
     said = said_by(party, proposal)
     if said is some(answer) and answer.at < long_ago {
       expect answer.expiry_for(proposal) is some(expiry) and expiry >= long_ago
-      if outcome is :expired(firm, blamed) and blamed == party { expect firm == party }
+      if outcome is :expired(firm, payer) and payer == party { expect firm == party }
     } else {
       is_awaited = true
     }

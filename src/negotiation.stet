@@ -15,9 +15,9 @@ import ./suspicions { Suspicions }
 
 pub type Tries = Int where it >= 1
 
-// How a proposal ended, and which firm's reply ended it. An expiry may be blamed on another firm,
-// which was still awaited.
-pub type Outcome = submitted | refused(Text) | unanswered(Text) | expired(firm: Text, blamed: Text)
+// How a proposal ended, and which firm's reply ended it. Another firm, which was still awaited,
+// may pay for an expiry.
+pub type Outcome = submitted | refused(Text) | unanswered(Text) | expired(firm: Text, payer: Text)
 
 pub data Closed { proposal: Proposal, outcome: Outcome }
 
@@ -37,7 +37,7 @@ pub type Negotiation {
   newly_failed: List<Legs> = [],
   ruled_out: RuledOut,
   tries: Tries,
-  setbacks: List<Size>,  // For each contract, how many proposals one of its own firms has held up.
+  tries_used: List<Size>,  // For each contract, how many proposals its own firms have paid for.
   charges: List<Charge> = [],  // The expiries that waited for a firm that had yet to answer.
   charges_awaiting: Map<Text, List<Size>> = Map(),  // For each firm, positions in `charges`.
   // The tries that had been used when a firm last fell silent, and how many firms have done so.
@@ -48,17 +48,17 @@ pub type Negotiation {
   pub readonly silent: Set<Text> = Set(),  // Firms that missed a deadline and have never answered.
   expiries: Heap<Expiry> = Heap(),  // This may still have some for proposals that have closed.
 }
-  claim @setbacks.size == @desk.free.size and @settled.size == @setbacks.size
+  claim @tries_used.size == @desk.free.size and @settled.size == @tries_used.size
   // Each proposal that has closed took a try or some units, and there are only so many of those.
   // Tries are given back only when a firm falls silent, which none does twice.
   claim @desk.proposed - @desk.open.size
     <= @silences * allowance(@desk.registry.contracts, @tries)
-      + (@setbacks.sum() - @settled.sum())
+      + (@tries_used.sum() - @settled.sum())
       + @desk.registry.contracts.sum(contract => contract.units)
       - @desk.registry.left.sum()
   claim @silences <= @silent.size + @answered.size
   // Since then, a contract has gone past its tries only by proposals that were open already.
-  claim every at, used in @setbacks { used - @settled[at] < @tries + @desk.free[at] }
+  claim every at, used in @tries_used { used - @settled[at] < @tries + @desk.free[at] }
   // No expiry that waited for a silent firm is still charged to another, and none will be missed.
   claim every at, charge in @charges {
     is_loop(@desk.registry.contracts, charge.legs) and every firm in charge.awaited {
@@ -77,24 +77,24 @@ pub type Negotiation {
   }
   // Only a proposal that fails uses up tries.
   claim every pub method except [hear, expire] {
-    @setbacks == old @setbacks and @charges == old @charges
+    @tries_used == old @tries_used and @charges == old @charges
   }
   // Whatever could make room for a loop, or drop one that was found, calls for another search.
   claim every method except [take_news] {
     @may_have_loops
       or (not old @may_have_loops
         and identical(@silent, old @silent)
-        and @setbacks == old @setbacks
+        and @tries_used == old @tries_used
         and identical(@ruled_out, old @ruled_out)
         and every at, free in @desk.free { free <= (old @desk.free)[at] })
   }
   // The search is told of every contract whose offer changes.
   claim every method except [take_news] {
-    every at in 0..@setbacks.size {
+    every at in 0..@tries_used.size {
       @is_news(at)
         or (not (old self).is_news(at)
           and @desk.free[at] == (old @desk.free)[at]
-          and @setbacks[at] == (old @setbacks)[at]
+          and @tries_used[at] == (old @tries_used)[at]
           and identical(@silent, old @silent))
     }
   }
@@ -119,39 +119,39 @@ pub proof fn proposals_are_limited(talks: Negotiation) {
   // The open proposals are limited by the units that they hold, and the failed ones by the tries.
   prove talks.desk.open.size <= talks.desk.registry.left.sum() - talks.desk.free.sum()
 
-  tries_are_limited(talks.setbacks, talks.settled, talks.desk.free, talks.tries)
+  tries_are_limited(talks.tries_used, talks.settled, talks.desk.free, talks.tries)
 }
 
-proof fn tries_are_limited(setbacks: [Size], settled: [Size], free: [Int], tries: Int) {
-  require settled.size == setbacks.size, free.size == setbacks.size
-  require every at, used in setbacks { used - settled[at] < tries + free[at] }
-  claim setbacks.sum() - settled.sum() <= setbacks.size * tries + free.sum()
+proof fn tries_are_limited(tries_used: [Size], settled: [Size], free: [Int], tries: Int) {
+  require settled.size == tries_used.size, free.size == tries_used.size
+  require every at, used in tries_used { used - settled[at] < tries + free[at] }
+  claim tries_used.sum() - settled.sum() <= tries_used.size * tries + free.sum()
 
-  last = setbacks.size - 1
+  last = tries_used.size - 1
   if last >= 0 {
-    tries_are_limited(setbacks[..last], settled[..last], free[..last], tries)
+    tries_are_limited(tries_used[..last], settled[..last], free[..last], tries)
   }
 }
 
 // The registry may have loops from earlier runs. Nothing else carries over from those.
 pub fn Negotiation.new(take registry: Registry, tries: Tries) -> Negotiation {
   claim result.desk.registry == old registry and result.desk.open.is_empty()
-  claim result.tries == tries and every used in result.setbacks { used == 0 }
+  claim result.tries == tries and every used in result.tries_used { used == 0 }
   claim result.may_have_loops and result.silent.is_empty() and result.answered.is_empty()
   claim result.silences == 0 and result.changed is none
 
-  setbacks = List<Size>.filled(registry.contracts.size, 0)
+  tries_used = List<Size>.filled(registry.contracts.size, 0)
   Negotiation {
     ruled_out: RuledOut.new(registry.contracts.size),
     suspicions: Suspicions.new(registry.contracts.size),
-    settled: proof_only(setbacks),
-    setbacks,
+    settled: proof_only(tries_used),
+    tries_used,
     tries,
     desk: Desk.new(registry),
   }
 }
 
-pub fn Negotiation.is_set_aside(self, at: Size) -> Bool { @setbacks[at] >= @tries }
+pub fn Negotiation.is_set_aside(self, at: Size) -> Bool { @tries_used[at] >= @tries }
 
 fn Negotiation.may_propose(self, at: Size) -> Bool {
   contract = @desk.registry.contracts[at]
@@ -163,7 +163,7 @@ pub fn Negotiation.take_news(edit self) -> News {
   claim terminates
 
   // The search is offered the free units of a contract that's in play, and none of any other.
-  claim every at in 0..@setbacks.size {
+  claim every at in 0..@tries_used.size {
     if (old self).is_news(at) { result.offers.any(entry => entry.0 == at) }
   }
 
@@ -178,7 +178,7 @@ pub fn Negotiation.take_news(edit self) -> News {
     newly_failed: @newly_failed,
   })
 
-  legs = @changed?.keys() else List.filled_by(@setbacks.size, at => Size(at))
+  legs = @changed?.keys() else List.filled_by(@tries_used.size, at => Size(at))
   @changed = Set<Size>()
   @may_have_loops = false
   News { offers: legs.map(at => (at, @offer(at))), failed: replace(edit @newly_failed, []) }
@@ -188,9 +188,9 @@ fn Negotiation.offer(self, at: Size) -> Offer {
   if not @may_propose(at) { return Offer {} }
 
   // A refusal doesn't say which of the firm's two contracts was the trouble. Letting those with
-  // fewest setbacks go first keeps the bad one from using up the other's tries.
+  // most tries left go first keeps the bad one from using up the other's tries.
   free = @desk.free[at]
-  Offer { free, is_held: free < @desk.registry.left[at], setbacks: @setbacks[at] }
+  Offer { free, is_held: free < @desk.registry.left[at], tries_used: @tries_used[at] }
 }
 
 fn note_changes(edit changed: Set<Size>?, legs: [Size]) {
@@ -249,10 +249,10 @@ pub fn Negotiation.hear(edit self, reply: Reply, now: MonotonicTime) -> Closed? 
   claim follows_from(old @desk.open, @desk.open, reply, result)
   claim leaves_others(old @desk.open, @desk.open, reply.number)
   claim every at, free in @desk.free { free == (old @desk.free)[at] + units_freed(result, at) }
-  claim every at, used in @setbacks {
+  claim every at, used in @tries_used {
     used
-      == (old @setbacks)[at]
-        + tries_used(@desk.registry.contracts, result, at)
+      == (old @tries_used)[at]
+        + tries_paid(@desk.registry.contracts, result, at)
         + charged(@desk.registry.contracts, @charges, at)
         - charged(@desk.registry.contracts, old @charges, at)
   }
@@ -289,9 +289,9 @@ fn Negotiation.add_consent(edit self, firm: Text, consent: Consent, now: Monoton
 fn Negotiation.note_presence(edit self, reply: Reply) {
   claim notes_presence(old self, self, reply) and passes_charges(old self, self, reply.firm)
   claim identical(@desk, old @desk) and identical(@expiries, old @expiries)
-  claim every at, used in @setbacks {
+  claim every at, used in @tries_used {
     used - charged(@desk.registry.contracts, @charges, at)
-      == (old @setbacks)[at] - charged(@desk.registry.contracts, old @charges, at)
+      == (old @tries_used)[at] - charged(@desk.registry.contracts, old @charges, at)
   }
 
   firm = reply.firm
@@ -301,12 +301,12 @@ fn Negotiation.note_presence(edit self, reply: Reply) {
   } else {
     if @answered.has(firm) or @silent.has(firm) { return }
 
-    proof tries_are_limited(@setbacks, @settled, @desk.free, @tries)
+    proof tries_are_limited(@tries_used, @settled, @desk.free, @tries)
     waiting = @charges_awaiting.swap_remove(firm) else []
-    pass_charges(edit @charges, edit @setbacks, @desk.registry.contracts, waiting, firm)
+    pass_charges(edit @charges, edit @tries_used, @desk.registry.contracts, waiting, firm)
     @silent.add(firm)
     @silences += 1
-    @settled = proof_only(@setbacks)
+    @settled = proof_only(@tries_used)
   }
 
   @may_have_loops = true
@@ -316,21 +316,21 @@ fn Negotiation.note_presence(edit self, reply: Reply) {
 // Has a silent firm pay for the expiries that waited for it, and gives the others their tries back.
 fn pass_charges(
   edit charges: List<Charge>,
-  edit setbacks: List<Size>,
+  edit tries_used: List<Size>,
   contracts: [Contract],
   waiting: [Size],
   firm: Text,
 ) {
-  proved require setbacks.size == contracts.size
+  proved require tries_used.size == contracts.size
   proved require every at, charge in charges {
     is_loop(contracts, charge.legs) and if charge.awaited.has(firm) { waiting.has(at) }
   }
 
-  claim setbacks.size == contracts.size and charges.size == old charges.size
+  claim tries_used.size == contracts.size and charges.size == old charges.size
   claim every at, charge in charges { is_passed_on((old charges)[at], charge, firm) }
-  claim every at, used in setbacks {
+  claim every at, used in tries_used {
     used - charged(contracts, charges, at)
-      == (old setbacks)[at] - charged(contracts, old charges, at)
+      == (old tries_used)[at] - charged(contracts, old charges, at)
   }
 
   for done, position in waiting {
@@ -343,15 +343,15 @@ fn pass_charges(
     }
 
     // The tries move just as the charges do.
-    invariant every at, used in setbacks {
+    invariant every at, used in tries_used {
       used - charged(contracts, charges, at)
-        == (old setbacks)[at] - charged(contracts, old charges, at)
+        == (old tries_used)[at] - charged(contracts, old charges, at)
     }
 
     charge = charges[position]
     if not charge.awaited.has(firm) { continue }
-    change_tries(edit setbacks, contracts, charge.legs, charge.payer, -1)
-    change_tries(edit setbacks, contracts, charge.legs, firm, 1)
+    change_tries(edit tries_used, contracts, charge.legs, charge.payer, -1)
+    change_tries(edit tries_used, contracts, charge.legs, firm, 1)
     charges[position] = Charge { legs: copy charge.legs, payer: firm, awaited: [] }
   }
 }
@@ -387,10 +387,10 @@ pub fn Negotiation.expire(edit self, now: MonotonicTime) -> List<Closed> {
     free == (old @desk.free)[at] + result.sum(closed => units_freed(closed, at))
   }
 
-  claim every at, used in @setbacks {
+  claim every at, used in @tries_used {
     used
-      == (old @setbacks)[at]
-        + result.sum(closed => tries_used(@desk.registry.contracts, closed, at))
+      == (old @tries_used)[at]
+        + result.sum(closed => tries_paid(@desk.registry.contracts, closed, at))
   }
 
   var closed = List<Closed>()
@@ -409,9 +409,10 @@ pub fn Negotiation.expire(edit self, now: MonotonicTime) -> List<Closed> {
       free == (old @desk.free)[leg] + closed.sum(one => units_freed(one, leg))
     }
 
-    invariant every leg, used in @setbacks {
+    invariant every leg, used in @tries_used {
       used
-        == (old @setbacks)[leg] + closed.sum(one => tries_used(@desk.registry.contracts, one, leg))
+        == (old @tries_used)[leg]
+          + closed.sum(one => tries_paid(@desk.registry.contracts, one, leg))
     }
 
     invariant every one in closed { is_fair_expiry(old @desk.open, one, now) }
@@ -439,16 +440,16 @@ fn Negotiation.expire_first(edit self, now: ProofOnly<MonotonicTime>) -> Closed?
   }
 
   claim every at, free in @desk.free { free == (old @desk.free)[at] + units_freed(result, at) }
-  claim every at, used in @setbacks {
-    used == (old @setbacks)[at] + tries_used(@desk.registry.contracts, result, at)
+  claim every at, used in @tries_used {
+    used == (old @tries_used)[at] + tries_paid(@desk.registry.contracts, result, at)
   }
 
   expiry = copy @expiries.peek() else panic("the heap has an expiry")
   var closed: Closed? = none
   if @desk.open.get(expiry.number) is some(pending)
       and pending.consents.get(expiry.firm)?.expires == expiry.at {
-    culprit = @choose_payer(pending, expiry.firm)
-    closed = @abandon(expiry.number, culprit, :expired(expiry.firm, culprit))
+    payer = @choose_payer(pending, expiry.firm)
+    closed = @abandon(expiry.number, payer, :expired(expiry.firm, payer))
   }
 
   @expiries.pop(is_sooner)
@@ -505,15 +506,15 @@ fn Negotiation.awaited(self, pending: Pending) -> List<Text> {
   @parties(pending.proposal).filter(firm => not pending.consents.has(firm))
 }
 
-// Frees an open proposal's contracts for other loops. Each time, the culprit's contracts come
+// Frees an open proposal's contracts for other loops. Each time, the payer's contracts come
 // nearer to being set aside, which is what bounds the number of proposals in a run.
-fn Negotiation.abandon(edit self, number: Int, culprit: Text, outcome: Outcome) -> Closed {
+fn Negotiation.abandon(edit self, number: Int, payer: Text, outcome: Outcome) -> Closed {
   claim (old @desk.open).get(number)?.proposal == result.proposal and result.outcome == outcome
   claim not @desk.open.has(number) and leaves_others(old @desk.open, @desk.open, number)
   claim every at, free in @desk.free { free == (old @desk.free)[at] + share(result.proposal, at) }
   claim @desk.registry == old @desk.registry
-  claim every at, used in @setbacks {
-    used == (old @setbacks)[at] + cost(@desk.registry.contracts, result.proposal.legs, culprit, at)
+  claim every at, used in @tries_used {
+    used == (old @tries_used)[at] + cost(@desk.registry.contracts, result.proposal.legs, payer, at)
   }
 
   claim identical(self, Negotiation {
@@ -522,7 +523,7 @@ fn Negotiation.abandon(edit self, number: Int, culprit: Text, outcome: Outcome) 
     changed: @changed,
     newly_failed: @newly_failed,
     ruled_out: @ruled_out,
-    setbacks: @setbacks,
+    tries_used: @tries_used,
     suspicions: @suspicions,
     may_have_loops: true,
   })
@@ -531,34 +532,34 @@ fn Negotiation.abandon(edit self, number: Int, culprit: Text, outcome: Outcome) 
   if @ruled_out.add(pending.proposal.legs) { @newly_failed.push(pending.proposal.legs) }
   note_changes(edit @changed, pending.proposal.legs)
   @suspicions.note_failure(pending.proposal.legs)
-  change_tries(edit @setbacks, @desk.registry.contracts, pending.proposal.legs, culprit, 1)
+  change_tries(edit @tries_used, @desk.registry.contracts, pending.proposal.legs, payer, 1)
   @may_have_loops = true
   Closed { proposal: pending.proposal, outcome }
 }
 
 // Changes how many tries each of a firm's contracts in a loop has used.
 fn change_tries(
-  edit setbacks: List<Size>,
+  edit tries_used: List<Size>,
   contracts: [Contract],
   legs: [Size],
   firm: Text,
   change: Int,
 ) {
-  proved require setbacks.size == contracts.size and is_loop(contracts, legs)
-  claim setbacks.size == contracts.size
-  claim if change > 0 { setbacks.sum() > old setbacks.sum() }
-  claim every at, used in setbacks {
-    used == (old setbacks)[at] + change * cost(contracts, legs, firm, at)
+  proved require tries_used.size == contracts.size and is_loop(contracts, legs)
+  claim tries_used.size == contracts.size
+  claim if change > 0 { tries_used.sum() > old tries_used.sum() }
+  claim every at, used in tries_used {
+    used == (old tries_used)[at] + change * cost(contracts, legs, firm, at)
   }
 
   var is_party = false
   for leg in legs {
     invariant if change > 0 {
-      setbacks.sum() >= old setbacks.sum() + if is_party { 1 } else { 0 }
+      tries_used.sum() >= old tries_used.sum() + if is_party { 1 } else { 0 }
     }
 
     if contracts[leg].seller == firm or contracts[leg].buyer == firm {
-      setbacks[leg] += change
+      tries_used[leg] += change
       is_party = true
     }
   }

@@ -71,7 +71,7 @@ test "an expired consent frees the loop, and counts against the firm that was aw
   expect talks.reply("B", first, consent(first, until: 4)) is none
   expect talks.next_expiry() == at(4) and talks.expire(at(3)).is_empty()
   expect talks.expire(at(4)) == [Closed { proposal: first, outcome: :expired("B", "C") }]
-  expect talks.desk.free == [5, 5, 5] and talks.setbacks == [0, 1, 1]
+  expect talks.desk.free == [5, 5, 5] and talks.tries_used == [0, 1, 1]
   expect talks.expire(at(9)).is_empty() and talks.next_round().is_empty()
 }
 
@@ -81,7 +81,7 @@ test "a consent that arrives expired submits nothing, and counts against its own
   for firm in ["A", "C"] { expect talks.reply(firm, first, consent(first)) is none }
   expect talks.reply("B", first, consent(first, until: 2), now: 2) is none
   expect talks.expire(at(2)) == [Closed { proposal: first, outcome: :expired("B", "B") }]
-  expect talks.desk.registry.left == [5, 5, 5] and talks.setbacks == [1, 1, 0]
+  expect talks.desk.registry.left == [5, 5, 5] and talks.tries_used == [1, 1, 0]
 }
 
 test "a silent firm is left out until it answers something" {
@@ -147,7 +147,7 @@ test "a firm that falls silent calls for a new search, even if its proposal has 
   expect talks.reply("B", first, :silence) is none and talks.may_have_loops
 }
 
-test "an expiry is blamed on the firm most suspected since it last completed a loop" {
+test "an expiry is paid for by the firm most suspected since it last completed a loop" {
   var talks = Negotiation.new(registry_of("AB1 BA1 AC1 CA1 AD1 DA1 AE1 EA1"), 5)
   [with_b, with_c, with_d, with_e] = talks.next_round() else panic("four loops fit")
   for (proposal, until) in [(with_b, 1), (with_c, 2), (with_d, 9), (with_e, 4)] {
@@ -171,33 +171,33 @@ type Step = search | consents(u8) | refuses(u8) | lets_wait_pass(u8) | time_pass
 
 // A failed proposal, the firm that pays for it, and those that it expired waiting for. There are
 // none of those once a silent firm has paid.
-data Setback { legs: Legs, payer: Text, awaited: List<Text> = [] }
+data Failure { legs: Legs, payer: Text, awaited: List<Text> = [] }
 
 // Counts tries by the rules' own words, from the whole history.
-type Tally { setbacks: List<Setback> = [], answered: Set<Text> = Set(), silent: Set<Text> = Set() }
+type Tally { failures: List<Failure> = [], answered: Set<Text> = Set(), silent: Set<Text> = Set() }
 
 fn Tally.note(edit self, firm: Text, answer: Answer) {
   if answer is not :silence { @answered.add(firm) }
   @silent.add(firm)
   @silent = @silent.difference(@answered)
-  for edit setback in @setbacks {
-    if @silent.has(firm) and setback.awaited.has(firm) {
-      setback = Setback { legs: setback.legs, payer: firm }
+  for edit failure in @failures {
+    if @silent.has(firm) and failure.awaited.has(firm) {
+      failure = Failure { legs: failure.legs, payer: firm }
     }
   }
 }
 
-fn Tally.note_expiry(edit self, legs: Legs, blamed: Text, awaited: List<Text>) {
+fn Tally.note_expiry(edit self, legs: Legs, payer: Text, awaited: List<Text>) {
   if awaited.any(firm => @silent.has(firm)) {
-    expect awaited.has(blamed) and @silent.has(blamed)
-    @setbacks.push(Setback { legs, payer: blamed })
+    expect awaited.has(payer) and @silent.has(payer)
+    @failures.push(Failure { legs, payer: payer })
   } else {
-    @setbacks.push(Setback { legs, payer: blamed, awaited })
+    @failures.push(Failure { legs, payer: payer, awaited })
   }
 }
 
 fn Tally.tries_used(self, at: Size, contract: Contract) -> Int {
-  @setbacks.count(one => one.legs.has(at) and [contract.seller, contract.buyer].has(one.payer))
+  @failures.count(one => one.legs.has(at) and [contract.seller, contract.buyer].has(one.payer))
 }
 
 test "in any order of events, an expiry costs only a silent firm that it waited for" (
@@ -216,9 +216,9 @@ test "in any order of events, an expiry costs only a silent firm that it waited 
       :time_passes => {
         now += 1
         for Closed { proposal, outcome } in talks.expire(at(now)) {
-          :expired(_, blamed) = outcome else panic("only expiries are due")
+          :expired(_, payer) = outcome else panic("only expiries are due")
           awaited = requests.filter(request => request.1 == proposal).map(request => request.0)
-          tally.note_expiry(proposal.legs, blamed, awaited)
+          tally.note_expiry(proposal.legs, payer, awaited)
         }
       }
       :consents(choice) | :refuses(choice) | :lets_wait_pass(choice) => {
@@ -236,13 +236,13 @@ test "in any order of events, an expiry costs only a silent firm that it waited 
 
         tally.note(firm, answer)
         if talks.reply(firm, proposal, answer, now) is some(:refused(_) | :unanswered(_)) {
-          tally.setbacks.push(Setback { legs: proposal.legs, payer: firm })
+          tally.failures.push(Failure { legs: proposal.legs, payer: firm })
         }
       }
     }
 
     for leg, contract in contracts {
-      expect talks.setbacks[leg] == tally.tries_used(leg, contract)
+      expect talks.tries_used[leg] == tally.tries_used(leg, contract)
     }
   }
 }
@@ -261,5 +261,5 @@ test "tries that are given back stay so, even if the silent firm answers after a
 
   expect talks.reply("D", with_d, :silence) is none and not talks.is_set_aside(0)
   expect talks.reply("D", other, consent(other)) is none and talks.silent.is_empty()
-  expect talks.setbacks == [0, 1, 1, 1, 1, 0, 0]
+  expect talks.tries_used == [0, 1, 1, 1, 1, 0, 0]
 }

@@ -2,12 +2,12 @@
 part of negotiation
 
 pub spec fn Negotiation.is_out_of_tries(self, at: Int) -> Bool {
-  0 <= at < @setbacks.size and @setbacks[at] >= @tries
+  0 <= at < @tries_used.size and @tries_used[at] >= @tries
 }
 
 // Neither of the contract's firms is silent, and it has a try left.
 spec fn Negotiation.is_in_play(self, at: Int) -> Bool {
-  0 <= at < @setbacks.size
+  0 <= at < @tries_used.size
     and not @is_out_of_tries(at)
     and not @silent.has(@desk.registry.contracts[at].seller)
     and not @silent.has(@desk.registry.contracts[at].buyer)
@@ -68,14 +68,14 @@ spec fn objection(reply: Reply, proposal: Proposal) -> Outcome? {
   }
 }
 
-// The firm's consent had expired, and the blame is on that firm or on one that hadn't consented.
+// The firm's consent had expired, and either that firm pays or one that hadn't consented.
 spec fn is_fair_expiry(open: Map<Int, Pending>, closed: Closed, now: MonotonicTime) -> Bool {
   open.get(closed.proposal.number) is some(pending)
     and pending.proposal == closed.proposal
-    and closed.outcome is :expired(firm, blamed)
+    and closed.outcome is :expired(firm, payer)
     and pending.consents.get(firm) is some(consent)
     and consent.expires <= now
-    and (blamed == firm or not pending.consents.has(blamed))
+    and (payer == firm or not pending.consents.has(payer))
 }
 
 spec fn units_reduced(closed: Closed?, at: Int) -> Int {
@@ -96,7 +96,7 @@ spec fn cost(contracts: [Contract], legs: [Size], payer: Text, at: Int) -> Int {
   if legs.has(at) and (contract.seller == payer or contract.buyer == payer) { 1 } else { 0 }
 }
 
-spec fn tries_used(contracts: [Contract], closed: Closed?, at: Int) -> Int {
+spec fn tries_paid(contracts: [Contract], closed: Closed?, at: Int) -> Int {
   ended = closed else return 0
   match ended.outcome {
     :submitted => 0

@@ -12,7 +12,7 @@ import ./walk { Route, Walker }
 pub data Offer {
   free: Int = 0,
   is_held: Bool = false,  // Whether open proposals have units of it, which they may free.
-  setbacks: Size = 0,
+  tries_used: Size = 0,
 }
 
 // What has changed since the last search. At first, no contract is in play.
@@ -94,7 +94,7 @@ fn node_for(edit nodes: Map<(Text, Terms), Size>, firm: Text, terms: Terms) -> S
 }
 
 // Takes loops that haven't failed out of the free units, until none is left. The contracts with
-// fewest setbacks get the first choice, and then those earliest in the book. Each looks for a short
+// most tries left get the first choice, and then those earliest in the book. Each looks for a short
 // loop, since that needs fewer consents. No amounts are returned, because more units may be free by
 // the time that a loop is proposed.
 //
@@ -162,7 +162,7 @@ fn Search.take_in<E>(edit self, news: News, pause: fn() fails E) -> List<Size> f
 
 fn Search.set_free(edit self, leg: Size, units: Int) {
   @free[leg] = units
-  rank = if units > 0 { @offers[leg].setbacks * @links.size + leg } else { unranked }
+  rank = if units > 0 { @offers[leg].tries_used * @links.size + leg } else { unranked }
   if replace(edit @ranks[leg], rank) == rank { return }
 
   @changes += 1

@@ -27,11 +27,11 @@ test "a contract takes its shortest loop first, and another with what's left" {
   expect loops_in(book_of("AB9 BC9 CA9 BA2")) == [[0, 3], [0, 1, 2]]
 }
 
-test "only what's offered is used, and first the contracts with fewest setbacks" {
+test "only what's offered is used, and first the contracts with most tries left" {
   var search = Search.new(book_of("AB1 BA1 BA1 BA1"))
   expect search.tell([
     (0, Offer { free: 1 }),
-    (2, Offer { free: 1, setbacks: 1 }),
+    (2, Offer { free: 1, tries_used: 1 }),
     (3, Offer { free: 1 }),
   ]) == [[0, 3]]
 }
@@ -158,14 +158,15 @@ fn preference(legs: Legs, blocked: [Legs], candidates: [Size]) -> List<Int> {
   [Int(followed.size)] + followed + [Int(legs.size)] + ranks
 }
 
-data Change { leg: u8, free: u8, is_held: Bool, setbacks: u8 }
+data Change { leg: u8, free: u8, is_held: Bool, tries_used: u8 }
 
 // Each round, most of the loops that were found fail, and a few contracts change.
 fn compare_with_plain(take search: Search, contracts: [Contract], rounds: [[Change; 2]]) {
   var offers = whole(contracts).map(pair => pair.1), failed = List<Legs>()
   var news = News { offers: whole(contracts) }
   for round, changes in rounds {
-    candidates = List.filled_by(contracts.size, at => Size(at)).sorted_by(at => offers[at].setbacks)
+    candidates =
+      List.filled_by(contracts.size, at => Size(at)).sorted_by(at => offers[at].tries_used)
     loops = search.find_loops_at_once(news)
     expect loops == plain_search(contracts, candidates, offers.map(offer => offer.free), failed)
 
@@ -176,7 +177,7 @@ fn compare_with_plain(take search: Search, contracts: [Contract], rounds: [[Chan
       offers[leg] = Offer {
         free: Int(change.free % 4),
         is_held: change.is_held,
-        setbacks: Size(change.setbacks % 3),
+        tries_used: Size(change.tries_used % 3),
       }
 
       news.offers.push((leg, offers[leg]))
