@@ -10,7 +10,7 @@ import unix
 import ./book { Contract }
 import ./clashes
 import ./firms { Firms }
-import ./negotiation { Negotiation, Tries }
+import ./negotiation { Negotiation }
 import ./record { Record }
 import ./recorder { Harm, Recorder }
 import ./registry { Registry }
@@ -19,6 +19,7 @@ import ./report
 import ./session { Ending, Event }
 import ./sheet
 import ./simulated_firms { SimulatedFirms }
+import ./try_account { Tries }
 
 // Tears up contracts that offset one another around loops of firms.
 data Options {

@@ -11,9 +11,7 @@ import ./proposal { Consent, Legs, Proposal, has_consented, is_loop }
 import ./registry { Registry }
 import ./ruled_out { RuledOut }
 import ./search { News, Offer }
-import ./suspicions { Suspicions }
-
-pub type Tries = Int where it >= 1
+import ./try_account { Lapse, Tries, TryAccount, charged, cost, is_passed_on, keeps_charges }
 
 // How a proposal ended, and which firm's reply ended it. Another firm, which was still awaited,
 // may pay for an expiry.
@@ -22,10 +20,6 @@ pub type Outcome = submitted | refused(Text) | unanswered(Text) | expired(firm: 
 pub data Closed { proposal: Proposal, outcome: Outcome }
 
 data Expiry { at: MonotonicTime, number: Int, firm: Text }
-
-// An expiry, and the firm whose contracts have paid for it. If one of the `awaited` firms falls
-// silent, that firm's pay instead, and then none is awaited.
-data Charge { legs: Legs, payer: Text, awaited: List<Text> }
 
 pub type Negotiation {
   pub readonly desk: Desk,
@@ -36,34 +30,28 @@ pub type Negotiation {
   changed: Set<Size>? = none,
   newly_failed: List<Legs> = [],
   ruled_out: RuledOut,
-  tries: Tries,
-  tries_used: List<Size>,  // For each contract, how many proposals its own firms have paid for.
-  charges: List<Charge> = [],  // The expiries that waited for a firm that had yet to answer.
-  charges_awaiting: Map<Text, List<Size>> = Map(),  // For each firm, positions in `charges`.
-  // The tries that had been used when a firm last fell silent, and how many firms have done so.
-  settled: ProofOnly<List<Size>>,
-  pub readonly silences: Size = 0,
-  suspicions: Suspicions,
+  pub readonly tries: TryAccount,
   answered: Set<Text> = Set(),
   pub readonly silent: Set<Text> = Set(),  // Firms that missed a deadline and have never answered.
   expiries: Heap<Expiry> = Heap(),  // This may still have some for proposals that have closed.
 }
-  claim @tries_used.size == @desk.free.size and @settled.size == @tries_used.size
+  claim @tries.used.size == @desk.free.size
   // Each proposal that has closed took a try or some units, and there are only so many of those.
   // Tries are given back only when a firm falls silent, which none does twice.
   claim @desk.proposed - @desk.open.size
-    <= @silences * allowance(@desk.registry.contracts, @tries)
-      + (@tries_used.sum() - @settled.sum())
+    <= @tries.silences * allowance(@desk.registry.contracts, @tries.limit)
+      + (@tries.used.sum() - @tries.used_at_last_silence.sum())
       + @desk.registry.contracts.sum(contract => contract.units)
       - @desk.registry.left.sum()
-  claim @silences <= @silent.size + @answered.size
+  claim @tries.silences <= @silent.size + @answered.size
   // Since then, a contract has gone past its tries only by proposals that were open already.
-  claim every at, used in @tries_used { used - @settled[at] < @tries + @desk.free[at] }
-  // No expiry that waited for a silent firm is still charged to another, and none will be missed.
-  claim every at, charge in @charges {
-    is_loop(@desk.registry.contracts, charge.legs) and every firm in charge.awaited {
-      not @silent.has(firm) and is_listed(@charges_awaiting, firm, at)
-    }
+  claim every at, used in @tries.used {
+    used - @tries.used_at_last_silence[at] < @tries.limit + @desk.free[at]
+  }
+  // No expiry that waited for a silent firm is still charged to another.
+  claim every charge in @tries.charges {
+    is_loop(@desk.registry.contracts, charge.legs)
+      and every firm in charge.awaited { not @silent.has(firm) }
   }
   // No consent's expiry is forgotten.
   claim is_heap(@expiries.items(), is_sooner)
@@ -73,37 +61,37 @@ pub type Negotiation {
     }
   }
   claim every method {
-    @tries == old @tries and @desk.registry.contracts == old @desk.registry.contracts
+    @tries.limit == old @tries.limit and @desk.registry.contracts == old @desk.registry.contracts
   }
   // Only a proposal that fails uses up tries.
   claim every pub method except [hear, expire] {
-    @tries_used == old @tries_used and @charges == old @charges
+    @tries.used == old @tries.used and @tries.charges == old @tries.charges
   }
   // Whatever could make room for a loop, or drop one that was found, calls for another search.
   claim every method except [take_news] {
     @may_have_loops
       or (not old @may_have_loops
         and identical(@silent, old @silent)
-        and @tries_used == old @tries_used
+        and @tries.used == old @tries.used
         and identical(@ruled_out, old @ruled_out)
         and every at, free in @desk.free { free <= (old @desk.free)[at] })
   }
   // The search is told of every contract whose offer changes.
   claim every method except [take_news] {
-    every at in 0..@tries_used.size {
+    every at in 0..@tries.used.size {
       @is_news(at)
         or (not (old self).is_news(at)
           and @desk.free[at] == (old @desk.free)[at]
-          and @tries_used[at] == (old @tries_used)[at]
+          and @tries.used[at] == (old @tries.used)[at]
           and identical(@silent, old @silent))
     }
   }
   // A firm that has answered is never listed as silent.
   claim every firm in @silent { not @answered.has(firm) }
-  claim every method except [hear, note_presence] {
+  claim every method except [hear, note_answer, declare_silent] {
     identical(@silent, old @silent)
       and identical(@answered, old @answered)
-      and @silences == old @silences
+      and @tries.silences == old @tries.silences
   }
   // Only a reply can add a consent, or change the registry.
   claim every method except [hear, add_consent] {
@@ -113,45 +101,43 @@ pub type Negotiation {
 // Whatever the firms answer and the search finds, a run can make only so many proposals.
 pub proof fn proposals_are_limited(talks: Negotiation) {
   claim talks.desk.proposed
-    <= (talks.silences + 1) * allowance(talks.desk.registry.contracts, talks.tries)
-  claim talks.silences <= talks.silent.size + talks.answered.size
+    <= (talks.tries.silences + 1) * allowance(talks.desk.registry.contracts, talks.tries.limit)
+  claim talks.tries.silences <= talks.silent.size + talks.answered.size
 
   // The open proposals are limited by the units that they hold, and the failed ones by the tries.
   prove talks.desk.open.size <= talks.desk.registry.left.sum() - talks.desk.free.sum()
 
-  tries_are_limited(talks.tries_used, talks.settled, talks.desk.free, talks.tries)
+  tries_are_limited(
+    talks.tries.used, talks.tries.used_at_last_silence, talks.desk.free, talks.tries.limit,
+  )
 }
 
-proof fn tries_are_limited(tries_used: [Size], settled: [Size], free: [Int], tries: Int) {
-  require settled.size == tries_used.size, free.size == tries_used.size
-  require every at, used in tries_used { used - settled[at] < tries + free[at] }
-  claim tries_used.sum() - settled.sum() <= tries_used.size * tries + free.sum()
+proof fn tries_are_limited(used: [Size], earlier: [Size], free: [Int], limit: Int) {
+  require earlier.size == used.size, free.size == used.size
+  require every at, count in used { count - earlier[at] < limit + free[at] }
+  claim used.sum() - earlier.sum() <= used.size * limit + free.sum()
 
-  last = tries_used.size - 1
+  last = used.size - 1
   if last >= 0 {
-    tries_are_limited(tries_used[..last], settled[..last], free[..last], tries)
+    tries_are_limited(used[..last], earlier[..last], free[..last], limit)
   }
 }
 
 // The registry may have loops from earlier runs. Nothing else carries over from those.
 pub fn Negotiation.new(take registry: Registry, tries: Tries) -> Negotiation {
   claim result.desk.registry == old registry and result.desk.open.is_empty()
-  claim result.tries == tries and every used in result.tries_used { used == 0 }
+  claim result.tries.limit == tries and every used in result.tries.used { used == 0 }
   claim result.may_have_loops and result.silent.is_empty() and result.answered.is_empty()
-  claim result.silences == 0 and result.changed is none
+  claim result.tries.silences == 0 and result.changed is none
 
-  tries_used = List<Size>.filled(registry.contracts.size, 0)
   Negotiation {
     ruled_out: RuledOut.new(registry.contracts.size),
-    suspicions: Suspicions.new(registry.contracts.size),
-    settled: proof_only(tries_used),
-    tries_used,
-    tries,
+    tries: TryAccount.new(registry.contracts.size, tries),
     desk: Desk.new(registry),
   }
 }
 
-pub fn Negotiation.is_set_aside(self, at: Size) -> Bool { @tries_used[at] >= @tries }
+pub fn Negotiation.is_set_aside(self, at: Size) -> Bool { @tries.is_used_up(at) }
 
 fn Negotiation.may_propose(self, at: Size) -> Bool {
   contract = @desk.registry.contracts[at]
@@ -163,7 +149,7 @@ pub fn Negotiation.take_news(edit self) -> News {
   claim terminates
 
   // The search is offered the free units of a contract that's in play, and none of any other.
-  claim every at in 0..@tries_used.size {
+  claim every at in 0..@tries.used.size {
     if (old self).is_news(at) { result.offers.any(entry => entry.0 == at) }
   }
 
@@ -178,7 +164,7 @@ pub fn Negotiation.take_news(edit self) -> News {
     newly_failed: @newly_failed,
   })
 
-  legs = @changed?.keys() else List.filled_by(@tries_used.size, at => Size(at))
+  legs = @changed?.keys() else List.filled_by(@tries.used.size, at => Size(at))
   @changed = Set<Size>()
   @may_have_loops = false
   News { offers: legs.map(at => (at, @offer(at))), failed: replace(edit @newly_failed, []) }
@@ -190,7 +176,7 @@ fn Negotiation.offer(self, at: Size) -> Offer {
   // A refusal doesn't say which of the firm's two contracts was the trouble. Letting those with
   // most tries left go first keeps the bad one from using up the other's tries.
   free = @desk.free[at]
-  Offer { free, is_held: free < @desk.registry.left[at], tries_used: @tries_used[at] }
+  Offer { free, is_held: free < @desk.registry.left[at], tries_used: @tries.used[at] }
 }
 
 fn note_changes(edit changed: Set<Size>?, legs: [Size]) {
@@ -249,23 +235,28 @@ pub fn Negotiation.hear(edit self, reply: Reply, now: MonotonicTime) -> Closed? 
   claim follows_from(old @desk.open, @desk.open, reply, result)
   claim leaves_others(old @desk.open, @desk.open, reply.number)
   claim every at, free in @desk.free { free == (old @desk.free)[at] + units_freed(result, at) }
-  claim every at, used in @tries_used {
+  claim every at, used in @tries.used {
     used
-      == (old @tries_used)[at]
+      == (old @tries.used)[at]
         + tries_paid(@desk.registry.contracts, result, at)
-        + charged(@desk.registry.contracts, @charges, at)
-        - charged(@desk.registry.contracts, old @charges, at)
+        + charged(@desk.registry.contracts, @tries.charges, at)
+        - charged(@desk.registry.contracts, old @tries.charges, at)
   }
 
   claim notes_presence(old self, self, reply) and passes_charges(old self, self, reply.firm)
 
-  @note_presence(reply)
+  if reply.answer is not :silence {
+    @note_answer(reply.firm)
+  } else if not @answered.has(reply.firm) and not @silent.has(reply.firm) {
+    @declare_silent(reply.firm)
+  }
+
   pending = try @desk.open.get(reply.number)
   match reply.answer {
     :consent(consent) if consent.proposal == pending.proposal => {
       if not @add_consent(reply.firm, consent, now) { return none }
       note_changes(edit @changed, consent.proposal.legs)
-      @suspicions.clear(@parties(consent.proposal))
+      @tries.note_agreement(@parties(consent.proposal))
       Closed { proposal: consent.proposal, outcome: :submitted }
     }
     // To consent to something else is to refuse what was asked.
@@ -286,74 +277,34 @@ fn Negotiation.add_consent(edit self, firm: Text, consent: Consent, now: Monoton
   false
 }
 
-fn Negotiation.note_presence(edit self, reply: Reply) {
-  claim notes_presence(old self, self, reply) and passes_charges(old self, self, reply.firm)
-  claim identical(@desk, old @desk) and identical(@expiries, old @expiries)
-  claim every at, used in @tries_used {
-    used - charged(@desk.registry.contracts, @charges, at)
-      == (old @tries_used)[at] - charged(@desk.registry.contracts, old @charges, at)
+// A firm that was silent is let back into new loops.
+fn Negotiation.note_answer(edit self, firm: Text) {
+  @answered.add(firm)
+  if @silent.swap_remove(firm) {
+    @may_have_loops = true
+    @changed = none
   }
-
-  firm = reply.firm
-  if reply.answer is not :silence {
-    @answered.add(firm)
-    if not @silent.swap_remove(firm) { return }
-  } else {
-    if @answered.has(firm) or @silent.has(firm) { return }
-
-    proof tries_are_limited(@tries_used, @settled, @desk.free, @tries)
-    waiting = @charges_awaiting.swap_remove(firm) else []
-    pass_charges(edit @charges, edit @tries_used, @desk.registry.contracts, waiting, firm)
-    @silent.add(firm)
-    @silences += 1
-    @settled = proof_only(@tries_used)
-  }
-
-  @may_have_loops = true
-  @changed = none
 }
 
-// Has a silent firm pay for the expiries that waited for it, and gives the others their tries back.
-fn pass_charges(
-  edit charges: List<Charge>,
-  edit tries_used: List<Size>,
-  contracts: [Contract],
-  waiting: [Size],
-  firm: Text,
-) {
-  proved require tries_used.size == contracts.size
-  proved require every at, charge in charges {
-    is_loop(contracts, charge.legs) and if charge.awaited.has(firm) { waiting.has(at) }
+// Leaves a firm out of new loops, and has it pay for the expiries that waited for it.
+fn Negotiation.declare_silent(edit self, firm: Text) {
+  proved require not @answered.has(firm) and not @silent.has(firm)
+  claim every other: Text {
+    @silent.has(other) == ((old @silent).has(other) or other == firm)
   }
 
-  claim tries_used.size == contracts.size and charges.size == old charges.size
-  claim every at, charge in charges { is_passed_on((old charges)[at], charge, firm) }
-  claim every at, used in tries_used {
-    used - charged(contracts, charges, at)
-      == (old tries_used)[at] - charged(contracts, old charges, at)
+  claim identical(@answered, old @answered) and passes_charges(old self, self, firm)
+  claim identical(@desk, old @desk) and identical(@expiries, old @expiries)
+  claim every at, used in @tries.used {
+    used - charged(@desk.registry.contracts, @tries.charges, at)
+      == (old @tries.used)[at] - charged(@desk.registry.contracts, old @tries.charges, at)
   }
 
-  for done, position in waiting {
-    invariant every at, charge in charges {
-      if waiting[..done].has(at) {
-        is_passed_on((old charges)[at], charge, firm)
-      } else {
-        charge == (old charges)[at]
-      }
-    }
-
-    // The tries move just as the charges do.
-    invariant every at, used in tries_used {
-      used - charged(contracts, charges, at)
-        == (old tries_used)[at] - charged(contracts, old charges, at)
-    }
-
-    charge = charges[position]
-    if not charge.awaited.has(firm) { continue }
-    change_tries(edit tries_used, contracts, charge.legs, charge.payer, -1)
-    change_tries(edit tries_used, contracts, charge.legs, firm, 1)
-    charges[position] = Charge { legs: copy charge.legs, payer: firm, awaited: [] }
-  }
+  proof tries_are_limited(@tries.used, @tries.used_at_last_silence, @desk.free, @tries.limit)
+  @tries.pass_charges_to(@desk.registry.contracts, firm)
+  @silent.add(firm)
+  @may_have_loops = true
+  @changed = none
 }
 
 // Returns the time by which `expire` should next be called.
@@ -382,14 +333,14 @@ pub fn Negotiation.expire(edit self, now: MonotonicTime) -> List<Closed> {
 
   // A firm that's silent now pays for the expiry, and one that falls silent later will.
   claim every closed in result { @spares_others(old @desk.open, closed) }
-  claim keeps_charges(old @charges, @charges)
+  claim keeps_charges(old @tries.charges, @tries.charges)
   claim every at, free in @desk.free {
     free == (old @desk.free)[at] + result.sum(closed => units_freed(closed, at))
   }
 
-  claim every at, used in @tries_used {
+  claim every at, used in @tries.used {
     used
-      == (old @tries_used)[at]
+      == (old @tries.used)[at]
         + result.sum(closed => tries_paid(@desk.registry.contracts, closed, at))
   }
 
@@ -409,15 +360,15 @@ pub fn Negotiation.expire(edit self, now: MonotonicTime) -> List<Closed> {
       free == (old @desk.free)[leg] + closed.sum(one => units_freed(one, leg))
     }
 
-    invariant every leg, used in @tries_used {
+    invariant every leg, used in @tries.used {
       used
-        == (old @tries_used)[leg]
+        == (old @tries.used)[leg]
           + closed.sum(one => tries_paid(@desk.registry.contracts, one, leg))
     }
 
     invariant every one in closed { is_fair_expiry(old @desk.open, one, now) }
     invariant every one in closed { @spares_others(old @desk.open, one) }
-    invariant keeps_charges(old @charges, @charges)
+    invariant keeps_charges(old @tries.charges, @tries.charges)
 
     if @expire_first(proof_only(now)) is some(one) { closed.push(one) }
   }
@@ -429,7 +380,7 @@ pub fn Negotiation.expire(edit self, now: MonotonicTime) -> List<Closed> {
 // consent.
 fn Negotiation.expire_first(edit self, now: ProofOnly<MonotonicTime>) -> Closed? {
   proved require @next_expiry() is some(at) and at <= now
-  claim @expiries.size < old @expiries.size and keeps_charges(old @charges, @charges)
+  claim @expiries.size < old @expiries.size and keeps_charges(old @tries.charges, @tries.charges)
   claim if result is some(one) {
     is_fair_expiry(old @desk.open, one, now)
       and @spares_others(old @desk.open, one)
@@ -440,8 +391,8 @@ fn Negotiation.expire_first(edit self, now: ProofOnly<MonotonicTime>) -> Closed?
   }
 
   claim every at, free in @desk.free { free == (old @desk.free)[at] + units_freed(result, at) }
-  claim every at, used in @tries_used {
-    used == (old @tries_used)[at] + tries_paid(@desk.registry.contracts, result, at)
+  claim every at, used in @tries.used {
+    used == (old @tries.used)[at] + tries_paid(@desk.registry.contracts, result, at)
   }
 
   expiry = copy @expiries.peek() else panic("the heap has an expiry")
@@ -456,65 +407,34 @@ fn Negotiation.expire_first(edit self, now: ProofOnly<MonotonicTime>) -> Closed?
   closed
 }
 
-// An awaited firm that's silent pays for the expiry. Otherwise a suspect does, but the charge is
-// kept in case one falls silent later.
 fn Negotiation.choose_payer(edit self, pending: Pending, expired: Text) -> Text {
   proved require is_loop(@desk.registry.contracts, pending.proposal.legs)
   claim result == expired or not pending.consents.has(result)
   claim @is_fair_payer(pending, result)
-  claim keeps_charges(old @charges, @charges)
-  claim identical(self, Negotiation {
-    ..old self,
-    suspicions: @suspicions,
-    charges: @charges,
-    charges_awaiting: @charges_awaiting,
-  })
+  claim keeps_charges(old @tries.charges, @tries.charges)
+  claim identical(self, Negotiation { ..old self, tries: @tries })
+    and @tries.used == old @tries.used
 
-  awaited = @awaited(pending)
-  suspects = awaited + [expired]
-  @suspicions.add(suspects)
-  unheard = awaited.filter(firm => not @answered.has(firm))
-  if unheard.first_where(firm => @silent.has(firm)) is some(firm) { return firm }
-
-  suspect = @suspicions.most_suspected(suspects, @desk.registry.contracts, pending.proposal.legs)
-  if unheard.is_empty() { return suspect }
-
-  list_under(edit @charges_awaiting, unheard, @charges.size)
-  @charges.push(Charge { legs: pending.proposal.legs, payer: suspect, awaited: unheard })
-  suspect
-}
-
-fn list_under(edit index: Map<Text, List<Size>>, firms: [Text], position: Size) {
-  claim every firm: Text, at: Size {
-    is_listed(index, firm, at)
-      == (is_listed(old index, firm, at) or (firms.has(firm) and at == position))
+  awaited = @parties(pending.proposal).filter(firm => not pending.consents.has(firm))
+  lapse = Lapse {
+    legs: pending.proposal.legs,
+    unheard: awaited.filter(firm => not @answered.has(firm)),
+    suspects: awaited + [expired],
   }
 
-  for done, next in firms {
-    invariant every firm: Text, at: Size {
-      is_listed(index, firm, at)
-        == (is_listed(old index, firm, at) or (firms[..done].has(firm) and at == position))
-    }
-
-    index.get_or_insert(next, []).push(position)
-  }
+  @tries.choose_payer(@desk.registry.contracts, lapse, @silent)
 }
 
 fn is_sooner(a: Expiry, b: Expiry) -> Bool { (a.at, a.number) < (b.at, b.number) }
 
-fn Negotiation.awaited(self, pending: Pending) -> List<Text> {
-  @parties(pending.proposal).filter(firm => not pending.consents.has(firm))
-}
-
-// Frees an open proposal's contracts for other loops. Each time, the payer's contracts come
-// nearer to being set aside, which is what bounds the number of proposals in a run.
+// Closes an open proposal that has failed, and frees its contracts for other loops.
 fn Negotiation.abandon(edit self, number: Int, payer: Text, outcome: Outcome) -> Closed {
   claim (old @desk.open).get(number)?.proposal == result.proposal and result.outcome == outcome
   claim not @desk.open.has(number) and leaves_others(old @desk.open, @desk.open, number)
   claim every at, free in @desk.free { free == (old @desk.free)[at] + share(result.proposal, at) }
-  claim @desk.registry == old @desk.registry
-  claim every at, used in @tries_used {
-    used == (old @tries_used)[at] + cost(@desk.registry.contracts, result.proposal.legs, payer, at)
+  claim @desk.registry == old @desk.registry and @tries.charges == old @tries.charges
+  claim every at, used in @tries.used {
+    used == (old @tries.used)[at] + cost(@desk.registry.contracts, result.proposal.legs, payer, at)
   }
 
   claim identical(self, Negotiation {
@@ -523,46 +443,14 @@ fn Negotiation.abandon(edit self, number: Int, payer: Text, outcome: Outcome) ->
     changed: @changed,
     newly_failed: @newly_failed,
     ruled_out: @ruled_out,
-    tries_used: @tries_used,
-    suspicions: @suspicions,
+    tries: @tries,
     may_have_loops: true,
   })
 
   pending = @desk.withdraw(number) else panic("the proposal is open")
   if @ruled_out.add(pending.proposal.legs) { @newly_failed.push(pending.proposal.legs) }
   note_changes(edit @changed, pending.proposal.legs)
-  @suspicions.note_failure(pending.proposal.legs)
-  change_tries(edit @tries_used, @desk.registry.contracts, pending.proposal.legs, payer, 1)
+  @tries.pay(@desk.registry.contracts, pending.proposal.legs, payer)
   @may_have_loops = true
   Closed { proposal: pending.proposal, outcome }
-}
-
-// Changes how many tries each of a firm's contracts in a loop has used.
-fn change_tries(
-  edit tries_used: List<Size>,
-  contracts: [Contract],
-  legs: [Size],
-  firm: Text,
-  change: Int,
-) {
-  proved require tries_used.size == contracts.size and is_loop(contracts, legs)
-  claim tries_used.size == contracts.size
-  claim if change > 0 { tries_used.sum() > old tries_used.sum() }
-  claim every at, used in tries_used {
-    used == (old tries_used)[at] + change * cost(contracts, legs, firm, at)
-  }
-
-  var is_party = false
-  for leg in legs {
-    invariant if change > 0 {
-      tries_used.sum() >= old tries_used.sum() + if is_party { 1 } else { 0 }
-    }
-
-    if contracts[leg].seller == firm or contracts[leg].buyer == firm {
-      tries_used[leg] += change
-      is_party = true
-    }
-  }
-
-  if not is_party { panic("only the parties to a proposal are asked about it") }
 }

@@ -71,7 +71,7 @@ test "an expired consent frees the loop, and counts against the firm that was aw
   expect talks.reply("B", first, consent(first, until: 4)) is none
   expect talks.next_expiry() == at(4) and talks.expire(at(3)).is_empty()
   expect talks.expire(at(4)) == [Closed { proposal: first, outcome: :expired("B", "C") }]
-  expect talks.desk.free == [5, 5, 5] and talks.tries_used == [0, 1, 1]
+  expect talks.desk.free == [5, 5, 5] and talks.tries.used == [0, 1, 1]
   expect talks.expire(at(9)).is_empty() and talks.next_round().is_empty()
 }
 
@@ -81,7 +81,7 @@ test "a consent that arrives expired submits nothing, and counts against its own
   for firm in ["A", "C"] { expect talks.reply(firm, first, consent(first)) is none }
   expect talks.reply("B", first, consent(first, until: 2), now: 2) is none
   expect talks.expire(at(2)) == [Closed { proposal: first, outcome: :expired("B", "B") }]
-  expect talks.desk.registry.left == [5, 5, 5] and talks.tries_used == [1, 1, 0]
+  expect talks.desk.registry.left == [5, 5, 5] and talks.tries.used == [1, 1, 0]
 }
 
 test "a silent firm is left out until it answers something" {
@@ -242,7 +242,7 @@ test "in any order of events, an expiry costs only a silent firm that it waited 
     }
 
     for leg, contract in contracts {
-      expect talks.tries_used[leg] == tally.tries_used(leg, contract)
+      expect talks.tries.used[leg] == tally.tries_used(leg, contract)
     }
   }
 }
@@ -261,5 +261,5 @@ test "tries that are given back stay so, even if the silent firm answers after a
 
   expect talks.reply("D", with_d, :silence) is none and not talks.is_set_aside(0)
   expect talks.reply("D", other, consent(other)) is none and talks.silent.is_empty()
-  expect talks.tries_used == [0, 1, 1, 1, 1, 0, 0]
+  expect talks.tries.used == [0, 1, 1, 1, 1, 0, 0]
 }

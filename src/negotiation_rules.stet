@@ -2,12 +2,12 @@
 part of negotiation
 
 pub spec fn Negotiation.is_out_of_tries(self, at: Int) -> Bool {
-  0 <= at < @tries_used.size and @tries_used[at] >= @tries
+  0 <= at < @tries.used.size and @tries.used[at] >= @tries.limit
 }
 
 // Neither of the contract's firms is silent, and it has a try left.
 spec fn Negotiation.is_in_play(self, at: Int) -> Bool {
-  0 <= at < @tries_used.size
+  0 <= at < @tries.used.size
     and not @is_out_of_tries(at)
     and not @silent.has(@desk.registry.contracts[at].seller)
     and not @silent.has(@desk.registry.contracts[at].buyer)
@@ -90,12 +90,6 @@ spec fn units_freed(closed: Closed?, at: Int) -> Int {
   }
 }
 
-// A failed loop costs a try to each of its contracts that the firm that pays is a party to.
-spec fn cost(contracts: [Contract], legs: [Size], payer: Text, at: Int) -> Int {
-  contract = contracts.get(at) else return 0
-  if legs.has(at) and (contract.seller == payer or contract.buyer == payer) { 1 } else { 0 }
-}
-
 spec fn tries_paid(contracts: [Contract], closed: Closed?, at: Int) -> Int {
   ended = closed else return 0
   match ended.outcome {
@@ -105,37 +99,16 @@ spec fn tries_paid(contracts: [Contract], closed: Closed?, at: Int) -> Int {
   }
 }
 
-// The tries that the kept charges account for.
-spec fn charged(contracts: [Contract], charges: [Charge], at: Int) -> Int {
-  charges.sum(charge => cost(contracts, charge.legs, charge.payer, at))
-}
-
-// If the expiry waited for this firm, the firm now pays for it, for good.
-spec fn is_passed_on(before: Charge, after: Charge, firm: Text) -> Bool {
-  if before.awaited.has(firm) {
-    after.legs == before.legs and after.payer == firm and after.awaited.is_empty()
-  } else {
-    after == before
-  }
-}
-
 // The charges change only when a firm falls silent, and then just those that waited for it.
 spec fn passes_charges(before: Negotiation, after: Negotiation, firm: Text) -> Bool {
+  (was, now) = (before.tries, after.tries)
   if after.silent.has(firm) and not before.silent.has(firm) {
-    after.silences == before.silences + 1
-      and after.charges.size == before.charges.size
-      and every at, charge in after.charges { is_passed_on(before.charges[at], charge, firm) }
+    now.silences == was.silences + 1
+      and now.charges.size == was.charges.size
+      and every at, charge in now.charges { is_passed_on(was.charges[at], charge, firm) }
   } else {
-    after.silences == before.silences and after.charges == before.charges
+    now.silences == was.silences and now.charges == was.charges
   }
-}
-
-spec fn is_listed(index: Map<Text, List<Size>>, firm: Text, at: Int) -> Bool {
-  index.get(firm) is some(listed) and listed.has(at)
-}
-
-spec fn keeps_charges(before: [Charge], after: [Charge]) -> Bool {
-  before.size <= after.size and every at, charge in before { after[at] == charge }
 }
 
 spec fn Negotiation.spares_others(self, open: Map<Int, Pending>, closed: Closed) -> Bool {
@@ -157,7 +130,7 @@ spec fn Negotiation.is_fair_payer(self, pending: Pending, payer: Text) -> Bool {
 }
 
 spec fn Negotiation.has_charge(self, legs: [Size], payer: Text, awaited: Text) -> Bool {
-  any charge in @charges {
+  any charge in @tries.charges {
     charge.legs == legs and charge.payer == payer and charge.awaited.has(awaited)
   }
 }
