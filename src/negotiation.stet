@@ -12,6 +12,7 @@ import ./registry { Registry }
 import ./ruled_out { RuledOut }
 import ./search { News, Offer }
 import ./try_account { Lapse, Tries, TryAccount, charged, cost, is_passed_on, keeps_charges }
+import ./untold { Untold }
 
 // How a proposal ended, and which firm's reply ended it. Another firm, which was still awaited,
 // may pay for an expiry.
@@ -23,11 +24,7 @@ data Expiry { at: MonotonicTime, number: Int, firm: Text }
 
 pub type Negotiation {
   pub readonly desk: Desk,
-  // Whether anything that a search depends on has changed since the last one.
-  pub readonly may_have_loops: Bool = true,
-  // What the search has yet to be told of: the contracts whose offers may have changed, or none if
-  // all may have, and the loops that have failed.
-  changed: Set<Size>? = none,
+  pub readonly untold: Untold = Untold.new(),
   newly_failed: List<Legs> = [],
   ruled_out: RuledOut,
   pub readonly tries: TryAccount,
@@ -69,8 +66,8 @@ pub type Negotiation {
   }
   // Whatever could make room for a loop, or drop one that was found, calls for another search.
   claim every method except [take_news] {
-    @may_have_loops
-      or (not old @may_have_loops
+    @untold.calls_for_search
+      or (not old @untold.calls_for_search
         and identical(@silent, old @silent)
         and @tries.used == old @tries.used
         and identical(@ruled_out, old @ruled_out)
@@ -79,8 +76,8 @@ pub type Negotiation {
   // The search is told of every contract whose offer changes.
   claim every method except [take_news] {
     every at in 0..@tries.used.size {
-      @is_news(at)
-        or (not (old self).is_news(at)
+      @untold.has_change_to(at)
+        or (not (old @untold).has_change_to(at)
           and @desk.free[at] == (old @desk.free)[at]
           and @tries.used[at] == (old @tries.used)[at]
           and identical(@silent, old @silent))
@@ -127,8 +124,9 @@ proof fn tries_are_limited(used: [Size], earlier: [Size], free: [Int], limit: In
 pub fn Negotiation.new(take registry: Registry, tries: Tries) -> Negotiation {
   claim result.desk.registry == old registry and result.desk.open.is_empty()
   claim result.tries.limit == tries and every used in result.tries.used { used == 0 }
-  claim result.may_have_loops and result.silent.is_empty() and result.answered.is_empty()
-  claim result.tries.silences == 0 and result.changed is none
+  claim result.untold.calls_for_search and result.silent.is_empty() and result.answered.is_empty()
+  claim result.tries.silences == 0
+  claim every at in 0..result.desk.free.size { result.untold.has_change_to(at) }
 
   Negotiation {
     ruled_out: RuledOut.new(registry.contracts.size),
@@ -150,23 +148,19 @@ pub fn Negotiation.take_news(edit self) -> News {
 
   // The search is offered the free units of a contract that's in play, and none of any other.
   claim every at in 0..@tries.used.size {
-    if (old self).is_news(at) { result.offers.any(entry => entry.0 == at) }
+    if (old @untold).has_change_to(at) { result.offers.any(entry => entry.0 == at) }
   }
 
   claim every (at, offer) in result.offers {
     offer.free == if @is_in_play(at) { @desk.free[at] } else { 0 }
   }
 
-  claim identical(self, Negotiation {
-    ..old self,
-    may_have_loops: false,
-    changed: @changed,
-    newly_failed: @newly_failed,
-  })
+  claim identical(self, Negotiation { ..old self, untold: @untold, newly_failed: @newly_failed })
 
-  legs = @changed?.keys() else List.filled_by(@tries.used.size, at => Size(at))
-  @changed = Set<Size>()
-  @may_have_loops = false
+  claim not @untold.calls_for_search
+
+  legs = @untold.changed_legs(@desk.free.size)
+  @untold.clear()
   News { offers: legs.map(at => (at, @offer(at))), failed: replace(edit @newly_failed, []) }
 }
 
@@ -177,10 +171,6 @@ fn Negotiation.offer(self, at: Size) -> Offer {
   // most tries left go first keeps the bad one from using up the other's tries.
   free = @desk.free[at]
   Offer { free, is_held: free < @desk.registry.left[at], tries_used: @tries.used[at] }
-}
-
-fn note_changes(edit changed: Set<Size>?, legs: [Size]) {
-  if edit changed is some(set) { set.extend(legs) }
 }
 
 // Opens a proposal for a loop from the latest search, unless a reply has ruled it out since or it
@@ -204,7 +194,7 @@ pub fn Negotiation.propose(edit self, legs: Legs) -> Proposal? {
 
   // allow(slow-guard): the desk checks each loop once, and loops are short.
   proposal = try @desk.propose(legs)
-  note_changes(edit @changed, legs)
+  @untold.note_taken(legs)
   proposal
 }
 
@@ -255,7 +245,7 @@ pub fn Negotiation.hear(edit self, reply: Reply, now: MonotonicTime) -> Closed? 
   match reply.answer {
     :consent(consent) if consent.proposal == pending.proposal => {
       if not @add_consent(reply.firm, consent, now) { return none }
-      note_changes(edit @changed, consent.proposal.legs)
+      @untold.note_taken(consent.proposal.legs)
       @tries.note_agreement(@parties(consent.proposal))
       Closed { proposal: consent.proposal, outcome: :submitted }
     }
@@ -280,10 +270,7 @@ fn Negotiation.add_consent(edit self, firm: Text, consent: Consent, now: Monoton
 // A firm that was silent is let back into new loops.
 fn Negotiation.note_answer(edit self, firm: Text) {
   @answered.add(firm)
-  if @silent.swap_remove(firm) {
-    @may_have_loops = true
-    @changed = none
-  }
+  if @silent.swap_remove(firm) { @untold.note_change_to_all() }
 }
 
 // Leaves a firm out of new loops, and has it pay for the expiries that waited for it.
@@ -303,8 +290,7 @@ fn Negotiation.declare_silent(edit self, firm: Text) {
   proof tries_are_limited(@tries.used, @tries.used_at_last_silence, @desk.free, @tries.limit)
   @tries.pass_charges_to(@desk.registry.contracts, firm)
   @silent.add(firm)
-  @may_have_loops = true
-  @changed = none
+  @untold.note_change_to_all()
 }
 
 // Returns the time by which `expire` should next be called.
@@ -440,17 +426,17 @@ fn Negotiation.abandon(edit self, number: Int, payer: Text, outcome: Outcome) ->
   claim identical(self, Negotiation {
     ..old self,
     desk: @desk,
-    changed: @changed,
+    untold: @untold,
     newly_failed: @newly_failed,
     ruled_out: @ruled_out,
     tries: @tries,
-    may_have_loops: true,
   })
+
+  claim @untold.calls_for_search
 
   pending = @desk.withdraw(number) else panic("the proposal is open")
   if @ruled_out.add(pending.proposal.legs) { @newly_failed.push(pending.proposal.legs) }
-  note_changes(edit @changed, pending.proposal.legs)
+  @untold.note_freed(pending.proposal.legs)
   @tries.pay(@desk.registry.contracts, pending.proposal.legs, payer)
-  @may_have_loops = true
   Closed { proposal: pending.proposal, outcome }
 }

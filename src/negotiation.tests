@@ -7,7 +7,7 @@ fn at(seconds: Int) -> MonotonicTime { MonotonicTime.distant_past() + 1s * secon
 
 // Makes a new search each time, and so has to tell it everything.
 fn Negotiation.search(edit self) -> List<Legs> {
-  @changed = none
+  @untold = Untold.new()
   @newly_failed = @ruled_out.loops.keys()
   var searcher = Search.new(@desk.registry.contracts)
   searcher.find_loops_at_once(@take_news())
@@ -41,9 +41,9 @@ fn consent(proposal: Proposal, until: Int = 10) -> Answer {
 test "a refusal frees the contracts for another loop, even the refuser's own" {
   var talks = Negotiation.new(registry_of("AB5 BC5 CA5 CD3 DB3"), 5)
   [first] = talks.next_round() else panic("one loop fits")
-  expect first.legs == [0, 1, 2] and not talks.may_have_loops
+  expect first.legs == [0, 1, 2] and not talks.untold.calls_for_search
   expect talks.reply("C", first, :refusal) == :refused("C")
-  expect talks.may_have_loops
+  expect talks.untold.calls_for_search
   expect talks.next_round() == [Proposal { number: 2, legs: [3, 4, 1], units: 3 }]
 }
 
@@ -91,7 +91,7 @@ test "a silent firm is left out until it answers something" {
   expect talks.silent.has("B") and talks.next_round().is_empty()
 
   expect talks.reply("B", other, consent(other)) is none
-  expect talks.silent.is_empty() and talks.may_have_loops
+  expect talks.silent.is_empty() and talks.untold.calls_for_search
   [again] = talks.next_round() else panic("B is back")
   expect talks.reply("B", again, :silence) == :unanswered("B")
   expect talks.silent.is_empty()
@@ -118,7 +118,7 @@ test "a loop isn't proposed if a firm fell silent or a contract ran out of tries
   var talks = Negotiation.new(registry_of("AB2 BA1 BA1"), tries)
   [first, second] = talks.search() else panic("two loops fit")
   expect talks.reply("B", talks.propose(first) else panic("it's fresh"), answer) is not none
-  expect talks.propose(second) is none and talks.may_have_loops
+  expect talks.propose(second) is none and talks.untold.calls_for_search
 }
 
 test "a loop isn't proposed if it failed, for another amount, after the search" {
@@ -144,7 +144,7 @@ test "a firm that falls silent calls for a new search, even if its proposal has 
   var talks = Negotiation.new(registry_of("AB1 BA1"), 5)
   first = talks.next_round()[0]
   expect talks.reply("A", first, :refusal) == :refused("A") and talks.next_round().is_empty()
-  expect talks.reply("B", first, :silence) is none and talks.may_have_loops
+  expect talks.reply("B", first, :silence) is none and talks.untold.calls_for_search
 }
 
 test "an expiry is paid for by the firm most suspected since it last completed a loop" {

@@ -135,10 +135,6 @@ spec fn Negotiation.has_charge(self, legs: [Size], payer: Text, awaited: Text) -
   }
 }
 
-spec fn Negotiation.is_news(self, at: Int) -> Bool {
-  @changed is not some(changed) or changed.has(at)
-}
-
 // The book's tries and units in all.
 pub spec fn allowance(contracts: [Contract], tries: Int) -> Int {
   contracts.size * tries + contracts.sum(contract => contract.units)

@@ -109,7 +109,7 @@ fn coordinate(
 ) -> Bool {
   var searcher = Search.new(talks.desk.registry.contracts), awaited = 0
   while not tasks.is_canceled() {
-    if talks.may_have_loops {
+    if talks.untold.calls_for_search {
       news = talks.take_news()
       loops = find_loops(edit searcher, news, () => {
         stop_if_out_of_memory()
