@@ -64,7 +64,7 @@ pub fn Forks.reviews_due(edit self, ranks: [Int]) -> Int {
   @changed.keys().sum(leg => @members[leg].loops.size)
 }
 
-// Works out which loops are live, as `failures.live_loops` does, but only from what has changed.
+// Works out which loops are live, as `histories.live_loops` does, but only from what has changed.
 pub fn Forks.begin_turn<E>(
   edit self,
   history: [u32],

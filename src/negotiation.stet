@@ -6,10 +6,10 @@ import ./book { Contract }
 import ./desk {
   Desk, Pending, adds_no_consent, counts, has_lapsed, leaves_others, share, takes_smallest_free,
 }
+import ./failed_loops { FailedLoops }
 import ./firms { Reply }
 import ./proposal { Consent, Legs, Proposal, has_consented, is_loop }
 import ./registry { Registry }
-import ./ruled_out { RuledOut }
 import ./search { News, Offer }
 import ./try_account { Lapse, Tries, TryAccount, charged, cost, is_passed_on, keeps_charges }
 import ./untold { Untold }
@@ -25,8 +25,7 @@ data Expiry { at: MonotonicTime, number: Int, firm: Text }
 pub type Negotiation {
   pub readonly desk: Desk,
   pub readonly untold: Untold = Untold.new(),
-  newly_failed: List<Legs> = [],
-  ruled_out: RuledOut,
+  failed: FailedLoops,
   pub readonly tries: TryAccount,
   answered: Set<Text> = Set(),
   pub readonly silent: Set<Text> = Set(),  // Firms that missed a deadline and have never answered.
@@ -70,7 +69,7 @@ pub type Negotiation {
       or (not old @untold.calls_for_search
         and identical(@silent, old @silent)
         and @tries.used == old @tries.used
-        and identical(@ruled_out, old @ruled_out)
+        and identical(@failed, old @failed)
         and every at, free in @desk.free { free <= (old @desk.free)[at] })
   }
   // The search is told of every contract whose offer changes.
@@ -129,7 +128,7 @@ pub fn Negotiation.new(take registry: Registry, tries: Tries) -> Negotiation {
   claim every at in 0..result.desk.free.size { result.untold.has_change_to(at) }
 
   Negotiation {
-    ruled_out: RuledOut.new(registry.contracts.size),
+    failed: FailedLoops.new(registry.contracts.size),
     tries: TryAccount.new(registry.contracts.size, tries),
     desk: Desk.new(registry),
   }
@@ -155,13 +154,14 @@ pub fn Negotiation.take_news(edit self) -> News {
     offer.free == if @is_in_play(at) { @desk.free[at] } else { 0 }
   }
 
-  claim identical(self, Negotiation { ..old self, untold: @untold, newly_failed: @newly_failed })
+  claim identical(self, Negotiation { ..old self, untold: @untold })
 
   claim not @untold.calls_for_search
 
   legs = @untold.changed_legs(@desk.free.size)
-  @untold.clear()
-  News { offers: legs.map(at => (at, @offer(at))), failed: replace(edit @newly_failed, []) }
+  failed = @failed.after(@untold.failures_told)
+  @untold.clear(@failed.loops.size)
+  News { offers: legs.map(at => (at, @offer(at))), failed }
 }
 
 fn Negotiation.offer(self, at: Size) -> Offer {
@@ -180,17 +180,17 @@ pub fn Negotiation.propose(edit self, legs: Legs) -> Proposal? {
   claim terminates
   claim (result is not none)
     == ((every leg in legs { (old self).is_in_play(leg) and (old @desk.free)[leg] > 0 })
-      and not (old @ruled_out).has(legs))
+      and not (old @failed).has(legs))
   claim if result is some(proposal) {
     proposal.legs == legs
       and takes_smallest_free(proposal, old @desk.free)
       and @desk.open.get(proposal.number)?.proposal == proposal
   } else {
-    // A loop that isn't proposed loses no try, and isn't ruled out.
+    // A loop that isn't proposed loses no try, and doesn't count as failed.
     identical(self, old self)
   }
 
-  if not legs.all(leg => @may_propose(leg)) or @ruled_out.has(legs) { return none }
+  if not legs.all(leg => @may_propose(leg)) or @failed.has(legs) { return none }
 
   // allow(slow-guard): the desk checks each loop once, and loops are short.
   proposal = try @desk.propose(legs)
@@ -427,15 +427,14 @@ fn Negotiation.abandon(edit self, number: Int, payer: Text, outcome: Outcome) ->
     ..old self,
     desk: @desk,
     untold: @untold,
-    newly_failed: @newly_failed,
-    ruled_out: @ruled_out,
+    failed: @failed,
     tries: @tries,
   })
 
   claim @untold.calls_for_search
 
   pending = @desk.withdraw(number) else panic("the proposal is open")
-  if @ruled_out.add(pending.proposal.legs) { @newly_failed.push(pending.proposal.legs) }
+  @failed.add(pending.proposal.legs)
   @untold.note_freed(pending.proposal.legs)
   @tries.pay(@desk.registry.contracts, pending.proposal.legs, payer)
   Closed { proposal: pending.proposal, outcome }

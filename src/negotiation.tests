@@ -8,7 +8,6 @@ fn at(seconds: Int) -> MonotonicTime { MonotonicTime.distant_past() + 1s * secon
 // Makes a new search each time, and so has to tell it everything.
 fn Negotiation.search(edit self) -> List<Legs> {
   @untold = Untold.new()
-  @newly_failed = @ruled_out.loops.keys()
   var searcher = Search.new(@desk.registry.contracts)
   searcher.find_loops_at_once(@take_news())
 }

@@ -2,10 +2,10 @@
 // search is told only what has changed, and builds on what the last one left.
 import graph { Graph }
 import ./book { Contract, Terms, Units }
-import ./failures { Failures }
 import ./forks { Forks }
 import ./proposal { Legs }
 import ./sales { Link, Sale, Sales, Shelf }
+import ./search/histories { Histories }
 import ./walk { Route, Walker }
 
 // How a contract stands. If it's out of play, it has nothing free and isn't held.
@@ -25,7 +25,7 @@ pub type Search {
   ranks: List<Int>,  // The order in which the contracts choose, or `unranked` if nothing is free.
   sales: Sales,  // The contracts that may still be on a loop.
   touched: List<Size> = [],  // Those that this search has taken units from, or is done with.
-  failures: Failures = Failures.new(),
+  histories: Histories = Histories.new(),
   changes: Int = 0,                 // How many times a rank has been changed.
   turns: Map<Size, Turn> = Map(),   // The latest of each contract that has failed loops.
   forks: Map<Size, Forks> = Map(),  // For the contracts that have had many quiet turns in a row.
@@ -131,7 +131,7 @@ pub fn Search.find_loops_at_once(edit self, news: News) -> List<Legs> {
 fn Search.take_in<E>(edit self, news: News, pause: fn() fails E) -> List<Size> fails E {
   for done, legs in news.failed {
     if done % items_between_pauses == 0 { pause() }
-    @failures.add(legs)
+    @histories.add(legs)
   }
 
   for first in @forks.keys() {
@@ -250,13 +250,14 @@ fn Search.has_way_back<E>(edit self, sale: Sale, pause: fn() fails E) -> Bool fa
 
 fn Search.take_loops_through<E>(edit self, first: Sale, pause: fn() fails E) fails E {
   if not @sales.has_any_to(first.seller) or @sales.shelves[first.buyer].firsts.is_empty() { return }
-  if @failures.read(first.leg) {
+  if @histories.has(first.leg) {
+    @histories.update(first.leg)
     if @prepare_forks(first) {
       @take_loops_by_forks(first, pause)
       return
     }
 
-    live = failures.live_loops(@failures.legs_after(first.leg), first.leg, @ranks)
+    live = histories.live_loops(@histories.get(first.leg), first.leg, @ranks)
     if not live.is_empty() {
       @take_loops_around(first, live, pause)
       return
@@ -279,9 +280,9 @@ fn Search.take_loops_around<E>(edit self, first: Sale, take failed: List<Size>, 
     fails E {
   var branches = Deque<Branch>()
   branches.push_back(Branch { path: [first], failed })
-  for _ in 0..@failures.legs_after(first.leg).size {
+  for _ in 0..@histories.get(first.leg).size {
     branch = branches.pop_front() else break
-    history = @failures.legs_after(first.leg)
+    history = @histories.get(first.leg)
     followed = branch.failed.map(at => Size(history[at]))
     loops_before = @loops.size
     @sales.hide(followed)
@@ -290,7 +291,7 @@ fn Search.take_loops_around<E>(edit self, first: Sale, take failed: List<Size>, 
     @sales.show(followed)
     if @loops.size > loops_before and not @has_way_back(first, pause) { return }
 
-    for leg, places in branch.failed.group_by(at => @failures.legs_after(first.leg)[at]) {
+    for leg, places in branch.failed.group_by(at => @histories.get(first.leg)[at]) {
       if @sales.by_leg[leg] is some(next) and next.buyer != first.seller {
         branches.push_back(Branch {
           path: branch.path + [next],
@@ -317,7 +318,7 @@ fn Search.prepare_forks(edit self, first: Sale) -> Bool {
     edit forks = @forks.get_or_insert_by(first.leg, () => Forks.new(first, @tuning.most_to_hide))
 
     // Many reviews are put off until doing without has cost as much, since they may be undone.
-    turn.spent += @failures.legs_after(first.leg).size + turn.piles_hidden * @tuning.change_cost
+    turn.spent += @histories.get(first.leg).size + turn.piles_hidden * @tuning.change_cost
     if forks.reviews_due(@ranks) * @tuning.review_cost <= turn.spent {
       turn.spent = 0
       return true
@@ -330,14 +331,13 @@ fn Search.prepare_forks(edit self, first: Sale) -> Bool {
 
 fn Search.is_quiet(self, first: Size) -> Bool {
   turn = @turns[first]
-  (@changes - turn.changes - turn.piles_hidden) * @tuning.change_cost
-    <= @failures.legs_after(first).size
+  (@changes - turn.changes - turn.piles_hidden) * @tuning.change_cost <= @histories.get(first).size
 }
 
 // Does just what `take_loops_around` does.
 fn Search.take_loops_by_forks<E>(edit self, first: Sale, pause: fn() fails E) fails E {
   if not @has_way_back(first, pause) { return }
-  @forks[first.leg].begin_turn(@failures.legs_after(first.leg), @links, @ranks, @sales, pause)
+  @forks[first.leg].begin_turn(@histories.get(first.leg), @links, @ranks, @sales, pause)
   for _ in 0..@forks[first.leg].size() {
     fork = @forks[first.leg].next() else break
     legs = @forks[first.leg].path(fork)

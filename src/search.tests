@@ -1,5 +1,5 @@
+import ./failed_loops { FailedLoops }
 import ./helpers { Trade, book_from, book_of, every_loop, in_book_order }
-import ./ruled_out { RuledOut }
 
 // Offers all of every contract.
 fn whole(contracts: [Contract]) -> List<(Size, Offer)> {
@@ -66,7 +66,7 @@ test "a ruled-out loop doesn't lead through a contract that isn't offered" {
 test "ruling out what's found visits every loop exactly once" (trades: [Trade; 16]) {
   contracts = book_from(trades)
   var search = Search.new(contracts)
-  var ruled_out = RuledOut.new(contracts.size)
+  var marked = FailedLoops.new(contracts.size)
   var visited = List<Legs>()
 
   // These books are too small to be surveyed again at the usual cost.
@@ -77,10 +77,10 @@ test "ruling out what's found visits every loop exactly once" (trades: [Trade; 1
     if loops.is_empty() { break }
 
     expect loops == eager.tell(whole(contracts), failed)
-    for legs in every_loop(contracts, _ => true) { expect ruled_out.has(legs) == visited.has(legs) }
+    for legs in every_loop(contracts, _ => true) { expect marked.has(legs) == visited.has(legs) }
 
     for found in loops {
-      expect not visited.has(in_book_order(found)) and ruled_out.add(found)
+      expect not visited.has(in_book_order(found)) and marked.add(found)
       visited.push(in_book_order(found))
     }
   }

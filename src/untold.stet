@@ -9,7 +9,8 @@ fn Changed.add(edit self, legs: [Size]) {
 pub type Untold {
   // Whether a change could make room for a loop, or drop one that was found.
   pub readonly calls_for_search: Bool = true,
-  changed: Changed = :every_contract,  // The contracts whose offers may have changed.
+  changed: Changed = :every_contract,    // The contracts whose offers may have changed.
+  pub readonly failures_told: Size = 0,  // The loops that failed after so many are news.
 }
 
 pub fn Untold.new() -> Untold { Untold {} }
@@ -39,7 +40,9 @@ pub fn Untold.changed_legs(self, leg_count: Size) -> List<Size> {
   }
 }
 
-pub fn Untold.clear(edit self) {
+// Notes that the search has been told everything, including this many failed loops.
+pub fn Untold.clear(edit self, failures: Size) {
+  @failures_told = failures
   @changed = :only(Set())
   @calls_for_search = false
 }
