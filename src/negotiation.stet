@@ -6,7 +6,7 @@ import ./book { Contract }
 import ./desk {
   Desk, Pending, adds_no_consent, counts, has_lapsed, leaves_others, share, takes_smallest_free,
 }
-import ./failed_loops { FailedLoops }
+import ./failed_loops { FailedLoops, extends }
 import ./firms { Reply }
 import ./proposal { Consent, Legs, Proposal, has_consented, is_loop }
 import ./registry { Registry }
@@ -82,6 +82,10 @@ pub type Negotiation {
           and identical(@silent, old @silent))
     }
   }
+  // No failed loop is forgotten, and only `take_news` counts one as told.
+  claim @untold.failures_told <= @failed.loops.size
+  claim every method { extends(@failed.loops.keys(), old @failed.loops.keys()) }
+  claim every method except [take_news] { @untold.failures_told == old @untold.failures_told }
   // A firm that has answered is never listed as silent.
   claim every firm in @silent { not @answered.has(firm) }
   claim every method except [hear, note_answer, declare_silent] {
@@ -124,7 +128,7 @@ pub fn Negotiation.new(take registry: Registry, tries: Tries) -> Negotiation {
   claim result.desk.registry == old registry and result.desk.open.is_empty()
   claim result.tries.limit == tries and every used in result.tries.used { used == 0 }
   claim result.untold.calls_for_search and result.silent.is_empty() and result.answered.is_empty()
-  claim result.tries.silences == 0
+  claim result.tries.silences == 0 and result.untold.failures_told == 0
   claim every at in 0..result.desk.free.size { result.untold.has_change_to(at) }
 
   Negotiation {
@@ -153,6 +157,10 @@ pub fn Negotiation.take_news(edit self) -> News {
   claim every (at, offer) in result.offers {
     offer.free == if @is_in_play(at) { @desk.free[at] } else { 0 }
   }
+
+  // It's told of every loop that has failed since it was last told.
+  claim result.failed == @failed.loops.keys()[old @untold.failures_told..]
+  claim @untold.failures_told == @failed.loops.size
 
   claim identical(self, Negotiation { ..old self, untold: @untold })
 
@@ -221,7 +229,11 @@ pub fn Negotiation.hear(edit self, reply: Reply, now: MonotonicTime) -> Closed? 
     left == (old @desk.registry.left)[at] - units_reduced(result, at)
   }
 
-  // Anything but consent closes an open proposal, and frees its units.
+  // Anything but consent closes an open proposal, marks its loop as failed and frees its units.
+  claim if result is some(closed) and closed.outcome is not :submitted {
+    @failed.includes(closed.proposal.legs)
+  }
+
   claim follows_from(old @desk.open, @desk.open, reply, result)
   claim leaves_others(old @desk.open, @desk.open, reply.number)
   claim every at, free in @desk.free { free == (old @desk.free)[at] + units_freed(result, at) }
@@ -316,6 +328,7 @@ pub fn Negotiation.expire(edit self, now: MonotonicTime) -> List<Closed> {
 
   claim every number, _ in @desk.open { (old @desk.open).has(number) }
   claim every closed in result { is_fair_expiry(old @desk.open, closed, now) }
+  claim every closed in result { @failed.includes(closed.proposal.legs) }
 
   // A firm that's silent now pays for the expiry, and one that falls silent later will.
   claim every closed in result { @spares_others(old @desk.open, closed) }
@@ -354,6 +367,8 @@ pub fn Negotiation.expire(edit self, now: MonotonicTime) -> List<Closed> {
 
     invariant every one in closed { is_fair_expiry(old @desk.open, one, now) }
     invariant every one in closed { @spares_others(old @desk.open, one) }
+    invariant every one in closed { @failed.includes(one.proposal.legs) }
+    invariant extends(@failed.loops.keys(), old @failed.loops.keys())
     invariant keeps_charges(old @tries.charges, @tries.charges)
 
     if @expire_first(proof_only(now)) is some(one) { closed.push(one) }
@@ -370,6 +385,7 @@ fn Negotiation.expire_first(edit self, now: ProofOnly<MonotonicTime>) -> Closed?
   claim if result is some(one) {
     is_fair_expiry(old @desk.open, one, now)
       and @spares_others(old @desk.open, one)
+      and @failed.includes(one.proposal.legs)
       and not @desk.open.has(one.proposal.number)
       and leaves_others(old @desk.open, @desk.open, one.proposal.number)
   } else {
@@ -431,7 +447,7 @@ fn Negotiation.abandon(edit self, number: Int, payer: Text, outcome: Outcome) ->
     tries: @tries,
   })
 
-  claim @untold.calls_for_search
+  claim @untold.calls_for_search and @failed.includes(result.proposal.legs)
 
   pending = @desk.withdraw(number) else panic("the proposal is open")
   @failed.add(pending.proposal.legs)
