@@ -2,11 +2,11 @@
 // search is told only what has changed, and builds on what the last one left.
 import graph { Graph }
 import ./book { Contract, Terms, Units }
-import ./forks { Forks }
 import ./proposal { Legs }
-import ./sales { Link, Sale, Sales, Shelf }
+import ./search/forks { Forks }
 import ./search/histories { Histories }
-import ./walk { Route, Walker }
+import ./search/sales { Link, Sale, Sales, Shelf }
+import ./search/walk { Route, Walker }
 
 // How a contract stands. If it's out of play, it has nothing free and isn't held.
 pub data Offer {

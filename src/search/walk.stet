@@ -1,5 +1,5 @@
 // Closes a path into a loop. Of the shortest ways back, it takes the one whose sales come first.
-import ./proposal { Legs }
+import ../proposal { Legs }
 import ./sales { Sale, Sales, Shelf }
 
 // The latest walk that reached a node, and the sale that it came by.
