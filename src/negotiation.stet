@@ -10,7 +10,8 @@ import ./failed_loops { FailedLoops, extends }
 import ./firms { Reply }
 import ./proposal { Consent, Legs, Proposal, has_consented, is_loop }
 import ./registry { Registry }
-import ./search { News, Offer }
+import ./search { News }
+import ./search/supply { Offer }
 import ./try_account { Lapse, Tries, TryAccount, charged, cost, is_passed_on, keeps_charges }
 import ./untold { Untold }
 

@@ -1,30 +1,22 @@
 // Finds loops among contracts that have free units. A run may search once for each proposal, so a
 // search is told only what has changed, and builds on what the last one left.
 import graph { Graph }
-import ./book { Contract, Terms, Units }
+import ./book { Contract, Terms }
 import ./proposal { Legs }
 import ./search/forks { Forks }
 import ./search/histories { Histories }
+import ./search/pauses { pause_now_and_then }
 import ./search/sales { Link, Sale, Sales, Shelf }
+import ./search/supply { Offer, Refill, Supply }
 import ./search/walk { Route, Walker }
-
-// How a contract stands. If it's out of play, it has nothing free and isn't held.
-pub data Offer {
-  free: Int = 0,
-  is_held: Bool = false,  // Whether open proposals have units of it, which they may free.
-  tries_used: Size = 0,
-}
 
 // What has changed since the last search. At first, no contract is in play.
 pub data News { offers: List<(Size, Offer)>, failed: List<Legs> = [] }
 
 pub type Search {
   links: List<Link>,
-  offers: List<Offer>,
-  free: List<Int>,  // What each offer has left, after the loops that this search has found.
-  ranks: List<Int>,  // The order in which the contracts choose, or `unranked` if nothing is free.
+  supply: Supply,
   sales: Sales,  // The contracts that may still be on a loop.
-  touched: List<Size> = [],  // Those that this search has taken units from, or is done with.
   histories: Histories = Histories.new(),
   changes: Int = 0,                 // How many times a rank has been changed.
   turns: Map<Size, Turn> = Map(),   // The latest of each contract that has failed loops.
@@ -37,9 +29,6 @@ pub type Search {
   survey_due: Int = 0,  // At this many of the walker's steps.
   loops: List<Legs> = [],
 }
-
-const unranked = -1
-const items_between_pauses = 256
 
 // Even a turn with no walk takes time, which a survey might have saved.
 const steps_per_turn = 4
@@ -77,9 +66,7 @@ pub fn Search.new(contracts: [Contract], tuning: Tuning = Tuning {}) -> Search {
   }
 
   Search {
-    offers: List.filled(links.size, Offer {}),
-    free: List.filled(links.size, 0),
-    ranks: List.filled(links.size, unranked),
+    supply: Supply.new(links.size),
     sales: Sales.new(nodes.size, links.size),
     walker: Walker.new(nodes.size),
     tuning,
@@ -130,7 +117,7 @@ pub fn Search.find_loops_at_once(edit self, news: News) -> List<Legs> {
 // Returns the contracts that have free units again.
 fn Search.take_in<E>(edit self, news: News, pause: fn() fails E) -> List<Size> fails E {
   for done, legs in news.failed {
-    if done % items_between_pauses == 0 { pause() }
+    pause_now_and_then(done, pause)
     @histories.add(legs)
   }
 
@@ -138,35 +125,22 @@ fn Search.take_in<E>(edit self, news: News, pause: fn() fails E) -> List<Size> f
     if not @is_quiet(first) { @forks.swap_remove(first) }
   }
 
-  var changed = replace(edit @touched, []), freed = List<Size>()
-  for (leg, offer) in news.offers {
-    @offers[leg] = offer
-    changed.push(leg)
-  }
-
-  for done, leg in changed {
-    if done % items_between_pauses == 0 { pause() }
-    if @free[leg] == 0 and @offers[leg].free > 0 { freed.push(leg) }
-    @set_free(leg, @offers[leg].free)
-  }
-
-  if changed.any(leg => @free[leg] > 0 and not @was_surveyed[leg]) {
+  Refill { changed, freed } =
+    @supply.refill(news.offers, leg => note_rank(edit @changes, edit @forks, leg), pause)
+  if changed.any(leg => @supply.free[leg] > 0 and not @was_surveyed[leg]) {
     // Counting the held contracts saves another survey each time that one is freed.
     @survey(counts_held: true, pause: pause)
-    changed = List.filled_by(@links.size, leg => Size(leg))
+    @restock(List.filled_by(@links.size, leg => Size(leg)), pause)
+  } else {
+    @restock(changed, pause)
   }
 
-  @restock(changed, pause)
   freed
 }
 
-fn Search.set_free(edit self, leg: Size, units: Int) {
-  @free[leg] = units
-  rank = if units > 0 { @offers[leg].tries_used * @links.size + leg } else { unranked }
-  if replace(edit @ranks[leg], rank) == rank { return }
-
-  @changes += 1
-  for _, edit forks in @forks { forks.note_rank(leg) }
+fn note_rank(edit changes: Int, edit all: Map<Size, Forks>, leg: Size) {
+  changes += 1
+  for _, edit forks in all { forks.note_rank(leg) }
 }
 
 // Finds the strongly connected components. A contract that joins two can't be on any loop, and
@@ -175,7 +149,7 @@ fn Search.survey<E>(edit self, counts_held: Bool, pause: fn() fails E) fails E {
   var edges = List<(Int, Int)>()
   for leg, link in @links {
     @was_surveyed[leg] = if counts_held {
-      @free[leg] > 0 or @offers[leg].is_held
+      @supply.free[leg] > 0 or @supply.offers[leg].is_held
     } else {
       @sales.by_leg[leg] is not none
     }
@@ -202,10 +176,13 @@ fn Search.survey_if_due<E>(edit self, pause: fn() fails E) fails E {
 // Makes a sale of each of these contracts that may be on a loop, and of no other.
 fn Search.restock<E>(edit self, legs: [Size], pause: fn() fails E) fails E {
   for done, leg in legs {
-    if done % items_between_pauses == 0 { pause() }
+    pause_now_and_then(done, pause)
     Link { seller, buyer } = @links[leg]
-    is_usable = @free[leg] > 0 and @components[seller] == @components[buyer]
-    @stock(leg, if is_usable { Sale { rank: @ranks[leg], leg, seller, buyer } } else { none })
+    is_usable = @supply.free[leg] > 0 and @components[seller] == @components[buyer]
+    @stock(
+      leg,
+      if is_usable { Sale { rank: @supply.ranks[leg], leg, seller, buyer } } else { none },
+    )
   }
 }
 
@@ -223,7 +200,7 @@ fn Search.stock(edit self, leg: Size, sale: Sale?) {
 // Drops a contract that no more loops can use, until the next search.
 fn Search.finish_with(edit self, leg: Size) {
   @stock(leg, none)
-  @touched.push(leg)
+  @supply.touch(leg)
 }
 
 // Returns false if none of these contracts is on a loop, and drops those that it finds aren't.
@@ -257,7 +234,7 @@ fn Search.take_loops_through<E>(edit self, first: Sale, pause: fn() fails E) fai
       return
     }
 
-    live = histories.live_loops(@histories.get(first.leg), first.leg, @ranks)
+    live = histories.live_loops(@histories.get(first.leg), first.leg, @supply.ranks)
     if not live.is_empty() {
       @take_loops_around(first, live, pause)
       return
@@ -319,7 +296,7 @@ fn Search.prepare_forks(edit self, first: Sale) -> Bool {
 
     // Many reviews are put off until doing without has cost as much, since they may be undone.
     turn.spent += @histories.get(first.leg).size + turn.piles_hidden * @tuning.change_cost
-    if forks.reviews_due(@ranks) * @tuning.review_cost <= turn.spent {
+    if forks.reviews_due(@supply.ranks) * @tuning.review_cost <= turn.spent {
       turn.spent = 0
       return true
     }
@@ -337,7 +314,7 @@ fn Search.is_quiet(self, first: Size) -> Bool {
 // Does just what `take_loops_around` does.
 fn Search.take_loops_by_forks<E>(edit self, first: Sale, pause: fn() fails E) fails E {
   if not @has_way_back(first, pause) { return }
-  @forks[first.leg].begin_turn(@histories.get(first.leg), @links, @ranks, @sales, pause)
+  @forks[first.leg].begin_turn(@histories.get(first.leg), @links, @supply.ranks, @sales, pause)
   for _ in 0..@forks[first.leg].size() {
     fork = @forks[first.leg].next() else break
     legs = @forks[first.leg].path(fork)
@@ -373,7 +350,7 @@ fn Search.take_loops_along<E>(
 ) -> Route fails E {
   first = path[0].leg
   while @loop_along(path, fork, edit route, pause) is some(legs) {
-    decreases @free[first]
+    decreases @supply.free[first]
 
     @use_up(legs)
     @loops.push(legs)
@@ -389,7 +366,7 @@ fn Search.loop_along<E>(
   edit route: Route,
   pause: fn() fails E,
 ) -> Legs? fails E {
-  claim @free == old @free
+  claim @supply.free == old @supply.free
   claim if succeeds and result is some(legs) { legs.has(path[0].leg) }
 
   pause()
@@ -400,16 +377,15 @@ fn Search.loop_along<E>(
 }
 
 fn Search.use_up(edit self, legs: [Size]) {
-  claim every leg in legs { 0 < (old @free)[leg] and @free[leg] < (old @free)[leg] }
+  claim every leg in legs {
+    0 < (old @supply.free)[leg] and @supply.free[leg] < (old @supply.free)[leg]
+  }
 
-  units: Units = legs.map(leg => @free[leg]).min() else panic("a loop has contracts")
-  for done, leg in legs {
-    invariant every at, free in @free {
-      if legs[..done].has(at) { free + units <= (old @free)[at] } else { free == (old @free)[at] }
+  @supply.use_up(legs)
+  for leg in legs {
+    if @supply.free[leg] == 0 {
+      note_rank(edit @changes, edit @forks, leg)
+      @stock(leg, none)
     }
-
-    @set_free(leg, @free[leg] - units)
-    if @free[leg] == 0 { @stock(leg, none) }
-    @touched.push(leg)
   }
 }

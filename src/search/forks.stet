@@ -2,7 +2,7 @@
 // every loop needs has a turn for each proposal, so it can't go through its whole history each
 // time. This is kept up to date for it instead, and offers the same places in the same order.
 import sorted { SortedSet }
-import ./sales { Link, Sale, Sales, Shelf }
+import ./sales { Link, Rank, Sale, Sales, Shelf }
 
 // A path that some failed loops begin with. The first fork's path is just the contract itself, and
 // each loop is named by the fork that completes it.
@@ -59,7 +59,7 @@ pub fn Forks.note_sale(edit self, sale: Sale, is_added: Bool) {
 
 // Returns how many loops the next turn has to review, because one of their contracts has come or
 // gone. That's most of them, if it's another that many loops need.
-pub fn Forks.reviews_due(edit self, ranks: [Int]) -> Int {
+pub fn Forks.reviews_due(edit self, ranks: [Rank]) -> Int {
   @changed.retain(leg => @members[leg].is_live != (ranks[leg] >= @first.rank))
   @changed.keys().sum(leg => @members[leg].loops.size)
 }
@@ -69,7 +69,7 @@ pub fn Forks.begin_turn<E>(
   edit self,
   history: [u32],
   links: [Link],
-  ranks: [Int],
+  ranks: [Rank],
   sales: Sales,
   pause: fn() fails E,
 ) fails E {

@@ -2,6 +2,7 @@
 // whether one loop has failed, but to steer round them, a contract has to go through all of its
 // own.
 import ../proposal { Legs }
+import ./sales { Rank }
 
 pub type Histories { pub readonly loops: List<Legs> = [], by_leg: Map<Size, History> = Map() }
 
@@ -42,7 +43,7 @@ pub fn Histories.get(self, first: Size) -> [u32] {
 
 // Returns where each of the live loops begins. Those are the ones that a search for `first` would
 // otherwise find again: every contract has free units, and has yet to have its turn.
-pub fn live_loops(history: [u32], first: Size, ranks: [Int]) -> List<Size> {
+pub fn live_loops(history: [u32], first: Size, ranks: [Rank]) -> List<Size> {
   rank = ranks[first]
   var starts = List<Size>(), start: Size = 0, lowest = rank
   for at, leg in history {

@@ -6,18 +6,22 @@ import sorted { SortedMap }
 // terms.
 pub data Link { seller: Size, buyer: Size }
 
-// A contract between two nodes. One with a lower rank is chosen first, and no two have the same.
-pub data Sale { rank: Int, leg: Size, seller: Size, buyer: Size }
+// A contract with a lower rank is chosen first, and no two that have free units have the same.
+pub type Rank = Int
+
+// A contract between two nodes.
+pub data Sale { rank: Rank, leg: Size, seller: Size, buyer: Size }
 
 // One seller's sales.
 pub type Shelf {
   by_buyer: Map<Size, Pile> = Map(),
-  pub readonly firsts: SortedMap<Int, Sale> = SortedMap.new(),  // The first to each buyer, by rank.
+  // The first to each buyer, by rank.
+  pub readonly firsts: SortedMap<Rank, Sale> = SortedMap.new(),
 }
 
 // Its sales to one buyer. Most piles have just one, so the first isn't kept with the others. Only
 // hidden ones come before it.
-type Pile { first: Sale? = none, others: SortedMap<Int, Sale> = SortedMap.new() }
+type Pile { first: Sale? = none, others: SortedMap<Rank, Sale> = SortedMap.new() }
 
 pub fn Shelf.new() -> Shelf { Shelf {} }
 
@@ -46,7 +50,7 @@ pub fn Shelf.remove(edit self, sale: Sale, is_hidden: fn(Size) -> Bool) {
   if pile.first is none and pile.others.is_empty() { @by_buyer.swap_remove(sale.buyer) }
 }
 
-fn Pile.put_first(edit self, sale: Sale?, edit firsts: SortedMap<Int, Sale>) {
+fn Pile.put_first(edit self, sale: Sale?, edit firsts: SortedMap<Rank, Sale>) {
   if replace(edit @first, sale) is some(former) {
     _ = firsts.remove(former.rank)
     _ = @others.put(former.rank, former)
@@ -69,7 +73,7 @@ fn Pile.next_after(self, passed: Sale, is_hidden: fn(Size) -> Bool) -> Sale? {
 pub type Sales {
   pub readonly shelves: List<Shelf>,  // By seller.
   pub readonly by_leg: List<Sale?>,
-  by_rank: SortedMap<Int, Size> = SortedMap.new(),
+  by_rank: SortedMap<Rank, Size> = SortedMap.new(),
   purchases: List<Int>,  // For each buyer, how many sales to it there are.
   // For each seller, a bit for each buyer that it has had. This spares a walk most of its lookups.
   buyer_bits: List<u64>,

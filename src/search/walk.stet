@@ -1,6 +1,6 @@
 // Closes a path into a loop. Of the shortest ways back, it takes the one whose sales come first.
 import ../proposal { Legs }
-import ./sales { Sale, Sales, Shelf }
+import ./sales { Rank, Sale, Sales, Shelf }
 
 // The latest walk that reached a node, and the sale that it came by.
 data Visit { walk: Int = 0, from: Size = 0, by: Size = 0 }
@@ -21,7 +21,7 @@ pub type Route {
   length: Size = 0,     // No way back has fewer sales.
   long_walks: Int = 0,  // How many have passed many sales to find a way of that length.
   // For a node and a number of sales to go, the rank before which none of its sales leads back.
-  cursors: Map<(Size, Size), Int> = Map(),
+  cursors: Map<(Size, Size), Rank> = Map(),
 }
 
 pub fn Route.new() -> Route { Route {} }
