@@ -1,6 +1,5 @@
 // Finds loops among contracts that have free units. A run may search once for each proposal, so a
 // search is told only what has changed, and builds on what the last one left.
-import graph { Graph }
 import ./book { Contract, Terms }
 import ./proposal { Legs }
 import ./search/forks { Forks }
@@ -8,6 +7,8 @@ import ./search/histories { Histories }
 import ./search/pauses { pause_now_and_then }
 import ./search/sales { Link, Sale, Sales, Shelf }
 import ./search/supply { Offer, Refill, Supply }
+import ./search/survey { Survey }
+import ./search/tuning { Tuning }
 import ./search/walk { Route, Walker }
 
 // What has changed since the last search. At first, no contract is in play.
@@ -24,14 +25,9 @@ pub type Search {
   walker: Walker,
   routes: Map<(Size, Size), Route> = Map(),  // By the seller and buyer of a loop's first contract.
   tuning: Tuning,
-  was_surveyed: List<Bool>,
-  components: List<u32> = [],
-  survey_due: Int = 0,  // At this many of the walker's steps.
+  survey: Survey,
   loops: List<Legs> = [],
 }
-
-// Even a turn with no walk takes time, which a survey might have saved.
-const steps_per_turn = 4
 
 // A contract's turn is quiet if keeping up with the changes since its last would have cost less
 // than going through its history again.
@@ -42,19 +38,6 @@ data Turn {
   // In its latest turn without forks. Each costs about as much as a change.
   piles_hidden: Size = 0,
   spent: Int = 0,  // On going through its history since it last used its forks, in entries.
-}
-
-// None of this affects which loops are found.
-pub data Tuning {
-  // About how many steps of a walk a survey costs for each contract. Surveying no more often than
-  // this keeps surveys from taking most of the time.
-  survey_cost: Int = 16,
-  // About how many entries of a history can be read in the time that forks take to note a change,
-  // and to review a loop.
-  change_cost: Int = 32,
-  review_cost: Int = 512,
-  quiet_turns_before_forks: Int = 8,
-  most_to_hide: Size = 64,
 }
 
 pub fn Search.new(contracts: [Contract], tuning: Tuning = Tuning {}) -> Search {
@@ -69,8 +52,8 @@ pub fn Search.new(contracts: [Contract], tuning: Tuning = Tuning {}) -> Search {
     supply: Supply.new(links.size),
     sales: Sales.new(nodes.size, links.size),
     walker: Walker.new(nodes.size),
+    survey: Survey.new(nodes.size, links.size, tuning),
     tuning,
-    was_surveyed: List.filled(links.size, false),
     links,
   }
 }
@@ -94,7 +77,7 @@ pub fn Search.find_loops<E>(edit self, news: News, pause: fn() fails E) -> List<
     first = @sales.first() else break
     @take_loops_through(first, pause)
     @finish_with(first.leg)
-    @survey_due -= steps_per_turn
+    @survey.note_turn()
 
     // A check may waste a walk, so they're made ever more seldom.
     if turn == next_check {
@@ -127,9 +110,8 @@ fn Search.take_in<E>(edit self, news: News, pause: fn() fails E) -> List<Size> f
 
   Refill { changed, freed } =
     @supply.refill(news.offers, leg => note_rank(edit @changes, edit @forks, leg), pause)
-  if changed.any(leg => @supply.free[leg] > 0 and not @was_surveyed[leg]) {
-    // Counting the held contracts saves another survey each time that one is freed.
-    @survey(counts_held: true, pause: pause)
+  if changed.any(leg => @supply.free[leg] > 0 and not @survey.covers(leg)) {
+    @survey.cover_supply(@links, @supply, @walker.steps, pause)
     @restock(List.filled_by(@links.size, leg => Size(leg)), pause)
   } else {
     @restock(changed, pause)
@@ -143,33 +125,10 @@ fn note_rank(edit changes: Int, edit all: Map<Size, Forks>, leg: Size) {
   for _, edit forks in all { forks.note_rank(leg) }
 }
 
-// Finds the strongly connected components. A contract that joins two can't be on any loop, and
-// would otherwise cost a walk over the whole book.
-fn Search.survey<E>(edit self, counts_held: Bool, pause: fn() fails E) fails E {
-  var edges = List<(Int, Int)>()
-  for leg, link in @links {
-    @was_surveyed[leg] = if counts_held {
-      @supply.free[leg] > 0 or @supply.offers[leg].is_held
-    } else {
-      @sales.by_leg[leg] is not none
-    }
-
-    if @was_surveyed[leg] { edges.push((link.seller, link.buyer)) }
-  }
-
-  pause()
-  whole = Graph.from_edges(@sales.shelves.size, edges) else panic("links join known nodes")
-  pause()
-  @components = whole.strongly_connected_components().labels
-
-  // One that counts the held contracts drops fewer, so the next is due sooner.
-  @survey_due = @walker.steps + @tuning.survey_cost * @links.size / if counts_held { 4 } else { 1 }
-}
-
 // As contracts are used up, others may come to be on no loop.
 fn Search.survey_if_due<E>(edit self, pause: fn() fails E) fails E {
-  if @walker.steps <= @survey_due { return }
-  @survey(counts_held: false, pause: pause)
+  if not @survey.is_due(@walker.steps) { return }
+  @survey.cover_sales(@links, @sales, @walker.steps, pause)
   @restock(@sales.by_leg.filter_map(sale => sale?.leg), pause)
 }
 
@@ -178,7 +137,7 @@ fn Search.restock<E>(edit self, legs: [Size], pause: fn() fails E) fails E {
   for done, leg in legs {
     pause_now_and_then(done, pause)
     Link { seller, buyer } = @links[leg]
-    is_usable = @supply.free[leg] > 0 and @components[seller] == @components[buyer]
+    is_usable = @supply.free[leg] > 0 and @survey.may_be_on_loop(@links[leg])
     @stock(
       leg,
       if is_usable { Sale { rank: @supply.ranks[leg], leg, seller, buyer } } else { none },
