@@ -2,7 +2,7 @@
 // search is told only what has changed, and builds on what the last one left.
 import ./book { Contract, Terms }
 import ./proposal { Legs }
-import ./search/forks { Forks }
+import ./search/fork_cache { ForkCache }
 import ./search/histories { Histories }
 import ./search/pauses { pause_now_and_then }
 import ./search/sales { Link, Sale, Sales, Shelf }
@@ -19,25 +19,11 @@ pub type Search {
   supply: Supply,
   sales: Sales,  // The contracts that may still be on a loop.
   histories: Histories = Histories.new(),
-  changes: Int = 0,                 // How many times a rank has been changed.
-  turns: Map<Size, Turn> = Map(),   // The latest of each contract that has failed loops.
-  forks: Map<Size, Forks> = Map(),  // For the contracts that have had many quiet turns in a row.
+  fork_cache: ForkCache,
   walker: Walker,
   routes: Map<(Size, Size), Route> = Map(),  // By the seller and buyer of a loop's first contract.
-  tuning: Tuning,
   survey: Survey,
   loops: List<Legs> = [],
-}
-
-// A contract's turn is quiet if keeping up with the changes since its last would have cost less
-// than going through its history again.
-data Turn {
-  rank: Int,
-  changes: Int = 0,
-  quiet_in_a_row: Int = 0,
-  // In its latest turn without forks. Each costs about as much as a change.
-  piles_hidden: Size = 0,
-  spent: Int = 0,  // On going through its history since it last used its forks, in entries.
 }
 
 pub fn Search.new(contracts: [Contract], tuning: Tuning = Tuning {}) -> Search {
@@ -53,7 +39,7 @@ pub fn Search.new(contracts: [Contract], tuning: Tuning = Tuning {}) -> Search {
     sales: Sales.new(nodes.size, links.size),
     walker: Walker.new(nodes.size),
     survey: Survey.new(nodes.size, links.size, tuning),
-    tuning,
+    fork_cache: ForkCache.new(tuning),
     links,
   }
 }
@@ -104,12 +90,8 @@ fn Search.take_in<E>(edit self, news: News, pause: fn() fails E) -> List<Size> f
     @histories.add(legs)
   }
 
-  for first in @forks.keys() {
-    if not @is_quiet(first) { @forks.swap_remove(first) }
-  }
-
-  Refill { changed, freed } =
-    @supply.refill(news.offers, leg => note_rank(edit @changes, edit @forks, leg), pause)
+  @fork_cache.drop_stale(@histories)
+  Refill { changed, freed } = @supply.refill(news.offers, leg => @fork_cache.note_rank(leg), pause)
   if changed.any(leg => @supply.free[leg] > 0 and not @survey.covers(leg)) {
     @survey.cover_supply(@links, @supply, @walker.steps, pause)
     @restock(List.filled_by(@links.size, leg => Size(leg)), pause)
@@ -118,11 +100,6 @@ fn Search.take_in<E>(edit self, news: News, pause: fn() fails E) -> List<Size> f
   }
 
   freed
-}
-
-fn note_rank(edit changes: Int, edit all: Map<Size, Forks>, leg: Size) {
-  changes += 1
-  for _, edit forks in all { forks.note_rank(leg) }
 }
 
 // As contracts are used up, others may come to be on no loop.
@@ -150,10 +127,7 @@ fn Search.stock(edit self, leg: Size, sale: Sale?) {
   if former == sale { return }
 
   @sales.set(leg, sale)
-  for _, edit forks in @forks {
-    if former is some(removed) { forks.note_sale(removed, is_added: false) }
-    if sale is some(added) { forks.note_sale(added, is_added: true) }
-  }
+  @fork_cache.note_sale(former, sale)
 }
 
 // Drops a contract that no more loops can use, until the next search.
@@ -188,7 +162,7 @@ fn Search.take_loops_through<E>(edit self, first: Sale, pause: fn() fails E) fai
   if not @sales.has_any_to(first.seller) or @sales.shelves[first.buyer].firsts.is_empty() { return }
   if @histories.has(first.leg) {
     @histories.update(first.leg)
-    if @prepare_forks(first) {
+    if @fork_cache.begin_turn(first, @histories.get(first.leg).size, @supply.ranks) {
       @take_loops_by_forks(first, pause)
       return
     }
@@ -222,7 +196,7 @@ fn Search.take_loops_around<E>(edit self, first: Sale, take failed: List<Size>, 
     followed = branch.failed.map(at => Size(history[at]))
     loops_before = @loops.size
     @sales.hide(followed)
-    @turns[first.leg].piles_hidden += @sales.hidden_piles.size
+    @fork_cache.note_hidden_piles(first.leg, @sales.hidden_piles.size)
     _ = @take_loops_along(branch.path, none, Route.new(), pause)
     @sales.show(followed)
     if @loops.size > loops_before and not @has_way_back(first, pause) { return }
@@ -238,64 +212,33 @@ fn Search.take_loops_around<E>(edit self, first: Sale, take failed: List<Size>, 
   }
 }
 
-// Notes that it's this contract's turn. Returns whether to take it by forks, which it gets if it
-// has had enough quiet turns.
-fn Search.prepare_forks(edit self, first: Sale) -> Bool {
-  if @turns.get(first.leg)?.rank == first.rank and @is_quiet(first.leg) {
-    @turns[first.leg].quiet_in_a_row += 1
-  } else {
-    @turns[first.leg] = Turn { rank: first.rank }
-    @forks.swap_remove(first.leg)
-  }
-
-  edit turn = @turns[first.leg]
-  turn.changes = @changes
-  if turn.quiet_in_a_row >= @tuning.quiet_turns_before_forks {
-    edit forks = @forks.get_or_insert_by(first.leg, () => Forks.new(first, @tuning.most_to_hide))
-
-    // Many reviews are put off until doing without has cost as much, since they may be undone.
-    turn.spent += @histories.get(first.leg).size + turn.piles_hidden * @tuning.change_cost
-    if forks.reviews_due(@supply.ranks) * @tuning.review_cost <= turn.spent {
-      turn.spent = 0
-      return true
-    }
-  }
-
-  turn.piles_hidden = 0
-  false
-}
-
-fn Search.is_quiet(self, first: Size) -> Bool {
-  turn = @turns[first]
-  (@changes - turn.changes - turn.piles_hidden) * @tuning.change_cost <= @histories.get(first).size
-}
-
 // Does just what `take_loops_around` does.
 fn Search.take_loops_by_forks<E>(edit self, first: Sale, pause: fn() fails E) fails E {
   if not @has_way_back(first, pause) { return }
-  @forks[first.leg].begin_turn(@histories.get(first.leg), @links, @supply.ranks, @sales, pause)
-  for _ in 0..@forks[first.leg].size() {
-    fork = @forks[first.leg].next() else break
-    legs = @forks[first.leg].path(fork)
+  @fork_cache.forks_of(first.leg)
+    .begin_turn(@histories.get(first.leg), @links, @supply.ranks, @sales, pause)
+  for _ in 0..@fork_cache.forks_of(first.leg).size() {
+    fork = @fork_cache.forks_of(first.leg).next() else break
+    legs = @fork_cache.forks_of(first.leg).path(fork)
     path = legs.filter_map(leg => @sales.by_leg[leg])
     loops_before = @loops.size
     var has_exit = true
     if path.size == legs.size {
-      followed = @forks[first.leg].prepare(fork, @sales)
+      followed = @fork_cache.forks_of(first.leg).prepare(fork, @sales)
       @sales.hide(followed)
       _ = @take_loops_along(path, fork, Route.new(), pause)
-      has_exit = not exits(@sales, @forks, path, fork).firsts.is_empty()
+      has_exit = not exits(@sales, @fork_cache, path, fork).firsts.is_empty()
       @sales.show(followed)
     }
 
-    @forks[first.leg].close(fork, has_exit)
+    @fork_cache.forks_of(first.leg).close(fork, has_exit)
     if @loops.size > loops_before and not @has_way_back(first, pause) { return }
   }
 }
 
 // Returns the sales that a walk may go on by, from a path that may be a fork's.
-fn exits(sales: Sales, forks: Map<Size, Forks>, path: [Sale], fork: Size?) -> read Shelf {
-  if fork is some(at) and forks[path[0].leg].exits(at) is some(kept) { return kept }
+fn exits(sales: Sales, cache: ForkCache, path: [Sale], fork: Size?) -> read Shelf {
+  if fork is some(at) and cache.forks_of(path[0].leg).exits(at) is some(kept) { return kept }
   sales.shelves[path[path.size - 1].buyer]
 }
 
@@ -332,7 +275,7 @@ fn Search.loop_along<E>(
   @survey_if_due(pause)
   if path.any(sale => @sales.by_leg[sale.leg] is none) { return none }
   path.map(sale => sale.leg)
-    + try @walker.close(@sales, path, exits(@sales, @forks, path, fork), edit route)
+    + try @walker.close(@sales, path, exits(@sales, @fork_cache, path, fork), edit route)
 }
 
 fn Search.use_up(edit self, legs: [Size]) {
@@ -343,7 +286,7 @@ fn Search.use_up(edit self, legs: [Size]) {
   @supply.use_up(legs)
   for leg in legs {
     if @supply.free[leg] == 0 {
-      note_rank(edit @changes, edit @forks, leg)
+      @fork_cache.note_rank(leg)
       @stock(leg, none)
     }
   }
