@@ -2,10 +2,11 @@
 // search is told only what has changed, and builds on what the last one left.
 import ./book { Contract, Terms }
 import ./proposal { Legs }
+import ./search/branch_list { BranchList }
 import ./search/fork_cache { ForkCache }
 import ./search/histories { Histories }
 import ./search/pauses { pause_now_and_then }
-import ./search/sales { Link, Sale, Sales, Shelf }
+import ./search/sales { Link, Sale, Sales }
 import ./search/supply { Offer, Refill, Supply }
 import ./search/survey { Survey }
 import ./search/tuning { Tuning }
@@ -155,7 +156,7 @@ fn Search.may_have_loop<E>(edit self, edit legs: List<Size>, pause: fn() fails E
 // The way back may make a loop that has failed.
 fn Search.has_way_back<E>(edit self, sale: Sale, pause: fn() fails E) -> Bool fails E {
   var route = Route.new()
-  @loop_along([sale], none, edit route, pause) is not none
+  @loop_along([sale], edit route, pause) is not none
 }
 
 fn Search.take_loops_through<E>(edit self, first: Sale, pause: fn() fails E) fails E {
@@ -163,95 +164,69 @@ fn Search.take_loops_through<E>(edit self, first: Sale, pause: fn() fails E) fai
   if @histories.has(first.leg) {
     @histories.update(first.leg)
     if @fork_cache.begin_turn(first, @histories.get(first.leg).size, @supply.ranks) {
-      @take_loops_by_forks(first, pause)
+      // The forks needn't be updated while there's no loop to find.
+      if not @has_way_back(first, pause) { return }
+      @fork_cache.forks_of(first.leg)
+        .update(@histories.get(first.leg), @links, @supply.ranks, @sales, pause)
+      @take_loops_around(first, :forks, pause)
       return
     }
 
-    live = histories.live_loops(@histories.get(first.leg), first.leg, @supply.ranks)
-    if not live.is_empty() {
-      @take_loops_around(first, live, pause)
+    if BranchList.of(first, @histories.get(first.leg), @supply.ranks) is some(list) {
+      @take_loops_around(first, :listed(list), pause)
       return
     }
   }
 
   // Every contract between these two firms has the same ways back.
   pair = (first.seller, first.buyer)
-  route = @take_loops_along([first], none, @routes.swap_remove(pair) else Route.new(), pause)
+  route = @take_loops_along([first], @routes.swap_remove(pair) else Route.new(), pause)
   if not route.is_blank() { @routes[pair] = route }
 }
 
-// A path, and where each of the failed loops that begin with it goes on, in the history.
-data Branch { path: List<Sale>, failed: List<Size> }
+// Where a turn gets its branches from. Both give the same ones, in the same order.
+type Branches = listed(BranchList) | forks
 
-// A new loop follows some failed ones for a while, perhaps only along `first`, and then leaves
-// them all. This tries each place where it could leave them, as Yen's algorithm does. Free units
-// only dwindle during a search, so no place needs a second visit.
-fn Search.take_loops_around<E>(edit self, first: Sale, take failed: List<Size>, pause: fn() fails E)
+// Takes the loops that leave the failed ones at each branch in turn. Free units only dwindle during
+// a search, so no branch needs a second visit, and a history has no more branches than entries.
+fn Search.take_loops_around<E>(edit self, first: Sale, take branches: Branches, pause: fn() fails E)
     fails E {
-  var branches = Deque<Branch>()
-  branches.push_back(Branch { path: [first], failed })
   for _ in 0..@histories.get(first.leg).size {
-    branch = branches.pop_front() else break
-    history = @histories.get(first.leg)
-    followed = branch.failed.map(at => Size(history[at]))
+    path = @enter_next_branch(first.leg, edit branches) else break
     loops_before = @loops.size
-    @sales.hide(followed)
-    @fork_cache.note_hidden_piles(first.leg, @sales.hidden_piles.size)
-    _ = @take_loops_along(branch.path, none, Route.new(), pause)
-    @sales.show(followed)
-    if @loops.size > loops_before and not @has_way_back(first, pause) { return }
-
-    for leg, places in branch.failed.group_by(at => @histories.get(first.leg)[at]) {
-      if @sales.by_leg[leg] is some(next) and next.buyer != first.seller {
-        branches.push_back(Branch {
-          path: branch.path + [next],
-          failed: places.map(at => Size(at + 1)),
-        })
-      }
-    }
-  }
-}
-
-// Does just what `take_loops_around` does.
-fn Search.take_loops_by_forks<E>(edit self, first: Sale, pause: fn() fails E) fails E {
-  if not @has_way_back(first, pause) { return }
-  @fork_cache.forks_of(first.leg)
-    .begin_turn(@histories.get(first.leg), @links, @supply.ranks, @sales, pause)
-  for _ in 0..@fork_cache.forks_of(first.leg).size() {
-    fork = @fork_cache.forks_of(first.leg).next() else break
-    legs = @fork_cache.forks_of(first.leg).path(fork)
-    path = legs.filter_map(leg => @sales.by_leg[leg])
-    loops_before = @loops.size
-    var has_exit = true
-    if path.size == legs.size {
-      followed = @fork_cache.forks_of(first.leg).prepare(fork, @sales)
-      @sales.hide(followed)
-      _ = @take_loops_along(path, fork, Route.new(), pause)
-      has_exit = not exits(@sales, @fork_cache, path, fork).firsts.is_empty()
-      @sales.show(followed)
-    }
-
-    @fork_cache.forks_of(first.leg).close(fork, has_exit)
+    _ = @take_loops_along(path, Route.new(), pause)
+    @leave_branch(first.leg, branches)
     if @loops.size > loops_before and not @has_way_back(first, pause) { return }
   }
 }
 
-// Returns the sales that a walk may go on by, from a path that may be a fork's.
-fn exits(sales: Sales, cache: ForkCache, path: [Sale], fork: Size?) -> read Shelf {
-  if fork is some(at) and cache.forks_of(path[0].leg).exits(at) is some(kept) { return kept }
-  sales.shelves[path[path.size - 1].buyer]
+// Returns the branch's path. Until it's left, no walk can follow a failed loop any further.
+fn Search.enter_next_branch(edit self, first: Size, edit branches: Branches) -> List<Sale>? {
+  match edit branches {
+    :listed(list) => list.enter_next(@histories.get(first), edit @sales)
+    :forks => @fork_cache.forks_of(first).enter_next(edit @sales)
+  }
+}
+
+fn Search.leave_branch(edit self, first: Size, branches: Branches) {
+  match branches {
+    :listed(_) => {
+      @fork_cache.note_hidden_piles(first, @sales.hidden_piles.size)
+      @sales.show()
+    }
+    :forks => @fork_cache.forks_of(first).leave(edit @sales)
+  }
 }
 
 // Returns the route, with what these walks have added to it.
 fn Search.take_loops_along<E>(
   edit self,
   path: [Sale],
-  fork: Size?,
   take route: Route,
   pause: fn() fails E,
 ) -> Route fails E {
   first = path[0].leg
-  while @loop_along(path, fork, edit route, pause) is some(legs) {
+  while @loop_along(path, edit route, pause) is some(legs) {
     decreases @supply.free[first]
 
     @use_up(legs)
@@ -261,21 +236,15 @@ fn Search.take_loops_along<E>(
   route
 }
 
-fn Search.loop_along<E>(
-  edit self,
-  path: [Sale],
-  fork: Size?,
-  edit route: Route,
-  pause: fn() fails E,
-) -> Legs? fails E {
+fn Search.loop_along<E>(edit self, path: [Sale], edit route: Route, pause: fn() fails E) -> Legs?
+    fails E {
   claim @supply.free == old @supply.free
   claim if succeeds and result is some(legs) { legs.has(path[0].leg) }
 
   pause()
   @survey_if_due(pause)
   if path.any(sale => @sales.by_leg[sale.leg] is none) { return none }
-  path.map(sale => sale.leg)
-    + try @walker.close(@sales, path, exits(@sales, @fork_cache, path, fork), edit route)
+  path.map(sale => sale.leg) + try @walker.close(@sales, path, edit route)
 }
 
 fn Search.use_up(edit self, legs: [Size]) {

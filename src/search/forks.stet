@@ -1,11 +1,11 @@
-// The places where a new loop through one contract could leave the failed ones. A contract that
-// every loop needs has a turn for each proposal, so it can't go through its whole history each
-// time. This is kept up to date for it instead, and offers the same places in the same order.
+// A faster way to go through a contract's branches. One that every loop needs has a turn for each
+// proposal, so it can't go through its whole history each time. This is kept up to date for it
+// instead, and offers the same branches as branch_list.stet does, in the same order.
 import sorted { SortedSet }
 import ./sales { Link, Rank, Sale, Sales, Shelf }
 
-// A path that some failed loops begin with. The first fork's path is just the contract itself, and
-// each loop is named by the fork that completes it.
+// A branch that's kept from one turn to the next. The first fork's path is just the contract
+// itself, and each loop is named by the fork that completes it.
 type Fork {
   parent: Size,
   leg: Size,
@@ -14,7 +14,7 @@ type Fork {
   children: Map<Size, Size> = Map(),        // By their legs.
   live: SortedSet<Size> = SortedSet.new(),  // Its loops that a search would otherwise find again.
   // The sales from `end` that no live loop goes on by. They're only kept if there are none, or
-  // they'd take long to work out.
+  // they'd take long to work out. While the fork is entered, they're lent to the search's `Sales`.
   exits: Shelf? = none,
   is_open: Bool,         // Whether it may lead to a new loop in this turn.
   place: Place? = none,  // As it's listed in its parent's `waiting`.
@@ -31,13 +31,14 @@ const root = 0
 type Member { is_live: Bool, loops: List<Size> = [] }
 
 pub type Forks {
-  pub readonly first: Sale,
+  first: Sale,
   most_to_hide: Size,  // With more children than this, a fork keeps its exits.
   forks: List<Fork>,
   history_read: Size = 0,
   members: Map<Size, Member> = Map(),
   changed: Set<Size> = Set(),  // The members whose ranks have changed since the last turn.
-  tried: List<Size> = [],  // The forks that are closed just for this turn.
+  entered: Size = root,
+  tried: List<Size> = [],                     // The forks that are closed just for this turn.
   with_exits: Map<Size, List<Size>> = Map(),  // The forks that keep their exits, by their ends.
 }
 
@@ -64,8 +65,8 @@ pub fn Forks.reviews_due(edit self, ranks: [Rank]) -> Int {
   @changed.keys().sum(leg => @members[leg].loops.size)
 }
 
-// Works out which loops are live, as `histories.live_loops` does, but only from what has changed.
-pub fn Forks.begin_turn<E>(
+// Works out which loops are live, as branch_list.stet does, but only from what has changed.
+pub fn Forks.update<E>(
   edit self,
   history: [u32],
   links: [Link],
@@ -174,12 +175,12 @@ fn Forks.ancestry(self, last: Size) -> List<Size> {
   List.filled_by(@forks[last].depth, _ => replace(edit at, @forks[at].parent))
 }
 
-pub fn Forks.path(self, at: Size) -> List<Size> {
+fn Forks.path(self, at: Size) -> List<Size> {
   [@first.leg] + @ancestry(at).reversed().map(fork => @forks[fork].leg)
 }
 
 // Returns the open fork that comes first: the shallowest, and then the one on the earliest loops.
-pub fn Forks.next(self) -> Size? {
+fn Forks.first_open(self) -> Size? {
   var at: Size = root
   for _ in 0..@forks.size {
     if @forks[at].is_open { break }
@@ -189,22 +190,48 @@ pub fn Forks.next(self) -> Size? {
   at
 }
 
-pub fn Forks.size(self) -> Size { @forks.size }
+// Returns the next branch's path, and keeps walks off the contracts that live loops go on by.
+pub fn Forks.enter_next(edit self, edit sales: Sales) -> List<Sale>? {
+  for _ in 0..@forks.size {
+    @entered = try @first_open()
+    legs = @path(@entered)
+    path = legs.filter_map(leg => sales.by_leg[leg])
+    if path.size == legs.size {
+      @block_followed(@entered, edit sales)
+      return path
+    }
 
-// Returns the contracts that a walk from this fork has to be kept off. If there are many, the fork
-// keeps its exits from now on, and there are none.
-pub fn Forks.prepare(edit self, at: Size, sales: Sales) -> List<Size> {
-  if @forks[at].exits is not none { return [] }
-  followed = @forks[at].children.keys().filter(leg => @is_followed(at, leg))
-  if @forks[at].children.size <= @most_to_hide { return followed }
+    // One of the path's contracts has been dropped.
+    @close(@entered, has_exit: true)
+  }
 
-  var exits = copy sales.shelves[@forks[at].end]
-  for sale in followed.filter_map(leg => sales.by_leg[leg]) { exits.remove(sale, _ => false) }
-  @keep_exits(at, exits)
-  []
+  none
 }
 
-pub fn Forks.exits(self, at: Size) -> read Shelf? { @forks[at].exits }
+pub fn Forks.leave(edit self, edit sales: Sales) {
+  has_exit = not sales.shelves[@forks[@entered].end].firsts.is_empty()
+  sales.show()
+  @forks[@entered].exits = sales.widen()
+  @close(@entered, has_exit)
+}
+
+// If there are many contracts to hide, the fork keeps its exits from now on instead.
+fn Forks.block_followed(edit self, at: Size, edit sales: Sales) {
+  end = @forks[at].end
+  if @forks[at].exits is none {
+    followed = @forks[at].children.keys().filter(leg => @is_followed(at, leg))
+    if @forks[at].children.size <= @most_to_hide {
+      sales.hide(followed)
+      return
+    }
+
+    var exits = copy sales.shelves[end]
+    for sale in followed.filter_map(leg => sales.by_leg[leg]) { exits.remove(sale, _ => false) }
+    @keep_exits(at, exits)
+  }
+
+  sales.narrow(end, @forks[at].exits.take() else panic("the fork keeps its exits"))
+}
 
 fn Forks.keep_exits(edit self, at: Size, take exits: Shelf) {
   @forks[at].exits = exits
@@ -212,7 +239,7 @@ fn Forks.keep_exits(edit self, at: Size, take exits: Shelf) {
 }
 
 // Closes a fork that leads to no more loops. If it has no exit, it stays closed until it gets one.
-pub fn Forks.close(edit self, at: Size, has_exit: Bool) {
+fn Forks.close(edit self, at: Size, has_exit: Bool) {
   @set_open(at, false)
   if has_exit { @tried.push(at) } else if @forks[at].exits is none { @keep_exits(at, Shelf.new()) }
 }

@@ -2,7 +2,6 @@
 // whether one loop has failed, but to steer round them, a contract has to go through all of its
 // own.
 import ../proposal { Legs }
-import ./sales { Rank }
 
 pub type Histories { pub readonly loops: List<Legs> = [], by_leg: Map<Size, History> = Map() }
 
@@ -39,21 +38,4 @@ pub fn Histories.update(edit self, first: Size) {
 // Returns a contract's whole history, as of its last update.
 pub fn Histories.get(self, first: Size) -> [u32] {
   (@by_leg.get(first) else panic("the contract has a history")).legs
-}
-
-// Returns where each of the live loops begins. Those are the ones that a search for `first` would
-// otherwise find again: every contract has free units, and has yet to have its turn.
-pub fn live_loops(history: [u32], first: Size, ranks: [Rank]) -> List<Size> {
-  rank = ranks[first]
-  var starts = List<Size>(), start: Size = 0, lowest = rank
-  for at, leg in history {
-    if leg == first {
-      if lowest == rank { starts.push(start) }
-      (start, lowest) = (at + 1, rank)
-    } else {
-      lowest = min(lowest, ranks[leg])
-    }
-  }
-
-  starts
 }

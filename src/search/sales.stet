@@ -77,10 +77,15 @@ pub type Sales {
   purchases: List<Int>,  // For each buyer, how many sales to it there are.
   // For each seller, a bit for each buyer that it has had. This spares a walk most of its lookups.
   buyer_bits: List<u64>,
+  hidden: List<Size> = [],
   is_hidden: List<Bool>,
   // The seller and buyer of each that may have hidden sales.
   pub readonly hidden_piles: List<(Size, Size)> = [],
+  narrowed: Narrowed? = none,
 }
+
+// A seller whose place in `shelves` has only some of its sales, and its shelf with all of them.
+data Narrowed { seller: Size, whole: Shelf }
 
 pub fn Sales.new(node_count: Size, leg_count: Size) -> Sales {
   Sales {
@@ -105,7 +110,7 @@ pub fn Sales.has_any_to(self, buyer: Size) -> Bool { @purchases[buyer] > 0 }
 // Makes `sale` the contract's sale, in place of any that it had.
 pub fn Sales.set(edit self, leg: Size, sale: Sale?) {
   if replace(edit @by_leg[leg], sale) is some(former) {
-    @shelves[former.seller].remove(former, other => @is_hidden[other])
+    @unshelve(former)
     _ = @by_rank.remove(former.rank)
     @purchases[former.buyer] -= 1
   }
@@ -118,9 +123,18 @@ pub fn Sales.set(edit self, leg: Size, sale: Sale?) {
   }
 }
 
+fn Sales.unshelve(edit self, sale: Sale) {
+  if edit @narrowed is some(narrowed) and narrowed.seller == sale.seller {
+    narrowed.whole.remove(sale, _ => false)
+    if not @shelves[sale.seller].by_buyer.has(sale.buyer) { return }
+  }
+
+  @shelves[sale.seller].remove(sale, other => @is_hidden[other])
+}
+
 // Keeps walks off these contracts until they're shown again. Meanwhile, sales can be removed but
 // not added. There may be thousands in one pile, so they're only marked, and not taken out.
-pub fn Sales.hide(edit self, legs: [Size]) {
+pub fn Sales.hide(edit self, take legs: List<Size>) {
   for leg in legs {
     @is_hidden[leg] = true
     if @by_leg[leg] is some(sale) and @hidden_piles.last() != (sale.seller, sale.buyer) {
@@ -128,6 +142,7 @@ pub fn Sales.hide(edit self, legs: [Size]) {
     }
   }
 
+  @hidden = legs
   for (seller, buyer) in @hidden_piles {
     edit shelf = @shelves[seller]
     edit pile = shelf.by_buyer.get(buyer) else panic("every sale is in a pile")
@@ -137,8 +152,8 @@ pub fn Sales.hide(edit self, legs: [Size]) {
   }
 }
 
-pub fn Sales.show(edit self, legs: [Size]) {
-  for leg in legs { @is_hidden[leg] = false }
+pub fn Sales.show(edit self) {
+  for leg in replace(edit @hidden, []) { @is_hidden[leg] = false }
   for (seller, buyer) in replace(edit @hidden_piles, []) {
     edit shelf = @shelves[seller]
     edit pile = shelf.by_buyer.get(buyer) else continue
@@ -147,4 +162,16 @@ pub fn Sales.show(edit self, legs: [Size]) {
       pile.put_first(lowest, edit shelf.firsts)
     }
   }
+}
+
+// Keeps walks to `subset` of a seller's sales. It does the job of hiding the others, in one step
+// however many they are. Until `widen` is called, sales can be removed, but not added or hidden.
+pub fn Sales.narrow(edit self, seller: Size, take subset: Shelf) {
+  @narrowed = Narrowed { seller, whole: replace(edit @shelves[seller], subset) }
+}
+
+// Returns the subset, less the sales that have been removed, or none if no shelf was narrowed.
+pub fn Sales.widen(edit self) -> Shelf? {
+  Narrowed { seller, whole } = try @narrowed.take()
+  replace(edit @shelves[seller], whole)
 }

@@ -28,7 +28,29 @@ test "a walk is shown each pair's first sale that isn't hidden, in order" (
     sales.set(Size(number % leg_count), none)
   }
 
-  sales.show(hidden.map(number => Size(number % leg_count)))
+  sales.show()
+  expect_shown(sales, present, [])
+}
+
+test "narrowing a shelf is like hiding its other sales" (others: List<u8>, removed: List<u8>) {
+  var sales = Sales.new(node_count, leg_count), present = Map<Size, Sale>(), subset = Shelf.new()
+  hidden = others.filter(number => number % 2 == 0)
+  for leg in 0..leg_count {
+    sale = Sale { rank: leg, leg, seller: leg % 2, buyer: leg % node_count }
+    present[leg] = sale
+    sales.set(leg, sale)
+    if sale.seller == 0 and not hidden.any(number => number % leg_count == leg) { subset.add(sale) }
+  }
+
+  sales.narrow(0, subset)
+  for number in removed {
+    present.swap_remove(Size(number % leg_count))
+    sales.set(Size(number % leg_count), none)
+    expect_shown(sales, present, hidden)
+  }
+
+  shown = sales.shelves[0].firsts.values()
+  expect sales.widen()?.firsts.values() == shown and sales.widen() is none
   expect_shown(sales, present, [])
 }
 

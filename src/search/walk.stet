@@ -1,6 +1,6 @@
 // Closes a path into a loop. Of the shortest ways back, it takes the one whose sales come first.
 import ../proposal { Legs }
-import ./sales { Rank, Sale, Sales, Shelf }
+import ./sales { Rank, Sale, Sales }
 
 // The latest walk that reached a node, and the sale that it came by.
 data Visit { walk: Int = 0, from: Size = 0, by: Size = 0 }
@@ -35,21 +35,14 @@ const long_walks_before_cursors = 8
 // Following cursors takes a call for each sale.
 const longest_with_cursors = 100
 
-// Returns the rest of the loop, which visits no firm twice. It goes on from the path by one of the
-// `exits`.
-pub fn Walker.close(
-  edit self,
-  sales: Sales,
-  path: [Sale],
-  exits: Shelf,
-  edit route: Route,
-) -> Legs? {
+// Returns the rest of the loop, which visits no firm twice.
+pub fn Walker.close(edit self, sales: Sales, path: [Sale], edit route: Route) -> Legs? {
   (home, start) = (path[0].seller, path[path.size - 1].buyer)
   if not sales.has_any_to(home) { return none }
 
   if route.long_walks >= long_walks_before_cursors {
     @begin(path)
-    if @follow(sales, start, exits, home, route.length, edit route) is some(legs) {
+    if @follow(sales, start, home, route.length, edit route) is some(legs) {
       return legs.reversed()
     }
 
@@ -58,7 +51,7 @@ pub fn Walker.close(
 
   @begin(path)
   steps_before = @steps
-  legs = @trace_back(start, try @spread(sales, start, exits, home))
+  legs = @trace_back(start, try @spread(sales, start, home))
   if @steps - steps_before > steps_per_sale_of_long_walk * legs.size
       and legs.size <= longest_with_cursors {
     route = Route {
@@ -76,8 +69,8 @@ fn Walker.begin(edit self, path: [Sale]) {
 }
 
 // Searches breadth first. It returns the sale to `home`, and leaves the way to that in `visits`.
-fn Walker.spread(edit self, sales: Sales, start: Size, exits: Shelf, home: Size) -> Sale? {
-  if exits.first_to(home) is some(last) { return last }
+fn Walker.spread(edit self, sales: Sales, start: Size, home: Size) -> Sale? {
+  if sales.shelves[start].first_to(home) is some(last) { return last }
 
   var frontier = Deque<Size>()
   frontier.push_back(start)
@@ -85,8 +78,7 @@ fn Walker.spread(edit self, sales: Sales, start: Size, exits: Shelf, home: Size)
     decreases @unvisited() + frontier.size
 
     spec before = @unvisited() + frontier.size
-    shelf = if node == start { exits } else { sales.shelves[node] }
-    for (_, sale) in shelf.firsts.pairs() {
+    for (_, sale) in sales.shelves[node].firsts.pairs() {
       invariant @unvisited() + frontier.size <= before
 
       @steps += 1
@@ -121,21 +113,20 @@ fn Walker.follow(
   edit self,
   sales: Sales,
   node: Size,
-  shelf: Shelf,
   home: Size,
   length: Size,
   edit route: Route,
 ) -> Legs? {
   decreases length
 
+  shelf = sales.shelves[node]
   if length <= 1 { return [(try shelf.first_to(home)).leg] }
 
   cursor = route.cursors.get((node, length)) else 0
   for (rank, sale) in shelf.firsts.iter().at_least(cursor).pairs() {
     @steps += 1
     if @visits[sale.buyer].walk == @walk { continue }
-    if @follow(sales, sale.buyer, sales.shelves[sale.buyer], home, length - 1, edit route)
-        is some(rest) {
+    if @follow(sales, sale.buyer, home, length - 1, edit route) is some(rest) {
       route.cursors[(node, length)] = rank
       return rest + [sale.leg]
     }

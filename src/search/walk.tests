@@ -33,8 +33,8 @@ test "a route leads where a fresh walk would, however many sales have gone" {
   var has_used_cursors = false
   loop {
     var blank = Route.new()
-    found = walker.close(sales, path, sales.shelves[1], edit route)
-    expect found == walker.close(sales, path, sales.shelves[1], edit blank)
+    found = walker.close(sales, path, edit route)
+    expect found == walker.close(sales, path, edit blank)
     legs = found else break
     has_used_cursors = has_used_cursors or not route.cursors.is_empty()
     sales.set(legs[walker.steps % legs.size], none)
