@@ -1,5 +1,19 @@
 // Finds loops among contracts that have free units. A run may search once for each proposal, so a
 // search is told only what has changed, and builds on what the last one left.
+//
+// Each contract has a turn, in order of rank. It takes loops through itself until there are no
+// more, and is then dropped. These modules in search/ decide which loops those are:
+// - supply has each contract's free units and rank, and histories has its failed loops.
+// - sales is the graph. A sale is a contract that may still be on a loop, a shelf has one seller's
+//   sales, and a pile has those on a shelf that go to one buyer.
+// - walk closes a path into a loop, by the shortest way back.
+// - branch_list gives the paths from which a walk can't find a failed loop again.
+//
+// The rest is only for speed, and `plain_search` in search.tests finds the same loops without it:
+// - A walk is shown just the first sale of each pile.
+// - A route, in walk, remembers where earlier walks between the same two firms led nowhere.
+// - A survey drops the contracts that are on no loop.
+// - Forks keep a contract's branches from one turn to the next, and fork_cache says who gets them.
 import ./book { Contract, Terms }
 import ./proposal { Legs }
 import ./search/branch_list { BranchList }
@@ -16,15 +30,15 @@ import ./search/walk { Route, Walker }
 pub data News { offers: List<(Size, Offer)>, failed: List<Legs> = [] }
 
 pub type Search {
-  links: List<Link>,
+  links: List<Link>,  // Every contract in the book.
   supply: Supply,
-  sales: Sales,  // The contracts that may still be on a loop.
   histories: Histories = Histories.new(),
-  fork_cache: ForkCache,
+  sales: Sales,
   walker: Walker,
   routes: Map<(Size, Size), Route> = Map(),  // By the seller and buyer of a loop's first contract.
   survey: Survey,
-  loops: List<Legs> = [],
+  fork_cache: ForkCache,
+  loops: List<Legs> = [],  // Those that this search has found.
 }
 
 pub fn Search.new(contracts: [Contract], tuning: Tuning = Tuning {}) -> Search {
@@ -50,29 +64,14 @@ fn node_for(edit nodes: Map<(Text, Terms), Size>, firm: Text, terms: Terms) -> S
   nodes.get_or_insert((firm, terms), next)
 }
 
-// Takes loops that haven't failed out of the free units, until none is left. The contracts with
-// most tries left get the first choice, and then those earliest in the book. Each looks for a short
-// loop, since that needs fewer consents. No amounts are returned, because more units may be free by
-// the time that a loop is proposed.
+// Takes loops that haven't failed out of the free units, until none is left. Short loops are
+// preferred, since they need fewer consents. No amounts are returned, because more units may be
+// free by the time that a loop is proposed.
 //
 // It calls `pause` often, to let other work be done. If that fails, no more searches can be made.
 pub fn Search.find_loops<E>(edit self, news: News, pause: fn() fails E) -> List<Legs> fails E {
-  // The last search left no loop, so a new one needs a contract that had nothing free then.
-  var freed = @take_in(news, pause)
-  var next_check = 1
-  for turn in 1..=@links.size {
-    first = @sales.first() else break
-    @take_loops_through(first, pause)
-    @finish_with(first.leg)
-    @survey.note_turn()
-
-    // A check may waste a walk, so they're made ever more seldom.
-    if turn == next_check {
-      if not @may_have_loop(edit freed, pause) { break }
-      next_check *= 2
-    }
-  }
-
+  freed = @take_in(news, pause)
+  @take_turns(freed, pause)
   @routes.clear()
   replace(edit @loops, [])
 }
@@ -116,10 +115,8 @@ fn Search.restock<E>(edit self, legs: [Size], pause: fn() fails E) fails E {
     pause_now_and_then(done, pause)
     Link { seller, buyer } = @links[leg]
     is_usable = @supply.free[leg] > 0 and @survey.may_be_on_loop(@links[leg])
-    @stock(
-      leg,
-      if is_usable { Sale { rank: @supply.ranks[leg], leg, seller, buyer } } else { none },
-    )
+    rank = @supply.ranks[leg]
+    @stock(leg, if is_usable { Sale { rank, leg, seller, buyer } } else { none })
   }
 }
 
@@ -131,26 +128,43 @@ fn Search.stock(edit self, leg: Size, sale: Sale?) {
   @fork_cache.note_sale(former, sale)
 }
 
+// The last search left no loop, so a new one needs one of the `freed` contracts, which had nothing
+// free then. Once none of those is on a loop, the other contracts can do without their turns.
+fn Search.take_turns<E>(edit self, take freed: List<Size>, pause: fn() fails E) fails E {
+  var next_check = 1
+  for turn in 1..=@links.size {
+    first = @sales.first() else break
+    @take_loops_through(first, pause)
+    @finish_with(first.leg)
+    @survey.note_turn()
+
+    // A check may waste a walk, so they're made ever more seldom.
+    if turn == next_check {
+      @drop_until_loop(edit freed, pause)
+      if freed.is_empty() { break }
+      next_check *= 2
+    }
+  }
+}
+
 // Drops a contract that no more loops can use, until the next search.
 fn Search.finish_with(edit self, leg: Size) {
   @stock(leg, none)
   @supply.touch(leg)
 }
 
-// Returns false if none of these contracts is on a loop, and drops those that it finds aren't.
-fn Search.may_have_loop<E>(edit self, edit legs: List<Size>, pause: fn() fails E) -> Bool fails E {
+// Drops contracts from the end of this list, and from the search, until it finds one on a loop.
+fn Search.drop_until_loop<E>(edit self, edit legs: List<Size>, pause: fn() fails E) fails E {
   while legs.last() is some(leg) {
     decreases legs.size
 
     if @sales.by_leg[leg] is some(sale) {
-      if @has_way_back(sale, pause) { return true }
+      if @has_way_back(sale, pause) { return }
       @finish_with(sale.leg)
     }
 
     legs.pop()
   }
-
-  false
 }
 
 // The way back may make a loop that has failed.
