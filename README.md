@@ -194,14 +194,21 @@ It's only tested which firm pays for any other expiry, and that no other tries a
 It's proved that:
 - Each search is told of every contract whose free units have changed, or that has come into play or
   left it. Another search is due whenever units are freed.
+- The loop of every proposal that fails is marked as failed for good, and the next search is told of
+  it.
+- A search starts from exactly the free units that it was last told of for each contract, and with
+  every failed loop that it was ever told of.
 - A loop that was found is passed over only if it has nothing free, is marked as failed, or needs a
   silent firm or a contract that's out of tries. It loses no try by that.
 
-What a search finds isn't proved. It's only tested that a search is made when it's due, that it
-remembers what it was told, and that each loop that it finds is considered. So is the rule that no
-loop is left untried unless it needs a firm that never answered or a contract that ran out of tries,
-and that just the failed loops are marked and never proposed again. For those, and for which loops
-are preferred, small books are compared with a plain search that lists every loop.
+What a search then finds isn't proved. All of these are only tested:
+- A search is made when it's due, its news is handed on unchanged, and each loop that it finds is
+  considered.
+- No loop is marked as failed unless it has failed, and one that has isn't proposed again.
+- No loop is left untried unless it needs a firm that never answered or a contract that ran out of
+  tries. Small books are compared with a search of every path.
+- The right loops are preferred. Series of searches on small books are compared with a plain search
+  that lists every loop.
 
 ### Coming to an end
 

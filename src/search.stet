@@ -21,7 +21,7 @@ import ./search/fork_cache { ForkCache }
 import ./search/histories { Histories }
 import ./search/pauses { pause_now_and_then }
 import ./search/sales { Link, Sale, Sales }
-import ./search/supply { Offer, Refill, Supply }
+import ./search/supply { Offer, Refill, Supply, has_offers, is_all_free }
 import ./search/survey { Survey }
 import ./search/tuning { Tuning }
 import ./search/walk { Route, Walker }
@@ -40,8 +40,20 @@ pub type Search {
   fork_cache: ForkCache,
   loops: List<Legs> = [],  // Those that this search has found.
 }
+  claim every method except [find_loops, find_loops_at_once, take_in] {
+    @supply.offers == old @supply.offers and @histories.loops == old @histories.loops
+  }
+
+spec fn has_taken_in(before: Search, news: News, after: Search) -> Bool {
+  has_offers(before.supply, news.offers, after.supply)
+    and is_all_free(after.supply)
+    and after.histories.loops == before.histories.loops + news.failed
+}
 
 pub fn Search.new(contracts: [Contract], tuning: Tuning = Tuning {}) -> Search {
+  claim result.histories.loops.is_empty()
+  claim every offer in result.supply.offers { offer.free == 0 }
+
   var nodes = Map<(Text, Terms), Size>(), links = List<Link>()
   for contract in contracts {
     seller = node_for(edit nodes, contract.seller, contract.terms)
@@ -70,6 +82,15 @@ fn node_for(edit nodes: Map<(Text, Terms), Size>, firm: Text, terms: Terms) -> S
 //
 // It calls `pause` often, to let other work be done. If that fails, no more searches can be made.
 pub fn Search.find_loops<E>(edit self, news: News, pause: fn() fails E) -> List<Legs> fails E {
+  // It starts from just the free units that it has been told of, and from every failed loop.
+  claim before Search.take_turns(started) { has_taken_in(old self, news, started) }
+
+  // It remembers those for the next search.
+  claim if succeeds {
+    has_offers(old @supply, news.offers, @supply)
+      and @histories.loops == old @histories.loops + news.failed
+  }
+
   freed = @take_in(news, pause)
   @take_turns(freed, pause)
   @routes.clear()
@@ -85,7 +106,11 @@ pub fn Search.find_loops_at_once(edit self, news: News) -> List<Legs> {
 
 // Returns the contracts that have free units again.
 fn Search.take_in<E>(edit self, news: News, pause: fn() fails E) -> List<Size> fails E {
+  claim if succeeds { has_taken_in(old self, news, self) }
+
   for done, legs in news.failed {
+    invariant @histories.loops == old @histories.loops + news.failed[..done]
+
     pause_now_and_then(done, pause)
     @histories.add(legs)
   }

@@ -16,6 +16,26 @@ pub type Supply {
   pub readonly ranks: List<Rank>,
   touched: List<Size> = [],  // The contracts that have to be put back as they were offered.
 }
+  claim @free.size == @offers.size
+  // Whatever a search has used will be given back.
+  claim every leg, units in @free { units == @offers[leg].free or @touched.has(leg) }
+  claim every method except [refill] { @offers == old @offers }
+
+// Each contract has the latest offer for it, or else the one that it had.
+pub spec fn has_offers(before: Supply, offers: [(Size, Offer)], after: Supply) -> Bool {
+  after.offers.size == before.offers.size
+    and every leg, offer in after.offers { offer == latest(offers, leg, before.offers[leg]) }
+}
+
+pub spec fn is_all_free(supply: Supply) -> Bool {
+  supply.free.size == supply.offers.size
+    and every leg, units in supply.free { units == supply.offers[leg].free }
+}
+
+spec fn latest(offers: [(Size, Offer)], leg: Int, former: Offer) -> Offer {
+  last = offers.last() else return former
+  if last.0 == leg { last.1 } else { latest(offers[..offers.size - 1], leg, former) }
+}
 
 // A contract with nothing free has this, which is below every other rank.
 const unranked = -1
@@ -26,6 +46,8 @@ fn rank_of(tries_used: Size, leg: Size, leg_count: Size) -> Rank { tries_used * 
 
 // At first, no contract is in play.
 pub fn Supply.new(leg_count: Size) -> Supply {
+  claim every offer in result.offers { offer.free == 0 }
+
   Supply {
     offers: List.filled(leg_count, Offer {}),
     free: List.filled(leg_count, 0),
@@ -44,13 +66,20 @@ pub fn Supply.refill<E>(
   note_rank: fn(Size),
   pause: fn() fails E,
 ) -> Refill fails E {
-  for (leg, offer) in offers {
+  claim if succeeds { has_offers(old self, offers, self) and is_all_free(self) }
+
+  for done, (leg, offer) in offers {
+    invariant every at, units in @free { units == @offers[at].free or @touched.has(at) }
+    invariant every at, told in @offers { told == latest(offers[..done], at, (old @offers)[at]) }
+
     @offers[leg] = offer
     @touched.push(leg)
   }
 
   var freed = List<Size>()
   for done, leg in @touched {
+    invariant every at, units in @free { units == @offers[at].free or @touched[done..].has(at) }
+
     pause_now_and_then(done, pause)
     offer = @offers[leg]
     if @free[leg] == 0 and offer.free > 0 { freed.push(leg) }
