@@ -46,10 +46,15 @@ const stop_signals: List<unix.SignalKind> = [:int, :term, :hup]
 
 type Failure = bad_input(Text) | broke_down | lost_output(List<Text>)
 
-// A run whose input has been accepted.
-type Job {
+type Inputs {
   book_text: Text,
   contracts: List<Contract>,
+  script: SimulatedFirms,
+  recorder: Recorder?,
+}
+
+// What a run needs until its end. The book isn't kept in here, as the report needs its memory.
+type Job {
   talks: Negotiation,
   recorder: Recorder?,
   losses: List<Text> = [],  // What couldn't be written. None of that stops the rest.
@@ -99,12 +104,17 @@ fn run(options: Options) {
       and io.update never called
   }
 
-  (prepared, script) = prepare(options)
-  var job = prepared
+  Inputs { book_text, contracts, script, recorder } = open_inputs(options)
+  var job = Job.new(contracts, recorder, options.tries)
 
   // If the negotiation stops early, the user still needs to know what has been submitted.
-  (ending, signal) = with Firms = take script { job.negotiate(options) }
-  late_signal = if options.remaining is some(file) { job.save_remaining(file.path()) } else { none }
+  (ending, signal) = with Firms = take script { job.negotiate(options, contracts) }
+  late_signal = if options.remaining is some(file) {
+    job.save_remaining(file.path(), book_text)
+  } else {
+    none
+  }
+
   job.print_report(ending)
 
   // This comes last, since the record can be harmed for as long as the run goes on.
@@ -116,7 +126,7 @@ fn run(options: Options) {
 }
 
 // Reads the files, or refuses them.
-fn prepare(options: Options) -> (Job, SimulatedFirms) {
+fn open_inputs(options: Options) -> Inputs {
   paths = clashes.Paths {
     book: options.book.path(),
     script: options.firms.path(),
@@ -134,8 +144,7 @@ fn prepare(options: Options) -> (Job, SimulatedFirms) {
     clashes.check_new_record(paths) catch e { fail Failure.bad_input(e.message) }
   }
 
-  registry = recorder?.record.registry else Registry.new(contracts)
-  (Job { book_text, contracts, talks: Negotiation.new(registry, options.tries), recorder }, script)
+  Inputs { book_text, contracts, script, recorder }
 }
 
 fn mistake_in(path: Path, mistake: sheet.Mistake) -> Failure {
@@ -167,13 +176,23 @@ fn open_record(path: Path, contracts: [Contract]) -> Recorder {
   recorder
 }
 
+fn Job.new(contracts: [Contract], take recorder: Recorder?, tries: Tries) -> Job {
+  registry = if recorder is some(present) {
+    present.record.registry
+  } else {
+    Registry.new(contracts)
+  }
+
+  Job { talks: Negotiation.new(registry, tries), recorder }
+}
+
 // Returns how the session ended, and the signal that stopped it, if any.
-fn Job.negotiate(edit self, options: Options) -> (Ending, unix.SignalKind?) {
+fn Job.negotiate(edit self, options: Options, contracts: [Contract]) -> (Ending, unix.SignalKind?) {
   (ending, signal) = sockets.until_signal(stop_signals, 1m, () => {
     if edit @recorder is some(recorder) {
-      recorder.run_session(edit @talks, options.wait, event => show(options, @contracts, event))
+      recorder.run_session(edit @talks, options.wait, event => show(options, contracts, event))
     } else {
-      session.run(edit @talks, options.wait, event => show(options, @contracts, event))
+      session.run(edit @talks, options.wait, event => show(options, contracts, event))
     }
   })
 
@@ -191,12 +210,12 @@ fn show(options: Options, contracts: [Contract], event: Event) {
 fn Job.record(self) -> read Record? { @recorder?.record }
 
 // Returns any signal that came meanwhile. It has to wait, or this and the report would be lost.
-fn Job.save_remaining(edit self, path: Path) -> unix.SignalKind? {
+fn Job.save_remaining(edit self, path: Path, book_text: Str) -> unix.SignalKind? {
   (_, signal) = sockets.until_signal(stop_signals, 1m, () => {
     left = report.official(@talks, @record()).left
     tasks.uncanceled(
       forever,
-      () => remaining_file.save(path, book.remaining(@book_text, left)),
+      () => remaining_file.save(path, book.remaining(book_text, left)),
     ) catch e {
       reason = match e {
         remaining_file.IsRecord(_) => "{path}: it has become a record"
