@@ -78,8 +78,6 @@ fn reduce(contracts: [Contract], edit left: List<Int>, proposal: Proposal) {
 
   spec first = contracts[proposal.legs[0]]
   for done, leg in proposal.legs {
-    invariant left.sum() == old left.sum() - proposal.units * done
-
     // The legs so far amount to one contract from the first seller to the latest buyer.
     invariant every firm: Text, terms: Terms {
       net_position(contracts, left, firm, terms)

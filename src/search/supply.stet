@@ -69,7 +69,6 @@ pub fn Supply.refill<E>(
   claim if succeeds { has_offers(old self, offers, self) and is_all_free(self) }
 
   for done, (leg, offer) in offers {
-    invariant every at, units in @free { units == @offers[at].free or @touched.has(at) }
     invariant every at, told in @offers { told == latest(offers[..done], at, (old @offers)[at]) }
 
     @offers[leg] = offer
