@@ -33,8 +33,8 @@
       most often since it last completed a loop pays, and a tie spares the firm with the contract
       that the most failed proposals have needed.
     - If an awaited firm later comes to count as never having answered, the first to do so pays in
-      the suspect's place. The suspect keeps the tries that it gets back, even if that firm then
-      answers after all.
+      the suspect's place. The suspect keeps the tries that it gets back, even if the silent firm
+      then answers after all.
 
 ## Other rules
 
@@ -71,8 +71,8 @@
   agreed, a little later, so other lines of progress may come first.
 - The record is read like the other files, but its columns have to be in order, and a row needs a
   valid time. Times needn't rise.
-- What's left of a cut-off loop has to fit the book as far as it goes, or the record is refused. Zero
-  bytes at the end of the record, as a power cut can leave, count as cut off.
+- What's left of a cut-off loop has to fit the book as far as it goes, or the record is refused.
+  Zero bytes at the end of the record, as a power cut can leave, count as cut off.
 - A record that opens but can't be written, even at the start, is a failed write: the run exits
   with 3. Loops that were agreed but not recorded count among the open proposals that are dropped.
 - If the disk won't even take back a failed write, any whole loops that it leaves count in the

@@ -64,8 +64,8 @@ For a larger example, which also has an expired consent and a silent firm, run
 The book is CSV with the columns `id`, `seller`, `buyer` and `units`, and at least one more. The
 other columns are the *terms*, and contracts match only if all of those are spelled the same.
 
-Units are whole numbers from -9223372036854775807 to 9223372036854775807, except for zero. A row with
-negative units is a contract in the other direction, so here Birch sells 60 to Alder:
+Units are whole numbers from -9223372036854775807 to 9223372036854775807, except for zero. A row
+with negative units is a contract in the other direction, so here Birch sells 60 to Alder:
 
     id,seller,buyer,units,product
     T2,Alder,Birch,-60,Brent
@@ -75,8 +75,8 @@ minus sign.
 
 ## The script
 
-The script is CSV with the columns below. A firm follows the first of its own rows that fits, or else
-the first `*` row that fits. With neither, it's silent.
+The script is CSV with the columns below. A firm follows the first of its own rows that fits, or
+else the first `*` row that fits. With neither, it's silent.
 
 | Column | Meaning |
 |-|-|
@@ -122,8 +122,8 @@ the time in UTC:
 - A loop is shown as agreed only once it's on disk. If a kill or a power cut leaves the last loop
   incomplete, it was never submitted, and the next run removes it with a warning.
 - A record that doesn't fit the book, can't be opened or is being used by another run is refused.
-- So is one with a gap in its middle, which a power cut can leave on some disks. That looks just like
-  damage to agreed loops, so the message gives the line, and you have to mend it by hand.
+- So is one with a gap in its middle, which a power cut can leave on some disks. That looks just
+  like damage to agreed loops, so the message gives the line, and you have to mend it by hand.
 - If a write fails, the run stops early, reports just the record's loops and exits with 3.
 - If it's removed, replaced or changed during the run, the run says so and exits with 3. The report
   and the remaining book still have all the loops that were on record.
@@ -204,6 +204,8 @@ It's proved that:
 What a search then finds isn't proved. All of these are only tested:
 - A search is made when it's due, its news is handed on unchanged, and each loop that it finds is
   considered.
+- It keeps its graph of contracts, and each contract's list of failed loops, true to what it was
+  told.
 - No loop is marked as failed unless it has failed, and one that has isn't proposed again.
 - No loop is left untried unless it needs a firm that never answered or a contract that ran out of
   tries. Small books are compared with a search of every path.
@@ -247,7 +249,8 @@ It's proved that:
 
 An agreed loop is saved a little later, and its consents aren't checked again. The loops of earlier
 runs are taken on trust. All of these are only tested:
-- Only agreed loops are saved, each write holds their rows, and no other code shows a loop as agreed.
+- Only agreed loops are saved, each write holds their rows, and no other code shows a loop as
+  agreed.
 - The report's units match the record's file, and the last check notices harm to it.
 - No agreed loop is lost. That's tried with a simulated kill, power cut or failing disk at each file
   operation, and on large books with a real kill, Ctrl-C and a limit on the file's size.
@@ -322,7 +325,7 @@ A consent runs out even while the program is busy, so replies are heard during a
 loops. With consents good for 200ms, no proposal among willing firms expired in the first
 book above, or in one of 1,000,000 contracts. That's measured and not proved, and test/large.py
 allows one in twenty for a busy machine. If the program is paused for longer than a consent lasts,
-as when nobody reads its progress, the loop is withdrawn and a firm is blamed as for any other
+as when nobody reads its progress, the loop is withdrawn and a firm pays as for any other
 expiry. While nobody reads it, Ctrl-C has to wait too. Likewise, suspending the program for longer
 than the wait can make a willing firm count as silent. Only the progress names the loops that were
 lost to an expiry.
@@ -332,11 +335,11 @@ lost to an expiry.
 - **Refusals can hide a loop that everyone wants.** If five loops through a contract are refused by
   one of its own firms, a sixth isn't proposed. The report names the contract, and `--tries` raises
   the limit.
-- **A firm that answers once and then goes quiet is waited for again and again,** until its contracts
-  are out of tries. The report doesn't name it.
+- **A firm that answers once and then goes quiet is waited for again and again,** until its
+  contracts are out of tries. The report doesn't name it.
 - **A record that has lost its end between runs is accepted,** and those loops are torn up again. If
-  it was cut between two loops there's no warning, and otherwise the warning speaks of one incomplete
-  loop, however many are gone.
+  it was cut between two loops there's no warning, and otherwise the warning speaks of one
+  incomplete loop, however many are gone.
 - **The record has no terms.** It still fits if a later book has other terms under the same ids, and
   the report then shows its loops with the new terms.
 - **A book that's too large for memory may make no progress,** even over many runs with a record,

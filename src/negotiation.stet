@@ -1,5 +1,8 @@
 // Decides what to propose, and what each reply means for the proposals that follow. It uses no
 // port: the time is passed in.
+//
+// This module deals with replies and expiries. The desk has the open proposals, try_account has who
+// paid for those that failed, and untold has the news for the next search.
 part negotiation_rules
 
 import ./book { Contract }
@@ -25,9 +28,9 @@ data Expiry { at: MonotonicTime, number: Int, firm: Text }
 
 pub type Negotiation {
   pub readonly desk: Desk,
-  pub readonly untold: Untold = Untold.new(),
-  failed: FailedLoops,
   pub readonly tries: TryAccount,
+  failed: FailedLoops,
+  pub readonly untold: Untold = Untold.new(),
   answered: Set<Text> = Set(),
   pub readonly silent: Set<Text> = Set(),  // Firms that missed a deadline and have never answered.
   expiries: Heap<Expiry> = Heap(),  // This may still have some for proposals that have closed.
@@ -93,6 +96,7 @@ pub type Negotiation {
     identical(@silent, old @silent)
       and identical(@answered, old @answered)
       and @tries.silences == old @tries.silences
+      and @tries.used_at_last_silence == old @tries.used_at_last_silence
   }
   // Only a reply can add a consent, or change the registry.
   claim every method except [hear, add_consent] {
@@ -164,7 +168,6 @@ pub fn Negotiation.take_news(edit self) -> News {
   claim @untold.failures_told == @failed.loops.size
 
   claim identical(self, Negotiation { ..old self, untold: @untold })
-
   claim not @untold.calls_for_search
 
   legs = @untold.changed_legs(@desk.free.size)
@@ -416,7 +419,7 @@ fn Negotiation.choose_payer(edit self, pending: Pending, expired: Text) -> Text 
   claim @is_fair_payer(pending, result)
   claim keeps_charges(old @tries.charges, @tries.charges)
   claim identical(self, Negotiation { ..old self, tries: @tries })
-    and @tries.used == old @tries.used
+  claim @tries.used == old @tries.used
 
   awaited = @parties(pending.proposal).filter(firm => not pending.consents.has(firm))
   lapse = Lapse {

@@ -40,6 +40,7 @@ pub type Search {
   fork_cache: ForkCache,
   loops: List<Legs> = [],  // Those that this search has found.
 }
+  // What it has been told changes only when it takes in news.
   claim every method except [find_loops, find_loops_at_once, take_in] {
     @supply.offers == old @supply.offers and @histories.loops == old @histories.loops
   }

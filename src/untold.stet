@@ -27,7 +27,7 @@ pub fn Untold.note_freed(edit self, legs: [Size]) {
   @calls_for_search = true
 }
 
-// A firm has fallen silent or come back. That's rare, so its contracts aren't looked up.
+// A firm has fallen silent or come back. Nothing lists its contracts, so all count as changed.
 pub fn Untold.note_change_to_all(edit self) {
   @changed = :every_contract
   @calls_for_search = true

@@ -1,6 +1,5 @@
-// The search's copy of the failed loops, sorted by contract. ../failed_loops.stet can only say
-// whether one loop has failed, but to steer round them, a contract has to go through all of its
-// own.
+// The search's copy of the failed loops, sorted by contract. The list in ../failed_loops.stet says
+// whether one loop has failed, but to steer round them, a contract has to go through all its own.
 import ../proposal { Legs }
 
 pub type Histories { pub readonly loops: List<Legs> = [], by_leg: Map<Size, History> = Map() }
