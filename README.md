@@ -322,13 +322,13 @@ These shapes stay slow, and twice the size takes three or four times as long:
 Such webs, and loops of thousands, may be slow enough to outlast short consents.
 
 A consent runs out even while the program is busy, so replies are heard during a search and between
-loops. With consents good for 200ms, no proposal among willing firms expired in the first
-book above, or in one of 1,000,000 contracts. That's measured and not proved, and test/large.py
-allows one in twenty for a busy machine. If the program is paused for longer than a consent lasts,
-as when nobody reads its progress, the loop is withdrawn and a firm pays as for any other
-expiry. While nobody reads it, Ctrl-C has to wait too. Likewise, suspending the program for longer
-than the wait can make a willing firm count as silent. Only the progress names the loops that were
-lost to an expiry.
+loops. With consents good for 200ms, no proposal among willing firms expired in the first book
+above, or in one of 1,000,000 contracts. That's measured and not proved, and test/large.py allows
+one in twenty for a busy machine. If the program is paused for longer than a consent lasts, as when
+nobody reads its progress, the loop is withdrawn and a firm pays as for any other expiry. While
+nobody reads it, Ctrl-C has to wait too. Likewise, suspending the program for longer than the wait
+can make a willing firm count as silent. Only the progress names the loops that were lost to an
+expiry.
 
 ## Limits
 
